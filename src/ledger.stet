@@ -1,0 +1,120 @@
+// All that a set of journal entries says. Where two entries on one subject both stand, each
+// question here gets the more cautious answer.
+import ./facts {
+  CopyCount, CopyState, DriveId, DriveInfo, Entry, EntryId, Fact, Place, Project, Recording,
+  RecordingId,
+}
+import ./register { Register }
+import ./wishes { Verdict, Wishes }
+
+pub type Ledger {
+  pub readonly project: Project,
+  pub readonly drives: Map<DriveId, Register<DriveInfo>> = Map(),
+  pub readonly recordings: Map<RecordingId, Recording> = Map(),
+  pub readonly wishes: Map<RecordingId, Wishes> = Map(),
+  pub readonly holdings: Map<RecordingId, Map<DriveId, Register<CopyState>>> = Map(),
+  lost: Map<DriveId, Register<Bool>> = Map(),
+  wanted: Register<CopyCount> = Register.new(),
+  // The total size of the recordings that each drive may hold.
+  used: Map<DriveId, Int> = Map(),
+}
+
+pub fn Ledger.new(take project: Project) -> Ledger { Ledger { project } }
+
+pub fn Ledger.hear(edit self, id: EntryId, entry: Entry) {
+  match entry.fact {
+    :drive(info) => @drives.get_or_insert(info.id, Register.new()).hear(id, entry.replaces, info)
+    :whereabouts(news) => {
+      @lost.get_or_insert(news.drive, Register.new()).hear(id, entry.replaces, news.is_lost)
+    }
+    :copies(count) => @wanted.hear(id, entry.replaces, count)
+    :recording(recording) => @describe(recording)
+    :wish(wish) => {
+      @wishes.get_or_insert(wish.recording, Register.new()).hear(id, entry.replaces, wish.places)
+    }
+    :holding(news) => {
+      before = @bytes_on(news.drive, news.recording)
+      edit holders = @holdings.get_or_insert(news.recording, Map())
+      holders.get_or_insert(news.drive, Register.new()).hear(id, entry.replaces, news.state)
+      change = @bytes_on(news.drive, news.recording) - before
+      @used.get_or_insert(news.drive, 0) += change
+    }
+  }
+}
+
+fn Ledger.describe(edit self, recording: Recording) {
+  if @recordings.get(recording.id) is some(known) {
+    // The same bytes were added on two drives. Every drive has to settle on the same description.
+    if (known.title, known.storyteller) <= (recording.title, recording.storyteller) { return }
+  } else {
+    for drive in @holders(recording.id) { @used.get_or_insert(drive, 0) += recording.size }
+  }
+
+  @recordings[recording.id] = recording
+}
+
+fn Ledger.bytes_on(self, drive: DriveId, recording: RecordingId) -> Size {
+  if @may_hold(drive, recording) and @recordings.get(recording) is some(known) {
+    known.size
+  } else {
+    0
+  }
+}
+
+// The entries that stand on the subject of this fact, which a new entry for it replaces.
+pub fn Ledger.replaced_by(self, fact: Fact) -> List<EntryId> {
+  match fact {
+    :drive(info) => @drives.get(info.id)?.ids() else []
+    :whereabouts(news) => @lost.get(news.drive)?.ids() else []
+    :copies(_) => @wanted.ids()
+    :recording(_) => []
+    :wish(wish) => @wishes.get(wish.recording)?.ids() else []
+    :holding(news) => @states(news.drive, news.recording)?.ids() else []
+  }
+}
+
+pub fn Ledger.copies_wanted(self) -> CopyCount {
+  @wanted.standing.values().max() else @project.copies
+}
+
+pub fn Ledger.drive(self, id: DriveId) -> DriveInfo? {
+  (try @drives.get(id)).standing.values().min_by(info => info.space)
+}
+
+pub fn Ledger.is_lost(self, drive: DriveId) -> Bool {
+  @lost.get(drive) is some(news) and news.standing.any((_, is_lost) => is_lost)
+}
+
+pub fn Ledger.bytes_used(self, drive: DriveId) -> Int { @used.get(drive) else 0 }
+
+pub fn Ledger.verdict(self, recording: RecordingId, place: Place) -> Verdict {
+  if @wishes.get(recording) is some(standing) { wishes.verdict(standing, place) } else { :disputed }
+}
+
+pub fn Ledger.is_withdrawn(self, recording: RecordingId) -> Bool {
+  @wishes.get(recording) is some(standing) and wishes.is_withdrawn(standing)
+}
+
+pub fn Ledger.states(self, drive: DriveId, recording: RecordingId) -> read Register<CopyState>? {
+  (try @holdings.get(recording)).get(drive)
+}
+
+// Whether any of the recording's bytes may be on the drive.
+pub fn Ledger.may_hold(self, drive: DriveId, recording: RecordingId) -> Bool {
+  @states(drive, recording) is some(states) and states.standing.any((_, state) => state.may_hold)
+}
+
+// Whether the drive had a whole copy when it was last heard from.
+pub fn Ledger.has_whole(self, drive: DriveId, recording: RecordingId) -> Bool {
+  @may_hold(drive, recording)
+    and @states(drive, recording) is some(states)
+    and states.standing.all((_, state) => state.is_whole)
+}
+
+// The drives that may hold the recording, including lost ones.
+pub fn Ledger.holders(self, recording: RecordingId) -> List<DriveId> {
+  claim every drive: DriveId { result.has(drive) == @may_hold(drive, recording) }
+
+  holdings = @holdings.get(recording) else return []
+  holdings.keys().filter(drive => @may_hold(drive, recording))
+}

@@ -1,0 +1,103 @@
+import random
+import ./facts { CopyNews, Whereabouts, Wish }
+import ./journal { Line }
+
+const story = facts.recording_id([1; 32])
+const hall: DriveId = "000000000000000a"
+
+// One drive's view, and the lines that it would pass on.
+data Writer { ledger: Ledger, lines: List<Line> = [] }
+
+fn writer() -> Writer {
+  Writer { ledger: Ledger(Project { id: "00000000000000aa", copies: 2 }) }
+}
+
+fn Writer.write(edit self, fact: Fact, at: Moment = Moment.epoch()) {
+  line = journal.line_for(Entry { at, fact, replaces: @ledger.replaced_by(fact) })
+  @ledger.hear(line.id, line.entry)
+  @lines.push(line)
+}
+
+fn Writer.hear_from(edit self, lines: [Line]) {
+  for line in lines {
+    @ledger.hear(line.id, line.entry)
+    @lines.push_unique(line)
+  }
+}
+
+fn wish(places: [Place]) -> Fact { :wish(Wish { recording: story, places }) }
+
+fn holding(state: CopyState) -> Fact { :holding(CopyNews { drive: hall, recording: story, state }) }
+
+test "a later wish replaces an earlier one, even if its clock is years behind" {
+  var drive = writer()
+  drive.write(wish(["school", "hall"]), at: Moment.from_seconds(4_000_000_000))
+  drive.write(wish(["school"]))
+  expect drive.ledger.verdict(story, "school") == :permitted
+  expect drive.ledger.verdict(story, "hall") == :forbidden
+}
+
+test "two wishes made apart both stand, until a third settles them" {
+  var first = writer(), second = writer()
+  first.write(wish(["school", "hall"]))
+  second.write(wish(["school", "archive"]))
+  first.hear_from(second.lines)
+  expect first.ledger.verdict(story, "school") == :permitted
+  expect first.ledger.verdict(story, "hall") == :disputed
+  expect first.ledger.verdict(story, "city") == :forbidden
+
+  first.write(wish([]))
+  second.hear_from(first.lines)
+  expect second.ledger.is_withdrawn(story)
+}
+
+test "a copy that a drive has both dropped and received may be there, but doesn't count" {
+  var drive = writer(), restored = writer()
+  drive.write(holding(:dropped))
+  restored.write(holding(:received))
+  drive.hear_from(restored.lines)
+  expect drive.ledger.holders(story) == [hall] and not drive.ledger.has_whole(hall, story)
+}
+
+type Few = Int where 1 <= it <= 3
+type Step = wish(Bool, Bool) | hold(CopyState) | want(Few) | lose(Bool) | title(Few) | listen
+
+fn answers(ledger: Ledger) -> Text {
+  places = ledger.wishes.get(story).map(standing => wishes.versions(standing)) else []
+  title = ledger.recordings.get(story)?.title else ""
+  state = (ledger.may_hold(hall, story), ledger.has_whole(hall, story), ledger.is_lost(hall))
+  "{places} {title} {state} {ledger.copies_wanted()} {ledger.bytes_used(hall)}"
+}
+
+test "the order in which entries are heard doesn't matter" (steps: List<(Bool, Step)>, seed: u64) {
+  var writers = [writer(), writer()]
+  for (is_first, step) in steps {
+    (mine, other) = if is_first { (0, 1) } else { (1, 0) }
+    news = copy writers[other].lines
+    edit drive = writers[mine]
+    match step {
+      :wish(at_school, at_hall) => {
+        var places = List<Place>()
+        if at_school { places.push("school") }
+        if at_hall { places.push("hall") }
+        drive.write(wish(places))
+      }
+      :hold(state) => drive.write(holding(state))
+      :want(count) => drive.write(:copies(count))
+      :lose(is_lost) => drive.write(:whereabouts(Whereabouts { drive: hall, is_lost }))
+      :title(n) =>
+        drive.write(:recording(Recording { id: story, title: "{n}", storyteller: "A", size: 5 }))
+      :listen => drive.hear_from(news)
+    }
+  }
+
+  var lines = writers[0].lines + writers[1].lines, in_order = writer(), shuffled = writer()
+  in_order.hear_from(lines)
+  var rng = random.new(seed)
+  rng.shuffle(edit lines)
+  shuffled.hear_from(lines)
+  expect answers(shuffled.ledger) == answers(in_order.ledger)
+
+  is_counted = in_order.ledger.may_hold(hall, story) and in_order.ledger.recordings.has(story)
+  expect in_order.ledger.bytes_used(hall) == if is_counted { 5 } else { 0 }
+}
