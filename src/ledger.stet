@@ -81,6 +81,11 @@ pub fn Ledger.drive(self, id: DriveId) -> DriveInfo? {
   (try @drives.get(id)).standing.values().min_by(info => info.space)
 }
 
+// In order of their names.
+pub fn Ledger.all_drives(self) -> List<DriveInfo> {
+  @drives.keys().filter_map(id => @drive(id)).sorted_by(drive => (drive.name[..], Str(drive.id)))
+}
+
 pub fn Ledger.is_lost(self, drive: DriveId) -> Bool {
   @lost.get(drive) is some(news) and news.standing.any((_, is_lost) => is_lost)
 }

@@ -1,0 +1,110 @@
+// The drives that are connected, and all that they know between them.
+import io
+import ./facts { DriveId, DriveInfo, EntryId, Fact, Label }
+import ./journal { Contents, Line }
+import ./journal_file { JournalFile }
+import ./ledger { Ledger }
+import ./refusal { because }
+
+// `present` has the drives in the order that they were named.
+pub data View { ledger: Ledger, present: List<DriveInfo> }
+
+pub unique type Meeting { pub readonly view: View, journals: List<JournalFile> }
+
+// Reads the drives, and changes nothing on them.
+pub fn look(paths: [Path]) -> View {
+  refuse_repeats(paths)
+  contents = paths.map(path => journal_file.read(io.Folder.open_to_read(path)))
+  merge(contents, Clock.now()).0
+}
+
+// Locks the drives, and gives each one's journal all that the others have.
+pub fn open(paths: [Path]) -> Meeting {
+  refuse_repeats(paths)
+  var journals = List<JournalFile>(), contents = List<Contents>()
+  for path in paths {
+    (file, found) = journal_file.open(io.Folder.open_to_edit(path))
+    journals.push(take file)
+    contents.push(found)
+  }
+
+  (view, lines) = merge(contents, Clock.now())
+  for index, own in contents {
+    known = Set.of(own.lines.map(line => line.id))
+    for line in lines {
+      if not known.has(line.id) { journals[index].add(line) }
+    }
+  }
+
+  var meeting = Meeting { view, journals }
+  meeting.save()
+  meeting
+}
+
+fn refuse_repeats(paths: [Path]) {
+  for index, path in paths {
+    if paths[..index].any(earlier => io.is_same_file(earlier, path)) {
+      fail because("{path.display()} is named twice")
+    }
+  }
+}
+
+// Returns what the journals say, and each of their lines once. Every line comes after all those
+// that its writer knew of, as it does in each journal. So a drive that's pulled out halfway through
+// a merge can't have heard that a holder dropped a copy, without hearing who it gave copies to.
+fn merge(journals: [Contents], now: Moment) -> (View, List<Line>) {
+  require not journals.is_empty()
+
+  labels = journals.map(contents => contents.label)
+  refuse_strangers(labels)
+
+  var ledger = Ledger(labels[0].project), lines = List<Line>(), heard = Set<EntryId>()
+  for contents in journals {
+    for line in contents.lines {
+      if heard.add(line.id) {
+        ledger.hear(line.id, line.entry)
+        lines.push(line)
+      }
+    }
+  }
+
+  // A new drive is only in its own label.
+  for label in labels {
+    if not ledger.drives.has(label.drive.id) {
+      lines.push(write(edit ledger, :drive(label.drive), now))
+    }
+  }
+
+  present = labels.map(label => ledger.drive(label.drive.id) else panic("it was just introduced"))
+  (View { ledger, present }, lines)
+}
+
+fn refuse_strangers(labels: [Label]) {
+  for index, label in labels {
+    if label.project.id != labels[0].project.id {
+      fail because("{label.drive.name} and {labels[0].drive.name} belong to different projects")
+    }
+
+    if labels[..index].any(earlier => earlier.drive.id == label.drive.id) {
+      fail because("two of these folders are copies of the drive {label.drive.name}")
+    }
+  }
+}
+
+fn write(edit ledger: Ledger, fact: Fact, now: Moment) -> Line {
+  line = journal.line_for(facts.Entry { at: now, fact, replaces: ledger.replaced_by(fact) })
+  ledger.hear(line.id, line.entry)
+  line
+}
+
+// Adds a fact to every journal here. It isn't durable until `save`.
+pub fn Meeting.record(edit self, fact: Fact) {
+  line = write(edit @view.ledger, fact, Clock.now())
+  for edit file in @journals { file.add(line) }
+}
+
+pub fn Meeting.save(edit self) {
+  for edit file in @journals { file.save() }
+}
+
+pub fn View.is_present(self, drive: DriveId) -> Bool { @present.any(info => info.id == drive) }
