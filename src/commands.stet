@@ -1,7 +1,10 @@
 // What each command does, once its arguments have been read. Each returns the text to print.
 import codec
-import unicode
-import ./facts { CopyCount, DriveId, DriveInfo, Label, Name, Place, Project, ProjectId }
+import io
+import ./custody
+import ./lookup
+import ./shelf { Mismatch, Shelf }
+import ./facts { CopyCount, DriveId, DriveInfo, Label, Name, Project, ProjectId, Recording, Wish }
 import ./journal_file
 import ./meeting
 import ./refusal { because }
@@ -9,11 +12,8 @@ import ./report
 
 fn random_id() -> Text { codec.hex(Random.bytes(8)) }
 
-// The same place may be typed in capitals, or with its accents as separate characters.
-fn place_named(name: Name) -> Place { Place(unicode.name_key(name)) }
-
 pub fn new_drive(name: Name, place: Name, space: Size) -> DriveInfo {
-  DriveInfo { id: DriveId(random_id()), name, place: place_named(place), space }
+  DriveInfo { id: DriveId(random_id()), name, place: lookup.place_named(place), space }
 }
 
 pub fn init(path: Path, drive: DriveInfo, copies: CopyCount) -> Text {
@@ -27,8 +27,7 @@ pub fn init(path: Path, drive: DriveInfo, copies: CopyCount) -> Text {
 
 pub fn join(path: Path, drive: DriveInfo, member: Path) -> Text {
   ledger = meeting.look([member]).ledger
-  if ledger.all_drives()
-      .any(known => unicode.name_key(known.name) == unicode.name_key(drive.name)) {
+  if ledger.all_drives().any(known => lookup.is_same_name(known.name, drive.name)) {
     fail because("there's already a drive named {drive.name}. Choose another with --name")
   }
 
@@ -50,4 +49,73 @@ pub fn set_space(path: Path, space: Size) -> Text {
   here.record(:drive(drive))
   here.save()
   "{drive.name} may now hold {report.size(space)}.\n"
+}
+
+// Adding the same bytes again finishes an interrupted `add`, or puts back a copy that went bad.
+pub fn add(path: Path, source: Path, title: Name, storyteller: Name, place_names: [Name]) -> Text {
+  if io.stat(source) is some(stat) and stat.kind is not :file { fail io.error(source, :not_file) }
+  file = io.open(source)
+  (id, size) = shelf.identify(file)
+
+  var here = meeting.open([path])
+  drive = here.view.present[0]
+  places = lookup.places(here.view.ledger, place_names)
+  known = here.view.ledger.recordings.get(id)
+  is_new = known is none
+  recording = known else Recording { id, title, storyteller, size }
+  if not is_new and here.view.ledger.wished_places(id) != [places] {
+    fail because(
+      "that's {report.name(recording)}, which has other wishes. Only `allow` changes them"
+    )
+  }
+
+  if not places.has(drive.place) {
+    fail because("{drive.name} is at {drive.place}, where this recording isn't allowed")
+  }
+
+  if not here.view.ledger.fits(drive, recording) {
+    fail because("{drive.name} has no room for {report.size(size)}")
+  }
+
+  if is_new {
+    // In this order, so that an interrupted write leaves no recording without its wish.
+    here.record(:wish(Wish { recording: id, places }))
+    here.record(:recording(recording))
+  }
+
+  is_kept =
+    here.view.ledger.may_hold(drive.id, id) and custody.verify(edit here, drive.id, id) is :whole
+  if not is_kept {
+    is_admitted = custody.admit(edit here, drive.id, id, file) catch Mismatch {} {
+      fail because("{source.display()} changed while it was being read")
+    }
+
+    if not is_admitted { panic("the wishes were just found to allow this place") }
+  }
+
+  here.save()
+  "{report.name(recording)} is on {drive.name}.\n"
+}
+
+pub fn get(path: Path, word: Str, out: Path) -> Text {
+  view = meeting.look([path])
+  drive = view.present[0]
+  recording = lookup.recording(view.ledger, word)
+  name = report.name(recording)
+  if view.ledger.verdict(recording.id, drive.place) is not :permitted {
+    fail because("{name} isn't allowed at {drive.place}")
+  }
+
+  if not view.ledger.may_hold(drive.id, recording.id) {
+    fail because("{name} isn't on {drive.name}")
+  }
+
+  if io.exists(out) { fail io.error(out, :exists) }
+
+  file = Shelf(drive, io.Folder.open_to_read(path)).open(recording.id)
+  io.save_with(out, add => shelf.pour(file, recording.id, add)) catch Mismatch {} {
+    fail because("the copy of {name} on {drive.name} is damaged")
+  }
+
+  "Saved {name} as {out.display()}.\n"
 }

@@ -92,6 +92,24 @@ pub fn Ledger.is_lost(self, drive: DriveId) -> Bool {
 
 pub fn Ledger.bytes_used(self, drive: DriveId) -> Int { @used.get(drive) else 0 }
 
+// The bytes that the drive has free. It's negative if the drive holds more than it may.
+pub fn Ledger.room(self, drive: DriveInfo) -> Int { drive.space - @bytes_used(drive.id) }
+
+// A copy that's already on record, such as a damaged one, has been counted.
+pub fn Ledger.fits(self, drive: DriveInfo, recording: Recording) -> Bool {
+  @may_hold(drive.id, recording.id) or recording.size <= @room(drive)
+}
+
+// In order of their titles.
+pub fn Ledger.all_recordings(self) -> List<Recording> {
+  @recordings.values().sorted_by(recording => (recording.title[..], Str(recording.id)))
+}
+
+// Each list of places that a standing wish has. There's one, unless the wishes disagree.
+pub fn Ledger.wished_places(self, recording: RecordingId) -> List<List<Place>> {
+  if @wishes.get(recording) is some(standing) { wishes.versions(standing) } else { [] }
+}
+
 pub fn Ledger.verdict(self, recording: RecordingId, place: Place) -> Verdict {
   if @wishes.get(recording) is some(standing) { wishes.verdict(standing, place) } else { :disputed }
 }

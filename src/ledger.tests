@@ -63,7 +63,7 @@ type Few = Int where 1 <= it <= 3
 type Step = wish(Bool, Bool) | hold(CopyState) | want(Few) | lose(Bool) | title(Few) | listen
 
 fn answers(ledger: Ledger) -> Text {
-  places = ledger.wishes.get(story).map(standing => wishes.versions(standing)) else []
+  places = ledger.wished_places(story)
   title = ledger.recordings.get(story)?.title else ""
   state = (ledger.may_hold(hall, story), ledger.has_whole(hall, story), ledger.is_lost(hall))
   "{places} {title} {state} {ledger.copies_wanted()} {ledger.bytes_used(hall)}"

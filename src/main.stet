@@ -11,12 +11,15 @@ import ./report
 
 // Keeps recordings on drives that seldom meet, and only where their storytellers allow.
 type Command =
-  | init(drive: cli.File, Init)                // start a project on its first drive
-  | join(drive: cli.File, Join)                // add a drive to a project
-  | copies(drive: cli.File, count: CopyCount)  // set how many copies the project wants
-  | space(drive: cli.File, size: Space)        // set how much this drive may hold
-  | meet(drives: Drives)                       // merge the drives' journals
-  | status(drives: Drives)                     // say how things stand
+  | init(drive: cli.File, Init)                           // start a project on its first drive
+  | join(drive: cli.File, Join)                           // add a drive to a project
+  | add(drive: cli.File, file: cli.File, Add)             // put a new recording on a drive
+  | get(drive: cli.File, recording: Name, out: cli.File)  // save a recording as an ordinary file
+  | copies(drive: cli.File, count: CopyCount)             // set how many copies the project wants
+  | space(drive: cli.File, size: Space)                   // set how much this drive may hold
+  | meet(drives: Drives)                                  // merge the drives' journals
+  | status(drives: Drives)                                // say how things stand
+  | list(drives: Drives)                                  // list the recordings
 
 data Init {
   place: Name,            // where the drive is kept
@@ -32,6 +35,13 @@ data Join {
   name: Name?,     // what to call it, if not by its place
 }
 
+data Add {
+  title: Name,
+  storyteller: Name,
+  allow: Names,  // a place where it may be kept. Give one for each place
+}
+
+type Names = List<Name> where it.size > 0, "is needed at least once"
 type Drives = List<cli.File> where it.size > 0
 data Space { bytes: Size }
 
@@ -46,6 +56,10 @@ Join is cli.Cli {
   place as "--place PLACE"
   space as "--space SIZE"
   name as "--name NAME"
+}
+
+Add is cli.Cli {
+  title as "--title TITLE", storyteller as "--storyteller NAME", allow as "--allow PLACE"
 }
 
 Space is Shown {
@@ -72,10 +86,15 @@ fn run(command: Command) -> Text {
       info = commands.new_drive(options.name else options.place, options.place, options.space.bytes)
       commands.join(drive.path(), info, options.from.path())
     }
+    :add(drive, file, options) => {
+      commands.add(drive.path(), file.path(), options.title, options.storyteller, options.allow)
+    }
+    :get(drive, recording, out) => commands.get(drive.path(), recording, out.path())
     :copies(drive, count) => commands.set_copies(drive.path(), count)
     :space(drive, size) => commands.set_space(drive.path(), size.bytes)
     :meet(drives) => report.status(meeting.open(paths(drives)).view)
     :status(drives) => report.status(meeting.look(paths(drives)))
+    :list(drives) => report.catalog(meeting.look(paths(drives)).ledger)
   }
 }
 

@@ -1,15 +1,20 @@
 // The drives that are connected, and all that they know between them.
 import io
-import ./facts { DriveId, DriveInfo, EntryId, Fact, Label }
+import ./facts { CopyNews, CopyState, DriveId, DriveInfo, EntryId, Fact, Label, RecordingId }
 import ./journal { Contents, Line }
 import ./journal_file { JournalFile }
 import ./ledger { Ledger }
 import ./refusal { because }
+import ./shelf { Shelf }
 
 // `present` has the drives in the order that they were named.
 pub data View { ledger: Ledger, present: List<DriveInfo> }
 
-pub unique type Meeting { pub readonly view: View, journals: List<JournalFile> }
+pub unique type Meeting {
+  pub readonly view: View,
+  pub readonly shelves: Map<DriveId, Shelf>,
+  journals: List<JournalFile>,
+}
 
 // Reads the drives, and changes nothing on them.
 pub fn look(paths: [Path]) -> View {
@@ -22,8 +27,11 @@ pub fn look(paths: [Path]) -> View {
 pub fn open(paths: [Path]) -> Meeting {
   refuse_repeats(paths)
   var journals = List<JournalFile>(), contents = List<Contents>()
+  var shelves = Map<DriveId, Shelf>()
   for path in paths {
-    (file, found) = journal_file.open(io.Folder.open_to_edit(path))
+    folder = io.Folder.open_to_edit(path)
+    (file, found) = journal_file.open(folder)
+    shelves[found.label.drive.id] = Shelf(found.label.drive, folder)
     journals.push(take file)
     contents.push(found)
   }
@@ -36,7 +44,7 @@ pub fn open(paths: [Path]) -> Meeting {
     }
   }
 
-  var meeting = Meeting { view, journals }
+  var meeting = Meeting { view, shelves, journals }
   meeting.save()
   meeting
 }
@@ -102,6 +110,14 @@ pub fn Meeting.record(edit self, fact: Fact) {
   line = write(edit @view.ledger, fact, Clock.now())
   for edit file in @journals { file.add(line) }
 }
+
+pub fn Meeting.record_state(edit self, drive: DriveId, recording: RecordingId, state: CopyState) {
+  require @shelves.has(drive)
+
+  @record(:holding(CopyNews { drive, recording, state }))
+}
+
+pub fn Meeting.shelf(self, drive: DriveId) -> read Shelf { @shelves[drive] }
 
 pub fn Meeting.save(edit self) {
   for edit file in @journals { file.save() }

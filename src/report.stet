@@ -1,10 +1,51 @@
 // The words in which the program tells people how things stand.
 import printf
 import unicode
-import ./facts { DriveInfo }
+import ./facts { DriveId, DriveInfo, Place, Recording }
+import ./ledger { Ledger }
 import ./meeting { View }
 
 pub fn size(bytes: Int) -> Text { printf.format_size(bytes, :decimal) }
+
+fn short_id(recording: Recording) -> Text { Str(recording.id).first_bytes(12) }
+
+pub fn name(recording: Recording) -> Text { "\"{recording.title}\" ({short_id(recording)})" }
+
+// A drive is unknown only if a damaged journal has lost its entry.
+fn drive_name(ledger: Ledger, drive: DriveId) -> Text { ledger.drive(drive)?.name else Text(drive) }
+
+fn place_list(places: [Place]) -> Text {
+  if places.is_empty() { "nowhere" } else { places.map(place => Text(place)).join(", ") }
+}
+
+fn wishes_text(ledger: Ledger, recording: Recording) -> Text {
+  ledger.wished_places(recording.id).map(places => place_list(places)).join(" OR ")
+}
+
+fn holders_text(ledger: Ledger, recording: Recording) -> Text {
+  names = ledger.holders(recording.id).map(drive => {
+    drive_name(ledger, drive)
+      + if ledger.has_whole(drive, recording.id) { "" } else { " (not whole)" }
+  })
+
+  if names.is_empty() { "no drive" } else { names.sorted().join(", ") }
+}
+
+pub fn catalog(ledger: Ledger) -> Text {
+  var rows: List<List<Text>> = [["ID", "TITLE", "STORYTELLER", "SIZE", "ALLOWED AT", "KEPT ON"]]
+  for recording in ledger.all_recordings() {
+    rows.push([
+      short_id(recording),
+      recording.title,
+      recording.storyteller,
+      size(recording.size),
+      wishes_text(ledger, recording),
+      holders_text(ledger, recording),
+    ])
+  }
+
+  unicode.format_table(rows, [])
+}
 
 fn section(title: Str, rows: [List<Text>]) -> Text {
   if rows.is_empty() { return "" }

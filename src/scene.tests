@@ -1,5 +1,7 @@
 // Helpers for the tests that run the whole program on a simulated machine.
-import server/scenarios { CommandResult, run_command }
+import codec
+import sha256
+import server/scenarios { CommandResult, read_file, run_command, write_file }
 
 // Runs a command that has to succeed, and returns what it printed.
 pub fn stories(arguments: Str) -> Text {
@@ -20,4 +22,28 @@ pub fn three_drives(copies: Int = 2, space: Int = 1000) {
   _ = stories("init school --place school --space {space} --copies {copies}")
   _ = stories("join hall --from school --place hall --space {space}")
   _ = stories("join archive --from school --place archive --space {space}")
+}
+
+// In these tests, a recording's bytes are its title, padded with dots.
+pub fn sound(title: Str) -> Text { title.pad_end(100, '.') }
+
+pub fn file_of(drive: Str, title: Str) -> Text {
+  "{drive}/recordings/{codec.hex(sha256.sha256(sound(title)))}"
+}
+
+// Writes the recording to a file, and returns the arguments that add it.
+pub fn adding(drive: Str, title: Str, places: Str = "school hall archive") -> Text {
+  write_file("{title}.wav", sound(title))
+  allowed = places.words().map(place => "--allow {place}").join(" ")
+  "add {drive} {title}.wav --title {title} --storyteller Aana {allowed}"
+}
+
+pub fn tell(drive: Str, title: Str, places: Str = "school hall archive") {
+  _ = stories(adding(drive, title, places))
+}
+
+// The drives whose files have the whole recording, whatever their journals say.
+pub fn kept_on(title: Str) -> Text {
+  drives: List<Text> = ["school", "hall", "archive", "spare"]
+  drives.filter(drive => read_file(file_of(drive, title)) == sound(title)).join(" ")
 }

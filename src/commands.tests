@@ -1,0 +1,67 @@
+// Putting recordings in, and getting them out.
+import server/scenarios { read_file, write_file }
+import ./main
+import ./scene { adding, tell, file_of, kept_on, refusal_of, sound, stories, three_drives }
+
+fn on_machine(scene: fn()) { scenarios.run(main.main, autostart: false, scene) }
+
+test "a recording comes back as it went in" with scenarios {
+  on_machine(() => {
+    three_drives()
+    tell("school", "Raven", "school HALL school")
+    expect stories("list school") == """
+      ID            TITLE  STORYTELLER  SIZE   ALLOWED AT    KEPT ON
+      8735cb147f25  Raven  Aana         100 B  hall, school  school
+
+      """
+    _ = stories("get school raven by-title.wav")
+    _ = stories("get school 8735cb147f25 by-id.wav")
+    expect read_file("by-title.wav") == sound("Raven") and read_file("by-id.wav") == sound("Raven")
+    expect refusal_of("get school Raven by-id.wav") == "by-id.wav: it already exists"
+  })
+}
+
+test "a place is the same however its accents are typed" with scenarios {
+  on_machine(() => {
+    _ = stories("init school --place Utqia\u{121}vik --space 1k")
+    tell("school", "Raven", "utqiag\u{307}vik")
+  })
+}
+
+test "a recording isn't added against its wishes, or without room" with scenarios {
+  on_machine(() => {
+    three_drives(space: 199)
+    expect refusal_of(adding("school", "Raven", "hall"))
+      == "school is at school, where this recording isn't allowed"
+    expect refusal_of(adding("school", "Raven", "school hal")) == "no known drive is kept at hal"
+    expect kept_on("Raven") == "" and not stories("list school").contains("Raven")
+
+    tell("school", "Raven", "school")
+    expect refusal_of(adding("school", "Raven", "school hall")).contains("has other wishes")
+    expect refusal_of(adding("school", "Whale")) == "school has no room for 100 B"
+  })
+}
+
+test "a damaged copy isn't handed out, and adding the original mends it" with scenarios {
+  on_machine(() => {
+    three_drives(space: 100)
+    tell("school", "Raven")
+    write_file(file_of("school", "Raven"), sound("Ravel"))
+    expect refusal_of("get school Raven out.wav").ends_with("on school is damaged")
+    expect read_file("out.wav") is none
+
+    tell("school", "Raven")
+    expect kept_on("Raven") == "school"
+  })
+}
+
+test "a title that two recordings share names neither" with scenarios {
+  on_machine(() => {
+    three_drives()
+    tell("school", "Raven")
+    tell("school", "RAVEN")
+    expect refusal_of("get school Raven out.wav")
+      == "2 recordings are called Raven. Name one by its id"
+    expect refusal_of("get school Whale out.wav") == "no known recording is called Whale"
+  })
+}

@@ -1,0 +1,31 @@
+// The only code that puts a copy on a drive or takes one off. It keeps the journals in step with
+// the files, and asks the rules itself, whatever its caller has planned.
+import io
+import ./facts { CopyState, DriveId, RecordingId }
+import ./meeting { Meeting }
+import ./shelf { Condition }
+
+// Reads a copy, and records what it finds.
+pub fn verify(edit here: Meeting, drive: DriveId, recording: RecordingId) -> Condition {
+  condition = here.shelf(drive).examine(recording)
+  here.record_state(drive, recording, match condition {
+    :whole => :verified
+    :damaged => :damaged
+    :missing => :missing
+  })
+
+  condition
+}
+
+// Copies `source` to the drive. Returns false if the wishes don't permit that.
+pub fn admit(edit here: Meeting, drive: DriveId, recording: RecordingId, source: io.File) -> Bool {
+  if here.view.ledger.verdict(recording, here.shelf(drive).place) is not :permitted { return false }
+
+  // Every journal here learns of the new holder first, so that a withdrawal will wait for it even
+  // if the drives are pulled apart now.
+  here.record_state(drive, recording, :receiving)
+  here.save()
+  here.shelf(drive).receive(recording, source)
+  here.record_state(drive, recording, :received)
+  true
+}

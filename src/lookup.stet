@@ -1,0 +1,41 @@
+// Finds what a person has named on the command line.
+import unicode
+import ./facts { Name, Place, Recording }
+import ./ledger { Ledger }
+import ./refusal { because }
+
+// A shorter word is too likely to match the start of an id by accident.
+const min_id_digits = 6
+
+// The same place may be typed in capitals, or with its accents as separate characters.
+pub fn place_named(name: Name) -> Place { Place(unicode.name_key(name)) }
+
+pub fn is_same_name(a: Str, b: Str) -> Bool { unicode.name_key(a) == unicode.name_key(b) }
+
+fn starts_id(word: Str, id: Str) -> Bool { word.size >= min_id_digits and id.starts_with(word) }
+
+// Returns the places in order, each once. It refuses one that has no drive, since a misspelled
+// place would have the recording removed from the one that was meant.
+pub fn places(ledger: Ledger, names: [Name]) -> List<Place> {
+  drives = ledger.all_drives()
+  for name in names {
+    if not drives.any(drive => drive.place == place_named(name)) {
+      fail because("no known drive is kept at {name}")
+    }
+  }
+
+  Set.of(names.map(name => place_named(name))).keys().sorted()
+}
+
+// `word` is a title, or the start of an id.
+pub fn recording(ledger: Ledger, word: Str) -> Recording {
+  matches = ledger.recordings.values().filter(each => {
+    starts_id(word, Str(each.id)) or is_same_name(word, each.title)
+  })
+
+  match matches {
+    [] => fail because("no known recording is called {word}")
+    [only] => only
+    else => fail because("{matches.size} recordings are called {word}. Name one by its id")
+  }
+}

@@ -1,0 +1,74 @@
+// The files of the recordings on one drive. Each is named by its id, and appears whole or not at
+// all.
+import io
+import sha256 { Sha256 }
+import ./facts { DriveId, Name, Place, Recording, RecordingId }
+
+const recordings = "recordings"
+
+// The one name under which a copy is written, so that an interrupted copy is easy to find.
+const incoming = "recordings/.incoming"
+
+pub type Shelf {
+  pub readonly drive: DriveId,
+  pub readonly name: Name,
+  pub readonly place: Place,
+  folder: io.Folder,
+}
+
+// The bytes that were read aren't the recording.
+pub data Mismatch {}
+
+pub fn Shelf.new(drive: facts.DriveInfo, take folder: io.Folder) -> Shelf {
+  Shelf { drive: drive.id, name: drive.name, place: drive.place, folder }
+}
+
+fn path_of(recording: RecordingId) -> Text { "{recordings}/{recording}" }
+
+// Passes each piece of the file to `add`, and returns the id and size of what it passed.
+fn read_through<E>(file: io.File, add: fn([u8]) fails E) -> (RecordingId, Size) {
+  var hash = Sha256.new()
+  file.read_with(piece => {
+    hash.add(piece)
+    add(piece)
+  })
+
+  (facts.recording_id(hash.digest()), Size(hash.size()))
+}
+
+pub fn identify(file: io.File) -> (RecordingId, Size) {
+  read_through(file, _ => {})
+}
+
+// Passes the file on, and then fails unless it was the recording.
+pub fn pour(file: io.File, recording: RecordingId, add: fn([u8]) fails io.Error) {
+  if read_through(file, add).0 != recording { fail Mismatch {} }
+}
+
+pub fn Shelf.open(self, recording: RecordingId) -> io.File { @folder.open(path_of(recording)) }
+
+// Removes any part of a copy that was interrupted, and makes the folder's names durable.
+pub fn Shelf.settle(self) {
+  @folder.make_folders(recordings)
+  @folder.remove(incoming, durable: false)
+  @folder.sync(recordings)
+}
+
+// A damaged file of that name is only replaced once the new one is known to be whole.
+pub fn Shelf.receive(self, recording: RecordingId, source: io.File) {
+  @settle()
+  @folder.stage_with(path_of(recording), at: incoming, add => pour(source, recording, add))
+  @folder.rename(incoming, path_of(recording))
+}
+
+pub type Condition = whole | damaged | missing
+
+// Reads all of a copy. One that can't be read is as good as damaged.
+pub fn Shelf.examine(self, recording: RecordingId) -> Condition {
+  @settle()
+  (found, _) = identify(@open(recording)) catch e {
+    return if e.reason is :missing { :missing } else { :damaged }
+  }
+
+  if found == recording { :whole } else { :damaged }
+}
