@@ -119,3 +119,14 @@ pub fn get(path: Path, word: Str, out: Path) -> Text {
 
   "Saved {name} as {out.display()}.\n"
 }
+
+// Replaces every wish that this drive knows of for the recording. With no places, it's a
+// withdrawal. Files are left for `meet`, so that a slip can still be put right.
+pub fn wish(path: Path, word: Str, place_names: [Name]) -> Text {
+  var here = meeting.open([path])
+  recording = lookup.recording(here.view.ledger, word)
+  places = lookup.places(here.view.ledger, place_names)
+  here.record(:wish(Wish { recording: recording.id, places }))
+  here.save()
+  report.new_wish(here.view.ledger, recording)
+}

@@ -1,7 +1,9 @@
-// Putting recordings in, and getting them out.
-import server/scenarios { read_file, write_file }
+// Putting recordings in, getting them out, and recording wishes.
+import server/scenarios { check_all_or_nothing, read_file, write_file }
 import ./main
-import ./scene { adding, tell, file_of, kept_on, refusal_of, sound, stories, three_drives }
+import ./scene {
+  adding, tell, file_of, kept_on, refusal_of, sound, stories, three_drives, rows, unfinished,
+}
 
 fn on_machine(scene: fn()) { scenarios.run(main.main, autostart: false, scene) }
 
@@ -63,5 +65,47 @@ test "a title that two recordings share names neither" with scenarios {
     expect refusal_of("get school Raven out.wav")
       == "2 recordings are called Raven. Name one by its id"
     expect refusal_of("get school Whale out.wav") == "no known recording is called Whale"
+  })
+}
+
+test "a withdrawn recording is listed, and can't be taken out or added again" with scenarios {
+  on_machine(() => {
+    three_drives()
+    tell("school", "Raven")
+    expect stories("withdraw school Raven") == """
+      "Raven" (8735cb147f25) is withdrawn.
+      It stays on school until `meet` removes it there.
+
+      """
+    expect unfinished("school") == [`"Raven" waiting for school`]
+    expect refusal_of("get school Raven out.wav").ends_with("isn't allowed at school")
+    expect refusal_of(adding("school", "Raven")).contains("has other wishes")
+
+    expect stories("allow school Raven school")
+      == "\"Raven\" (8735cb147f25) may be kept at school.\n"
+    expect unfinished("school").is_empty()
+  })
+}
+
+test "the same recording, added twice with different wishes, is a question to ask" with scenarios {
+  on_machine(() => {
+    three_drives()
+    tell("school", "Raven", "school")
+    tell("hall", "Raven", "school hall")
+    expect rows(stories("meet school hall"), "Wishes that disagree")
+      == [`"Raven" ask Aana: hall, school OR school`]
+
+    _ = stories("allow hall Raven hall school")
+    expect rows(stories("meet school hall"), "Wishes that disagree").is_empty()
+  })
+}
+
+test "whatever fails, a withdrawal that was reported is kept" with scenarios {
+  on_machine(() => {
+    three_drives()
+    tell("school", "Raven")
+    check_all_or_nothing("withdraw school Raven", reads: ["list school"], ignored_files: [
+      "school/journal",
+    ])
   })
 }

@@ -11,15 +11,17 @@ import ./report
 
 // Keeps recordings on drives that seldom meet, and only where their storytellers allow.
 type Command =
-  | init(drive: cli.File, Init)                           // start a project on its first drive
-  | join(drive: cli.File, Join)                           // add a drive to a project
-  | add(drive: cli.File, file: cli.File, Add)             // put a new recording on a drive
-  | get(drive: cli.File, recording: Name, out: cli.File)  // save a recording as an ordinary file
-  | copies(drive: cli.File, count: CopyCount)             // set how many copies the project wants
-  | space(drive: cli.File, size: Space)                   // set how much this drive may hold
-  | meet(drives: Drives)                                  // merge the drives' journals
-  | status(drives: Drives)                                // say how things stand
-  | list(drives: Drives)                                  // list the recordings
+  | init(drive: cli.File, Init)                             // start a project on its first drive
+  | join(drive: cli.File, Join)                             // add a drive to a project
+  | add(drive: cli.File, file: cli.File, Add)               // put a new recording on a drive
+  | get(drive: cli.File, recording: Name, out: cli.File)    // save a recording as an ordinary file
+  | allow(drive: cli.File, recording: Name, places: Names)  // say where a recording may be kept
+  | withdraw(drive: cli.File, recording: Name)              // say that it may be kept nowhere
+  | copies(drive: cli.File, count: CopyCount)               // set how many copies the project wants
+  | space(drive: cli.File, size: Space)                     // set how much this drive may hold
+  | meet(drives: Drives)                                    // merge the drives' journals
+  | status(drives: Drives)                                  // say how things stand
+  | list(drives: Drives)                                    // list the recordings
 
 data Init {
   place: Name,            // where the drive is kept
@@ -90,6 +92,8 @@ fn run(command: Command) -> Text {
       commands.add(drive.path(), file.path(), options.title, options.storyteller, options.allow)
     }
     :get(drive, recording, out) => commands.get(drive.path(), recording, out.path())
+    :allow(drive, recording, places) => commands.wish(drive.path(), recording, places)
+    :withdraw(drive, recording) => commands.wish(drive.path(), recording, [])
     :copies(drive, count) => commands.set_copies(drive.path(), count)
     :space(drive, size) => commands.set_space(drive.path(), size.bytes)
     :meet(drives) => report.status(meeting.open(paths(drives)).view)

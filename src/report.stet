@@ -4,6 +4,7 @@ import unicode
 import ./facts { DriveId, DriveInfo, Place, Recording }
 import ./ledger { Ledger }
 import ./meeting { View }
+import ./rules
 
 pub fn size(bytes: Int) -> Text { printf.format_size(bytes, :decimal) }
 
@@ -62,9 +63,41 @@ fn drive_row(view: View, drive: DriveInfo) -> List<Text> {
   ]
 }
 
+fn awaited_text(ledger: Ledger, recording: Recording) -> Text {
+  rules.awaited(ledger, recording.id).map(drive => drive_name(ledger, drive)).sorted().join(", ")
+}
+
+pub fn new_wish(ledger: Ledger, recording: Recording) -> Text {
+  wish = if ledger.is_withdrawn(recording.id) {
+    "{name(recording)} is withdrawn.\n"
+  } else {
+    "{name(recording)} may be kept at {wishes_text(ledger, recording)}.\n"
+  }
+
+  if rules.awaited(ledger, recording.id).is_empty() { return wish }
+  wish + "It stays on {awaited_text(ledger, recording)} until `meet` removes it there.\n"
+}
+
+fn withdrawal_rows(ledger: Ledger) -> List<List<Text>> {
+  rules.unfinished_withdrawals(ledger).map(recording => {
+    [name(recording), "waiting for {awaited_text(ledger, recording)}"]
+  })
+}
+
+fn dispute_rows(ledger: Ledger) -> List<List<Text>> {
+  disputed =
+    ledger.all_recordings().filter(recording => ledger.wished_places(recording.id).size > 1)
+  disputed.map(recording => [
+    name(recording),
+    "ask {recording.storyteller}: {wishes_text(ledger, recording)}",
+  ])
+}
+
 pub fn status(view: View) -> Text {
   recordings = view.ledger.recordings.size.with_noun("recording", "recordings")
   copies = view.ledger.copies_wanted().with_noun("copy", "copies")
   "{recordings}. The project wants {copies} of each.\n"
     + section("Drives", view.ledger.all_drives().map(drive => drive_row(view, drive)))
+    + section("Unfinished withdrawals", withdrawal_rows(view.ledger))
+    + section("Wishes that disagree", dispute_rows(view.ledger))
 }

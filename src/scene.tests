@@ -47,3 +47,17 @@ pub fn kept_on(title: Str) -> Text {
   drives: List<Text> = ["school", "hall", "archive", "spare"]
   drives.filter(drive => read_file(file_of(drive, title)) == sound(title)).join(" ")
 }
+
+// The rows under one heading of a report, with single spaces and without the recordings' ids.
+pub fn rows(report: Str, heading: Str) -> List<Text> {
+  (_, some(rest)) = report.cut_text("\n{heading}:\n") else return []
+  rest.cut_text("\n\n").0.lines().map(line => without_ids(line))
+}
+
+fn without_ids(line: Str) -> Text {
+  line.words().filter(word => not (word.size == 14 and word.starts_with("("))).join(" ")
+}
+
+pub fn unfinished(drives: Str) -> List<Text> {
+  rows(stories("status {drives}"), "Unfinished withdrawals")
+}
