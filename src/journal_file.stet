@@ -59,16 +59,22 @@ fn parse(folder: io.Folder, file: io.File) -> Contents {
 
 pub fn JournalFile.add(edit self, line: Line) { @unsaved.extend(line.text) }
 
-// Makes every line durable, including any that an interrupted run left unsealed.
+// Makes every line durable, including any that an interrupted run left unsealed. Its failure isn't
+// an io.Error, because a meeting carries on after those, and mustn't without its journals.
 pub fn JournalFile.save(edit self) {
   if @unsaved.is_empty() and @is_sealed { return }
 
-  @appender.add(@unsaved)
-  @appender.sync()
+  {
+    @appender.add(@unsaved)
+    @appender.sync()
 
-  // The seal needs a write of its own, since it says that all before it had reached the disk.
-  @appender.add(journal.seal)
-  @appender.sync()
+    // The seal needs a write of its own, since it says that all before it had reached the disk.
+    @appender.add(journal.seal)
+    @appender.sync()
+  } catch error {
+    fail because(error.unquoted())
+  }
+
   @unsaved.clear()
   @is_sealed = true
 }

@@ -4,6 +4,7 @@ import io
 import settings
 import system
 import ./commands
+import ./exchange
 import ./facts { CopyCount, DriveInfo, Name }
 import ./meeting
 import ./refusal { Refusal }
@@ -11,17 +12,17 @@ import ./report
 
 // Keeps recordings on drives that seldom meet, and only where their storytellers allow.
 type Command =
-  | init(drive: cli.File, Init)                             // start a project on its first drive
-  | join(drive: cli.File, Join)                             // add a drive to a project
-  | add(drive: cli.File, file: cli.File, Add)               // put a new recording on a drive
-  | get(drive: cli.File, recording: Name, out: cli.File)    // save a recording as an ordinary file
+  | init(drive: cli.File, Init)  // start a project on its first drive
+  | join(drive: cli.File, Join)  // add a drive to a project
+  | add(drive: cli.File, file: cli.File, Add)  // put a new recording on a drive
+  | get(drive: cli.File, recording: Name, out: cli.File)  // save a recording as an ordinary file
   | allow(drive: cli.File, recording: Name, places: Names)  // say where a recording may be kept
-  | withdraw(drive: cli.File, recording: Name)              // say that it may be kept nowhere
-  | copies(drive: cli.File, count: CopyCount)               // set how many copies the project wants
-  | space(drive: cli.File, size: Space)                     // set how much this drive may hold
-  | meet(drives: Drives)                                    // merge the drives' journals
-  | status(drives: Drives)                                  // say how things stand
-  | list(drives: Drives)                                    // list the recordings
+  | withdraw(drive: cli.File, recording: Name)  // say that it may be kept nowhere
+  | copies(drive: cli.File, count: CopyCount)  // set how many copies the project wants
+  | space(drive: cli.File, size: Space)  // set how much this drive may hold
+  | meet(drives: Drives)  // merge the journals, and copy and remove recordings
+  | status(drives: Drives)  // say how things stand
+  | list(drives: Drives)  // list the recordings
 
 data Init {
   place: Name,            // where the drive is kept
@@ -78,8 +79,17 @@ Space is FromText {
 
 fn paths(drives: Drives) -> List<Path> { drives.map(drive => drive.path()) }
 
-fn run(command: Command) -> Text {
-  match command {
+fn print(text: Str) { io.with_stdout(add => add(text)) }
+
+// Returns 3 if the meeting ran to its end, but with warnings.
+fn meet(drives: Drives) -> u8 {
+  outcome = exchange.run(meeting.open(paths(drives)))
+  print(report.status(outcome.view))
+  if outcome.has_trouble { 3 } else { 0 }
+}
+
+fn run(command: Command) -> u8 {
+  text = match command {
     :init(drive, options) => {
       info = commands.new_drive(options.name else options.place, options.place, options.space.bytes)
       commands.init(drive.path(), info, options.copies)
@@ -96,22 +106,23 @@ fn run(command: Command) -> Text {
     :withdraw(drive, recording) => commands.wish(drive.path(), recording, [])
     :copies(drive, count) => commands.set_copies(drive.path(), count)
     :space(drive, size) => commands.set_space(drive.path(), size.bytes)
-    :meet(drives) => report.status(meeting.open(paths(drives)).view)
+    :meet(drives) => return meet(drives)
     :status(drives) => report.status(meeting.look(paths(drives)))
     :list(drives) => report.catalog(meeting.look(paths(drives)).ledger)
   }
+
+  print(text)
+  0
 }
 
 fn main() -> u8 {
   command = cli.read<Command>("stories") catch e { return cli.report(e) }
-  (io.write_stdout(run(command))) catch failure {
+  run(command) catch failure {
     message = match failure {
       Refusal(refusal) => refusal.message
       io.Error(error) => error.unquoted()
     }
 
-    return io.report(1, "stories: {system.unquoted_line(message)}")
+    io.report(1, "stories: {system.unquoted_line(message)}")
   }
-
-  0
 }

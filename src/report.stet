@@ -4,6 +4,7 @@ import unicode
 import ./facts { DriveId, DriveInfo, Place, Recording }
 import ./ledger { Ledger }
 import ./meeting { View }
+import ./plan
 import ./rules
 
 pub fn size(bytes: Int) -> Text { printf.format_size(bytes, :decimal) }
@@ -93,6 +94,18 @@ fn dispute_rows(ledger: Ledger) -> List<List<Text>> {
   ])
 }
 
+fn shortage_rows(ledger: Ledger) -> List<List<Text>> {
+  short = plan.by_urgency(ledger).filter(recording => plan.is_short(ledger, recording.id))
+  short.map(recording => {
+    copies = plan.keepers(ledger, recording.id).size
+    [
+      name(recording),
+      "{copies} of {ledger.copies_wanted()}",
+      "allowed at {wishes_text(ledger, recording)}",
+    ]
+  })
+}
+
 pub fn status(view: View) -> Text {
   recordings = view.ledger.recordings.size.with_noun("recording", "recordings")
   copies = view.ledger.copies_wanted().with_noun("copy", "copies")
@@ -100,4 +113,5 @@ pub fn status(view: View) -> Text {
     + section("Drives", view.ledger.all_drives().map(drive => drive_row(view, drive)))
     + section("Unfinished withdrawals", withdrawal_rows(view.ledger))
     + section("Wishes that disagree", dispute_rows(view.ledger))
+    + section("Short of copies", shortage_rows(view.ledger))
 }

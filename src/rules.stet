@@ -9,6 +9,13 @@ pub fn verdict_on(ledger: Ledger, drive: DriveId, recording: RecordingId) -> Ver
   if ledger.drive(drive) is some(info) { ledger.verdict(recording, info.place) } else { :disputed }
 }
 
+// Whether a drive's copy counts toward the number that the project wants.
+pub fn counts(ledger: Ledger, drive: DriveId, recording: RecordingId) -> Bool {
+  ledger.has_whole(drive, recording)
+    and not ledger.is_lost(drive)
+    and verdict_on(ledger, drive, recording) is :permitted
+}
+
 // The drives that have yet to confirm that they've given the recording up. Marking a drive as lost
 // doesn't take it off this list, since whoever has it may still have the recording.
 pub fn awaited(ledger: Ledger, recording: RecordingId) -> List<DriveId> {

@@ -61,3 +61,12 @@ fn without_ids(line: Str) -> Text {
 pub fn unfinished(drives: Str) -> List<Text> {
   rows(stories("status {drives}"), "Unfinished withdrawals")
 }
+
+// Holds a meeting, and returns the lines that say what it did.
+pub fn meet(arguments: Str, exit_code: Int = 0) -> List<Text> {
+  outcome = run_command("meet {arguments}")
+  expect outcome == CommandResult { exit_code, stdout: outcome.stdout }
+  lines = outcome.stdout.lines()
+  summary = lines.find_where(line => line.contains("The project wants")) else panic("no summary")
+  lines[..summary].map(line => without_ids(line))
+}

@@ -1,0 +1,95 @@
+// The work of a meeting: it carries out the plan a step at a time, and says what it has done. Each
+// step is chosen from the ledger as it then stands, so a bad copy or a failure changes what
+// follows.
+import io
+import ./custody
+import ./facts { DriveId, DriveInfo, Recording, RecordingId }
+import ./meeting { Meeting }
+import ./plan
+import ./report
+import ./shelf { Condition, Mismatch }
+
+// `has_trouble` is true if a step failed, or a copy turned out to be damaged or missing.
+pub data Outcome { view: meeting.View, has_trouble: Bool }
+
+unique type Exchange {
+  here: Meeting,
+  // A drive is sent a recording only once in a meeting, so that a failing one can't keep it going.
+  sent: Set<(DriveId, RecordingId)> = Set(),
+  // The drives whose disks filled up before they'd reached their allowed space.
+  full: Set<DriveId> = Set(),
+  has_trouble: Bool = false,
+}
+
+pub fn run(take here: Meeting) -> Outcome {
+  var exchange = Exchange { here }
+  while exchange.spread() {}
+  exchange.here.save()
+  Outcome { view: exchange.here.view, has_trouble: exchange.has_trouble }
+}
+
+fn Exchange.warn(edit self, message: Str) {
+  @has_trouble = true
+  Console.print("warning: {message}")
+}
+
+// Reads a copy, and warns if it has gone bad.
+fn Exchange.check(edit self, drive: DriveInfo, recording: Recording) -> Condition {
+  was_whole = @here.view.ledger.has_whole(drive.id, recording.id)
+  condition = custody.verify(edit @here, drive.id, recording.id)
+  if condition is :damaged or (condition is :missing and was_whole) {
+    @warn("{report.name(recording)} is {condition.name} on {drive.name}")
+  }
+
+  condition
+}
+
+fn Exchange.may_send(self, drive: DriveId, recording: RecordingId) -> Bool {
+  not @full.has(drive) and not @sent.has((drive, recording))
+}
+
+// Makes one more copy of each recording that needs one and can have one. Returns whether it tried
+// any.
+fn Exchange.spread(edit self) -> Bool {
+  var has_tried = false
+  for recording in plan.by_urgency(@here.view.ledger) {
+    open = @here.view.present.filter(drive => @may_send(drive.id, recording.id))
+    target = plan.target(@here.view.ledger, open, recording) else continue
+    if @send(recording, target) { has_tried = true }
+  }
+
+  has_tried
+}
+
+// Copies the recording from the first drive here that turns out to have it whole. Returns false if
+// there was none to try.
+fn Exchange.send(edit self, recording: Recording, target: DriveInfo) -> Bool {
+  var has_tried = false
+  while @may_send(target.id, recording.id) {
+    source = plan.source(@here.view.ledger, @here.view.present, recording.id) else break
+    has_tried = true
+    @copy_from(source, recording, target) catch io.Error(error) {
+      // Only a source that reads well leaves the blame with the target.
+      if @check(source, recording) is :whole {
+        @sent.add((target.id, recording.id))
+        if error.reason is :full { @full.add(target.id) }
+        @warn("couldn't copy {report.name(recording)} to {target.name}: {error.unquoted()}")
+      }
+
+      if @here.view.ledger.may_hold(target.id, recording.id) { _ = @check(target, recording) }
+    }
+  }
+
+  has_tried
+}
+
+fn Exchange.copy_from(edit self, source: DriveInfo, recording: Recording, target: DriveInfo) {
+  file = @here.shelf(source.id).open(recording.id)
+  is_admitted = custody.admit(edit @here, target.id, recording.id, file) catch Mismatch {} {
+    fail file.error(:changed)
+  }
+
+  if not is_admitted { panic("the plan chose a place that the wishes don't permit") }
+  @sent.add((target.id, recording.id))
+  Console.print("copied {report.name(recording)} from {source.name} to {target.name}")
+}

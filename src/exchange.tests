@@ -1,0 +1,102 @@
+// What happens to the files when drives meet.
+import server/scenarios { main_host, read_file, write_file }
+import ./main
+import ./scene { file_of, kept_on, meet, rows, sound, stories, tell, three_drives }
+
+fn on_machine(scene: fn()) { scenarios.run(main.main, autostart: false, scene) }
+
+test "a recording is copied until there are enough, counting drives that are away" with scenarios {
+  on_machine(() => {
+    three_drives()
+    tell("school", "Raven")
+    expect meet("school hall") == [`copied "Raven" from school to hall`]
+    expect meet("hall archive").is_empty()
+
+    _ = stories("copies archive 3")
+    expect meet("hall archive") == [`copied "Raven" from hall to archive`]
+    expect kept_on("Raven") == "school hall archive"
+  })
+}
+
+test "a recording stays short rather than go where it isn't allowed" with scenarios {
+  on_machine(() => {
+    three_drives(copies: 3)
+    tell("school", "Raven", "school hall")
+    expect rows(stories("meet school hall archive"), "Short of copies")
+      == [`"Raven" 2 of 3 allowed at hall, school`]
+    expect kept_on("Raven") == "school hall"
+  })
+}
+
+test "a wish that arrives with the target stops the copy" with scenarios {
+  on_machine(() => {
+    three_drives(space: 100)
+    tell("school", "Raven", "school archive")
+    _ = meet("school hall")
+    _ = stories("allow hall Raven school")
+    _ = meet("hall archive")
+    expect meet("school archive").is_empty() and kept_on("Raven") == "school"
+  })
+}
+
+test "while wishes disagree, a copy goes only where both allow" with scenarios {
+  on_machine(() => {
+    three_drives(copies: 3)
+    tell("school", "Raven", "school")
+    _ = meet("school hall")
+    _ = stories("allow school Raven school hall archive")
+    _ = stories("allow hall Raven school hall")
+    expect meet("school hall archive") == [`copied "Raven" from school to hall`]
+  })
+}
+
+test "a second place is better than a second drive at the first" with scenarios {
+  on_machine(() => {
+    three_drives()
+    _ = stories("join spare --from school --name spare --place school --space 9k")
+    tell("school", "Raven")
+    expect meet("school spare hall") == [`copied "Raven" from school to hall`]
+  })
+}
+
+test "the last room goes to the recording with the fewest copies" with scenarios {
+  on_machine(() => {
+    three_drives(copies: 3)
+    _ = stories("space archive 100")
+    tell("school", "Raven")
+    _ = meet("school hall")
+    tell("school", "Whale")
+    expect meet("school archive") == [`copied "Whale" from school to archive`]
+  })
+}
+
+test "damage isn't passed on: another source is used, and mends the first" with scenarios {
+  on_machine(() => {
+    three_drives()
+    tell("school", "Raven")
+    _ = meet("school hall")
+    write_file(file_of("school", "Raven"), sound("Ravel"))
+    _ = stories("copies school 3")
+    expect meet("school archive", exit_code: 3) == [`warning: "Raven" is damaged on school`]
+    expect read_file(file_of("archive", "Raven")) is none
+    expect read_file(file_of("school", "Raven")) == sound("Ravel")
+
+    _ = scenarios.run_command("meet school hall archive")
+    expect kept_on("Raven") == "school hall archive"
+  })
+}
+
+test "a disk that's really full is reported, and the meeting goes on" with scenarios {
+  on_machine(() => {
+    three_drives(space: 1_000_000)
+    tell("school", "Raven")
+    write_file("long.wav", "x".repeat(100_000))
+    _ = stories("add school long.wav --title Long --storyteller Aana --allow school --allow hall")
+    main_host().edit_disk(disk => { disk.free_bytes = 50_000 })
+
+    done = meet("school hall archive", exit_code: 3)
+    expect done.size == 2 and done[0].starts_with(`warning: couldn't copy "Long" to hall: `)
+    expect done[1] == `copied "Raven" from school to archive`
+    expect stories("list hall").lines()[1].ends_with("hall, school           school")
+  })
+}
