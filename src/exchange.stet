@@ -21,8 +21,9 @@ unique type Exchange {
   has_trouble: Bool = false,
 }
 
-pub fn run(take here: Meeting) -> Outcome {
+pub fn run(take here: Meeting, verifies_all: Bool) -> Outcome {
   var exchange = Exchange { here }
+  for drive in copy exchange.here.view.present { exchange.survey(drive, verifies_all) }
   while exchange.spread() {}
   exchange.here.save()
   Outcome { view: exchange.here.view, has_trouble: exchange.has_trouble }
@@ -42,6 +43,32 @@ fn Exchange.check(edit self, drive: DriveInfo, recording: Recording) -> Conditio
   }
 
   condition
+}
+
+// Brings the journals into line with what's really on a drive. Reading everything can take hours,
+// so unless `verifies_all` is set, it takes the journal's word for a whole copy that has the right
+// size.
+fn Exchange.survey(edit self, drive: DriveInfo, verifies_all: Bool) {
+  var sizes = @here.shelf(drive.id).sizes(), whole = 0
+  for recording in @here.view.ledger.all_recordings() {
+    size = sizes.swap_remove(Str(recording.id))
+    if size is none and not @here.view.ledger.may_hold(drive.id, recording.id) { continue }
+
+    looks_whole = size == recording.size and @here.view.ledger.has_whole(drive.id, recording.id)
+    if (verifies_all or not looks_whole) and @check(drive, recording) is :whole { whole += 1 }
+  }
+
+  if whole > 0 {
+    Console.print("verified {whole.with_noun("copy", "copies")} on {drive.name}")
+  }
+
+  // Hidden files are left out, since desktops scatter them on any drive.
+  strangers = sizes.count((name, _) => not name.starts_with("."))
+  if strangers > 0 {
+    Console.print(
+      "left alone {strangers.with_noun("unknown file", "unknown files")} on {drive.name}"
+    )
+  }
 }
 
 fn Exchange.may_send(self, drive: DriveId, recording: RecordingId) -> Bool {

@@ -1,5 +1,5 @@
 // What happens to the files when drives meet.
-import server/scenarios { main_host, read_file, write_file }
+import server/scenarios { main_host, read_file, remove_file, write_file }
 import ./main
 import ./scene { file_of, kept_on, meet, rows, sound, stories, tell, three_drives }
 
@@ -81,7 +81,7 @@ test "damage isn't passed on: another source is used, and mends the first" with 
     expect read_file(file_of("archive", "Raven")) is none
     expect read_file(file_of("school", "Raven")) == sound("Ravel")
 
-    _ = scenarios.run_command("meet school hall archive")
+    _ = meet("school hall archive", exit_code: 3)
     expect kept_on("Raven") == "school hall archive"
   })
 }
@@ -98,5 +98,50 @@ test "a disk that's really full is reported, and the meeting goes on" with scena
     expect done.size == 2 and done[0].starts_with(`warning: couldn't copy "Long" to hall: `)
     expect done[1] == `copied "Raven" from school to archive`
     expect stories("list hall").lines()[1].ends_with("hall, school           school")
+  })
+}
+
+test "a copy that was deleted or cut short is noticed and made again" with scenarios {
+  on_machine(() => {
+    three_drives(copies: 3)
+    tell("school", "Raven")
+    _ = meet("school hall archive")
+    remove_file(file_of("school", "Raven"))
+    write_file(file_of("hall", "Raven"), "Rav")
+    expect meet("school hall archive", exit_code: 3) == [
+      `warning: "Raven" is missing on school`,
+      `warning: "Raven" is damaged on hall`,
+      `copied "Raven" from archive to hall`,
+      `copied "Raven" from hall to school`,
+    ]
+    expect meet("school hall archive").is_empty() and kept_on("Raven") == "school hall archive"
+  })
+}
+
+test "--verify finds damage that keeps a file's size" with scenarios {
+  on_machine(() => {
+    three_drives()
+    tell("school", "Raven")
+    _ = meet("school hall")
+    write_file(file_of("hall", "Raven"), sound("Ravel"))
+    expect meet("school hall").is_empty()
+    expect meet("school hall --verify", exit_code: 3) == [
+      "verified 1 copy on school",
+      `warning: "Raven" is damaged on hall`,
+      `copied "Raven" from school to hall`,
+    ]
+  })
+}
+
+test "a recording copied by hand is put on record, and other files are left alone" with scenarios {
+  on_machine(() => {
+    three_drives()
+    tell("school", "Raven")
+    write_file(file_of("hall", "Raven"), sound("Raven"))
+    write_file("hall/recordings/notes.txt", "hello")
+    write_file("hall/recordings/.incoming", "Rav")
+    expect meet("school hall") == ["verified 1 copy on hall", "left alone 1 unknown file on hall"]
+    expect read_file("hall/recordings/notes.txt") == "hello"
+    expect read_file("hall/recordings/.incoming") is none
   })
 }

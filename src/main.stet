@@ -20,7 +20,7 @@ type Command =
   | withdraw(drive: cli.File, recording: Name)  // say that it may be kept nowhere
   | copies(drive: cli.File, count: CopyCount)  // set how many copies the project wants
   | space(drive: cli.File, size: Space)  // set how much this drive may hold
-  | meet(drives: Drives)  // merge the journals, and copy and remove recordings
+  | meet(drives: Drives, Meet)  // merge the journals, and copy and remove recordings
   | status(drives: Drives)  // say how things stand
   | list(drives: Drives)  // list the recordings
 
@@ -44,6 +44,10 @@ data Add {
   allow: Names,  // a place where it may be kept. Give one for each place
 }
 
+data Meet {
+  verify: Bool,  // read every copy on these drives, to find damage
+}
+
 type Names = List<Name> where it.size > 0, "is needed at least once"
 type Drives = List<cli.File> where it.size > 0
 data Space { bytes: Size }
@@ -65,6 +69,8 @@ Add is cli.Cli {
   title as "--title TITLE", storyteller as "--storyteller NAME", allow as "--allow PLACE"
 }
 
+Meet is cli.Cli
+
 Space is Shown {
   fn text(self) -> Text { "{@bytes}" }
 }
@@ -82,8 +88,8 @@ fn paths(drives: Drives) -> List<Path> { drives.map(drive => drive.path()) }
 fn print(text: Str) { io.with_stdout(add => add(text)) }
 
 // Returns 3 if the meeting ran to its end, but with warnings.
-fn meet(drives: Drives) -> u8 {
-  outcome = exchange.run(meeting.open(paths(drives)))
+fn meet(drives: Drives, options: Meet) -> u8 {
+  outcome = exchange.run(meeting.open(paths(drives)), options.verify)
   print(report.status(outcome.view))
   if outcome.has_trouble { 3 } else { 0 }
 }
@@ -106,7 +112,7 @@ fn run(command: Command) -> u8 {
     :withdraw(drive, recording) => commands.wish(drive.path(), recording, [])
     :copies(drive, count) => commands.set_copies(drive.path(), count)
     :space(drive, size) => commands.set_space(drive.path(), size.bytes)
-    :meet(drives) => return meet(drives)
+    :meet(drives, options) => return meet(drives, options)
     :status(drives) => report.status(meeting.look(paths(drives)))
     :list(drives) => report.catalog(meeting.look(paths(drives)).ledger)
   }

@@ -54,6 +54,12 @@ pub fn Shelf.settle(self) {
   @folder.sync(recordings)
 }
 
+// The size of each file on the shelf, by its name.
+pub fn Shelf.sizes(self) -> Map<Text, Int> {
+  @settle()
+  Map.of(@folder.list(recordings), entry => (entry.name, entry.stat.size))
+}
+
 // A damaged file of that name is only replaced once the new one is known to be whole.
 pub fn Shelf.receive(self, recording: RecordingId, source: io.File) {
   @settle()
