@@ -5,10 +5,10 @@
    neither drive had heard of the other's. Both stand until someone records a new one. Meanwhile the
    recording is copied only where both allow, and removed only where both forbid, even if one of
    them is a withdrawal. Should a withdrawal win outright? It can't be undone, so here it doesn't.
-2. **The last copy is in a place that's no longer allowed.** If the storyteller still wants the
-   recording kept somewhere, that copy stays, listed as an unfinished withdrawal, until a permitted
-   drive is known to have one. That drive needn't be present: the wish outranks the risk that its
-   copy has gone bad since. A full withdrawal never waits.
+2. **A copy is in a place that's no longer allowed, but the recording is still wanted elsewhere.**
+   That copy stays, listed as an unfinished withdrawal, until one drive that may keep the recording
+   has heard the wish and verified its own copy. Removing it at once would honor the wish sooner,
+   but could destroy the recording. A full withdrawal never waits.
 3. **Titles travel.** Every journal has every title, storyteller's name and wish, for good, even at
    places that may not keep the recording. If a title is itself sensitive, use a neutral one.
 

@@ -3,6 +3,7 @@
 import io
 import ./facts { CopyState, DriveId, RecordingId }
 import ./meeting { Meeting }
+import ./rules
 import ./shelf { Condition }
 
 // Reads a copy, and records what it finds.
@@ -28,4 +29,19 @@ pub fn admit(edit here: Meeting, drive: DriveId, recording: RecordingId, source:
   here.shelf(drive).receive(recording, source)
   here.record_state(drive, recording, :received)
   true
+}
+
+// Removes a copy that the wishes forbid. Returns false if it has to stay for now.
+pub fn remove_forbidden(edit here: Meeting, drive: DriveId, recording: RecordingId) -> Bool {
+  if not rules.may_remove(here.view.ledger, drive, recording) { return false }
+  discard(edit here, drive, recording)
+  true
+}
+
+fn discard(edit here: Meeting, drive: DriveId, recording: RecordingId) {
+  // The copy stops counting before it goes, and is confirmed as gone only afterward.
+  here.record_state(drive, recording, :dropping)
+  here.save()
+  here.shelf(drive).remove(recording)
+  here.record_state(drive, recording, :dropped)
 }

@@ -7,6 +7,7 @@ import ./facts { DriveId, DriveInfo, Recording, RecordingId }
 import ./meeting { Meeting }
 import ./plan
 import ./report
+import ./rules
 import ./shelf { Condition, Mismatch }
 
 // `has_trouble` is true if a step failed, or a copy turned out to be damaged or missing.
@@ -16,6 +17,8 @@ unique type Exchange {
   here: Meeting,
   // A drive is sent a recording only once in a meeting, so that a failing one can't keep it going.
   sent: Set<(DriveId, RecordingId)> = Set(),
+  // Nor is a removal tried again once it has failed.
+  stuck: Set<(DriveId, RecordingId)> = Set(),
   // The drives whose disks filled up before they'd reached their allowed space.
   full: Set<DriveId> = Set(),
   has_trouble: Bool = false,
@@ -24,7 +27,13 @@ unique type Exchange {
 pub fn run(take here: Meeting, verifies_all: Bool) -> Outcome {
   var exchange = Exchange { here }
   for drive in copy exchange.here.view.present { exchange.survey(drive, verifies_all) }
-  while exchange.spread() {}
+
+  // A step is taken only when those before it have nothing left to do. Removals come first, apart
+  // from those of copies that may yet be needed as a source.
+  while exchange.honor_wishes(spares_sources: true)
+    or exchange.spread()
+    or exchange.honor_wishes(spares_sources: false) {}
+
   exchange.here.save()
   Outcome { view: exchange.here.view, has_trouble: exchange.has_trouble }
 }
@@ -119,4 +128,60 @@ fn Exchange.copy_from(edit self, source: DriveInfo, recording: Recording, target
   if not is_admitted { panic("the plan chose a place that the wishes don't permit") }
   @sent.add((target.id, recording.id))
   Console.print("copied {report.name(recording)} from {source.name} to {target.name}")
+}
+
+// Removes the copies here that the wishes forbid. Returns whether it changed anything.
+fn Exchange.honor_wishes(edit self, spares_sources: Bool) -> Bool {
+  var has_changed = false
+  for recording in rules.unfinished_withdrawals(@here.view.ledger) {
+    if spares_sources and plan.is_short(@here.view.ledger, recording.id) { continue }
+
+    // If a copy has gone bad, those that were to be removed may be needed to mend it.
+    if not @vouch_for(recording) {
+      has_changed = true
+      continue
+    }
+
+    for drive in copy @here.view.present {
+      if plan.is_unwanted(@here.view.ledger, drive.id, recording.id) and @remove(drive, recording) {
+        has_changed = true
+      }
+    }
+  }
+
+  has_changed
+}
+
+// Reads the copies here that can stay, which is what lets the forbidden ones go, now or at a later
+// meeting. Returns false if one had gone bad.
+fn Exchange.vouch_for(edit self, recording: Recording) -> Bool {
+  ledger = @here.view.ledger
+  is_removal_here =
+    @here.view.present.any(drive => plan.is_unwanted(ledger, drive.id, recording.id))
+  due = @here.view.present.filter(drive => {
+    rules.can_keep(ledger, drive.id, recording.id)
+      and (is_removal_here or not ledger.has_heard_wishes(drive.id, recording.id))
+  })
+
+  for drive in due {
+    if @check(drive, recording) is not :whole { return false }
+  }
+
+  true
+}
+
+fn Exchange.remove(edit self, drive: DriveInfo, recording: Recording) -> Bool {
+  if @stuck.has((drive.id, recording.id)) { return false }
+
+  is_removed = custody.remove_forbidden(edit @here, drive.id, recording.id) catch io.Error(error) {
+    @stuck.add((drive.id, recording.id))
+    @warn("couldn't remove {report.name(recording)} from {drive.name}: {error.unquoted()}")
+    return false
+  }
+
+  if is_removed {
+    Console.print("removed {report.name(recording)} from {drive.name}, as wished")
+  }
+
+  is_removed
 }

@@ -1,7 +1,7 @@
 // What happens to the files when drives meet.
 import server/scenarios { main_host, read_file, remove_file, write_file }
 import ./main
-import ./scene { file_of, kept_on, meet, rows, sound, stories, tell, three_drives }
+import ./scene { file_of, kept_on, meet, rows, sound, stories, tell, three_drives, unfinished }
 
 fn on_machine(scene: fn()) { scenarios.run(main.main, autostart: false, scene) }
 
@@ -143,5 +143,89 @@ test "a recording copied by hand is put on record, and other files are left alon
     expect meet("school hall") == ["verified 1 copy on hall", "left alone 1 unknown file on hall"]
     expect read_file("hall/recordings/notes.txt") == "hello"
     expect read_file("hall/recordings/.incoming") is none
+  })
+}
+
+test "a withdrawal is unfinished until the last holder confirms it" with scenarios {
+  on_machine(() => {
+    three_drives(copies: 3)
+    tell("school", "Raven")
+    _ = meet("school hall")
+    _ = meet("hall archive")
+    _ = stories("withdraw school Raven")
+    expect meet("school") == [`removed "Raven" from school, as wished`]
+    expect unfinished("school") == [`"Raven" waiting for hall`]
+
+    // The school only now hears that the hall passed a copy on.
+    expect meet("school hall") == [`removed "Raven" from hall, as wished`]
+    expect unfinished("school") == [`"Raven" waiting for archive`]
+
+    _ = meet("hall archive")
+    expect kept_on("Raven") == "" and unfinished("hall").is_empty()
+    expect unfinished("school") == [`"Raven" waiting for archive`]
+    _ = meet("school hall")
+    expect unfinished("school").is_empty()
+  })
+}
+
+test "a recording moves to where it's now allowed before it's removed" with scenarios {
+  on_machine(() => {
+    three_drives()
+    tell("school", "Raven")
+    _ = stories("allow school Raven archive")
+    expect meet("school hall").is_empty()
+    expect unfinished("school")
+      == [`"Raven" waiting for school, once an allowed drive has verified a copy`]
+    expect meet("school archive")
+      == [`copied "Raven" from school to archive`, `removed "Raven" from school, as wished`]
+  })
+}
+
+test "a forbidden copy goes without the keeper, once the keeper has heard" with scenarios {
+  on_machine(() => {
+    three_drives()
+    tell("school", "Raven")
+    _ = meet("school archive")
+    _ = stories("allow school Raven school")
+    _ = meet("school hall")
+    expect meet("hall archive") == [`removed "Raven" from archive, as wished`]
+  })
+}
+
+test "two drives with opposite wishes don't each give way to the other" with scenarios {
+  on_machine(() => {
+    three_drives()
+    tell("school", "Raven")
+    _ = meet("school hall")
+    _ = stories("allow school Raven hall")
+    _ = stories("allow hall Raven school")
+    expect meet("school").is_empty() and meet("hall").is_empty() and meet("school hall").is_empty()
+    expect unfinished("school") == [`"Raven" waiting for hall, school, once the wishes agree`]
+  })
+}
+
+test "a forbidden copy mends the allowed one before it goes" with scenarios {
+  on_machine(() => {
+    three_drives()
+    tell("school", "Raven")
+    _ = meet("school hall")
+    _ = stories("copies school 1")
+    _ = stories("allow school Raven hall")
+    write_file(file_of("hall", "Raven"), sound("Ravel"))
+    _ = meet("school hall", exit_code: 3)
+    expect kept_on("Raven") == "hall"
+  })
+}
+
+test "a removal that fails isn't confirmed" with scenarios {
+  on_machine(() => {
+    three_drives()
+    tell("school", "Raven")
+    _ = stories("withdraw school Raven")
+    remove_file(file_of("school", "Raven"))
+    write_file("{file_of("school", "Raven")}/inside", sound("Raven"))
+    expect meet("school", exit_code: 3)[1]
+      .starts_with(`warning: couldn't remove "Raven" from school`)
+    expect unfinished("school") == [`"Raven" waiting for school`]
   })
 }

@@ -47,8 +47,14 @@ pub table CopyState | may_hold: Bool | is_whole: Bool {
   missing           | false          | false
 }
 
-// Only the drive itself says this, and only while it's connected.
-pub data CopyNews { drive: DriveId, recording: RecordingId, state: CopyState }
+// Only the drive itself says this, and only while it's connected. `wishes` are the entries that
+// then stood for the recording's wishes, as far as the drive knew.
+pub data CopyNews {
+  drive: DriveId,
+  recording: RecordingId,
+  state: CopyState,
+  wishes: List<EntryId>,
+}
 
 pub data Whereabouts { drive: DriveId, is_lost: Bool }
 

@@ -1,7 +1,7 @@
 // All that a set of journal entries says. Where two entries on one subject both stand, each
 // question here gets the more cautious answer.
 import ./facts {
-  CopyCount, CopyState, DriveId, DriveInfo, Entry, EntryId, Fact, Place, Project, Recording,
+  CopyCount, CopyNews, DriveId, DriveInfo, Entry, EntryId, Fact, Place, Project, Recording,
   RecordingId,
 }
 import ./register { Register }
@@ -12,7 +12,7 @@ pub type Ledger {
   pub readonly drives: Map<DriveId, Register<DriveInfo>> = Map(),
   pub readonly recordings: Map<RecordingId, Recording> = Map(),
   pub readonly wishes: Map<RecordingId, Wishes> = Map(),
-  pub readonly holdings: Map<RecordingId, Map<DriveId, Register<CopyState>>> = Map(),
+  pub readonly holdings: Map<RecordingId, Map<DriveId, Register<CopyNews>>> = Map(),
   lost: Map<DriveId, Register<Bool>> = Map(),
   wanted: Register<CopyCount> = Register.new(),
   // The total size of the recordings that each drive may hold.
@@ -35,7 +35,7 @@ pub fn Ledger.hear(edit self, id: EntryId, entry: Entry) {
     :holding(news) => {
       before = @bytes_on(news.drive, news.recording)
       edit holders = @holdings.get_or_insert(news.recording, Map())
-      holders.get_or_insert(news.drive, Register.new()).hear(id, entry.replaces, news.state)
+      holders.get_or_insert(news.drive, Register.new()).hear(id, entry.replaces, news)
       change = @bytes_on(news.drive, news.recording) - before
       @used.get_or_insert(news.drive, 0) += change
     }
@@ -68,7 +68,7 @@ pub fn Ledger.replaced_by(self, fact: Fact) -> List<EntryId> {
     :whereabouts(news) => @lost.get(news.drive)?.ids() else []
     :copies(_) => @wanted.ids()
     :recording(_) => []
-    :wish(wish) => @wishes.get(wish.recording)?.ids() else []
+    :wish(wish) => @wish_ids(wish.recording)
     :holding(news) => @states(news.drive, news.recording)?.ids() else []
   }
 }
@@ -114,24 +114,35 @@ pub fn Ledger.verdict(self, recording: RecordingId, place: Place) -> Verdict {
   if @wishes.get(recording) is some(standing) { wishes.verdict(standing, place) } else { :disputed }
 }
 
+pub fn Ledger.wish_ids(self, recording: RecordingId) -> List<EntryId> {
+  @wishes.get(recording)?.ids() else []
+}
+
 pub fn Ledger.is_withdrawn(self, recording: RecordingId) -> Bool {
   @wishes.get(recording) is some(standing) and wishes.is_withdrawn(standing)
 }
 
-pub fn Ledger.states(self, drive: DriveId, recording: RecordingId) -> read Register<CopyState>? {
+pub fn Ledger.states(self, drive: DriveId, recording: RecordingId) -> read Register<CopyNews>? {
   (try @holdings.get(recording)).get(drive)
 }
 
 // Whether any of the recording's bytes may be on the drive.
 pub fn Ledger.may_hold(self, drive: DriveId, recording: RecordingId) -> Bool {
-  @states(drive, recording) is some(states) and states.standing.any((_, state) => state.may_hold)
+  @states(drive, recording) is some(states)
+    and states.standing.any((_, news) => news.state.may_hold)
 }
 
 // Whether the drive had a whole copy when it was last heard from.
 pub fn Ledger.has_whole(self, drive: DriveId, recording: RecordingId) -> Bool {
   @may_hold(drive, recording)
     and @states(drive, recording) is some(states)
-    and states.standing.all((_, state) => state.is_whole)
+    and states.standing.all((_, news) => news.state.is_whole)
+}
+
+// Whether the drive knew of every standing wish when it last spoke of its copy.
+pub fn Ledger.has_heard_wishes(self, drive: DriveId, recording: RecordingId) -> Bool {
+  states = @states(drive, recording) else return false
+  @wish_ids(recording).all(wish => states.standing.all((_, news) => news.wishes.has(wish)))
 }
 
 // The drives that may hold the recording, including lost ones.

@@ -1,5 +1,5 @@
 import random
-import ./facts { CopyNews, Whereabouts, Wish }
+import ./facts { CopyState, Whereabouts, Wish }
 import ./journal { Line }
 
 const story = facts.recording_id([1; 32])
@@ -27,7 +27,9 @@ fn Writer.hear_from(edit self, lines: [Line]) {
 
 fn wish(places: [Place]) -> Fact { :wish(Wish { recording: story, places }) }
 
-fn holding(state: CopyState) -> Fact { :holding(CopyNews { drive: hall, recording: story, state }) }
+fn holding(state: CopyState) -> Fact {
+  :holding(CopyNews { drive: hall, recording: story, state, wishes: [] })
+}
 
 test "a later wish replaces an earlier one, even if its clock is years behind" {
   var drive = writer()

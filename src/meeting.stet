@@ -114,7 +114,8 @@ pub fn Meeting.record(edit self, fact: Fact) {
 pub fn Meeting.record_state(edit self, drive: DriveId, recording: RecordingId, state: CopyState) {
   require @shelves.has(drive)
 
-  @record(:holding(CopyNews { drive, recording, state }))
+  wishes = @view.ledger.wish_ids(recording)
+  @record(:holding(CopyNews { drive, recording, state, wishes }))
 }
 
 pub fn Meeting.shelf(self, drive: DriveId) -> read Shelf { @shelves[drive] }

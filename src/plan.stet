@@ -43,3 +43,7 @@ pub fn target(ledger: Ledger, drives: [DriveInfo], recording: Recording) -> Driv
     (not ledger.may_hold(drive.id, recording.id), covered.has(drive.place), -ledger.room(drive))
   })
 }
+
+pub fn is_unwanted(ledger: Ledger, drive: DriveId, recording: RecordingId) -> Bool {
+  ledger.may_hold(drive, recording) and rules.verdict_on(ledger, drive, recording) is :forbidden
+}

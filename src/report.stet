@@ -79,9 +79,21 @@ pub fn new_wish(ledger: Ledger, recording: Recording) -> Text {
   wish + "It stays on {awaited_text(ledger, recording)} until `meet` removes it there.\n"
 }
 
+// What has to happen before the awaited drives can give the recording up, if anything.
+fn holdup(ledger: Ledger, recording: Recording) -> Str {
+  if rules.awaited(ledger, recording.id)
+      .all(drive => rules.may_remove(ledger, drive, recording.id)) {
+    ""
+  } else if ledger.wished_places(recording.id).size > 1 {
+    ", once the wishes agree"
+  } else {
+    ", once an allowed drive has verified a copy"
+  }
+}
+
 fn withdrawal_rows(ledger: Ledger) -> List<List<Text>> {
   rules.unfinished_withdrawals(ledger).map(recording => {
-    [name(recording), "waiting for {awaited_text(ledger, recording)}"]
+    [name(recording), "waiting for {awaited_text(ledger, recording)}{holdup(ledger, recording)}"]
   })
 }
 

@@ -16,6 +16,28 @@ pub fn counts(ledger: Ledger, drive: DriveId, recording: RecordingId) -> Bool {
     and verdict_on(ledger, drive, recording) is :permitted
 }
 
+// Whether a drive's copy is one that can stay, so that forbidden ones needn't.
+pub fn can_keep(ledger: Ledger, drive: DriveId, recording: RecordingId) -> Bool {
+  ledger.has_whole(drive, recording)
+    and not ledger.is_lost(drive)
+    and verdict_on(ledger, drive, recording) is not :forbidden
+}
+
+// A forbidden copy goes at once if the recording is withdrawn altogether. Otherwise the storyteller
+// still wants it kept, so another drive has to have found its own copy whole since it heard the
+// wishes. An older report won't do: two drives with opposite wishes would each rely on the other.
+pub fn may_remove(ledger: Ledger, drive: DriveId, recording: RecordingId) -> Bool {
+  claim if result { verdict_on(ledger, drive, recording) is :forbidden }
+  claim if result and not ledger.is_withdrawn(recording) {
+    any other in ledger.holders(recording) { other != drive and ledger.has_whole(other, recording) }
+  }
+
+  if verdict_on(ledger, drive, recording) is not :forbidden { return false }
+  ledger.is_withdrawn(recording) or ledger.holders(recording).any(other => {
+    can_keep(ledger, other, recording) and ledger.has_heard_wishes(other, recording)
+  })
+}
+
 // The drives that have yet to confirm that they've given the recording up. Marking a drive as lost
 // doesn't take it off this list, since whoever has it may still have the recording.
 pub fn awaited(ledger: Ledger, recording: RecordingId) -> List<DriveId> {

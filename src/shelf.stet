@@ -67,6 +67,12 @@ pub fn Shelf.receive(self, recording: RecordingId, source: io.File) {
   @folder.rename(incoming, path_of(recording))
 }
 
+// When this returns, no part of the recording is on the shelf, even after a power cut.
+pub fn Shelf.remove(self, recording: RecordingId) {
+  @folder.remove(path_of(recording), durable: false)
+  @settle()
+}
+
 pub type Condition = whole | damaged | missing
 
 // Reads all of a copy. One that can't be read is as good as damaged.
