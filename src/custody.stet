@@ -38,6 +38,25 @@ pub fn remove_forbidden(edit here: Meeting, drive: DriveId, recording: Recording
   true
 }
 
+// Removes a copy to save space. Returns false unless enough others here have just been found whole.
+pub fn drop_spare(edit here: Meeting, drive: DriveId, recording: RecordingId) -> Bool {
+  witnesses = verify_others(edit here, drive, recording)
+  if witnesses.size < here.view.ledger.copies_wanted() { return false }
+  discard(edit here, drive, recording)
+  true
+}
+
+// Reads every other copy here that counts, and returns the drives on which it was whole.
+fn verify_others(edit here: Meeting, drive: DriveId, recording: RecordingId) -> Set<DriveId> {
+  var witnesses = Set<DriveId>()
+  for other in here.shelves.keys() {
+    if other == drive or not rules.counts(here.view.ledger, other, recording) { continue }
+    if verify(edit here, other, recording) is :whole { witnesses.add(other) }
+  }
+
+  witnesses
+}
+
 fn discard(edit here: Meeting, drive: DriveId, recording: RecordingId) {
   // The copy stops counting before it goes, and is confirmed as gone only afterward.
   here.record_state(drive, recording, :dropping)

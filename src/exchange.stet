@@ -5,7 +5,7 @@ import io
 import ./custody
 import ./facts { DriveId, DriveInfo, Recording, RecordingId }
 import ./meeting { Meeting }
-import ./plan
+import ./plan { Spare }
 import ./report
 import ./rules
 import ./shelf { Condition, Mismatch }
@@ -32,6 +32,7 @@ pub fn run(take here: Meeting, verifies_all: Bool) -> Outcome {
   // from those of copies that may yet be needed as a source.
   while exchange.honor_wishes(spares_sources: true)
     or exchange.spread()
+    or exchange.make_room()
     or exchange.honor_wishes(spares_sources: false) {}
 
   exchange.here.save()
@@ -174,9 +175,8 @@ fn Exchange.remove(edit self, drive: DriveInfo, recording: Recording) -> Bool {
   if @stuck.has((drive.id, recording.id)) { return false }
 
   is_removed = custody.remove_forbidden(edit @here, drive.id, recording.id) catch io.Error(error) {
-    @stuck.add((drive.id, recording.id))
-    @warn("couldn't remove {report.name(recording)} from {drive.name}: {error.unquoted()}")
-    return false
+    @give_up_removing(drive, recording, error)
+    false
   }
 
   if is_removed {
@@ -184,4 +184,76 @@ fn Exchange.remove(edit self, drive: DriveInfo, recording: Recording) -> Bool {
   }
 
   is_removed
+}
+
+// Drops spare copies, but only from a drive that's over its space or has no room for a recording
+// that's short of copies. Returns whether it tried to drop any.
+fn Exchange.make_room(edit self) -> Bool {
+  for drive in copy @here.view.present {
+    if @make_room_on(drive) { return true }
+  }
+
+  false
+}
+
+fn Exchange.make_room_on(edit self, drive: DriveInfo) -> Bool {
+  waiting = plan.crowded_out(@here.view.ledger, @here.view.present, drive)
+    .filter(recording => @may_send(drive.id, recording.id))
+  if waiting.is_empty() and @here.view.ledger.room(drive) >= 0 { return false }
+
+  spares = plan.spares(@here.view.ledger, @here.view.present, drive.id).filter(spare => {
+    not @stuck.has((drive.id, spare.recording.id))
+      and spare.moves_to.all(target => @may_send(target.id, spare.recording.id))
+  })
+
+  var queue = SpareQueue { spares, bytes_left: spares.sum(spare => spare.recording.size) }
+  @free_up(drive, 0, edit queue)
+  for recording in waiting {
+    // Nothing is dropped for a recording that still wouldn't fit.
+    if recording.size > @here.view.ledger.room(drive) + queue.bytes_left { continue }
+
+    @free_up(drive, recording.size, edit queue)
+    if @here.view.ledger.fits(drive, recording) { _ = @send(recording, drive) }
+  }
+
+  queue.tried > 0
+}
+
+data SpareQueue { spares: List<Spare>, tried: Size = 0, bytes_left: Int }
+
+fn Exchange.free_up(edit self, drive: DriveInfo, bytes: Size, edit queue: SpareQueue) {
+  while @here.view.ledger.room(drive) < bytes and queue.tried < queue.spares.size {
+    @drop(drive, queue.spares[queue.tried])
+    queue.bytes_left -= queue.spares[queue.tried].recording.size
+    queue.tried += 1
+  }
+}
+
+fn Exchange.drop(edit self, drive: DriveInfo, spare: Spare) {
+  recording = spare.recording
+  for target in spare.moves_to { _ = @send(recording, target) }
+
+  witnesses = @here.view.present.filter(other => {
+    other.id != drive.id and @here.view.ledger.has_whole(other.id, recording.id)
+  })
+
+  is_dropped = custody.drop_spare(edit @here, drive.id, recording.id) catch io.Error(error) {
+    @give_up_removing(drive, recording, error)
+    false
+  }
+
+  for witness in witnesses {
+    if not @here.view.ledger.has_whole(witness.id, recording.id) {
+      @warn("{report.name(recording)} has gone bad on {witness.name}")
+    }
+  }
+
+  if is_dropped {
+    Console.print("dropped {report.name(recording)} from {drive.name}, to save space")
+  }
+}
+
+fn Exchange.give_up_removing(edit self, drive: DriveInfo, recording: Recording, error: io.Error) {
+  @stuck.add((drive.id, recording.id))
+  @warn("couldn't remove {report.name(recording)} from {drive.name}: {error.unquoted()}")
 }

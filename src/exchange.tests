@@ -229,3 +229,70 @@ test "a removal that fails isn't confirmed" with scenarios {
     expect unfinished("school") == [`"Raven" waiting for school`]
   })
 }
+
+// Raven is on all three drives, which is one more than is wanted, and the school is full.
+fn with_spare_raven() {
+  three_drives(copies: 3)
+  _ = stories("space school 100")
+  tell("school", "Raven")
+  _ = meet("school hall archive")
+  _ = stories("copies hall 2")
+}
+
+test "a spare copy stays until its room is needed" with scenarios {
+  on_machine(() => {
+    with_spare_raven()
+    expect meet("school hall archive").is_empty()
+
+    tell("hall", "Whale", "school hall")
+    expect meet("school hall archive")
+      == [`dropped "Raven" from school, to save space`, `copied "Whale" from hall to school`]
+  })
+}
+
+test "copies on drives that are away don't justify a drop" with scenarios {
+  on_machine(() => {
+    with_spare_raven()
+    _ = stories("space school 0")
+    expect meet("school hall").is_empty() and meet("school archive").is_empty()
+    expect meet("school hall archive") == [`dropped "Raven" from school, to save space`]
+  })
+}
+
+test "a copy isn't dropped on the word of one that has gone bad" with scenarios {
+  on_machine(() => {
+    with_spare_raven()
+    _ = stories("space school 0")
+    write_file(file_of("hall", "Raven"), sound("Ravel"))
+    expect meet("school hall archive", exit_code: 3) == [
+      `warning: "Raven" has gone bad on hall`,
+      `copied "Raven" from school to hall`,
+      `dropped "Raven" from school, to save space`,
+    ]
+    expect kept_on("Raven") == "hall archive"
+  })
+}
+
+test "a recording that may go anywhere moves aside for one that may not" with scenarios {
+  on_machine(() => {
+    three_drives()
+    _ = stories("space school 100")
+    tell("school", "Raven")
+    _ = meet("school hall")
+    tell("hall", "Whale", "school hall")
+    expect meet("school hall archive") == [
+      `copied "Raven" from school to archive`,
+      `dropped "Raven" from school, to save space`,
+      `copied "Whale" from hall to school`,
+    ]
+  })
+}
+
+test "nothing is dropped for a recording that still wouldn't fit" with scenarios {
+  on_machine(() => {
+    with_spare_raven()
+    write_file("long.wav", "x".repeat(101))
+    _ = stories("add hall long.wav --title Long --storyteller Aana --allow school --allow hall")
+    expect meet("school hall archive").is_empty()
+  })
+}

@@ -47,3 +47,44 @@ pub fn target(ledger: Ledger, drives: [DriveInfo], recording: Recording) -> Driv
 pub fn is_unwanted(ledger: Ledger, drive: DriveId, recording: RecordingId) -> Bool {
   ledger.may_hold(drive, recording) and rules.verdict_on(ledger, drive, recording) is :forbidden
 }
+
+// A copy that a drive could drop, once the recording has been copied to `moves_to`. `witnesses` are
+// the other drives that have it already.
+pub data Spare { recording: Recording, witnesses: List<DriveInfo>, moves_to: List<DriveInfo> = [] }
+
+// All that `crowded` could drop if these drives were together, best first. Copies that needn't be
+// moved come first, and then the largest, so that few are dropped.
+pub fn spares(ledger: Ledger, drives: [DriveInfo], crowded: DriveId) -> List<Spare> {
+  others = drives.filter(drive => drive.id != crowded)
+  var room = Map.of(others, drive => (drive.id, ledger.room(drive))), found = List<Spare>()
+  held = ledger.all_recordings().filter(recording => ledger.may_hold(crowded, recording.id))
+  for recording in held.sorted_by(recording => -recording.size) {
+    witnesses = others.filter(drive => rules.counts(ledger, drive.id, recording.id))
+    lacking = ledger.copies_wanted() - witnesses.size
+    if lacking <= 0 {
+      found.push(Spare { recording, witnesses })
+      continue
+    }
+
+    able = others.filter(drive => {
+      could_take(ledger, drive, recording.id) and recording.size <= room[drive.id]
+    })
+
+    if able.size < lacking or source(ledger, drives, recording.id) is none { continue }
+
+    moves_to = copy able.sorted_by(drive => -room[drive.id])[..lacking]
+    for drive in moves_to { room[drive.id] -= recording.size }
+    found.push(Spare { recording, witnesses, moves_to })
+  }
+
+  found.sorted_by(spare => spare.moves_to.size)
+}
+
+// The recordings that could be copied to `crowded` from these drives, if only it had room.
+pub fn crowded_out(ledger: Ledger, drives: [DriveInfo], crowded: DriveInfo) -> List<Recording> {
+  by_urgency(ledger).filter(recording => {
+    not ledger.fits(crowded, recording)
+      and needs(ledger, crowded, recording.id)
+      and source(ledger, drives, recording.id) is not none
+  })
+}
