@@ -23,6 +23,8 @@ test "news travels from drive to drive" with scenarios {
         hall     at hall     0 B of 1.0 kB  here
         school   at school   0 B of 1.0 kB  away
 
+      No drive needs fetching.
+
       """
   })
 }

@@ -1,6 +1,7 @@
 // The words in which the program tells people how things stand.
 import printf
 import unicode
+import ./errands { Errand, Task }
 import ./facts { DriveId, DriveInfo, Place, Recording }
 import ./ledger { Ledger }
 import ./meeting { View }
@@ -118,6 +119,19 @@ fn shortage_rows(ledger: Ledger) -> List<List<Text>> {
   })
 }
 
+fn errand_row(errand: Errand) -> List<Text> {
+  tasks = Task.all.filter(task => errand.count(task) > 0).map(task => {
+    "{task.verb} {errand.count(task).with_noun(task.one, task.many)}"
+  })
+
+  [errand.drive.name, "from {errand.drive.place}", "to {tasks.join(", ")}"]
+}
+
+fn fetch_list(view: View) -> Text {
+  rows = errands.ranked(view).map(errand => errand_row(errand))
+  if rows.is_empty() { "\nNo drive needs fetching.\n" } else { section("Fetch next", rows) }
+}
+
 pub fn status(view: View) -> Text {
   recordings = view.ledger.recordings.size.with_noun("recording", "recordings")
   copies = view.ledger.copies_wanted().with_noun("copy", "copies")
@@ -126,4 +140,5 @@ pub fn status(view: View) -> Text {
     + section("Unfinished withdrawals", withdrawal_rows(view.ledger))
     + section("Wishes that disagree", dispute_rows(view.ledger))
     + section("Short of copies", shortage_rows(view.ledger))
+    + fetch_list(view)
 }

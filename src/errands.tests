@@ -1,0 +1,77 @@
+// Which drive the report says to fetch.
+import server/scenarios
+import ./main
+import ./scene { meet, rows, stories, tell, three_drives }
+
+fn on_machine(scene: fn()) { scenarios.run(main.main, autostart: false, scene) }
+
+fn to_fetch(drives: Str) -> List<Text> { rows(stories("status {drives}"), "Fetch next") }
+
+test "only a drive that may take a recording, and has room, is worth fetching" with scenarios {
+  on_machine(() => {
+    three_drives()
+    tell("school", "Raven", "school hall")
+    expect to_fetch("school") == ["hall from hall to receive 1 recording"]
+
+    _ = stories("space hall 99")
+    _ = meet("school hall")
+    expect to_fetch("school").is_empty()
+  })
+}
+
+test "a withdrawal comes before any number of copies" with scenarios {
+  on_machine(() => {
+    three_drives()
+    tell("school", "Raven")
+    _ = meet("school hall")
+    tell("school", "Whale", "school archive")
+    tell("school", "Seal", "school archive")
+    _ = stories("withdraw school Raven")
+    expect to_fetch("school")
+      == ["hall from hall to confirm 1 withdrawal", "archive from archive to receive 2 recordings"]
+  })
+}
+
+test "a recording with one copy comes before others that are short" with scenarios {
+  on_machine(() => {
+    three_drives(copies: 3)
+    tell("school", "Raven")
+    tell("school", "Whale")
+    _ = meet("school hall")
+    tell("school", "Seal", "school hall")
+    expect to_fetch("school")
+      == ["hall from hall to receive 1 recording", "archive from archive to receive 2 recordings"]
+  })
+}
+
+test "a source is fetched when none is here" with scenarios {
+  on_machine(() => {
+    three_drives()
+    tell("school", "Raven", "school")
+    _ = meet("school hall")
+    _ = stories("allow hall Raven school hall")
+    expect to_fetch("hall") == ["school from school to supply 1 recording"]
+  })
+}
+
+test "a keeper is fetched when a removal waits for it" with scenarios {
+  on_machine(() => {
+    three_drives()
+    tell("school", "Raven")
+    _ = meet("school hall")
+    _ = stories("allow school Raven hall")
+    expect to_fetch("school") == ["hall from hall to verify 1 copy that a withdrawal waits for"]
+  })
+}
+
+test "a crowded drive sends for the drives that could vouch for a drop" with scenarios {
+  on_machine(() => {
+    three_drives()
+    tell("school", "Raven")
+    _ = meet("school hall")
+    _ = stories("space school 0")
+    expect to_fetch("school hall") == ["archive from archive to help make room on 1 drive"]
+    _ = meet("school hall archive")
+    expect to_fetch("school").is_empty()
+  })
+}
