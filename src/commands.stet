@@ -51,6 +51,16 @@ pub fn set_space(path: Path, space: Size) -> Text {
   "{drive.name} may now hold {report.size(space)}.\n"
 }
 
+pub fn mark_lost(path: Path, word: Str) -> Text {
+  var here = meeting.open([path])
+  drive = lookup.drive(here.view.ledger, word)
+  if here.view.is_present(drive.id) { fail because("{drive.name} is right here") }
+
+  here.record(:whereabouts(facts.Whereabouts { drive: drive.id, is_lost: true }))
+  here.save()
+  "The copies on {drive.name} won't count unless it turns up again.\n"
+}
+
 // Adding the same bytes again finishes an interrupted `add`, or puts back a copy that went bad.
 pub fn add(path: Path, source: Path, title: Name, storyteller: Name, place_names: [Name]) -> Text {
   if io.stat(source) is some(stat) and stat.kind is not :file { fail io.error(source, :not_file) }

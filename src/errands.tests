@@ -1,7 +1,7 @@
 // Which drive the report says to fetch.
 import server/scenarios
 import ./main
-import ./scene { meet, rows, stories, tell, three_drives }
+import ./scene { meet, refusal_of, rows, stories, tell, three_drives, unfinished }
 
 fn on_machine(scene: fn()) { scenarios.run(main.main, autostart: false, scene) }
 
@@ -73,5 +73,38 @@ test "a crowded drive sends for the drives that could vouch for a drop" with sce
     expect to_fetch("school hall") == ["archive from archive to help make room on 1 drive"]
     _ = meet("school hall archive")
     expect to_fetch("school").is_empty()
+  })
+}
+
+test "a lost drive's copies are made again, but a withdrawal still waits for it" with scenarios {
+  on_machine(() => {
+    three_drives()
+    tell("school", "Raven")
+    _ = meet("school hall")
+    expect refusal_of("lost school school") == "school is right here"
+    _ = stories("lost school hall")
+    expect to_fetch("school") == ["archive from archive to receive 1 recording"]
+    expect meet("school archive") == [`copied "Raven" from school to archive`]
+
+    _ = stories("withdraw school Raven")
+    _ = meet("school archive")
+    expect unfinished("school") == [`"Raven" waiting for hall (lost)`]
+      and to_fetch("school").is_empty()
+
+    expect meet("hall archive") == [`removed "Raven" from hall, as wished`]
+    expect not stories("status archive").contains("lost") and unfinished("archive").is_empty()
+  })
+}
+
+test "drives that joined apart under one name are told apart by their ids" with scenarios {
+  on_machine(() => {
+    three_drives()
+    _ = stories("join spare --from hall --name spare --place hall --space 1k")
+    _ = stories("join other --from archive --name spare --place archive --space 1k")
+    _ = meet("hall archive")
+    choices =
+      refusal_of("lost hall spare").trim_prefix("2 drives are called spare. Name one by its id: ")
+    _ = stories("lost hall {choices.first_bytes(16)}")
+    expect stories("status hall").count("lost") == 1
   })
 }

@@ -1,6 +1,6 @@
 // Finds what a person has named on the command line.
 import unicode
-import ./facts { Name, Place, Recording }
+import ./facts { DriveInfo, Name, Place, Recording }
 import ./ledger { Ledger }
 import ./refusal { because }
 
@@ -37,5 +37,19 @@ pub fn recording(ledger: Ledger, word: Str) -> Recording {
     [] => fail because("no known recording is called {word}")
     [only] => only
     else => fail because("{matches.size} recordings are called {word}. Name one by its id")
+  }
+}
+
+// `word` is a name, or the start of an id, since drives that joined apart may share a name.
+pub fn drive(ledger: Ledger, word: Str) -> DriveInfo {
+  matches = ledger.all_drives()
+    .filter(each => starts_id(word, Str(each.id)) or is_same_name(word, each.name))
+  match matches {
+    [] => fail because("no known drive is called {word}")
+    [only] => only
+    else => {
+      choices = matches.map(each => "{each.id} at {each.place}").join(", ")
+      fail because("{matches.size} drives are called {word}. Name one by its id: {choices}")
+    }
   }
 }

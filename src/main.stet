@@ -20,6 +20,7 @@ type Command =
   | withdraw(drive: cli.File, recording: Name)  // say that it may be kept nowhere
   | copies(drive: cli.File, count: CopyCount)  // set how many copies the project wants
   | space(drive: cli.File, size: Space)  // set how much this drive may hold
+  | lost(drive: cli.File, name: Name)  // say that another drive is lost or broken
   | meet(drives: Drives, Meet)  // merge the journals, and copy and remove recordings
   | status(drives: Drives)  // say how things stand
   | list(drives: Drives)  // list the recordings
@@ -112,6 +113,7 @@ fn run(command: Command) -> u8 {
     :withdraw(drive, recording) => commands.wish(drive.path(), recording, [])
     :copies(drive, count) => commands.set_copies(drive.path(), count)
     :space(drive, size) => commands.set_space(drive.path(), size.bytes)
+    :lost(drive, name) => commands.mark_lost(drive.path(), name)
     :meet(drives, options) => return meet(drives, options)
     :status(drives) => report.status(meeting.look(paths(drives)))
     :list(drives) => report.catalog(meeting.look(paths(drives)).ledger)

@@ -76,8 +76,13 @@ fn merge(journals: [Contents], now: Moment) -> (View, List<Line>) {
     }
   }
 
-  // A new drive is only in its own label.
   for label in labels {
+    if ledger.is_lost(label.drive.id) {
+      found = facts.Whereabouts { drive: label.drive.id, is_lost: false }
+      lines.push(write(edit ledger, :whereabouts(found), now))
+    }
+
+    // A new drive is only in its own label.
     if not ledger.drives.has(label.drive.id) {
       lines.push(write(edit ledger, :drive(label.drive), now))
     }

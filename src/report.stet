@@ -15,7 +15,10 @@ fn short_id(recording: Recording) -> Text { Str(recording.id).first_bytes(12) }
 pub fn name(recording: Recording) -> Text { "\"{recording.title}\" ({short_id(recording)})" }
 
 // A drive is unknown only if a damaged journal has lost its entry.
-fn drive_name(ledger: Ledger, drive: DriveId) -> Text { ledger.drive(drive)?.name else Text(drive) }
+fn drive_name(ledger: Ledger, drive: DriveId) -> Text {
+  known_as = ledger.drive(drive)?.name else Text(drive)
+  if ledger.is_lost(drive) { "{known_as} (lost)" } else { known_as }
+}
 
 fn place_list(places: [Place]) -> Text {
   if places.is_empty() { "nowhere" } else { places.map(place => Text(place)).join(", ") }
@@ -61,7 +64,13 @@ fn drive_row(view: View, drive: DriveInfo) -> List<Text> {
     drive.name,
     "at {drive.place}",
     "{size(view.ledger.bytes_used(drive.id))} of {size(drive.space)}",
-    if view.is_present(drive.id) { "here" } else { "away" },
+    if view.is_present(drive.id) {
+      "here"
+    } else if view.ledger.is_lost(drive.id) {
+      "lost"
+    } else {
+      "away"
+    },
   ]
 }
 
