@@ -10,6 +10,9 @@ import ./facts { Entry, EntryId, Label }
 
 pub const seal = "-- saved --\n"
 
+// Someone has chosen to carry on without the bad lines above this one. They stay where they are.
+pub const pardon = "-- damage above accepted --\n"
+
 // `text` is the whole line, so that a merge passes it on byte for byte.
 pub data Line { id: EntryId, entry: Entry, text: List<u8> }
 
@@ -18,9 +21,10 @@ pub data Contents {
   lines: List<Line>,
   size: Size,  // without any unfinished write at the end
   is_sealed: Bool,
+  damaged_line: Int? = none,  // the first bad line with no pardon. `lines` has all the good ones
 }
 
-pub type Unreadable = no_label | damaged(line_number: Int) | too_new(line_number: Int)
+pub type Unreadable = no_label | too_new(line_number: Int)
 
 fn checksum(body: [u8]) -> Text { codec.hex(sha256.sha256(body)[..16]) }
 
@@ -60,6 +64,8 @@ pub fn parse(bytes: [u8]) -> Contents {
     if checked(text) is some((id, body)) {
       entry = json.decode_saved<Entry>(body) catch _ { fail Unreadable.too_new(line_number) }
       lines.push(Line { id, entry, text })
+    } else if text == pardon.bytes {
+      flaw = none
     } else if text != seal.bytes and flaw is none {
       flaw = Flaw { line_number, offset, entries_before: lines.size }
     }
@@ -69,7 +75,9 @@ pub fn parse(bytes: [u8]) -> Contents {
 
   var size = bytes.size
   if flaw is some(first) {
-    if bytes[first.offset..].contains(seal) { fail Unreadable.damaged(first.line_number) }
+    if bytes[first.offset..].contains(seal) {
+      return Contents { label, lines, size, is_sealed: false, damaged_line: first.line_number }
+    }
 
     // Whole lines after a hole go too, since they may depend on what was in it.
     lines.truncate(first.entries_before)

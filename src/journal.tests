@@ -47,7 +47,8 @@ test "damage to any byte of a saved entry is noticed" {
   for at in start(sample_label()).size..unsealed_journal().size {
     var bytes = concat([unsealed_journal(), seal])
     bytes[at] ^= 1
-    expect parse(bytes) fails :damaged(_)
+    expect parse(bytes).damaged_line is not none
+    expect parse(concat([bytes, pardon, seal])).damaged_line is none
   }
 }
 

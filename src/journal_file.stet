@@ -7,7 +7,12 @@ import ./refusal { because }
 const file_name = "journal"
 
 // A journal that's open for adding, and closed to other runs until it's dropped.
-pub unique type JournalFile { appender: io.Appender, unsaved: List<u8> = [], is_sealed: Bool }
+pub unique type JournalFile {
+  appender: io.Appender,
+  unsaved: List<u8> = [],
+  is_sealed: Bool,
+  needs_pardon: Bool,
+}
 
 pub fn create(path: Path, label: Label) {
   folder = io.Folder.open_or_create(path)
@@ -20,18 +25,19 @@ pub fn read(folder: io.Folder) -> Contents {
   require_journal(folder)
   file = folder.open(file_name)
   file.lock(wait: 0s, shared: true) catch io.Error { reason: :busy, .. } { fail in_use(folder) }
-  parse(folder, file)
+  parse(folder, file, accepts_damage: false)
 }
 
-pub fn open(folder: io.Folder) -> (JournalFile, Contents) {
+pub fn open(folder: io.Folder, accepts_damage: Bool) -> (JournalFile, Contents) {
   require_journal(folder)
   var appender = folder.open_appender(file_name, wait: 0s) catch io.Error { reason: :busy, .. } {
     fail in_use(folder)
   }
 
-  contents = parse(folder, appender.file)
+  contents = parse(folder, appender.file, accepts_damage)
   appender.cut_to(contents.size)
-  (JournalFile { appender, is_sealed: contents.is_sealed }, contents)
+  needs_pardon = contents.damaged_line is not none
+  (JournalFile { appender, is_sealed: contents.is_sealed, needs_pardon }, contents)
 }
 
 // An empty folder is most likely where a drive would be mounted, so it mustn't get a journal.
@@ -45,16 +51,23 @@ fn in_use(folder: io.Folder) -> refusal.Refusal {
   because("{folder.name} is busy with another command")
 }
 
-fn parse(folder: io.Folder, file: io.File) -> Contents {
+// A damaged line may have been a withdrawal, so it's never skipped unless a person says so.
+fn parse(folder: io.Folder, file: io.File, accepts_damage: Bool) -> Contents {
+  name = folder.name_of(file_name)
   bytes = file.read_all()
-  journal.parse(bytes) catch problem {
-    name = folder.name_of(file_name)
+  contents = journal.parse(bytes) catch problem {
     fail because(match problem {
       :no_label => "{name} doesn't begin with a drive's label"
-      :damaged(line) => "{name} is damaged at line {line}"
       :too_new(line) => "{name} needs a newer version of this program, for line {line}"
     })
   }
+
+  if contents.damaged_line is some(line) and not accepts_damage {
+    advice = "Connect the drives that it last met, and run `meet --accept-damage` on them all"
+    fail because("{name} is damaged at line {line}. {advice}")
+  }
+
+  contents
 }
 
 pub fn JournalFile.add(edit self, line: Line) { @unsaved.extend(line.text) }
@@ -65,10 +78,12 @@ pub fn JournalFile.save(edit self) {
   if @unsaved.is_empty() and @is_sealed { return }
 
   {
+    if @needs_pardon { @appender.add("\n") }  // A damaged journal may end in the middle of a line.
     @appender.add(@unsaved)
     @appender.sync()
 
     // The seal needs a write of its own, since it says that all before it had reached the disk.
+    if @needs_pardon { @appender.add(journal.pardon) }
     @appender.add(journal.seal)
     @appender.sync()
   } catch error {
@@ -77,4 +92,5 @@ pub fn JournalFile.save(edit self) {
 
   @unsaved.clear()
   @is_sealed = true
+  @needs_pardon = false
 }

@@ -46,7 +46,8 @@ data Add {
 }
 
 data Meet {
-  verify: Bool,  // read every copy on these drives, to find damage
+  verify: Bool,         // read every copy on these drives, to find damage
+  accept_damage: Bool,  // skip damaged lines of a journal, and fill in what the other drives know
 }
 
 type Names = List<Name> where it.size > 0, "is needed at least once"
@@ -90,7 +91,7 @@ fn print(text: Str) { io.with_stdout(add => add(text)) }
 
 // Returns 3 if the meeting ran to its end, but with warnings.
 fn meet(drives: Drives, options: Meet) -> u8 {
-  outcome = exchange.run(meeting.open(paths(drives)), options.verify)
+  outcome = exchange.run(meeting.open(paths(drives), options.accept_damage), options.verify)
   print(report.status(outcome.view))
   if outcome.has_trouble { 3 } else { 0 }
 }

@@ -24,13 +24,13 @@ pub fn look(paths: [Path]) -> View {
 }
 
 // Locks the drives, and gives each one's journal all that the others have.
-pub fn open(paths: [Path]) -> Meeting {
+pub fn open(paths: [Path], accepts_damage: Bool = false) -> Meeting {
   refuse_repeats(paths)
   var journals = List<JournalFile>(), contents = List<Contents>()
   var shelves = Map<DriveId, Shelf>()
   for path in paths {
     folder = io.Folder.open_to_edit(path)
-    (file, found) = journal_file.open(folder)
+    (file, found) = journal_file.open(folder, accepts_damage)
     shelves[found.label.drive.id] = Shelf(found.label.drive, folder)
     journals.push(take file)
     contents.push(found)
