@@ -1,0 +1,82 @@
+// A kill, a power cut or a failing disk, at each file operation of a command.
+import sim
+import server/scenarios { power_loss, read_file, run_command }
+import ./main
+import ./scene { adding, file_of, kept_on, meet, stories, tell, three_drives, unfinished }
+
+fn on_machine(scene: fn()) { scenarios.run(main.main, autostart: false, scene) }
+
+fn has_bytes(drive: Str, title: Str) -> Bool {
+  read_file(file_of(drive, title)) is not none
+    or read_file("{drive}/recordings/.incoming") is not none
+}
+
+test "whatever fails in a copy, a withdrawal waits for the drive that got any of it"
+    with scenarios {
+  set_time_limit(120s)
+  on_machine(() => {
+    three_drives()
+    tell("school", "Raven")
+    simulate(() => _ = run_command("meet hall school"))
+    power_loss()
+    expect kept_on("Raven").starts_with("school")
+    expect read_file(file_of("hall", "Raven")) is none or kept_on("Raven") == "school hall"
+
+    _ = stories("withdraw school Raven")
+    _ = meet("school")
+    if has_bytes("hall", "Raven") { expect unfinished("school") == [`"Raven" waiting for hall`] }
+
+    _ = meet("school hall")
+    expect not has_bytes("hall", "Raven") and unfinished("school").is_empty()
+  })
+}
+
+test "whatever fails in a removal, it isn't confirmed before it has happened" with scenarios {
+  set_time_limit(120s)
+  on_machine(() => {
+    three_drives()
+    tell("school", "Raven")
+    _ = meet("school hall")
+    _ = stories("withdraw school Raven")
+    simulate(() => _ = run_command("meet school hall"))
+    power_loss()
+    for drive in ["school", "hall"] {
+      if has_bytes(drive, "Raven") { expect unfinished("school").any(row => row.contains(drive)) }
+    }
+
+    _ = meet("school hall")
+    power_loss()
+    expect kept_on("Raven") == "" and unfinished("hall").is_empty()
+  })
+}
+
+test "whatever fails while room is made, two copies are left" with scenarios {
+  set_time_limit(120s)
+  on_machine(() => {
+    three_drives()
+    tell("school", "Raven")
+    _ = meet("school hall")
+    _ = stories("space school 0")
+    simulate(() => _ = run_command("meet school hall archive"))
+    power_loss()
+    expect kept_on("Raven").words().count() >= 2
+
+    _ = meet("school hall archive")
+    expect kept_on("Raven") == "hall archive"
+  })
+}
+
+test "whatever fails in an add, it's kept if it said so, and can be run again" with scenarios {
+  set_time_limit(120s)
+  on_machine(() => {
+    three_drives()
+    command = adding("school", "Raven")
+    outcome = simulate(() => run_command(command))
+    power_loss()
+    if outcome.exit_code == 0 { expect kept_on("Raven") == "school" }
+    if has_bytes("school", "Raven") { expect stories("list school").contains("Raven") }
+
+    _ = stories(command)
+    expect meet("school hall") == [`copied "Raven" from school to hall`]
+  })
+}
