@@ -4,10 +4,16 @@ import io
 import ./facts { CopyState, DriveId, RecordingId }
 import ./meeting { Meeting }
 import ./rules
-import ./shelf { Condition }
+import ./shelf { Condition, Shelf }
 
 // Reads a copy, and records what it finds.
 pub fn verify(edit here: Meeting, drive: DriveId, recording: RecordingId) -> Condition {
+  claim if succeeds {
+    any Shelf.examine(read, id) returned found {
+      read.drive == drive and id == recording and found == result
+    }
+  }
+
   condition = here.shelf(drive).examine(recording)
   here.record_state(drive, recording, match condition {
     :whole => :verified
@@ -20,6 +26,22 @@ pub fn verify(edit here: Meeting, drive: DriveId, recording: RecordingId) -> Con
 
 // Copies `source` to the drive. Returns false if the wishes don't permit that.
 pub fn admit(edit here: Meeting, drive: DriveId, recording: RecordingId, source: io.File) -> Bool {
+  // There's a wish for the recording, and every wish that stands names the place that it goes to.
+  claim before Shelf.receive(target, id, _) {
+    (old here.view.ledger).wishes.get(id) is some(known)
+      and known.standing.size > 0
+      and every _, places in known.standing { places.has(target.place) }
+  }
+
+  // The drive is saved as a holder before it gets a byte.
+  claim before Meeting.save(_) {
+    Meeting.record_state(_, drive, recording, :receiving) returned _
+  }
+
+  claim before Shelf.receive(target, id, _) {
+    target.drive == drive and id == recording and Meeting.save returned _
+  }
+
   if here.view.ledger.verdict(recording, here.shelf(drive).place) is not :permitted { return false }
 
   // Every journal here learns of the new holder first, so that a withdrawal will wait for it even
@@ -33,6 +55,8 @@ pub fn admit(edit here: Meeting, drive: DriveId, recording: RecordingId, source:
 
 // Removes a copy that the wishes forbid. Returns false if it has to stay for now.
 pub fn remove_forbidden(edit here: Meeting, drive: DriveId, recording: RecordingId) -> Bool {
+  claim before discard(_, from, id) { rules.may_remove(old here.view.ledger, from, id) }
+
   if not rules.may_remove(here.view.ledger, drive, recording) { return false }
   discard(edit here, drive, recording)
   true
@@ -40,14 +64,26 @@ pub fn remove_forbidden(edit here: Meeting, drive: DriveId, recording: Recording
 
 // Removes a copy to save space. Returns false unless enough others here have just been found whole.
 pub fn drop_spare(edit here: Meeting, drive: DriveId, recording: RecordingId) -> Bool {
+  claim before discard(_, from, id) {
+    last verify_others(_, from, id) returned found
+      and found.size >= (old here.view.ledger).copies_wanted()
+  }
+
+  wanted = here.view.ledger.copies_wanted()
   witnesses = verify_others(edit here, drive, recording)
-  if witnesses.size < here.view.ledger.copies_wanted() { return false }
+  if witnesses.size < wanted { return false }
   discard(edit here, drive, recording)
   true
 }
 
 // Reads every other copy here that counts, and returns the drives on which it was whole.
 fn verify_others(edit here: Meeting, drive: DriveId, recording: RecordingId) -> Set<DriveId> {
+  claim if succeeds {
+    every witness in result {
+      witness != drive and verify(_, witness, recording) returned :whole
+    }
+  }
+
   var witnesses = Set<DriveId>()
   for other in here.shelves.keys() {
     if other == drive or not rules.counts(here.view.ledger, other, recording) { continue }
@@ -58,6 +94,9 @@ fn verify_others(edit here: Meeting, drive: DriveId, recording: RecordingId) -> 
 }
 
 fn discard(edit here: Meeting, drive: DriveId, recording: RecordingId) {
+  claim before Shelf.remove(target, id) { target.drive == drive and id == recording }
+  claim before Meeting.record_state(_, _, _, state) { state.may_hold or Shelf.remove returned _ }
+
   // The copy stops counting before it goes, and is confirmed as gone only afterward.
   here.record_state(drive, recording, :dropping)
   here.save()

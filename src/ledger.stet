@@ -74,6 +74,8 @@ pub fn Ledger.replaced_by(self, fact: Fact) -> List<EntryId> {
 }
 
 pub fn Ledger.copies_wanted(self) -> CopyCount {
+  claim every _, count in @wanted.standing { result >= count }
+
   @wanted.standing.values().max() else @project.copies
 }
 

@@ -4,11 +4,17 @@ import io
 import settings
 import system
 import ./commands
+import ./custody
 import ./exchange
 import ./facts { CopyCount, DriveInfo, Name }
 import ./meeting
 import ./refusal { Refusal }
 import ./report
+import ./shelf
+
+// No command gets around the rules that custody keeps.
+claim never uses shelf.Shelf.receive except [custody.admit]
+claim never uses shelf.Shelf.remove except [custody.remove_forbidden, custody.drop_spare]
 
 // Keeps recordings on drives that seldom meet, and only where their storytellers allow.
 type Command =

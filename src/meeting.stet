@@ -15,6 +15,7 @@ pub unique type Meeting {
   pub readonly shelves: Map<DriveId, Shelf>,
   journals: List<JournalFile>,
 }
+  claim every id, shelf in @shelves { shelf.drive == id }
 
 // Reads the drives, and changes nothing on them.
 pub fn look(paths: [Path]) -> View {

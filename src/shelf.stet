@@ -42,6 +42,8 @@ pub fn identify(file: io.File) -> (RecordingId, Size) {
 
 // Passes the file on, and then fails unless it was the recording.
 pub fn pour(file: io.File, recording: RecordingId, add: fn([u8]) fails io.Error) {
+  claim if succeeds { last read_through returned (id, _) and id == recording }
+
   if read_through(file, add).0 != recording { fail Mismatch {} }
 }
 
@@ -62,6 +64,8 @@ pub fn Shelf.sizes(self) -> Map<Text, Int> {
 
 // A damaged file of that name is only replaced once the new one is known to be whole.
 pub fn Shelf.receive(self, recording: RecordingId, source: io.File) {
+  claim before io.Folder.rename(_, _, _, _, _) { pour(_, recording, _) returned _ }
+
   @settle()
   @folder.stage_with(path_of(recording), at: incoming, add => pour(source, recording, add))
   @folder.rename(incoming, path_of(recording))
@@ -77,6 +81,8 @@ pub type Condition = whole | damaged | missing
 
 // Reads all of a copy. One that can't be read is as good as damaged.
 pub fn Shelf.examine(self, recording: RecordingId) -> Condition {
+  claim if succeeds and result is :whole { last identify returned (id, _) and id == recording }
+
   @settle()
   (found, _) = identify(@open(recording)) catch e {
     return if e.reason is :missing { :missing } else { :damaged }
