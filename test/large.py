@@ -1,0 +1,67 @@
+#!/usr/bin/env python3
+"""A large collection and a long recording, through each command of the built program.
+
+The collection's journal is written here, which also checks the format that README.md gives.
+"""
+import hashlib
+import json
+import os
+import subprocess
+import sys
+import time
+
+RECORDINGS = int(sys.argv[1]) if len(sys.argv) > 1 else 1000
+LONG_MEGABYTES = int(sys.argv[2]) if len(sys.argv) > 2 else 100
+DRIVES = ["school", "hall", "archive"]
+
+
+def stories(*arguments):
+    started = time.monotonic()
+    done = subprocess.run([os.environ["PROGRAM"], *arguments], capture_output=True, text=True)
+    assert done.returncode == 0, (arguments, done.stderr, done.stdout[:500])
+    print(f"{time.monotonic() - started:6.2f} s  {' '.join(arguments)}")
+    return done.stdout
+
+
+def line(fact):
+    body = json.dumps({"at": "2027-01-07T00:00:00Z", "fact": fact, "replaces": []})
+    return f"{hashlib.sha256(body.encode()).hexdigest()[:32]} {body}\n"
+
+
+def counts():
+    return [len(os.listdir(f"{drive}/recordings")) for drive in DRIVES]
+
+
+stories("init", "school", "--place", "school", "--space", "1T")
+for drive in DRIVES[1:]:
+    stories("join", drive, "--from", "school", "--place", drive, "--space", "1T")
+
+os.makedirs("school/recordings", exist_ok=True)
+with open("school/journal", "a") as journal:
+    for number in range(RECORDINGS):
+        sound = f"story {number}".ljust(1000).encode()
+        name = hashlib.sha256(sound).hexdigest()
+        with open(f"school/recordings/{name}", "wb") as file:
+            file.write(sound)
+        details = {"id": name, "title": f"Story {number}", "storyteller": "Aana", "size": 1000}
+        journal.write(line({"wish": {"recording": name, "places": DRIVES}}))
+        journal.write(line({"recording": details}))
+
+stories("meet", "school", "hall")
+stories("space", "school", "0")
+assert "help make room" in stories("status", "school")
+stories("meet", *DRIVES)
+assert counts() == [0, RECORDINGS, RECORDINGS]
+assert len(stories("list", "hall").splitlines()) == RECORDINGS + 1
+
+with open("long.wav", "wb") as file:
+    for _ in range(LONG_MEGABYTES):
+        file.write(os.urandom(1_000_000))
+stories("add", "hall", "long.wav", "--title", "Long", "--storyteller", "Aana",
+        "--allow", "hall", "--allow", "archive")
+stories("meet", *DRIVES, "--verify")
+stories("get", "archive", "Long", "again.wav")
+subprocess.run(["cmp", "long.wav", "again.wav"], check=True)
+stories("withdraw", "archive", "Long")
+assert "Unfinished" not in stories("meet", *DRIVES)
+assert counts() == [0, RECORDINGS, RECORDINGS]
