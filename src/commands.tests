@@ -1,11 +1,9 @@
 // Putting recordings in, getting them out, and recording wishes.
 import server/scenarios { check_all_or_nothing, read_file, write_file }
-import ./main
 import ./scene {
-  adding, tell, file_of, kept_on, refusal_of, sound, stories, three_drives, rows, unfinished,
+  adding, file_of, kept_on, on_machine, refusal_of, rows, sound, stories, tell, three_drives,
+  unfinished,
 }
-
-fn on_machine(scene: fn()) { scenarios.run(main.main, autostart: false, scene) }
 
 test "a recording comes back as it went in" with scenarios {
   on_machine(() => {

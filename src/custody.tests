@@ -1,10 +1,9 @@
 // A kill, a power cut or a failing disk, at each file operation of a command.
 import sim
 import server/scenarios { power_loss, read_file, run_command }
-import ./main
-import ./scene { adding, file_of, kept_on, meet, stories, tell, three_drives, unfinished }
-
-fn on_machine(scene: fn()) { scenarios.run(main.main, autostart: false, scene) }
+import ./scene {
+  adding, file_of, kept_on, meet, on_machine, stories, tell, three_drives, unfinished,
+}
 
 fn has_bytes(drive: Str, title: Str) -> Bool {
   read_file(file_of(drive, title)) is not none

@@ -1,9 +1,6 @@
 // Which drive the report says to fetch.
 import server/scenarios
-import ./main
-import ./scene { meet, refusal_of, rows, stories, tell, three_drives, unfinished }
-
-fn on_machine(scene: fn()) { scenarios.run(main.main, autostart: false, scene) }
+import ./scene { meet, on_machine, refusal_of, rows, stories, tell, three_drives, unfinished }
 
 fn to_fetch(drives: Str) -> List<Text> { rows(stories("status {drives}"), "Fetch next") }
 

@@ -1,9 +1,8 @@
 // What happens to the files when drives meet.
 import server/scenarios { main_host, read_file, remove_file, write_file }
-import ./main
-import ./scene { file_of, kept_on, meet, rows, sound, stories, tell, three_drives, unfinished }
-
-fn on_machine(scene: fn()) { scenarios.run(main.main, autostart: false, scene) }
+import ./scene {
+  file_of, kept_on, meet, on_machine, rows, sound, stories, tell, three_drives, unfinished,
+}
 
 test "a recording is copied until there are enough, counting drives that are away" with scenarios {
   on_machine(() => {

@@ -2,9 +2,7 @@
 import server/scenarios {
   check_all_or_nothing, check_concurrent, read_file, run_command, write_file,
 }
-import ./scene { kept_on, refusal_of, stories, tell, three_drives }
-
-fn on_machine(scene: fn()) { scenarios.run(main, autostart: false, scene) }
+import ./scene { kept_on, on_machine, refusal_of, stories, tell, three_drives }
 
 test "news travels from drive to drive" with scenarios {
   on_machine(() => {

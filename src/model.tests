@@ -2,8 +2,7 @@
 // The model is written from the rules in NOTES.md, and calls none of the program's code.
 import random
 import server/scenarios { read_file, run_command, write_file }
-import ./main
-import ./scene { adding, file_of, rows, sound, stories, three_drives, unfinished }
+import ./scene { adding, file_of, on_machine, rows, sound, stories, three_drives, unfinished }
 
 const drives: List<Text> = ["school", "hall", "archive", "spare"]
 const titles: List<Text> = ["Raven", "Whale", "Seal"]
@@ -187,7 +186,7 @@ fn World.check_ending(edit self) {
 test "the rules hold through any history, and the work gets done" with scenarios {
   set_time_limit(300s)
   var world = World { rng: random.new(u64(each(0..100))) }
-  scenarios.run(main.main, autostart: false, () => {
+  on_machine(() => {
     three_drives(space: 200)
     _ = stories("join spare --from school --name spare --place hall --space 200")
     world.meet(drives)

@@ -2,6 +2,9 @@
 import codec
 import sha256
 import server/scenarios { CommandResult, read_file, run_command, write_file }
+import ./main
+
+pub fn on_machine(scene: fn()) { scenarios.run(main.main, autostart: false, scene) }
 
 // Runs a command that has to succeed, and returns what it printed.
 pub fn stories(arguments: Str) -> Text {
