@@ -124,17 +124,20 @@ test "whatever fails, a setting is the old one or the new one" with scenarios {
 
 table Concurrent | arguments: Str {
   copies         | "copies school 3"
+  withdraw       | "withdraw school Raven"
   meet           | "meet hall school"
   status         | "status school hall"
 }
 
 test "two commands at once act as if one ran after the other" with scenarios {
+  set_time_limit(120s)
   on_machine(() => {
     three_drives()
+    tell("school", "Raven")
     check_concurrent(
       each(Concurrent.all).arguments,
       each(Concurrent.all).arguments,
-      reads: ["status school", "status hall"],
+      reads: ["status school", "status hall", "list hall"],
       busy: ["is busy"],
     )
   })
