@@ -56,7 +56,7 @@ data Meet {
   accept_damage: Bool,  // skip damaged lines of a journal, and fill in what the other drives know
 }
 
-type Names = List<Name> where it.size > 0, "is needed at least once"
+type Names = List<Name> where it.size > 0
 type Drives = List<cli.File> where it.size > 0
 data Space { bytes: Size }
 

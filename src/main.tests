@@ -110,6 +110,10 @@ test "a wrong command line exits with 2" with scenarios {
     expect run_command("init a --place a --space -1").exit_code == 2
     expect run_command("init a --place ' ' --space 1k").exit_code == 2
     expect run_command("meet").exit_code == 2
+
+    // Leaving out the places mustn't pass for a withdrawal.
+    expect run_command("allow a Raven").exit_code == 2
+    expect run_command("add a a.wav --title Raven --storyteller Aana").exit_code == 2
   })
 }
 
