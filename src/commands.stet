@@ -120,14 +120,17 @@ pub fn get(path: Path, word: Str, out: Path) -> Text {
     fail because("{name} isn't on {drive.name}")
   }
 
-  if io.exists(out) { fail io.error(out, :exists) }
-
   file = Shelf(drive, io.Folder.open_to_read(path)).open(recording.id)
-  io.save_with(out, add => shelf.pour(file, recording.id, add)) catch Mismatch {} {
+  save_outside(file, recording, out) catch Mismatch {} {
     fail because("the copy of {name} on {drive.name} is damaged")
   }
 
   "Saved {name} as {out.display()}.\n"
+}
+
+fn save_outside(file: io.File, recording: Recording, out: Path) {
+  if io.exists(out) { fail io.error(out, :exists) }
+  io.save_with(out, add => shelf.pour(file, recording.id, add))
 }
 
 // Replaces every wish that this drive knows of for the recording. With no places, it's a

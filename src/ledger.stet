@@ -121,6 +121,11 @@ pub fn Ledger.wish_ids(self, recording: RecordingId) -> List<EntryId> {
 }
 
 pub fn Ledger.is_withdrawn(self, recording: RecordingId) -> Bool {
+  claim result
+    == (@wishes.get(recording) is some(known)
+      and known.standing.size > 0
+      and every _, places in known.standing { places.is_empty() })
+
   @wishes.get(recording) is some(standing) and wishes.is_withdrawn(standing)
 }
 

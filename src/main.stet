@@ -7,6 +7,7 @@ import ./commands
 import ./custody
 import ./exchange
 import ./facts { CopyCount, DriveInfo, Name }
+import ./journal_file
 import ./meeting
 import ./refusal { Refusal }
 import ./report
@@ -15,6 +16,19 @@ import ./shelf
 // No command gets around the rules that custody keeps.
 claim never uses shelf.Shelf.receive except [custody.admit]
 claim never uses shelf.Shelf.remove except [custody.remove_forbidden, custody.drop_spare]
+
+claim never uses files except [
+  files.read,
+  io.Folder.open_to_edit,
+  journal_file.create,
+  journal_file.read,
+  journal_file.open,
+  journal_file.JournalFile.save,
+  shelf.Shelf.settle,
+  shelf.Shelf.receive,
+  shelf.Shelf.remove,
+  commands.save_outside,
+]
 
 // Keeps recordings on drives that seldom meet, and only where their storytellers allow.
 type Command =

@@ -6,6 +6,12 @@ import ./wishes { Verdict }
 // A drive is unknown only if a damaged journal has lost its entry. Nothing is taken for granted
 // then.
 pub fn verdict_on(ledger: Ledger, drive: DriveId, recording: RecordingId) -> Verdict {
+  claim result is :disputed
+    or (ledger.drive(drive) is some(info)
+      and ledger.wishes.get(recording) is some(known)
+      and known.standing.size > 0
+      and every _, places in known.standing { places.has(info.place) == (result is :permitted) })
+
   if ledger.drive(drive) is some(info) { ledger.verdict(recording, info.place) } else { :disputed }
 }
 
