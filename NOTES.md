@@ -11,6 +11,10 @@
    but could destroy the recording. A full withdrawal never waits.
 3. **Titles travel.** Every journal has every title, storyteller's name and wish, for good, even at
    places that may not keep the recording. If a title is itself sensitive, use a neutral one.
+4. **Who confirms a withdrawal from only some places?** Here, the known holders at those places. A
+   holder elsewhere that hasn't heard yet may still pass a copy to one of them, and the withdrawal is
+   listed again as soon as that's known.
+5. **Nobody signs a wish.** Whoever can write to a drive is trusted to speak for the storytellers.
 
 ## Rules that must always hold
 1. My recording is never copied to a place that my latest known wishes forbid.
@@ -23,3 +27,31 @@
 6. What a journal has saved is never changed or lost, and drives that have met know the same things,
    whatever order they met in.
 7. Pulling a drive out, or losing power, at any moment breaks none of these.
+
+## Other rules
+- A wish names its places, so a place that joins later gets nothing until a wish names it. A wish
+  can only name a place that has a known drive, which catches misspellings.
+- A drive's place never changes, even while it's carried to a meeting. To rehouse one for good, set
+  its space to 0, hold meetings until it's empty, and set up a new drive.
+- Places, titles and drives' names are matched without regard to case, or to how accents were typed.
+- Copies are counted by drive. A copy counts if it was whole when last heard of, every standing wish
+  allows it, and its drive isn't marked as lost. A place with no copy is preferred for the next one.
+- When room is scarce, the recordings with the fewest copies go first.
+- A spare copy stays until its drive is over its space, or has no room for a recording that's short
+  of copies. A copy may be moved to another connected drive to make it spare.
+- A damaged copy stays until a whole one replaces it, or it's removed as any other copy would be.
+- If two numbers of copies were set apart, the larger stands.
+- A lost drive is never on the list to fetch, and a withdrawal waits for it indefinitely. It stops
+  being lost when it's next connected.
+- The list to fetch puts withdrawals first, then recordings that have only one copy, and then the
+  drive with the most to do. It can't know of recordings that were added to a drive while it was away.
+- Adding the same bytes again keeps the first title and storyteller, and can't change the wishes. If
+  they were added on two drives apart, the title that sorts first is kept.
+- An `add` that's interrupted may leave a recording listed with no copy. Run it again, or withdraw it.
+- The file given to `add`, and one written by `get`, are outside the store. No withdrawal reaches
+  them. `get` reads only from a drive where the recording is allowed, and won't replace a file.
+- Files in recordings/ that aren't known recordings are counted in the report and left alone.
+- A removal deletes the file, and doesn't overwrite its blocks.
+- Don't clone a drive's folder to make another drive: use `join`. Two clones can't meet, and if
+  they're used apart, one's confirmation would be taken for the other's.
+- A command doesn't wait for a drive that another is using. It says that the drive is busy.
