@@ -54,4 +54,7 @@
 - A removal deletes the file, and doesn't overwrite its blocks.
 - Don't clone a drive's folder to make another drive: use `join`. Two clones can't meet, and if
   they're used apart, one's confirmation would be taken for the other's.
+- A journal that has lost entries, but has no bad line, needs no `--accept-damage` if another journal
+  at the meeting begins with just the entries that it had, as when the two last met each other.
+- On a drive with no readable tally, any bad line counts as damage, even a write that never finished.
 - A command doesn't wait for a drive that another is using. It says that the drive is busy.

@@ -45,12 +45,21 @@ meeting that ended with warnings. It's safe to run an interrupted meeting again.
 `recordings/` has each recording as a plain file, named by its SHA-256. `journal` is text: a line for
 the drive's label, and then one for each entry, as 32 hex digits of the SHA-256 of some JSON and then
 that JSON. An entry names the entries that it replaces, so no clock decides what's latest. Lines are
-only added, apart from cutting off a write that never finished.
+only added, apart from cutting off a write that never finished. `tally` is one line that says which
+entries the journal had when it was last saved, so that damage at the journal's end isn't taken for
+such a write. Back up and restore a drive's whole folder together.
 
-A drive with a damaged journal is refused, since the bad line may have been a withdrawal. Connect the
-drives that it last met, and run `meet --accept-damage` on them all. If its first line is the damaged
-one, move the journal away, `join` the folder under a new name and mark the old name as lost. The
-next meeting puts its files back on record.
+A drive whose journal is damaged, or has lost entries, is refused, since one of them may have been a
+withdrawal. Connect the drives that it last met, and run `meet --accept-damage` on them all. What no
+other drive had heard is gone, so check `list` and record any such wish again, before the drive meets
+one that mustn't get the recording. If the journal's first line is the damaged one, move the journal
+away, `join` the folder under a new name and mark the old name as lost. The next meeting puts its
+files back on record.
+
+Two losses can't be seen from the drive itself. One is when the journal and its tally are both put
+back to an older copy. The other is when the journal loses whole lines from its end while the tally
+is missing or damaged. A drive that was last written before there were tallies has none until the
+next command that writes to it.
 
 Each command reads whole journals. With 10,000 recordings on three drives, that took under half a
 second and about 400 MB. Recordings are streamed, so their size doesn't affect memory.

@@ -1,12 +1,12 @@
 // The format of a journal: a label, and then entries, each on a line as a checksum and some JSON.
 //
-// A seal follows each batch of entries, and is written only once the batch is durable. So a bad
-// line with a seal after it is damage. One with none after it is a write that never finished, on
-// which nothing has relied.
+// Two things tell damage from a write that never finished, on which nothing has relied. A seal is
+// written only once all before it is durable, so a bad line with a seal after it is damage. Nothing
+// in a file can vouch for its own end, so a tally of the saved entries is kept in another.
 import codec
 import json
 import sha256
-import ./facts { Entry, EntryId, Label }
+import ./facts { DriveId, Entry, EntryId, Label }
 
 pub const seal = "-- saved --\n"
 
@@ -16,10 +16,14 @@ pub const pardon = "-- damage above accepted --\n"
 // `text` is the whole line, so that a merge passes it on byte for byte.
 pub data Line { id: EntryId, entry: Entry, text: List<u8> }
 
+// Stands for a set of entries. `mix` is made from their ids, and doesn't depend on their order.
+pub data Tally { entries: Size = 0, mix: u64 = 0 }
+
 pub data Contents {
   label: Label,
   lines: List<Line>,
-  size: Size,  // without any unfinished write at the end
+  saved: Tally?,  // what the journal had when it was last saved, if that's known
+  size: Size,     // without any unfinished write at the end
   is_sealed: Bool,
   damaged_line: Int? = none,  // the first bad line with no pardon. `lines` has all the good ones
 }
@@ -49,12 +53,42 @@ fn first_line(bytes: [u8]) -> [u8] {
   if bytes.find('\n') is some(end) { bytes[..end + 1] } else { bytes }
 }
 
+pub fn Tally.add(edit self, id: EntryId) {
+  @entries += 1
+  @mix ^= u64(Str(id).bytes[..15].parse_digits(16) else panic("an id is in hex"))
+}
+
+pub fn tally_of(lines: [Line]) -> Tally {
+  var tally = Tally {}
+  for line in lines { tally.add(line.id) }
+  tally
+}
+
+// Whether these lines begin with the entries that the tally stands for.
+pub fn covers(lines: [Line], tally: Tally) -> Bool {
+  tally.entries <= lines.size and tally_of(lines[..tally.entries]) == tally
+}
+
+// It always has the same size, so that it can be written in place.
+pub fn tally_line(drive: DriveId, tally: Tally) -> List<u8> {
+  with_checksum("{drive} {tally.entries.zero_pad(17)} {tally.mix.hex(15)}")
+}
+
+// A tally that was left by an earlier drive in the same folder is as good as none.
+fn read_tally(drive: DriveId, bytes: [u8]) -> Tally? {
+  (_, body) = try checked(first_line(bytes))
+  [owner, entries, mix] = body.words().list() else return none
+  if owner != Str(drive).bytes { return none }
+  Tally { entries: try Size.of(try entries.parse_digits(10)), mix: u64(try mix.parse_digits(16)) }
+}
+
 // Where the first bad line is, and how many entries came before it.
 data Flaw { line_number: Int, offset: Size, entries_before: Size }
 
-pub fn parse(bytes: [u8]) -> Contents {
+pub fn parse(bytes: [u8], tally_bytes: [u8]) -> Contents {
   (_, label_json) = checked(first_line(bytes)) else fail Unreadable.no_label
   label = json.decode_saved<Label>(label_json) catch _ { fail Unreadable.too_new(1) }
+  saved = read_tally(label.drive.id, tally_bytes)
 
   var lines = List<Line>(), flaw: Flaw? = none
   var offset = first_line(bytes).size, line_number = 1
@@ -75,8 +109,10 @@ pub fn parse(bytes: [u8]) -> Contents {
 
   var size = bytes.size
   if flaw is some(first) {
-    if bytes[first.offset..].contains(seal) {
-      return Contents { label, lines, size, is_sealed: false, damaged_line: first.line_number }
+    is_past_saved = saved is some(tally) and covers(lines[..first.entries_before], tally)
+    if not is_past_saved or bytes[first.offset..].contains(seal) {
+      damaged_line = first.line_number
+      return Contents { label, lines, saved, size, is_sealed: false, damaged_line }
     }
 
     // Whole lines after a hole go too, since they may depend on what was in it.
@@ -84,5 +120,5 @@ pub fn parse(bytes: [u8]) -> Contents {
     size = first.offset
   }
 
-  Contents { label, lines, size, is_sealed: bytes[..size].ends_with(seal) }
+  Contents { label, lines, saved, size, is_sealed: bytes[..size].ends_with(seal) }
 }

@@ -18,10 +18,20 @@ fn unsealed_journal() -> List<u8> {
   start(sample_label()) + sample_lines().flat_map(line => line.text)
 }
 
+// The tally's file, once the first `count` entries have been saved.
+fn tally_after(count: Size) -> List<u8> {
+  tally_line(sample_label().drive.id, tally_of(sample_lines()[..count]))
+}
+
 test "a journal reads back as it was written" {
   bytes = concat([unsealed_journal(), seal])
-  expect parse(bytes)
-    == Contents { label: sample_label(), lines: sample_lines(), size: bytes.size, is_sealed: true }
+  expect parse(bytes, tally_after(2)) == Contents {
+    label: sample_label(),
+    lines: sample_lines(),
+    saved: tally_of(sample_lines()),
+    size: bytes.size,
+    is_sealed: true,
+  }
 }
 
 test "a write that's cut short keeps its whole lines" {
@@ -30,8 +40,8 @@ test "a write that's cut short keeps its whole lines" {
   begin = start(sample_label()).size
   for size in begin..=bytes.size {
     whole = if size == bytes.size { 2 } else if size >= begin + lines[0].text.size { 1 } else { 0 }
-    contents = parse(bytes[..size])
-    expect contents.lines == lines[..whole]
+    contents = parse(bytes[..size], tally_after(0))
+    expect contents.lines == lines[..whole] and contents.damaged_line is none
     expect contents.size == begin + lines[..whole].sum(line => line.text.size)
     expect contents.is_sealed == (whole == 0)
   }
@@ -40,21 +50,59 @@ test "a write that's cut short keeps its whole lines" {
 test "lines after a hole in an unfinished write are left out" {
   var bytes = unsealed_journal()
   bytes[start(sample_label()).size + 40] = 0
-  expect parse(bytes).lines.is_empty()
+  expect parse(bytes, tally_after(0)).lines.is_empty()
 }
 
-test "damage to any byte of a saved entry is noticed" {
+test "damage to any byte of a sealed entry is noticed, even if the tally is out of date" {
   for at in start(sample_label()).size..unsealed_journal().size {
     var bytes = concat([unsealed_journal(), seal])
     bytes[at] ^= 1
-    expect parse(bytes).damaged_line is not none
-    expect parse(concat([bytes, pardon, seal])).damaged_line is none
+    expect parse(bytes, tally_after(0)).damaged_line is not none
+    expect parse(concat([bytes, pardon, seal]), tally_after(0)).damaged_line is none
   }
+}
+
+test "damage to any stretch of the saved entries is noticed, with a tally or without" {
+  whole = concat([unsealed_journal(), each("", seal)])
+  tally = if each(true, false) { tally_after(2) } else { List<u8>() }
+  length = each(1, 40, 4096)
+  for from in first_line(whole).size..unsealed_journal().size {
+    var bytes = copy whole
+    for at in from..min(from + length, bytes.size) { bytes[at] = 0 }
+    contents = parse(bytes, tally)
+    expect contents.damaged_line is not none and contents.size == bytes.size
+  }
+}
+
+test "a journal that's cut anywhere is damaged, or falls short of its tally" {
+  bytes = unsealed_journal()
+  for size in first_line(bytes).size..bytes.size {
+    contents = parse(bytes[..size], tally_after(2))
+    expect contents.size == size
+    expect contents.saved is some(saved) and not covers(contents.lines, saved)
+  }
+}
+
+test "a tally stands for the entries themselves, in any order" {
+  lines = sample_lines()
+  expect covers(lines.reversed(), tally_of(lines)) and covers(lines, tally_of(lines[..1]))
+  expect not covers(lines.reversed(), tally_of(lines[..1]))
+}
+
+test "a tally that's damaged, or another drive's, isn't believed" {
+  for at in 0..tally_after(2).size {
+    var tally = tally_after(2)
+    tally[at] ^= 1
+    expect parse(unsealed_journal(), tally).saved is none
+  }
+
+  expect parse(unsealed_journal(), tally_line("00000000000000cc", Tally {})).saved is none
+  expect tally_after(0).size == tally_after(2).size
 }
 
 test "an entry from a later version is refused, and not skipped" {
   later = with_checksum(`{"at":"2030-01-01T00:00:00Z","fact":{"season":"winter"},"replaces":[]}`)
-  expect parse(start(sample_label()) + later) fails :too_new(3)
+  expect parse(start(sample_label()) + later, []) fails :too_new(3)
 }
 
-test "other files aren't journals" (bytes: List<u8>) { expect parse(bytes) fails :no_label }
+test "other files aren't journals" (bytes: List<u8>) { expect parse(bytes, []) fails :no_label }

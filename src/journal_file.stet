@@ -1,15 +1,23 @@
-// The journal on a drive. Its file is also the drive's lock.
+// The journal on a drive, and its tally. The journal's file is also the drive's lock.
 import io
-import ./facts { Label }
-import ./journal { Contents, Line }
+import ./facts { DriveId, Label }
+import ./journal { Contents, Line, Tally }
 import ./refusal { because }
 
 const file_name = "journal"
+const tally_name = "tally"
+
+pub const damage_advice =
+  "Connect the drives that it last met, and run `meet --accept-damage` on them all"
 
 // A journal that's open for adding, and closed to other runs until it's dropped.
 pub unique type JournalFile {
+  drive: DriveId,
   appender: io.Appender,
   unsaved: List<u8> = [],
+  tally_file: io.File,
+  tally: Tally,   // of all the entries, including the unsaved ones
+  saved: Tally?,  // what `tally_file` says
   is_sealed: Bool,
   needs_pardon: Bool,
 }
@@ -36,8 +44,22 @@ pub fn open(folder: io.Folder, accepts_damage: Bool) -> (JournalFile, Contents) 
 
   contents = parse(folder, appender.file, accepts_damage)
   appender.cut_to(contents.size)
-  needs_pardon = contents.damaged_line is not none
-  (JournalFile { appender, is_sealed: contents.is_sealed, needs_pardon }, contents)
+  var file = JournalFile {
+    drive: contents.label.drive.id,
+    appender,
+    tally_file: folder.open_to_write(tally_name, durable: contents.saved is none),
+    tally: journal.tally_of(contents.lines),
+    saved: contents.saved,
+    is_sealed: contents.is_sealed,
+    needs_pardon: contents.damaged_line is not none,
+  }
+
+  // An interrupted run may have left lines that aren't durable, and a seal would say that they are.
+  if file.saved != file.tally { file.appender.sync() }
+
+  // Without a tally, a write that never finished would be taken for damage.
+  if file.saved is none and not file.needs_pardon { file.save_tally() }
+  (file, contents)
 }
 
 // An empty folder is most likely where a drive would be mounted, so it mustn't get a journal.
@@ -55,7 +77,8 @@ fn in_use(folder: io.Folder) -> refusal.Refusal {
 fn parse(folder: io.Folder, file: io.File, accepts_damage: Bool) -> Contents {
   name = folder.name_of(file_name)
   bytes = file.read_all()
-  contents = journal.parse(bytes) catch problem {
+  tally_bytes = folder.read(tally_name) catch io.Error { reason: :missing, .. } { List<u8>() }
+  contents = journal.parse(bytes, tally_bytes) catch problem {
     fail because(match problem {
       :no_label => "{name} doesn't begin with a drive's label"
       :too_new(line) => "{name} needs a newer version of this program, for line {line}"
@@ -63,34 +86,48 @@ fn parse(folder: io.Folder, file: io.File, accepts_damage: Bool) -> Contents {
   }
 
   if contents.damaged_line is some(line) and not accepts_damage {
-    advice = "Connect the drives that it last met, and run `meet --accept-damage` on them all"
-    fail because("{name} is damaged at line {line}. {advice}")
+    fail because("{name} is damaged at line {line}. {damage_advice}")
   }
 
   contents
 }
 
-pub fn JournalFile.add(edit self, line: Line) { @unsaved.extend(line.text) }
+pub fn JournalFile.add(edit self, line: Line) {
+  @unsaved.extend(line.text)
+  @tally.add(line.id)
+}
 
-// Makes every line durable, including any that an interrupted run left unsealed. Its failure isn't
-// an io.Error, because a meeting carries on after those, and mustn't without its journals.
+// Makes every line durable, and then counts it in the tally. Its failure isn't an io.Error, because
+// a meeting carries on after those, and mustn't without its journals.
 pub fn JournalFile.save(edit self) {
-  if @unsaved.is_empty() and @is_sealed { return }
-
   {
-    if @needs_pardon { @appender.add("\n") }  // A damaged journal may end in the middle of a line.
-    @appender.add(@unsaved)
-    @appender.sync()
-
-    // The seal needs a write of its own, since it says that all before it had reached the disk.
-    if @needs_pardon { @appender.add(journal.pardon) }
-    @appender.add(journal.seal)
-    @appender.sync()
+    if @needs_pardon or not @unsaved.is_empty() { @append_unsaved() }
+    if @saved != @tally { @save_tally() }
   } catch error {
     fail because(error.unquoted())
   }
+}
+
+fn JournalFile.append_unsaved(edit self) {
+  // A damaged journal may end in the middle of a line. Each batch seals the one before it, which
+  // saves a sync.
+  lead = if @needs_pardon { "\n" } else if @is_sealed { "" } else { journal.seal }
+  @appender.add(concat([lead, @unsaved]))
+  @appender.sync()
+
+  // The pardon needs a write of its own, since it's only due once the journal has been filled in.
+  if @needs_pardon {
+    @appender.add(journal.pardon)
+    @appender.sync()
+  }
 
   @unsaved.clear()
-  @is_sealed = true
+  @is_sealed = false
   @needs_pardon = false
+}
+
+fn JournalFile.save_tally(edit self) {
+  @tally_file.write_at(0, journal.tally_line(@drive, @tally))
+  @tally_file.sync()
+  @saved = @tally
 }

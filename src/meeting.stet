@@ -21,6 +21,7 @@ pub unique type Meeting {
 pub fn look(paths: [Path]) -> View {
   refuse_repeats(paths)
   contents = paths.map(path => journal_file.read(io.Folder.open_to_read(path)))
+  refuse_losses(contents)
   merge(contents, Clock.now()).0
 }
 
@@ -37,6 +38,7 @@ pub fn open(paths: [Path], accepts_damage: Bool = false) -> Meeting {
     contents.push(found)
   }
 
+  if not accepts_damage { refuse_losses(contents) }
   (view, lines) = merge(contents, Clock.now())
   for index, own in contents {
     known = Set.of(own.lines.map(line => line.id))
@@ -54,6 +56,18 @@ fn refuse_repeats(paths: [Path]) {
   for index, path in paths {
     if paths[..index].any(earlier => io.is_same_file(earlier, path)) {
       fail because("{path.display()} is named twice")
+    }
+  }
+}
+
+// A journal that was cut short, or put back to an older copy, may have lost a withdrawal. It can go
+// on only if another one here is seen to have all that it had saved.
+fn refuse_losses(journals: [Contents]) {
+  for own in journals {
+    saved = own.saved else continue
+    if not journals.any(other => journal.covers(other.lines, saved)) {
+      name = own.label.drive.name
+      fail because("the journal on {name} has lost entries. {journal_file.damage_advice}")
     }
   }
 }

@@ -20,6 +20,14 @@ stories get hall Raven listen.wav
 cmp raven.wav listen.wav
 
 stories withdraw school Raven
+
+# The withdrawal is at the very end of the journal, and damage there mustn't undo it.
+cp school/journal whole
+{ head -c "$(($(wc -c < whole) - 40))" whole; head -c 40 /dev/zero; } > school/journal
+if stories meet school hall 2> refusal; then echo 'the damaged journal was accepted'; exit 1; fi
+grep -q 'is damaged' refusal
+cp whole school/journal
+
 stories meet school
 said 'waiting for hall'
 said 'to confirm 1 withdrawal'

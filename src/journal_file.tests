@@ -1,0 +1,113 @@
+// Damage to the end of a journal, where its latest entries are.
+import sim
+import server/scenarios { power_loss, read_file_bytes, remove_file, run_command, write_file }
+import ./scene { kept_on, meet, on_machine, refusal_of, stories, tell, three_drives }
+
+type Harm = zero_end | zero_block | cut_end | cut_last_line | flip_last_byte
+
+fn journal_on(drive: Str) -> List<u8> {
+  read_file_bytes("{drive}/journal") else panic("it has a journal")
+}
+
+fn harm_journal(drive: Str, harm: Harm) {
+  var bytes = journal_on(drive)
+  match harm {
+    :zero_end => for at in bytes.size - 40..bytes.size { bytes[at] = 0 }
+    :zero_block => for at in bytes.size - 512..bytes.size { bytes[at] = 0 }
+    :cut_end => bytes.truncate(bytes.size - 40)
+    :cut_last_line => bytes.truncate(bytes[..bytes.size - 1].cut_last('\n').0.size + 1)
+    :flip_last_byte => bytes[bytes.size - 1] ^= 1
+  }
+
+  write_file("{drive}/journal", bytes)
+}
+
+fn with_withdrawn_raven() {
+  three_drives()
+  tell("school", "Raven")
+  _ = stories("withdraw school Raven")
+}
+
+test "a withdrawal at the end of a journal isn't lost without a word" with scenarios {
+  on_machine(() => {
+    with_withdrawn_raven()
+    power_loss()
+    harm_journal("school", each(Harm.all))
+    harmed = journal_on("school")
+    for command in ["meet school hall", "meet hall school", "status school", "copies school 3"] {
+      expect refusal_of(command).ends_with(damage_advice)
+    }
+
+    expect refusal_of("get school Raven out.wav").ends_with(damage_advice)
+    expect kept_on("Raven") == "school" and journal_on("school") == harmed
+  })
+}
+
+test "a drive with no tally refuses a bad last line, and otherwise gets one" with scenarios {
+  on_machine(() => {
+    with_withdrawn_raven()
+    whole = journal_on("school")
+    remove_file("school/tally")
+    harm_journal("school", :zero_end)
+    expect refusal_of("meet school hall").starts_with("school/journal is damaged at line ")
+
+    write_file("school/journal", whole)
+    _ = stories("copies school 3")
+    harm_journal("school", :cut_last_line)
+    expect refusal_of("meet school hall").starts_with("the journal on school has lost entries")
+  })
+}
+
+test "the end of a journal is filled in from a drive that had heard it" with scenarios {
+  on_machine(() => {
+    three_drives()
+    tell("school", "Raven")
+    _ = meet("school hall")
+    _ = stories("withdraw school Raven")
+    _ = stories("join spare --from school --name spare --place hall --space 1k")
+    harm_journal("spare", each(Harm.all))
+    harmed = journal_on("spare")
+
+    _ = meet("spare school --accept-damage")
+    expect journal_on("spare").starts_with(harmed)
+    expect meet("spare hall") == [`removed "Raven" from hall, as wished`]
+  })
+}
+
+test "whatever fails while a journal is filled in, it's refused until it's whole" with scenarios {
+  set_time_limit(120s)
+  on_machine(() => {
+    three_drives()
+    tell("school", "Raven")
+    _ = meet("school hall")
+    _ = stories("withdraw school Raven")
+    backup = journal_on("archive")
+    _ = meet("school archive")
+    write_file("archive/journal", backup)
+    if each(true, false) { harm_journal("archive", :zero_end) }
+    simulate(() => _ = run_command("meet archive school --accept-damage"))
+    power_loss()
+
+    outcome = run_command("meet archive hall")
+    if outcome.exit_code == 0 {
+      expect kept_on("Raven") == ""
+    } else {
+      expect outcome.stderr.contains(damage_advice) and kept_on("Raven") == "hall"
+    }
+
+    _ = meet("archive school --accept-damage")
+    _ = meet("archive hall")
+    expect kept_on("Raven") == ""
+  })
+}
+
+test "a folder whose journal was moved away can join under a new name" with scenarios {
+  on_machine(() => {
+    three_drives()
+    tell("school", "Raven")
+    _ = meet("school hall")
+    remove_file("hall/journal")
+    _ = stories("join hall --from school --name second --place hall --space 1k")
+    expect meet("school hall") == ["verified 1 copy on second"]
+  })
+}
