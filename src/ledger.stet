@@ -19,7 +19,11 @@ pub type Ledger {
   used: Map<DriveId, Int> = Map(),
 }
 
-pub fn Ledger.new(take project: Project) -> Ledger { Ledger { project } }
+pub fn Ledger.new(take project: Project) -> Ledger {
+  claim result.project == old project and result.copies_wanted() == (old project).copies
+
+  Ledger { project }
+}
 
 pub fn Ledger.hear(edit self, id: EntryId, entry: Entry) {
   match entry.fact {
@@ -74,12 +78,24 @@ pub fn Ledger.replaced_by(self, fact: Fact) -> List<EntryId> {
 }
 
 pub fn Ledger.copies_wanted(self) -> CopyCount {
+  // It's the number given to `init` until another is set, and then the largest that stands.
+  claim if @wanted.standing.is_empty() {
+    result == @project.copies
+  } else {
+    any _, count in @wanted.standing { result == count }
+  }
+
   claim every _, count in @wanted.standing { result >= count }
 
   @wanted.standing.values().max() else @project.copies
 }
 
 pub fn Ledger.drive(self, id: DriveId) -> DriveInfo? {
+  claim (result is not none) == (@drives.get(id) is some(known) and known.standing.size > 0)
+  claim if result is some(info) {
+    @drives.get(id) is some(known) and any _, each in known.standing { each == info }
+  }
+
   (try @drives.get(id)).standing.values().min_by(info => info.space)
 }
 
@@ -89,6 +105,8 @@ pub fn Ledger.all_drives(self) -> List<DriveInfo> {
 }
 
 pub fn Ledger.is_lost(self, drive: DriveId) -> Bool {
+  claim result == (@lost.get(drive) is some(known) and any _, is_lost in known.standing { is_lost })
+
   @lost.get(drive) is some(news) and news.standing.any((_, is_lost) => is_lost)
 }
 
@@ -117,6 +135,10 @@ pub fn Ledger.verdict(self, recording: RecordingId, place: Place) -> Verdict {
 }
 
 pub fn Ledger.wish_ids(self, recording: RecordingId) -> List<EntryId> {
+  claim every id: EntryId {
+    result.has(id) == (@wishes.get(recording) is some(known) and known.standing.has(id))
+  }
+
   @wishes.get(recording)?.ids() else []
 }
 
@@ -135,12 +157,24 @@ pub fn Ledger.states(self, drive: DriveId, recording: RecordingId) -> read Regis
 
 // Whether any of the recording's bytes may be on the drive.
 pub fn Ledger.may_hold(self, drive: DriveId, recording: RecordingId) -> Bool {
+  // Once a drive has spoken of a copy, only its word that the file is gone lets it off.
+  claim result
+    == (@holdings.get(recording) is some(holders)
+      and holders.get(drive) is some(known)
+      and any _, news in known.standing { news.state != :dropped and news.state != :missing })
+
   @states(drive, recording) is some(states)
     and states.standing.any((_, news) => news.state.may_hold)
 }
 
 // Whether the drive had a whole copy when it was last heard from.
 pub fn Ledger.has_whole(self, drive: DriveId, recording: RecordingId) -> Bool {
+  claim result
+    == (@holdings.get(recording) is some(holders)
+      and holders.get(drive) is some(known)
+      and known.standing.size > 0
+      and every _, news in known.standing { news.state is :received | :verified })
+
   @may_hold(drive, recording)
     and @states(drive, recording) is some(states)
     and states.standing.all((_, news) => news.state.is_whole)
@@ -148,6 +182,15 @@ pub fn Ledger.has_whole(self, drive: DriveId, recording: RecordingId) -> Bool {
 
 // Whether the drive knew of every standing wish when it last spoke of its copy.
 pub fn Ledger.has_heard_wishes(self, drive: DriveId, recording: RecordingId) -> Bool {
+  claim result
+    == (@holdings.get(recording) is some(holders)
+      and holders.get(drive) is some(known)
+      and if @wishes.get(recording) is some(wished) {
+        every wish, _ in wished.standing {
+          every _, news in known.standing { news.wishes.has(wish) }
+        }
+      })
+
   states = @states(drive, recording) else return false
   @wish_ids(recording).all(wish => states.standing.all((_, news) => news.wishes.has(wish)))
 }

@@ -31,4 +31,8 @@ pub fn Register.hear(edit self, id: EntryId, replaces: [EntryId], take value: T)
 }
 
 // What a new entry on this subject has to replace.
-pub fn Register.ids(self) -> List<EntryId> { @standing.keys().sorted() }
+pub fn Register.ids(self) -> List<EntryId> {
+  claim every id: EntryId { result.has(id) == @standing.has(id) }
+
+  @standing.keys().sorted()
+}

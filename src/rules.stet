@@ -12,11 +12,32 @@ pub fn verdict_on(ledger: Ledger, drive: DriveId, recording: RecordingId) -> Ver
       and known.standing.size > 0
       and every _, places in known.standing { places.has(info.place) == (result is :permitted) })
 
+  // It's disputed only if something is unknown, or the wishes really do disagree about the place.
+  claim if result is :disputed
+      and ledger.drive(drive) is some(info)
+      and ledger.wishes.get(recording) is some(known)
+      and known.standing.size > 0 {
+    (any _, places in known.standing { places.has(info.place) })
+      and (any _, places in known.standing { not places.has(info.place) })
+  }
+
   if ledger.drive(drive) is some(info) { ledger.verdict(recording, info.place) } else { :disputed }
+}
+
+// There's a wish for the recording, and every wish that stands names the drive's place.
+pub spec fn is_allowed_on(ledger: Ledger, drive: DriveId, recording: RecordingId) -> Bool {
+  ledger.drive(drive) is some(info)
+    and ledger.wishes.get(recording) is some(known)
+    and known.standing.size > 0
+    and every _, places in known.standing { places.has(info.place) }
 }
 
 // Whether a drive's copy counts toward the number that the project wants.
 pub fn counts(ledger: Ledger, drive: DriveId, recording: RecordingId) -> Bool {
+  claim if result {
+    is_allowed_on(ledger, drive, recording) and not ledger.is_lost(drive)
+  }
+
   ledger.has_whole(drive, recording)
     and not ledger.is_lost(drive)
     and verdict_on(ledger, drive, recording) is :permitted
@@ -33,15 +54,32 @@ pub fn can_keep(ledger: Ledger, drive: DriveId, recording: RecordingId) -> Bool 
 // still wants it kept, so another drive has to have found its own copy whole since it heard the
 // wishes. An older report won't do: two drives with opposite wishes would each rely on the other.
 pub fn may_remove(ledger: Ledger, drive: DriveId, recording: RecordingId) -> Bool {
-  claim if result { verdict_on(ledger, drive, recording) is :forbidden }
-  claim if result and not ledger.is_withdrawn(recording) {
-    any other in ledger.holders(recording) { other != drive and ledger.has_whole(other, recording) }
-  }
+  claim result
+    == (verdict_on(ledger, drive, recording) is :forbidden
+      and (ledger.is_withdrawn(recording) or any other in ledger.holders(recording) {
+        other != drive
+          and ledger.has_whole(other, recording)
+          and verdict_on(ledger, other, recording) is not :forbidden
+          and not ledger.is_lost(other)
+          and ledger.has_heard_wishes(other, recording)
+      }))
 
   if verdict_on(ledger, drive, recording) is not :forbidden { return false }
   ledger.is_withdrawn(recording) or ledger.holders(recording).any(other => {
     can_keep(ledger, other, recording) and ledger.has_heard_wishes(other, recording)
   })
+}
+
+// Even if every copy that may go were to go at once, a recording that's still wanted would be left
+// whole on some drive that isn't lost.
+pub proof fn removals_leave_a_copy(ledger: Ledger, drive: DriveId, recording: RecordingId) {
+  require may_remove(ledger, drive, recording), not ledger.is_withdrawn(recording)
+
+  claim any other in ledger.holders(recording) {
+    ledger.has_whole(other, recording)
+      and not ledger.is_lost(other)
+      and not may_remove(ledger, other, recording)
+  }
 }
 
 // The drives that have yet to confirm that they've given the recording up. Marking a drive as lost
