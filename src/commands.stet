@@ -17,6 +17,8 @@ pub fn new_drive(name: Name, place: Name, space: Size) -> DriveInfo {
 }
 
 pub fn init(path: Path, drive: DriveInfo, copies: CopyCount) -> Text {
+  claim before journal_file.create(_, label) { label.project.copies == copies }
+
   journal_file.create(path, Label {
     project: Project { id: ProjectId(random_id()), copies },
     drive,
@@ -26,6 +28,11 @@ pub fn init(path: Path, drive: DriveInfo, copies: CopyCount) -> Text {
 }
 
 pub fn join(path: Path, drive: DriveInfo, member: Path) -> Text {
+  // A new drive starts from the number of copies that the project began with.
+  claim before journal_file.create(_, label) {
+    last meeting.look returned view and label.project == view.ledger.project
+  }
+
   ledger = meeting.look([member]).ledger
   if ledger.all_drives().any(known => lookup.is_same_name(known.name, drive.name)) {
     fail because("there's already a drive named {drive.name}. Choose another with --name")
@@ -37,6 +44,14 @@ pub fn join(path: Path, drive: DriveInfo, member: Path) -> Text {
 }
 
 pub fn set_copies(path: Path, copies: CopyCount) -> Text {
+  claim if succeeds {
+    any meeting.Meeting.record(_, fact) returned _ { fact == :copies(copies) }
+  }
+
+  claim if succeeds {
+    after meeting.Meeting.record returned _ { meeting.Meeting.save returned _ }
+  }
+
   var here = meeting.open([path])
   here.record(:copies(copies))
   here.save()
@@ -136,6 +151,19 @@ fn save_outside(file: io.File, recording: Recording, out: Path) {
 // Replaces every wish that this drive knows of for the recording. With no places, it's a
 // withdrawal. Files are left for `meet`, so that a slip can still be put right.
 pub fn wish(path: Path, word: Str, place_names: [Name]) -> Text {
+  // The wish is for the recording and the places that were named, and it's saved.
+  claim before meeting.Meeting.record(_, fact) {
+    fact is :wish(made)
+      and last lookup.recording(_, word) returned named
+      and last lookup.places(_, place_names) returned places
+      and (made.recording, made.places) == (named.id, places)
+  }
+
+  claim if succeeds { meeting.Meeting.record returned _ }
+  claim if succeeds {
+    after meeting.Meeting.record returned _ { meeting.Meeting.save returned _ }
+  }
+
   var here = meeting.open([path])
   recording = lookup.recording(here.view.ledger, word)
   places = lookup.places(here.view.ledger, place_names)

@@ -14,6 +14,17 @@ pub fn verify(edit here: Meeting, drive: DriveId, recording: RecordingId) -> Con
     }
   }
 
+  claim here.view.ledger.allows_the_same_as(old here.view.ledger)
+
+  // What's recorded is about this copy, and is what was found.
+  claim before Meeting.record_state(_, holder, id, state) {
+    holder == drive
+      and id == recording
+      and last Shelf.examine returned found
+      and (state is :received | :verified) == (found is :whole)
+      and (state is :dropped | :missing) == (found is :missing)
+  }
+
   condition = here.shelf(drive).examine(recording)
   here.record_state(drive, recording, match condition {
     :whole => :verified
@@ -42,6 +53,13 @@ pub fn admit(edit here: Meeting, drive: DriveId, recording: RecordingId, source:
     target.drive == drive and id == recording and Meeting.save returned _
   }
 
+  // The copy counts only once it has arrived, and until then the drive stays a holder.
+  claim before Meeting.record_state(_, holder, id, state) {
+    holder == drive
+      and id == recording
+      and (state is :receiving or (state is :received and Shelf.receive returned _))
+  }
+
   if here.view.ledger.verdict(recording, here.shelf(drive).place) is not :permitted { return false }
 
   // Every journal here learns of the new holder first, so that a withdrawal will wait for it even
@@ -67,6 +85,7 @@ pub fn drop_spare(edit here: Meeting, drive: DriveId, recording: RecordingId) ->
   claim before discard(_, from, id) {
     last verify_others(_, from, id) returned found
       and found.size >= (old here.view.ledger).copies_wanted()
+      and every witness in found { rules.is_allowed_on(old here.view.ledger, witness, id) }
   }
 
   wanted = here.view.ledger.copies_wanted()
@@ -84,8 +103,19 @@ fn verify_others(edit here: Meeting, drive: DriveId, recording: RecordingId) -> 
     }
   }
 
+  claim if succeeds {
+    every witness in result {
+      rules.is_allowed_on(old here.view.ledger, witness, recording)
+    }
+  }
+
   var witnesses = Set<DriveId>()
   for other in here.shelves.keys() {
+    invariant here.view.ledger.allows_the_same_as(old here.view.ledger)
+    invariant every witness in witnesses {
+      rules.is_allowed_on(old here.view.ledger, witness, recording)
+    }
+
     if other == drive or not rules.counts(here.view.ledger, other, recording) { continue }
     if verify(edit here, other, recording) is :whole { witnesses.add(other) }
   }
@@ -95,7 +125,18 @@ fn verify_others(edit here: Meeting, drive: DriveId, recording: RecordingId) -> 
 
 fn discard(edit here: Meeting, drive: DriveId, recording: RecordingId) {
   claim before Shelf.remove(target, id) { target.drive == drive and id == recording }
-  claim before Meeting.record_state(_, _, _, state) { state.may_hold or Shelf.remove returned _ }
+
+  // Every journal here has saved that the copy no longer counts, before it goes.
+  claim before Meeting.save(_) {
+    Meeting.record_state(_, drive, recording, :dropping) returned _
+  }
+
+  claim before Shelf.remove(_, _) { Meeting.save returned _ }
+  claim before Meeting.record_state(_, holder, id, state) {
+    holder == drive
+      and id == recording
+      and (state is :dropping or (state is :dropped and Shelf.remove returned _))
+  }
 
   // The copy stops counting before it goes, and is confirmed as gone only afterward.
   here.record_state(drive, recording, :dropping)

@@ -134,6 +134,10 @@ pub fn Ledger.verdict(self, recording: RecordingId, place: Place) -> Verdict {
   if @wishes.get(recording) is some(standing) { wishes.verdict(standing, place) } else { :disputed }
 }
 
+pub spec fn Ledger.allows_the_same_as(self, other: Ledger) -> Bool {
+  identical(@wishes, other.wishes) and identical(@drives, other.drives)
+}
+
 pub fn Ledger.wish_ids(self, recording: RecordingId) -> List<EntryId> {
   claim every id: EntryId {
     result.has(id) == (@wishes.get(recording) is some(known) and known.standing.has(id))

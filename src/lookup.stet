@@ -17,6 +17,12 @@ fn starts_id(word: Str, id: Str) -> Bool { word.size >= min_id_digits and id.sta
 // Returns the places in order, each once. It refuses one that has no drive, since a misspelled
 // place would have the recording removed from the one that was meant.
 pub fn places(ledger: Ledger, names: [Name]) -> List<Place> {
+  claim if succeeds {
+    every place: Place {
+      result.has(place) == any name in names { place == place_named(name) }
+    }
+  }
+
   drives = ledger.all_drives()
   for name in names {
     if not drives.any(drive => drive.place == place_named(name)) {

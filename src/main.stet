@@ -17,6 +17,13 @@ import ./shelf
 claim never uses shelf.Shelf.receive except [custody.admit]
 claim never uses shelf.Shelf.remove except [custody.remove_forbidden, custody.drop_spare]
 
+claim never uses meeting.Meeting.record_state except [
+  custody.verify,
+  custody.admit,
+  custody.remove_forbidden,
+  custody.drop_spare,
+]
+
 claim never uses files except [
   files.read,
   io.Folder.open_to_edit,
@@ -117,6 +124,10 @@ fn meet(drives: Drives, options: Meet) -> u8 {
 }
 
 fn run(command: Command) -> u8 {
+  claim before commands.init(_, _, copies) {
+    command is :init(_, options) and copies == options.copies
+  }
+
   text = match command {
     :init(drive, options) => {
       info = commands.new_drive(options.name else options.place, options.place, options.space.bytes)

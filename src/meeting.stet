@@ -77,6 +77,7 @@ fn refuse_losses(journals: [Contents]) {
 // a merge can't have heard that a holder dropped a copy, without hearing who it gave copies to.
 fn merge(journals: [Contents], now: Moment) -> (View, List<Line>) {
   require not journals.is_empty()
+  claim if succeeds { result.0.ledger.project == journals[0].label.project }
 
   labels = journals.map(contents => contents.label)
   refuse_strangers(labels)
@@ -133,6 +134,12 @@ pub fn Meeting.record(edit self, fact: Fact) {
 
 pub fn Meeting.record_state(edit self, drive: DriveId, recording: RecordingId, state: CopyState) {
   require @shelves.has(drive)
+  claim @view.ledger.allows_the_same_as(old @view.ledger)
+  claim before Meeting.record(_, fact) {
+    fact is :holding(news)
+      and (news.drive, news.recording, news.state) == (drive, recording, state)
+      and news.wishes == (old @view.ledger).wish_ids(recording)
+  }
 
   wishes = @view.ledger.wish_ids(recording)
   @record(:holding(CopyNews { drive, recording, state, wishes }))

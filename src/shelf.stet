@@ -82,6 +82,13 @@ pub type Condition = whole | damaged | missing
 // Reads all of a copy. One that can't be read is as good as damaged.
 pub fn Shelf.examine(self, recording: RecordingId) -> Condition {
   claim if succeeds and result is :whole { last identify returned (id, _) and id == recording }
+  claim before Shelf.open(_, id) { id == recording }
+
+  // A file that can't be read may still be there, so only the system's word that it isn't will do.
+  claim if succeeds and result is :missing {
+    (any Shelf.open failed error { error.reason is :missing })
+      or (any identify failed error { error.reason is :missing })
+  }
 
   @settle()
   (found, _) = identify(@open(recording)) catch e {
