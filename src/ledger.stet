@@ -18,6 +18,59 @@ pub type Ledger {
   // The total size of the recordings that each drive may hold.
   used: Map<DriveId, Int> = Map(),
 }
+  // Nothing is filed under another drive or recording than the one that it's about.
+  claim every id, recording in @recordings { recording.id == id }
+  claim every id, known in @drives {
+    every _, info in known.standing { info.id == id }
+  }
+  claim every recording, holders in @holdings {
+    every drive, known in holders {
+      every _, news in known.standing { news.drive == drive and news.recording == recording }
+    }
+  }
+
+// Whether an entry with one of these facts can replace an entry with the other.
+pub spec fn same_subject(a: Fact, b: Fact) -> Bool {
+  match a {
+    :drive(one) => b is :drive(other) and one.id == other.id
+    :whereabouts(one) => b is :whereabouts(other) and one.drive == other.drive
+    :copies(_) => b is :copies(_)
+    :recording(_) => false
+    :wish(one) => b is :wish(other) and one.recording == other.recording
+    :holding(one) =>
+      b is :holding(other) and one.drive == other.drive and one.recording == other.recording
+  }
+}
+
+// Whether an entry with this id and this fact stands.
+pub spec fn Ledger.stands(self, id: EntryId, fact: Fact) -> Bool {
+  match fact {
+    :drive(info) => @drives.get(info.id) is some(known) and known.standing.get(id) == info
+    :whereabouts(news) =>
+      @lost.get(news.drive) is some(known) and known.standing.get(id) == news.is_lost
+    :copies(count) => @wanted.standing.get(id) == count
+    :recording(_) => false
+    :wish(wish) =>
+      @wishes.get(wish.recording) is some(known) and known.standing.get(id) == wish.places
+    :holding(news) => @holdings.get(news.recording) is some(holders)
+      and holders.get(news.drive) is some(known)
+      and known.standing.get(id) == news
+  }
+}
+
+// Whether an entry on the subject of this fact has named this id as replaced.
+pub spec fn Ledger.has_replaced(self, id: EntryId, fact: Fact) -> Bool {
+  match fact {
+    :drive(info) => @drives.get(info.id) is some(known) and known.replaced.has(id)
+    :whereabouts(news) => @lost.get(news.drive) is some(known) and known.replaced.has(id)
+    :copies(_) => @wanted.replaced.has(id)
+    :recording(_) => false
+    :wish(wish) => @wishes.get(wish.recording) is some(known) and known.replaced.has(id)
+    :holding(news) => @holdings.get(news.recording) is some(holders)
+      and holders.get(news.drive) is some(known)
+      and known.replaced.has(id)
+  }
+}
 
 pub fn Ledger.new(take project: Project) -> Ledger {
   claim result.project == old project and result.copies_wanted() == (old project).copies
@@ -26,6 +79,35 @@ pub fn Ledger.new(take project: Project) -> Ledger {
 }
 
 pub fn Ledger.hear(edit self, id: EntryId, entry: Entry) {
+  // The entry reaches its own subject, and no other.
+  claim every other: EntryId {
+    every fact: Fact {
+      @has_replaced(other, fact)
+        == ((old self).has_replaced(other, fact)
+          or (same_subject(entry.fact, fact) and entry.replaces.has(other)))
+    }
+  }
+
+  claim every other: EntryId {
+    every fact: Fact {
+      @stands(other, fact)
+        == (not @has_replaced(other, fact)
+          and if other == id and same_subject(entry.fact, fact) {
+            fact == entry.fact
+          } else {
+            (old self).stands(other, fact)
+          })
+    }
+  }
+
+  claim every recording: RecordingId {
+    @recordings.has(recording)
+      == ((old @recordings).has(recording)
+        or (entry.fact is :recording(new) and new.id == recording))
+  }
+
+  claim @project == old @project
+
   match entry.fact {
     :drive(info) => @drives.get_or_insert(info.id, Register.new()).hear(id, entry.replaces, info)
     :whereabouts(news) => {

@@ -22,7 +22,22 @@ pub fn Register.hear(edit self, id: EntryId, replaces: [EntryId], take value: T)
       == (((old @standing).has(other) or other == id) and not @replaced.has(other))
   }
 
-  for earlier in replaces {
+  // What an entry says never changes while it stands.
+  claim every other, said in @standing {
+    if other == id { identical(said, old value) } else { identical((old @standing)[other], said) }
+  }
+
+  for done, earlier in replaces {
+    invariant every other: EntryId {
+      @replaced.has(other) == ((old @replaced).has(other) or replaces[..done].has(other))
+    }
+
+    invariant every other: EntryId {
+      @standing.has(other) == ((old @standing).has(other) and not @replaced.has(other))
+    }
+
+    invariant every other, said in @standing { identical((old @standing)[other], said) }
+
     _ = @standing.swap_remove(earlier)
     @replaced.add(earlier)
   }
