@@ -72,6 +72,33 @@ pub spec fn Ledger.has_replaced(self, id: EntryId, fact: Fact) -> Bool {
   }
 }
 
+// This ledger is `before` with one more entry, which has reached its own subject and no other.
+pub spec fn Ledger.has_heard(self, before: Ledger, id: EntryId, entry: Entry) -> Bool {
+  (every other: EntryId {
+    every fact: Fact {
+      @has_replaced(other, fact)
+        == (before.has_replaced(other, fact)
+          or (same_subject(entry.fact, fact) and entry.replaces.has(other)))
+    }
+  })
+    and (every other: EntryId {
+      every fact: Fact {
+        @stands(other, fact)
+          == (not @has_replaced(other, fact)
+            and if other == id and same_subject(entry.fact, fact) {
+              fact == entry.fact
+            } else {
+              before.stands(other, fact)
+            })
+      }
+    })
+    and every recording: RecordingId {
+      @recordings.has(recording)
+        == (before.recordings.has(recording)
+          or (entry.fact is :recording(new) and new.id == recording))
+    }
+}
+
 pub fn Ledger.new(take project: Project) -> Ledger {
   claim result.project == old project and result.copies_wanted() == (old project).copies
 
@@ -79,33 +106,7 @@ pub fn Ledger.new(take project: Project) -> Ledger {
 }
 
 pub fn Ledger.hear(edit self, id: EntryId, entry: Entry) {
-  // The entry reaches its own subject, and no other.
-  claim every other: EntryId {
-    every fact: Fact {
-      @has_replaced(other, fact)
-        == ((old self).has_replaced(other, fact)
-          or (same_subject(entry.fact, fact) and entry.replaces.has(other)))
-    }
-  }
-
-  claim every other: EntryId {
-    every fact: Fact {
-      @stands(other, fact)
-        == (not @has_replaced(other, fact)
-          and if other == id and same_subject(entry.fact, fact) {
-            fact == entry.fact
-          } else {
-            (old self).stands(other, fact)
-          })
-    }
-  }
-
-  claim every recording: RecordingId {
-    @recordings.has(recording)
-      == ((old @recordings).has(recording)
-        or (entry.fact is :recording(new) and new.id == recording))
-  }
-
+  claim @has_heard(old self, id, entry)
   claim @project == old @project
 
   match entry.fact {
@@ -149,6 +150,12 @@ fn Ledger.bytes_on(self, drive: DriveId, recording: RecordingId) -> Size {
 
 // The entries that stand on the subject of this fact, which a new entry for it replaces.
 pub fn Ledger.replaced_by(self, fact: Fact) -> List<EntryId> {
+  claim every id: EntryId {
+    every other: Fact {
+      if same_subject(fact, other) and @stands(id, other) { result.has(id) }
+    }
+  }
+
   match fact {
     :drive(info) => @drives.get(info.id)?.ids() else []
     :whereabouts(news) => @lost.get(news.drive)?.ids() else []
@@ -287,4 +294,56 @@ pub fn Ledger.holders(self, recording: RecordingId) -> List<DriveId> {
 
   holdings = @holdings.get(recording) else return []
   holdings.keys().filter(drive => @may_hold(drive, recording))
+}
+
+pub proof fn same_entries_same_answers(
+  a: Ledger,
+  b: Ledger,
+  drive: DriveId,
+  recording: RecordingId,
+  place: Place,
+) {
+  require every id: EntryId {
+    every fact: Fact { a.stands(id, fact) == b.stands(id, fact) }
+  }
+
+  require a.project == b.project
+
+  claim a.verdict(recording, place) == b.verdict(recording, place)
+  claim a.is_withdrawn(recording) == b.is_withdrawn(recording)
+  claim a.may_hold(drive, recording) == b.may_hold(drive, recording)
+  claim a.has_whole(drive, recording) == b.has_whole(drive, recording)
+  claim if a.may_hold(drive, recording) {
+    a.has_heard_wishes(drive, recording) == b.has_heard_wishes(drive, recording)
+  }
+
+  claim a.is_lost(drive) == b.is_lost(drive)
+  claim a.copies_wanted() == b.copies_wanted()
+
+  has_entries_of(a, b, drive, recording)
+  has_entries_of(b, a, drive, recording)
+}
+
+proof fn has_entries_of(a: Ledger, b: Ledger, drive: DriveId, recording: RecordingId) {
+  require every id: EntryId {
+    every fact: Fact {
+      if b.stands(id, fact) { a.stands(id, fact) }
+    }
+  }
+
+  claim if b.wishes.get(recording) is some(known) {
+    every id, places in known.standing { a.stands(id, :wish(facts.Wish { recording, places })) }
+  }
+
+  claim if b.holdings.get(recording) is some(holders) and holders.get(drive) is some(known) {
+    every id, news in known.standing { a.stands(id, :holding(news)) }
+  }
+
+  claim if b.lost.get(drive) is some(known) {
+    every id, is_lost in known.standing {
+      a.stands(id, :whereabouts(facts.Whereabouts { drive, is_lost }))
+    }
+  }
+
+  claim every id, count in b.wanted.standing { a.stands(id, :copies(count)) }
 }

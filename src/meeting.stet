@@ -1,9 +1,10 @@
 // The drives that are connected, and all that they know between them.
 import io
 import ./facts { CopyNews, CopyState, DriveId, DriveInfo, EntryId, Fact, Label, RecordingId }
+import ./history { ids_are_unique, sums_up }
 import ./journal { Contents, Line }
 import ./journal_file { JournalFile }
-import ./ledger { Ledger }
+import ./ledger { Ledger, same_subject }
 import ./refusal { because }
 import ./shelf { Shelf }
 
@@ -72,6 +73,17 @@ fn refuse_losses(journals: [Contents]) {
   }
 }
 
+// A merge makes up nothing, apart from saying that a drive is here.
+spec fn has_good_source(line: Line, journals: [Contents]) -> Bool {
+  any contents in journals {
+    contents.lines.has(line)
+      or line.entry.fact == :drive(contents.label.drive)
+      or (line.entry.fact is :whereabouts(news)
+        and news.drive == contents.label.drive.id
+        and not news.is_lost)
+  }
+}
+
 // Returns what the journals say, and each of their lines once. Every line comes after all those
 // that its writer knew of, as it does in each journal. So a drive that's pulled out halfway through
 // a merge can't have heard that a holder dropped a copy, without hearing who it gave copies to.
@@ -79,28 +91,77 @@ fn merge(journals: [Contents], now: Moment) -> (View, List<Line>) {
   require not journals.is_empty()
   claim if succeeds { result.0.ledger.project == journals[0].label.project }
 
+  // No journal's entry is left out, and the view is what the lines add up to.
+  claim if succeeds {
+    every contents in journals {
+      every own in contents.lines {
+        any line in result.1 { line.id == own.id }
+      }
+    }
+  }
+
+  claim if succeeds {
+    every line in result.1 { has_good_source(line, journals) }
+  }
+
+  claim if succeeds and ids_are_unique(result.1) { sums_up(result.0.ledger, result.1) }
+
   labels = journals.map(contents => contents.label)
   refuse_strangers(labels)
 
   var ledger = Ledger(labels[0].project), lines = List<Line>(), heard = Set<EntryId>()
-  for contents in journals {
-    for line in contents.lines {
+  for done, contents in journals {
+    invariant if ids_are_unique(lines) { sums_up(ledger, lines) }
+    invariant every known in lines { has_good_source(known, journals) }
+    invariant every id in heard {
+      any line in lines { line.id == id }
+    }
+
+    invariant every earlier in journals[..done] {
+      every own in earlier.lines { heard.has(own.id) }
+    }
+
+    for at, line in contents.lines {
+      invariant if ids_are_unique(lines) { sums_up(ledger, lines) }
+      invariant every known in lines { has_good_source(known, journals) }
+      invariant every id in heard {
+        any known in lines { known.id == id }
+      }
+
+      invariant every earlier in journals[..done] {
+        every own in earlier.lines { heard.has(own.id) }
+      }
+
+      invariant every own in contents.lines[..at] { heard.has(own.id) }
+
       if heard.add(line.id) {
+        spec before = ledger
         ledger.hear(line.id, line.entry)
+        proof history.one_more_line(before, ledger, lines, line)
         lines.push(line)
       }
     }
   }
 
   for label in labels {
+    invariant if ids_are_unique(lines) { sums_up(ledger, lines) }
+    invariant every known in lines { has_good_source(known, journals) }
+    invariant every id in heard {
+      any line in lines { line.id == id }
+    }
+
     if ledger.is_lost(label.drive.id) {
       found = facts.Whereabouts { drive: label.drive.id, is_lost: false }
+      spec (before, earlier) = (ledger, lines)
       lines.push(write(edit ledger, :whereabouts(found), now))
+      proof history.one_more_line(before, ledger, earlier, lines[lines.size - 1])
     }
 
     // A new drive is only in its own label.
     if not ledger.drives.has(label.drive.id) {
+      spec (before, earlier) = (ledger, lines)
       lines.push(write(edit ledger, :drive(label.drive), now))
+      proof history.one_more_line(before, ledger, earlier, lines[lines.size - 1])
     }
   }
 
@@ -121,6 +182,17 @@ fn refuse_strangers(labels: [Label]) {
 }
 
 fn write(edit ledger: Ledger, fact: Fact, now: Moment) -> Line {
+  claim result.entry.fact == fact and ledger.has_heard(old ledger, result.id, result.entry)
+
+  // It replaces all that stood on its subject.
+  claim every id: EntryId {
+    every other: Fact {
+      if same_subject(fact, other) and ledger.stands(id, other) {
+        id == result.id and other == fact
+      }
+    }
+  }
+
   line = journal.line_for(facts.Entry { at: now, fact, replaces: ledger.replaced_by(fact) })
   ledger.hear(line.id, line.entry)
   line
