@@ -86,6 +86,14 @@ fn read_tally(drive: DriveId, bytes: [u8]) -> Tally? {
 data Flaw { line_number: Int, offset: Size, entries_before: Size }
 
 pub fn parse(bytes: [u8], tally_bytes: [u8]) -> Contents {
+  // The end is left out only if all that the tally counts comes before it, and it has no seal.
+  claim if succeeds and result.size != bytes.size {
+    result.size < bytes.size
+      and result.saved is some(tally)
+      and covers(result.lines, tally)
+      and not bytes[result.size..].contains(seal)
+  }
+
   (_, label_json) = checked(first_line(bytes)) else fail Unreadable.no_label
   label = json.decode_saved<Label>(label_json) catch _ { fail Unreadable.too_new(1) }
   saved = read_tally(label.drive.id, tally_bytes)

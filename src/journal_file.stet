@@ -1,6 +1,6 @@
 // The journal on a drive, and its tally. The journal's file is also the drive's lock.
 import io
-import ./facts { DriveId, Label }
+import ./facts { DriveId, EntryId, Label }
 import ./journal { Contents, Line, Tally }
 import ./refusal { because }
 
@@ -20,7 +20,10 @@ pub unique type JournalFile {
   saved: Tally?,  // what `tally_file` says
   is_sealed: Bool,
   needs_pardon: Bool,
+  pub readonly ids: ProofOnly<List<EntryId>>,  // the entries that were read, and those added since
 }
+
+pub spec fn JournalFile.is_saved(self) -> Bool { @unsaved.is_empty() and @saved == @tally }
 
 pub fn create(path: Path, label: Label) {
   folder = io.Folder.open_or_create(path)
@@ -37,6 +40,12 @@ pub fn read(folder: io.Folder) -> Contents {
 }
 
 pub fn open(folder: io.Folder, accepts_damage: Bool) -> (JournalFile, Contents) {
+  claim before io.Appender.cut_to(_, size) {
+    last journal.parse returned found and size == found.size
+  }
+
+  claim if succeeds { result.0.ids == result.1.lines.map(line => line.id) }
+
   require_journal(folder)
   var appender = folder.open_appender(file_name, wait: 0s) catch io.Error { reason: :busy, .. } {
     fail in_use(folder)
@@ -52,6 +61,7 @@ pub fn open(folder: io.Folder, accepts_damage: Bool) -> (JournalFile, Contents) 
     saved: contents.saved,
     is_sealed: contents.is_sealed,
     needs_pardon: contents.damaged_line is not none,
+    ids: proof_only(contents.lines.map(line => line.id)),
   }
 
   // An interrupted run may have left lines that aren't durable, and a seal would say that they are.
@@ -75,6 +85,8 @@ fn in_use(folder: io.Folder) -> refusal.Refusal {
 
 // A damaged line may have been a withdrawal, so it's never skipped unless a person says so.
 fn parse(folder: io.Folder, file: io.File, accepts_damage: Bool) -> Contents {
+  claim if succeeds { accepts_damage or result.damaged_line is none }
+
   name = folder.name_of(file_name)
   bytes = file.read_all()
   tally_bytes = folder.read(tally_name) catch io.Error { reason: :missing, .. } { List<u8>() }
@@ -93,6 +105,9 @@ fn parse(folder: io.Folder, file: io.File, accepts_damage: Bool) -> Contents {
 }
 
 pub fn JournalFile.add(edit self, line: Line) {
+  claim @ids == old @ids + [line.id] and @unsaved == old @unsaved + line.text
+
+  @ids = proof_only(@ids + [line.id])
   @unsaved.extend(line.text)
   @tally.add(line.id)
 }
@@ -100,6 +115,13 @@ pub fn JournalFile.add(edit self, line: Line) {
 // Makes every line durable, and then counts it in the tally. Its failure isn't an io.Error, because
 // a meeting carries on after those, and mustn't without its journals.
 pub fn JournalFile.save(edit self) {
+  claim @ids == old @ids
+  claim if succeeds { @is_saved() }
+  claim if succeeds and not (old @unsaved).is_empty() { JournalFile.append_unsaved returned _ }
+  claim before JournalFile.save_tally(_) {
+    (old @unsaved).is_empty() or JournalFile.append_unsaved returned _
+  }
+
   {
     if @needs_pardon or not @unsaved.is_empty() { @append_unsaved() }
     if @saved != @tally { @save_tally() }
@@ -109,6 +131,11 @@ pub fn JournalFile.save(edit self) {
 }
 
 fn JournalFile.append_unsaved(edit self) {
+  claim if succeeds {
+    (any io.Appender.add(_, bytes) returned _ { bytes.ends_with(old @unsaved) })
+      and @appender.synced_size == @appender.size
+  }
+
   // A damaged journal may end in the middle of a line. Each batch seals the one before it, which
   // saves a sync.
   lead = if @needs_pardon { "\n" } else if @is_sealed { "" } else { journal.seal }
@@ -127,6 +154,10 @@ fn JournalFile.append_unsaved(edit self) {
 }
 
 fn JournalFile.save_tally(edit self) {
+  claim if succeeds {
+    after io.File.write_at returned _ { io.File.sync returned _ }
+  }
+
   @tally_file.write_at(0, journal.tally_line(@drive, @tally))
   @tally_file.sync()
   @saved = @tally

@@ -24,6 +24,9 @@ claim never uses meeting.Meeting.record_state except [
   custody.drop_spare,
 ]
 
+// Nothing else shortens a journal.
+claim never uses io.Appender.cut_to except [journal_file.open, io.Appender.add, io.Appender.sync]
+
 claim never uses files except [
   files.read,
   io.Folder.open_to_edit,

@@ -15,11 +15,23 @@ pub unique type Meeting {
   pub readonly view: View,
   pub readonly shelves: Map<DriveId, Shelf>,
   journals: List<JournalFile>,
+  lines: ProofOnly<List<Line>>,
 }
   claim every id, shelf in @shelves { shelf.drive == id }
+  // Decisions rest on just the lines that every journal here has been given.
+  claim if ids_are_unique(@lines) { sums_up(@view.ledger, @lines) }
+  claim every file in @journals {
+    every line in @lines { file.ids.has(line.id) }
+  }
+
+pub spec fn Meeting.is_saved(self) -> Bool {
+  every file in @journals { file.is_saved() }
+}
 
 // Reads the drives, and changes nothing on them.
 pub fn look(paths: [Path]) -> View {
+  claim before merge(found, _) { refuse_losses(found) returned _ }
+
   refuse_repeats(paths)
   contents = paths.map(path => journal_file.read(io.Folder.open_to_read(path)))
   refuse_losses(contents)
@@ -28,10 +40,28 @@ pub fn look(paths: [Path]) -> View {
 
 // Locks the drives, and gives each one's journal all that the others have.
 pub fn open(paths: [Path], accepts_damage: Bool = false) -> Meeting {
+  claim if succeeds { result.journals.size == paths.size and result.is_saved() }
+
+  // Each journal ends up with every entry that any of them had.
+  claim if succeeds {
+    every journal_file.open(_, _) returned opened {
+      every line in opened.1.lines {
+        every file in result.journals { file.ids.has(line.id) }
+      }
+    }
+  }
+
+  claim before journal_file.open(_, accepts) { accepts == accepts_damage }
+  claim before merge(found, _) { accepts_damage or refuse_losses(found) returned _ }
+
   refuse_repeats(paths)
   var journals = List<JournalFile>(), contents = List<Contents>()
   var shelves = Map<DriveId, Shelf>()
-  for path in paths {
+  for done, path in paths {
+    invariant journals.size == done and contents.size == done
+    invariant every i in 0..done { journals[i].ids == contents[i].lines.map(line => line.id) }
+    invariant every journal_file.open(_, _) returned opened { contents.has(opened.1) }
+
     folder = io.Folder.open_to_edit(path)
     (file, found) = journal_file.open(folder, accepts_damage)
     shelves[found.label.drive.id] = Shelf(found.label.drive, folder)
@@ -42,15 +72,32 @@ pub fn open(paths: [Path], accepts_damage: Bool = false) -> Meeting {
   if not accepts_damage { refuse_losses(contents) }
   (view, lines) = merge(contents, Clock.now())
   for index, own in contents {
-    known = Set.of(own.lines.map(line => line.id))
-    for line in lines {
-      if not known.has(line.id) { journals[index].add(line) }
+    invariant journals.size == contents.size
+    invariant every i in 0..index {
+      every line in lines { journals[i].ids.has(line.id) }
     }
+
+    invariant every i in index..contents.size {
+      journals[i].ids == contents[i].lines.map(line => line.id)
+    }
+
+    fill_in(edit journals[index], own.lines, lines)
   }
 
-  var meeting = Meeting { view, shelves, journals }
+  var meeting = Meeting { view, shelves, journals, lines: proof_only(lines) }
   meeting.save()
   meeting
+}
+
+// Gives a journal, which has the lines `own`, those that it lacks.
+fn fill_in(edit file: JournalFile, own: [Line], lines: [Line]) {
+  proved require file.ids == own.map(line => line.id)
+  claim every line in lines { file.ids.has(line.id) }
+
+  known = Set.of(own.map(line => line.id))
+  for line in lines {
+    if not known.has(line.id) { file.add(line) }
+  }
 }
 
 fn refuse_repeats(paths: [Path]) {
@@ -64,6 +111,12 @@ fn refuse_repeats(paths: [Path]) {
 // A journal that was cut short, or put back to an older copy, may have lost a withdrawal. It can go
 // on only if another one here is seen to have all that it had saved.
 fn refuse_losses(journals: [Contents]) {
+  claim succeeds == every own in journals {
+    if own.saved is some(saved) {
+      any other in journals { journal.covers(other.lines, saved) }
+    }
+  }
+
   for own in journals {
     saved = own.saved else continue
     if not journals.any(other => journal.covers(other.lines, saved)) {
@@ -200,7 +253,13 @@ fn write(edit ledger: Ledger, fact: Fact, now: Moment) -> Line {
 
 // Adds a fact to every journal here. It isn't durable until `save`.
 pub fn Meeting.record(edit self, fact: Fact) {
+  claim @lines.size == old @lines.size + 1 and (old @lines).is_prefix_of(@lines)
+  claim @lines[@lines.size - 1].entry.fact == fact
+  claim @journals.size == old @journals.size
+
   line = write(edit @view.ledger, fact, Clock.now())
+  proof history.one_more_line(old @view.ledger, @view.ledger, @lines, line)
+  @lines = proof_only(@lines + [line])
   for edit file in @journals { file.add(line) }
 }
 
@@ -220,6 +279,9 @@ pub fn Meeting.record_state(edit self, drive: DriveId, recording: RecordingId, s
 pub fn Meeting.shelf(self, drive: DriveId) -> read Shelf { @shelves[drive] }
 
 pub fn Meeting.save(edit self) {
+  claim if succeeds { @is_saved() }
+  claim @journals.size == old @journals.size and @lines == old @lines
+
   for edit file in @journals { file.save() }
 }
 
