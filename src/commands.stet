@@ -144,6 +144,9 @@ pub fn get(path: Path, word: Str, out: Path) -> Text {
 }
 
 fn save_outside(file: io.File, recording: Recording, out: Path) {
+  claim before shelf.pour(_, id, _) { id == recording.id }
+  claim if succeeds { shelf.pour returned _ }
+
   if io.exists(out) { fail io.error(out, :exists) }
   io.save_with(out, add => shelf.pour(file, recording.id, add))
 }

@@ -85,6 +85,24 @@ test "a withdrawn recording is listed, and can't be taken out or added again" wi
   })
 }
 
+test "each unfinished withdrawal has a line, with all the drives that it waits for" with scenarios {
+  on_machine(() => {
+    three_drives()
+    for title in ["Raven", "Tulugaġa", "Seal"] { tell("school", title) }
+    _ = stories("meet school hall")
+    _ = stories("withdraw school Raven")
+    _ = stories("allow school Tulugaġa hall")
+    expect stories("status school").contains("""
+
+      Unfinished withdrawals:
+        "Raven" (8735cb147f25)     waiting for hall, school
+        "Tulugaġa" (d4ba302e44d6)  waiting for school, once an allowed drive has verified a copy
+
+      Short of copies:
+      """)
+  })
+}
+
 test "the same recording, added twice with different wishes, is a question to ask" with scenarios {
   on_machine(() => {
     three_drives()

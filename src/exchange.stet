@@ -25,6 +25,11 @@ unique type Exchange {
 }
 
 pub fn run(take here: Meeting, verifies_all: Bool) -> Outcome {
+  // What's reported has been saved.
+  claim if succeeds {
+    last Meeting.save(saved) returned _ and identical(result.view, saved.view)
+  }
+
   var exchange = Exchange { here }
   for drive in copy exchange.here.view.present { exchange.survey(drive, verifies_all) }
 

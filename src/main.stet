@@ -117,10 +117,23 @@ Space is FromText {
 
 fn paths(drives: Drives) -> List<Path> { drives.map(drive => drive.path()) }
 
-fn print(text: Str) { io.with_stdout(add => add(text)) }
+fn print(text: Str) {
+  claim if succeeds { io.printed() == text.bytes }
+
+  io.with_stdout(add => add(text))
+}
 
 // Returns 3 if the meeting ran to its end, but with warnings.
 fn meet(drives: Drives, options: Meet) -> u8 {
+  claim before meeting.open(_, accepts_damage) { accepts_damage == options.accept_damage }
+
+  // It prints the report on how things stand when the meeting is over.
+  claim before report.status(view) {
+    last exchange.run returned done and identical(view, done.view)
+  }
+
+  claim if succeeds { last report.status returned text and print(text) returned _ }
+
   outcome = exchange.run(meeting.open(paths(drives), options.accept_damage), options.verify)
   print(report.status(outcome.view))
   if outcome.has_trouble { 3 } else { 0 }
@@ -129,6 +142,13 @@ fn meet(drives: Drives, options: Meet) -> u8 {
 fn run(command: Command) -> u8 {
   claim before commands.init(_, _, copies) {
     command is :init(_, options) and copies == options.copies
+  }
+
+  claim if succeeds and command is :status(_) {
+    last meeting.look returned seen
+      and last report.status(view) returned text
+      and identical(view, seen)
+      and print(text) returned _
   }
 
   text = match command {

@@ -30,6 +30,7 @@ pub spec fn Meeting.is_saved(self) -> Bool {
 
 // Reads the drives, and changes nothing on them.
 pub fn look(paths: [Path]) -> View {
+  claim if succeeds { last merge returned merged and identical(result, merged.0) }
   claim before merge(found, _) { refuse_losses(found) returned _ }
 
   refuse_repeats(paths)

@@ -7,6 +7,7 @@ import ./ledger { Ledger }
 import ./meeting { View }
 import ./plan
 import ./rules
+import ./substrings
 
 pub fn size(bytes: Int) -> Text { printf.format_size(bytes, :decimal) }
 
@@ -75,7 +76,16 @@ fn drive_row(view: View, drive: DriveInfo) -> List<Text> {
 }
 
 fn awaited_text(ledger: Ledger, recording: Recording) -> Text {
-  rules.awaited(ledger, recording.id).map(drive => drive_name(ledger, drive)).sorted().join(", ")
+  claim every drive in rules.awaited(ledger, recording.id) {
+    result.contains(drive_name(ledger, drive))
+  }
+
+  names = rules.awaited(ledger, recording.id).map(drive => drive_name(ledger, drive)).sorted()
+  prove every each in names { names.join(", ").contains(each) } by {
+    substrings.within_join(names, ", ", each)
+  }
+
+  names.join(", ")
 }
 
 pub fn new_wish(ledger: Ledger, recording: Recording) -> Text {
@@ -101,10 +111,51 @@ fn holdup(ledger: Ledger, recording: Recording) -> Str {
   }
 }
 
-fn withdrawal_rows(ledger: Ledger) -> List<List<Text>> {
-  rules.unfinished_withdrawals(ledger).map(recording => {
-    [name(recording), "waiting for {awaited_text(ledger, recording)}{holdup(ledger, recording)}"]
-  })
+fn withdrawal_line(ledger: Ledger, recording: Recording, name_width: Int) -> Text {
+  // It names the recording, and each drive that has yet to confirm.
+  claim result.contains(name(recording))
+  claim every drive in rules.awaited(ledger, recording.id) {
+    result.contains(drive_name(ledger, drive))
+  }
+
+  named = name(recording)
+  gap = " ".repeat(max(name_width - unicode.display_width(named), 0)) + "  waiting for "
+  awaited = awaited_text(ledger, recording)
+  end = "{holdup(ledger, recording)}\n"
+  proof substrings.between("  ", named, gap + awaited + end)
+  prove every drive in rules.awaited(ledger, recording.id) {
+    ("  " + named + gap + awaited + end).contains(drive_name(ledger, drive))
+  } by {
+    substrings.still_within("  " + named + gap, awaited, end, drive_name(ledger, drive))
+  }
+
+  "  " + named + gap + awaited + end
+}
+
+fn widest_name(recordings: [Recording]) -> Int {
+  recordings.map(recording => unicode.display_width(name(recording))).max() else 0
+}
+
+// This doesn't use `section`, since a proof can't see what `format_table` keeps.
+fn withdrawal_section(ledger: Ledger) -> Text {
+  claim every recording in rules.unfinished_withdrawals(ledger) {
+    result.contains(
+      withdrawal_line(ledger, recording, widest_name(rules.unfinished_withdrawals(ledger)))
+    )
+  }
+
+  unfinished = rules.unfinished_withdrawals(ledger)
+  if unfinished.is_empty() { return "" }
+
+  width = widest_name(unfinished)
+  lines = unfinished.map(recording => withdrawal_line(ledger, recording, width))
+  heading = "\nUnfinished withdrawals:\n"
+  prove every line in lines { (heading + lines.join("")).contains(line) } by {
+    substrings.within_join(lines, "", line)
+    substrings.still_within(heading, lines.join(""), "", line)
+  }
+
+  heading + lines.join("")
 }
 
 fn dispute_rows(ledger: Ledger) -> List<List<Text>> {
@@ -142,12 +193,43 @@ fn fetch_list(view: View) -> Text {
 }
 
 pub fn status(view: View) -> Text {
+  // A recording has its line for as long as a drive may hold it where it isn't allowed.
+  claim every id, recording in view.ledger.recordings {
+    every drive: DriveId {
+      if view.ledger.may_hold(drive, id) and not rules.is_allowed_on(view.ledger, drive, id) {
+        result.contains(
+          withdrawal_line(
+            view.ledger,
+            recording,
+            widest_name(rules.unfinished_withdrawals(view.ledger)),
+          )
+        )
+      }
+    }
+  }
+
   recordings = view.ledger.recordings.size.with_noun("recording", "recordings")
   copies = view.ledger.copies_wanted().with_noun("copy", "copies")
-  "{recordings}. The project wants {copies} of each.\n"
+  above = "{recordings}. The project wants {copies} of each.\n"
     + section("Drives", view.ledger.all_drives().map(drive => drive_row(view, drive)))
-    + section("Unfinished withdrawals", withdrawal_rows(view.ledger))
-    + section("Wishes that disagree", dispute_rows(view.ledger))
+  withdrawals = withdrawal_section(view.ledger)
+  below = section("Wishes that disagree", dispute_rows(view.ledger))
     + section("Short of copies", shortage_rows(view.ledger))
     + fetch_list(view)
+
+  spec unfinished = rules.unfinished_withdrawals(view.ledger)
+  prove every recording in unfinished {
+    (above + withdrawals + below).contains(
+      withdrawal_line(view.ledger, recording, widest_name(unfinished))
+    )
+  } by {
+    substrings.still_within(
+      above,
+      withdrawals,
+      below,
+      withdrawal_line(view.ledger, recording, widest_name(unfinished)),
+    )
+  }
+
+  above + withdrawals + below
 }
