@@ -27,8 +27,16 @@ pub fn three_drives(copies: Int = 2, space: Int = 1000) {
   _ = stories("join archive --from school --place archive --space {space}")
 }
 
-// In these tests, a recording's bytes are its title, padded with dots.
-pub fn sound(title: Str) -> Text { title.pad_end(100, '.') }
+// In these tests, a recording's bytes are its title, padded with dots. Most have 100 bytes.
+pub fn sound(title: Str) -> Text {
+  size = match title {
+    "Loon" => 30
+    "Caribou" => 170
+    else => 100
+  }
+
+  title.pad_end(size, '.')
+}
 
 pub fn file_of(drive: Str, title: Str) -> Text {
   "{drive}/recordings/{codec.hex(sha256.sha256(sound(title)))}"
