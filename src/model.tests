@@ -22,12 +22,18 @@ data Saying {
   after: Set<Int> = Set(),
 }
 
+// What a drive has heard of one copy. A higher `edition` is later news.
+data Sighting { edition: Int = 0, is_held: Bool = false }
+
 data World {
   rng: random.Rng,
   sayings: List<Saying> = [],
   heard: Map<Text, Set<Int>> = Map.of(drives, drive => (drive, Set())),
   harmed: Set<Text> = Set(),  // the recordings of which the test has damaged or deleted a copy
   space: Map<Text, Int> = Map.of(drives, drive => (drive, 200)),
+  // by who has heard, the holder and the title
+  sightings: Map<(Text, Text, Text), Sighting> = Map(),
+  edition: Int = 0,
 }
 
 fn World.say(edit self, drive: Str, saying: Saying) {
@@ -46,13 +52,14 @@ fn World.wanted(self, drive: Str) -> Int {
   @latest(drive, "copies").map(saying => saying.copies).max() else 2
 }
 
-fn World.allows(self, drive: Str, title: Str) -> Bool {
-  wishes = @latest(drive, title)
+// Whether all the wishes that `asker` knows of allow the recording on the drive.
+fn World.allows(self, asker: Str, drive: Str, title: Str) -> Bool {
+  wishes = @latest(asker, title)
   not wishes.is_empty() and wishes.all(wish => wish.places.has(place_of(drive)))
 }
 
-fn World.forbids(self, drive: Str, title: Str) -> Bool {
-  wishes = @latest(drive, title)
+fn World.forbids(self, asker: Str, drive: Str, title: Str) -> Bool {
+  wishes = @latest(asker, title)
   not wishes.is_empty() and wishes.all(wish => not wish.places.has(place_of(drive)))
 }
 
@@ -67,6 +74,27 @@ fn World.is_lost(self, asker: Str, drive: Str) -> Bool {
 
 fn is_on(drive: Str, title: Str) -> Bool { read_file(file_of(drive, title)) is not none }
 fn is_whole(drive: Str, title: Str) -> Bool { read_file(file_of(drive, title)) == sound(title) }
+
+fn World.sighting(self, asker: Text, drive: Text, title: Text) -> Sighting {
+  @sightings.get((asker, drive, title)) else Sighting {}
+}
+
+// The drives that are together learn what each of them holds, and the latest news of the rest.
+fn World.compare_notes(edit self, present: [Text], title: Text) {
+  @edition += 1
+  for drive in drives {
+    news = if present.has(drive) {
+      Sighting { edition: @edition, is_held: is_on(drive, title) }
+    } else {
+      present
+          .map(asker => @sighting(asker, drive, title))
+          .max_by(each => (each.edition, each.is_held))
+        else Sighting {}
+    }
+
+    for asker in present { @sightings[(asker, drive, title)] = news }
+  }
+}
 
 fn World.pick(edit self, choices: [Text]) -> Text { choices[@rng.below(choices.size)] }
 
@@ -96,17 +124,30 @@ fn World.meet(edit self, present: [Text], options: Str = "") {
   outcome = run_command("meet {present.join(" ")} {options}")
   expect outcome.exit_code == 0 or (outcome.exit_code == 3 and not @harmed.is_empty())
 
+  for title in titles { @compare_notes(present, title) }
   for (drive, title), had in before {
     now = read_file(file_of(drive, title))
-    if now is not none and now != had { expect @allows(drive, title) and is_whole(drive, title) }
+    if now is not none and now != had {
+      expect @allows(drive, drive, title) and is_whole(drive, title)
+    }
+
     if now is not none and had is none {
       expect titles.filter(each => is_on(drive, each)).sum(each => sound(each).size)
         <= @space[drive]
     }
 
-    if now is none and had is not none and not @forbids(drive, title) {
-      others = present.count(other => is_whole(other, title) and @allows(other, title))
+    if now is none and had is not none and not @forbids(drive, drive, title) {
+      others = present.count(other => is_whole(other, title) and @allows(drive, other, title))
       expect others >= @wanted(drive)
+    }
+
+    // A recording that's still wanted is only removed for the sake of a copy that can stay.
+    if now is none and had is not none and not @is_withdrawn(drive, title) {
+      expect drives.any(other => {
+        @sighting(drive, other, title).is_held
+          and not @forbids(drive, other, title)
+          and not @is_lost(drive, other)
+      })
     }
 
     if @is_withdrawn(drive, title) { expect now is none }
@@ -131,6 +172,7 @@ fn World.add(edit self, drive: Str, title: Str, places: [Text]) {
     expect is_whole(drive, title)
     if not is_known { @say(drive, Saying { subject: title, places: allowed_here }) }
     @say(drive, Saying { subject: "add {title}" })
+    @compare_notes([drive], title)
   } else {
     expect outcome.stderr.contains("has no room")
   }
@@ -212,6 +254,13 @@ fn World.check(self, drive: Str) {
       expect not drives.any(other => is_on(other, title))
     }
 
+    // Whether it's from some places or from all, a withdrawal waits for just the known holders.
+    awaited = drives.filter(
+      other => @sighting(drive, other, title).is_held and not @allows(drive, other, title)
+    )
+    line = listed.first_where(row => row.contains(title)) else ""
+    expect drives.filter(other => line.contains(other)) == awaited
+
     // Only a withdrawal or damage can put an end to a recording.
     is_wanted = not wishes.is_empty() and wishes.all(wish => not wish.places.is_empty())
     if is_wanted and not @harmed.has(title) { expect drives.any(other => is_whole(other, title)) }
@@ -250,10 +299,10 @@ fn World.check_ending(edit self) {
   for title in titles {
     if not drives.any(drive => is_whole(drive, title)) { continue }
 
-    allowed = drives.filter(drive => @allows(drive, title))
+    allowed = drives.filter(drive => @allows(drive, drive, title))
     expect allowed.count(drive => is_whole(drive, title)) >= min(@wanted("school"), allowed.size)
     if not allowed.is_empty() {
-      expect not drives.any(drive => @forbids(drive, title) and is_on(drive, title))
+      expect not drives.any(drive => @forbids(drive, drive, title) and is_on(drive, title))
     }
   }
 }
