@@ -1,7 +1,7 @@
 // Long random histories, judged from the files themselves and from a model of who has heard what.
 // The model is written from the rules in NOTES.md, and calls none of the program's code.
 import random
-import server/scenarios { read_file, remove_file, run_command, write_file }
+import server/scenarios { main_host, read_file, remove_file, run_command, write_file }
 import ./scene { adding, file_of, on_machine, rows, sound, stories, three_drives }
 
 const drives: List<Text> = ["school", "hall", "archive", "spare"]
@@ -12,14 +12,16 @@ fn place_of(drive: Str) -> Text {
   if drive == "spare" { "hall" } else { drive }
 }
 
-// `subject` is a title for a wish, "copies", "add TITLE" or "lost DRIVE". `after` is all that had
-// been heard where it was said.
+// `subject` is a title for a wish, "copies", "known TITLE", "add TITLE" or "lost DRIVE". `after` is
+// all that had been heard where it was said. `line` is the journal's line for it, which is how the
+// model finds out how far an interrupted meeting got.
 data Saying {
   subject: Text,
   places: List<Text> = [],
   copies: Int = 0,
   is_lost: Bool = false,
   after: Set<Int> = Set(),
+  line: Text? = none,
 }
 
 // What a drive has heard of one copy. A higher `edition` is later news.
@@ -27,6 +29,7 @@ data Sighting { edition: Int = 0, is_held: Bool = false }
 
 data World {
   rng: random.Rng,
+  percent_interrupted: Int,
   sayings: List<Saying> = [],
   heard: Map<Text, Set<Int>> = Map.of(drives, drive => (drive, Set())),
   harmed: Set<Text> = Set(),  // the recordings of which the test has damaged or deleted a copy
@@ -34,6 +37,20 @@ data World {
   // by who has heard, the holder and the title
   sightings: Map<(Text, Text, Text), Sighting> = Map(),
   edition: Int = 0,
+  // After an interruption, and until all the drives meet, the model can't be sure who's taken for
+  // lost, and a drive may know of more holders than its sightings show.
+  is_sure: Bool = true,
+}
+
+// A journal without the write that a power cut may have torn.
+fn journal_on(drive: Str) -> Text {
+  text = read_file("{drive}/journal") else panic("it has a journal")
+  "{text.cut('\0').0.cut_last('\n').0}\n"
+}
+
+fn last_line(drive: Str, kind: Str) -> Text {
+  journal_on(drive).lines().last_where(line => line.contains("\"fact\":\{\"{kind}\""))
+    else panic("no {kind} was written")
 }
 
 fn World.say(edit self, drive: Str, saying: Saying) {
@@ -96,6 +113,23 @@ fn World.compare_notes(edit self, present: [Text], title: Text) {
   }
 }
 
+// After an interruption, the only sure news is that each drive knows what it holds, and that they
+// all know of any copy that has just arrived.
+fn World.compare_some_notes(edit self, present: [Text], title: Text, before: Files) {
+  @edition += 1
+  for drive in drives {
+    latest = present.map(asker => @sighting(asker, drive, title).edition).max() else 0
+    for asker in present {
+      if present.has(drive) {
+        is_held = is_on(drive, title) and (asker == drive or before[(drive, title)] is none)
+        @sightings[(asker, drive, title)] = Sighting { edition: @edition, is_held }
+      } else if @sighting(asker, drive, title).edition < latest {
+        @sightings[(asker, drive, title)] = Sighting { edition: latest }
+      }
+    }
+  }
+}
+
 fn World.pick(edit self, choices: [Text]) -> Text { choices[@rng.below(choices.size)] }
 
 fn World.some_of(edit self, choices: [Text], percent: Int) -> List<Text> {
@@ -107,62 +141,105 @@ fn World.some_of(edit self, choices: [Text], percent: Int) -> List<Text> {
   chosen
 }
 
-fn World.meet(edit self, present: [Text], options: Str = "") {
-  var all_heard = Set<Int>(), before = Map<(Text, Text), Text?>()
+type Files = Map<(Text, Text), Text?>
+
+fn files_on(present: [Text]) -> Files {
+  var files = Files()
+  for drive in present {
+    for title in titles { files[(drive, title)] = read_file(file_of(drive, title)) }
+  }
+
+  files
+}
+
+fn World.heard_by_any(self, present: [Text]) -> Set<Int> {
+  var all_heard = Set<Int>()
   for drive in present { all_heard.add_all(@heard[drive]) }
-  @heard[present[0]] = all_heard
+  all_heard
+}
+
+fn World.meet(edit self, present: [Text], options: Str = "") {
+  @heard[present[0]] = @heard_by_any(present)
   for drive in present {
     if @is_lost(present[0], drive) { @say(present[0], Saying { subject: "lost {drive}" }) }
   }
 
-  for drive in present {
-    @heard[drive] = copy @heard[present[0]]
-    for title in titles { before[(drive, title)] = read_file(file_of(drive, title)) }
-  }
-
-  journals = present.map(drive => read_file("{drive}/journal") else "")
+  for drive in present { @heard[drive] = copy @heard[present[0]] }
+  before = files_on(present)
+  journals = present.map(drive => journal_on(drive))
   outcome = run_command("meet {present.join(" ")} {options}")
   expect outcome.exit_code == 0 or (outcome.exit_code == 3 and not @harmed.is_empty())
 
+  if present.size == drives.size { @is_sure = true }
   for title in titles { @compare_notes(present, title) }
+  @check_changes(present, before)
+  for index, drive in present {
+    expect journal_on(drive).starts_with(journals[index])
+    expect stories("list {drive}") == stories("list {present[0]}")
+    expect not titles.any(title => @is_withdrawn(drive, title) and is_on(drive, title))
+  }
+}
+
+// The power fails partway through a meeting, and some of what wasn't synced is lost or torn.
+fn World.interrupt(edit self, present: [Text]) {
+  all_heard = @heard_by_any(present)
+  before = files_on(present)
+  journals = present.map(drive => journal_on(drive))
+  (changes, seed) = (@rng.below(12 * present.size), @rng.below(100))
+  main_host().edit_disk(disk => { disk.power_loss_after = changes })
+  _ = run_command("meet {present.join(" ")}")
+  main_host().edit_disk(disk => disk.restart(seed))
+
+  @is_sure = false
+  for index, drive in present {
+    journal = journal_on(drive)
+    expect journal.starts_with(journals[index])
+
+    // Nothing is heard without all that led up to it, and no file changes until all is heard.
+    lines = Set.of(journal.lines())
+    arrived = all_heard.filter(each => @sayings[each].line is some(line) and lines.has(line))
+    due = if files_on(present) == before {
+      arrived.keys().flat_map(each => @sayings[each].after.keys())
+    } else {
+      all_heard.keys()
+    }
+
+    expect due.all(each => @sayings[each].line is none or arrived.has(each))
+    @heard[drive].add_all(arrived)
+  }
+
+  for title in titles { @compare_some_notes(present, title, before) }
+  @check_changes(present, before)
+}
+
+// What has to hold of each file that a meeting has changed, whether or not it ran to its end.
+fn World.check_changes(self, present: [Text], before: Files) {
   for (drive, title), had in before {
     now = read_file(file_of(drive, title))
-    if now is not none and now != had {
+    if now == had { continue }
+
+    if now is not none {
       expect @allows(drive, drive, title) and is_whole(drive, title)
-    }
-
-    if now is not none and had is none {
-      expect titles.filter(each => is_on(drive, each)).sum(each => sound(each).size)
-        <= @space[drive]
-    }
-
-    if now is none and had is not none and not @forbids(drive, drive, title) {
+      used = titles.filter(each => is_on(drive, each)).sum(each => sound(each).size)
+      expect had is not none or used <= @space[drive]
+    } else if not @forbids(drive, drive, title) {
       others = present.count(other => is_whole(other, title) and @allows(drive, other, title))
       expect others >= @wanted(drive)
-    }
-
-    // A recording that's still wanted is only removed for the sake of a copy that can stay.
-    if now is none and had is not none and not @is_withdrawn(drive, title) {
+    } else if @is_sure and not @is_withdrawn(drive, title) {
+      // A recording that's still wanted is only removed for the sake of a copy that can stay.
       expect drives.any(other => {
         @sighting(drive, other, title).is_held
           and not @forbids(drive, other, title)
           and not @is_lost(drive, other)
       })
     }
-
-    if @is_withdrawn(drive, title) { expect now is none }
-  }
-
-  for index, drive in present {
-    expect read_file("{drive}/journal") is some(now) and now.starts_with(journals[index])
-    expect stories("list {drive}") == stories("list {present[0]}")
   }
 }
 
 // The same bytes may be added on a drive that hasn't heard of them, or again with the same wishes.
 fn World.add(edit self, drive: Str, title: Str, places: [Text]) {
   wishes = @latest(drive, title).map(wish => Set.of(wish.places))
-  is_known = not @latest(drive, "add {title}").is_empty()
+  is_known = not @latest(drive, "known {title}").is_empty()
   allowed = if is_known and @rng.below(2) == 0 { wishes[0].keys() } else { copy places }
   allowed_here = allowed + [place_of(drive)]
   outcome = run_command(adding(drive, title, allowed_here.join(" ")))
@@ -170,8 +247,12 @@ fn World.add(edit self, drive: Str, title: Str, places: [Text]) {
     expect outcome.stderr.contains("has other wishes")
   } else if outcome.exit_code == 0 {
     expect is_whole(drive, title)
-    if not is_known { @say(drive, Saying { subject: title, places: allowed_here }) }
-    @say(drive, Saying { subject: "add {title}" })
+    if not is_known {
+      @say(drive, Saying { subject: title, places: allowed_here, line: last_line(drive, "wish") })
+      @say(drive, Saying { subject: "known {title}", line: last_line(drive, "recording") })
+    }
+
+    @say(drive, Saying { subject: "add {title}", line: last_line(drive, "holding") })
     @compare_notes([drive], title)
   } else {
     expect outcome.stderr.contains("has no room")
@@ -181,7 +262,7 @@ fn World.add(edit self, drive: Str, title: Str, places: [Text]) {
 fn World.set_copies(edit self, drive: Str) {
   copies = 1 + @rng.below(3)
   _ = stories("copies {drive} {copies}")
-  @say(drive, Saying { subject: "copies", copies })
+  @say(drive, Saying { subject: "copies", copies, line: last_line(drive, "copies") })
 }
 
 fn World.set_space(edit self, drive: Str, space: Int) {
@@ -205,7 +286,7 @@ fn World.step(edit self) {
   drive = @pick(drives)
   title = @pick(titles)
   places = @some_of(drives[..3], 75)
-  is_known = not @latest(drive, "add {title}").is_empty()
+  is_known = not @latest(drive, "known {title}").is_empty()
   match @rng.below(22) {
     0..=3 => {
       // Most recordings are only added once, or nearly all their wishes would be in dispute.
@@ -214,11 +295,11 @@ fn World.step(edit self) {
     }
     4..=6 => if is_known and not places.is_empty() {
       _ = stories("allow {drive} {title} {places.join(" ")}")
-      @say(drive, Saying { subject: title, places })
+      @say(drive, Saying { subject: title, places, line: last_line(drive, "wish") })
     }
     7 => if is_known {
       _ = stories("withdraw {drive} {title}")
-      @say(drive, Saying { subject: title })
+      @say(drive, Saying { subject: title, line: last_line(drive, "wish") })
     }
     8 => @set_copies(drive)
     9 | 10 => @set_space(drive, @any_space())
@@ -226,12 +307,16 @@ fn World.step(edit self) {
     12 | 13 => {
       gone = @pick(drives.filter(other => other != drive))
       _ = stories("lost {drive} {gone}")
-      @say(drive, Saying { subject: "lost {gone}", is_lost: true })
+      @say(drive, Saying {
+        subject: "lost {gone}",
+        is_lost: true,
+        line: last_line(drive, "whereabouts"),
+      })
     }
     else => {
       var present = @some_of(drives, 45)
       present.push_unique(drive)
-      @meet(present)
+      if @rng.below(100) < @percent_interrupted { @interrupt(present) } else { @meet(present) }
     }
   }
 }
@@ -259,7 +344,8 @@ fn World.check(self, drive: Str) {
       other => @sighting(drive, other, title).is_held and not @allows(drive, other, title)
     )
     line = listed.first_where(row => row.contains(title)) else ""
-    expect drives.filter(other => line.contains(other)) == awaited
+    named = drives.filter(other => line.contains(other))
+    expect if @is_sure { named == awaited } else { Set.of(named).has_all(Set.of(awaited)) }
 
     // Only a withdrawal or damage can put an end to a recording.
     is_wanted = not wishes.is_empty() and wishes.all(wish => not wish.places.is_empty())
@@ -269,15 +355,11 @@ fn World.check(self, drive: Str) {
   for other in drives {
     is_shown_lost =
       rows(report, "Drives").any(row => row.starts_with(other) and row.ends_with("lost"))
-    expect is_shown_lost == @is_lost(drive, other)
+    if @is_sure { expect is_shown_lost == @is_lost(drive, other) }
     if is_shown_lost {
       expect not rows(report, "Fetch next").any(row => row.starts_with(other))
     }
   }
-}
-
-fn files() -> List<Text?> {
-  drives.flat_map(drive => titles.map(title => read_file(file_of(drive, title))))
 }
 
 // The rules would all hold of a program that did nothing, so this checks that the work gets done.
@@ -290,9 +372,9 @@ fn World.check_ending(edit self) {
   @set_copies("school")
   @meet(["school"])
   to_fetch = rows(stories("status school"), "Fetch next")
-  before = files()
+  before = files_on(drives)
   @meet(drives)
-  expect to_fetch.is_empty() == (files() == before)
+  expect to_fetch.is_empty() == (files_on(drives) == before)
 
   for drive in drives { @set_space(drive, all_sizes) }
   @meet(drives)
@@ -307,9 +389,8 @@ fn World.check_ending(edit self) {
   }
 }
 
-test "the rules hold through any history, and the work gets done" with scenarios {
-  set_time_limit(300s)
-  var world = World { rng: random.new(u64(each(0..100))) }
+fn play(take start: World) {
+  var world = start
   on_machine(() => {
     three_drives(space: 200)
     _ = stories("join spare --from school --name spare --place hall --space 200")
@@ -321,4 +402,15 @@ test "the rules hold through any history, and the work gets done" with scenarios
 
     world.check_ending()
   })
+}
+
+test "the rules hold through any history, and the work gets done" with scenarios {
+  set_time_limit(300s)
+  play(World { rng: random.new(u64(each(0..100))), percent_interrupted: 0 })
+}
+
+test "the rules hold however many meetings are interrupted" with scenarios {
+  set_time_limit(300s)
+  run_as_written()  // The test above already tries these commands on damaged input.
+  play(World { rng: random.new(u64(each(100..200))), percent_interrupted: 40 })
 }
