@@ -15,9 +15,9 @@ pub unique type JournalFile {
   drive: DriveId,
   appender: io.Appender,
   unsaved: List<u8> = [],
-  tally_file: io.File,
+  folder: io.Folder,
   tally: Tally,   // of all the entries, including the unsaved ones
-  saved: Tally?,  // what `tally_file` says
+  saved: Tally?,  // what the tally's file says
   is_sealed: Bool,
   needs_pardon: Bool,
   pub readonly ids: ProofOnly<List<EntryId>>,  // the entries that were read, and those added since
@@ -39,12 +39,18 @@ pub fn read(folder: io.Folder) -> Contents {
   parse(folder, file, accepts_damage: false)
 }
 
-pub fn open(folder: io.Folder, accepts_damage: Bool) -> (JournalFile, Contents) {
+pub fn open(take folder: io.Folder, accepts_damage: Bool) -> (JournalFile, Contents) {
   claim before io.Appender.cut_to(_, size) {
     last journal.parse returned found and size == found.size
   }
 
   claim if succeeds { result.0.ids == result.1.lines.map(line => line.id) }
+
+  // What it has found is durable before a tally or a seal can say so.
+  claim before JournalFile.save_tally(_) { io.Appender.sync returned _ }
+  claim if succeeds {
+    result.0.saved == result.0.tally or io.Appender.sync returned _
+  }
 
   require_journal(folder)
   var appender = folder.open_appender(file_name, wait: 0s) catch io.Error { reason: :busy, .. } {
@@ -56,7 +62,7 @@ pub fn open(folder: io.Folder, accepts_damage: Bool) -> (JournalFile, Contents) 
   var file = JournalFile {
     drive: contents.label.drive.id,
     appender,
-    tally_file: folder.open_to_write(tally_name, durable: contents.saved is none),
+    folder,
     tally: journal.tally_of(contents.lines),
     saved: contents.saved,
     is_sealed: contents.is_sealed,
@@ -153,12 +159,23 @@ fn JournalFile.append_unsaved(edit self) {
   @needs_pardon = false
 }
 
+// Writing in place takes just one sync. A new file isn't written that way, since if its first sync
+// failed, no later one would save it.
 fn JournalFile.save_tally(edit self) {
   claim if succeeds {
-    after io.File.write_at returned _ { io.File.sync returned _ }
+    io.Folder.save returned _
+      or (io.File.write_at returned _
+        and after io.File.write_at returned _ { io.File.sync returned _ })
   }
 
-  @tally_file.write_at(0, journal.tally_line(@drive, @tally))
-  @tally_file.sync()
+  line = journal.tally_line(@drive, @tally)
+  if @saved is none {
+    @folder.save(tally_name, line)
+  } else {
+    file = @folder.open_to_write(tally_name, create: false)
+    file.write_at(0, line)
+    file.sync()
+  }
+
   @saved = @tally
 }

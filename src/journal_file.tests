@@ -58,6 +58,20 @@ test "a drive with no tally refuses a bad last line, and otherwise gets one" wit
   })
 }
 
+test "whatever fails in a drive's first write with a tally, it isn't taken for damage"
+    with scenarios {
+  set_time_limit(120s)
+  on_machine(() => {
+    three_drives()
+    tell("school", "Raven")
+    remove_file("hall/tally")
+    simulate(() => _ = run_command("meet hall school"))
+    power_loss()
+    _ = meet("hall school")
+    expect kept_on("Raven") == "school hall"
+  })
+}
+
 test "the end of a journal is filled in from a drive that had heard it" with scenarios {
   on_machine(() => {
     three_drives()

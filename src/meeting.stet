@@ -63,9 +63,8 @@ pub fn open(paths: [Path], accepts_damage: Bool = false) -> Meeting {
     invariant every i in 0..done { journals[i].ids == contents[i].lines.map(line => line.id) }
     invariant every journal_file.open(_, _) returned opened { contents.has(opened.1) }
 
-    folder = io.Folder.open_to_edit(path)
-    (file, found) = journal_file.open(folder, accepts_damage)
-    shelves[found.label.drive.id] = Shelf(found.label.drive, folder)
+    (file, found) = journal_file.open(io.Folder.open_to_edit(path), accepts_damage)
+    shelves[found.label.drive.id] = Shelf(found.label.drive, io.Folder.open_to_edit(path))
     journals.push(take file)
     contents.push(found)
   }
