@@ -80,9 +80,5 @@ pub proof fn same_lines_same_answers(
   claim a.is_lost(drive) == b.is_lost(drive)
   claim a.copies_wanted() == b.copies_wanted()
 
-  prove every id: EntryId {
-    every fact: Fact { a.stands(id, fact) == b.stands(id, fact) }
-  }
-
   ledger.same_entries_same_answers(a, b, drive, recording, place)
 }

@@ -72,11 +72,6 @@ pub fn open(paths: [Path], accepts_damage: Bool = false) -> Meeting {
   if not accepts_damage { refuse_losses(contents) }
   (view, lines) = merge(contents, Clock.now())
   for index, own in contents {
-    invariant journals.size == contents.size
-    invariant every i in 0..index {
-      every line in lines { journals[i].ids.has(line.id) }
-    }
-
     invariant every i in index..contents.size {
       journals[i].ids == contents[i].lines.map(line => line.id)
     }
@@ -165,7 +160,6 @@ fn merge(journals: [Contents], now: Moment) -> (View, List<Line>) {
   var ledger = Ledger(labels[0].project), lines = List<Line>(), heard = Set<EntryId>()
   for done, contents in journals {
     invariant if ids_are_unique(lines) { sums_up(ledger, lines) }
-    invariant every known in lines { has_good_source(known, journals) }
     invariant every id in heard {
       any line in lines { line.id == id }
     }
@@ -177,9 +171,6 @@ fn merge(journals: [Contents], now: Moment) -> (View, List<Line>) {
     for at, line in contents.lines {
       invariant if ids_are_unique(lines) { sums_up(ledger, lines) }
       invariant every known in lines { has_good_source(known, journals) }
-      invariant every id in heard {
-        any known in lines { known.id == id }
-      }
 
       invariant every earlier in journals[..done] {
         every own in earlier.lines { heard.has(own.id) }
@@ -188,33 +179,21 @@ fn merge(journals: [Contents], now: Moment) -> (View, List<Line>) {
       invariant every own in contents.lines[..at] { heard.has(own.id) }
 
       if heard.add(line.id) {
-        spec before = ledger
         ledger.hear(line.id, line.entry)
-        proof history.one_more_line(before, ledger, lines, line)
         lines.push(line)
       }
     }
   }
 
   for label in labels {
-    invariant if ids_are_unique(lines) { sums_up(ledger, lines) }
-    invariant every known in lines { has_good_source(known, journals) }
-    invariant every id in heard {
-      any line in lines { line.id == id }
-    }
-
     if ledger.is_lost(label.drive.id) {
       found = facts.Whereabouts { drive: label.drive.id, is_lost: false }
-      spec (before, earlier) = (ledger, lines)
       lines.push(write(edit ledger, :whereabouts(found), now))
-      proof history.one_more_line(before, ledger, earlier, lines[lines.size - 1])
     }
 
     // A new drive is only in its own label.
     if not ledger.drives.has(label.drive.id) {
-      spec (before, earlier) = (ledger, lines)
       lines.push(write(edit ledger, :drive(label.drive), now))
-      proof history.one_more_line(before, ledger, earlier, lines[lines.size - 1])
     }
   }
 

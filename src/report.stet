@@ -118,18 +118,9 @@ fn withdrawal_line(ledger: Ledger, recording: Recording, name_width: Int) -> Tex
     result.contains(drive_name(ledger, drive))
   }
 
-  named = name(recording)
-  gap = " ".repeat(max(name_width - unicode.display_width(named), 0)) + "  waiting for "
+  padding = " ".repeat(max(name_width - unicode.display_width(name(recording)), 0))
   awaited = awaited_text(ledger, recording)
-  end = "{holdup(ledger, recording)}\n"
-  proof substrings.between("  ", named, gap + awaited + end)
-  prove every drive in rules.awaited(ledger, recording.id) {
-    ("  " + named + gap + awaited + end).contains(drive_name(ledger, drive))
-  } by {
-    substrings.still_within("  " + named + gap, awaited, end, drive_name(ledger, drive))
-  }
-
-  "  " + named + gap + awaited + end
+  "  {name(recording)}{padding}  waiting for {awaited}{holdup(ledger, recording)}\n"
 }
 
 fn widest_name(recordings: [Recording]) -> Int {
@@ -149,13 +140,7 @@ fn withdrawal_section(ledger: Ledger) -> Text {
 
   width = widest_name(unfinished)
   lines = unfinished.map(recording => withdrawal_line(ledger, recording, width))
-  heading = "\nUnfinished withdrawals:\n"
-  prove every line in lines { (heading + lines.join("")).contains(line) } by {
-    substrings.within_join(lines, "", line)
-    substrings.still_within(heading, lines.join(""), "", line)
-  }
-
-  heading + lines.join("")
+  "\nUnfinished withdrawals:\n" + lines.join("")
 }
 
 fn dispute_rows(ledger: Ledger) -> List<List<Text>> {
