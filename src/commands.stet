@@ -123,6 +123,8 @@ pub fn add(path: Path, source: Path, title: Name, storyteller: Name, place_names
 }
 
 pub fn get(path: Path, word: Str, out: Path) -> Text {
+  claim if succeeds { shelf.pour returned _ }
+
   view = meeting.look([path])
   drive = view.present[0]
   recording = lookup.recording(view.ledger, word)

@@ -33,6 +33,8 @@ pub fn create(path: Path, label: Label) {
 }
 
 pub fn read(folder: io.Folder) -> Contents {
+  claim if succeeds { result.damaged_line is none }
+
   require_journal(folder)
   file = folder.open(file_name)
   file.lock(wait: 0s, shared: true) catch io.Error { reason: :busy, .. } { fail in_use(folder) }
@@ -44,6 +46,7 @@ pub fn open(take folder: io.Folder, accepts_damage: Bool) -> (JournalFile, Conte
     last journal.parse returned found and size == found.size
   }
 
+  claim if succeeds { accepts_damage or result.1.damaged_line is none }
   claim if succeeds { result.0.ids == result.1.lines.map(line => line.id) }
 
   // What it has found is durable before a tally or a seal can say so.

@@ -108,6 +108,7 @@ pub fn Ledger.new(take project: Project) -> Ledger {
 pub fn Ledger.hear(edit self, id: EntryId, entry: Entry) {
   claim @has_heard(old self, id, entry)
   claim @project == old @project
+  claim if entry.fact is :holding(_) { @allows_the_same_as(old self) }
 
   match entry.fact {
     :drive(info) => @drives.get_or_insert(info.id, Register.new()).hear(id, entry.replaces, info)

@@ -144,6 +144,18 @@ fn run(command: Command) -> u8 {
     command is :init(_, options) and copies == options.copies
   }
 
+  claim before meeting.open(_, accepts_damage) {
+    not accepts_damage or (command is :meet(_, options) and options.accept_damage)
+  }
+
+  claim if succeeds and command is :allow(_, word, places) {
+    commands.wish(_, word, places) returned _
+  }
+
+  claim if succeeds and command is :withdraw(_, word) {
+    any commands.wish(_, named, places) returned _ { named == word and places.is_empty() }
+  }
+
   claim if succeeds and command is :status(_) {
     last meeting.look returned seen
       and last report.status(view) returned text

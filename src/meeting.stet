@@ -232,9 +232,17 @@ fn write(edit ledger: Ledger, fact: Fact, now: Moment) -> Line {
 
 // Adds a fact to every journal here. It isn't durable until `save`.
 pub fn Meeting.record(edit self, fact: Fact) {
+  proved require fact is not :holding(_)  // Only custody speaks of copies, by `record_state`.
+  claim @lines.size == old @lines.size + 1 and @lines[@lines.size - 1].entry.fact == fact
+
+  @add_entry(fact)
+}
+
+fn Meeting.add_entry(edit self, fact: Fact) {
   claim @lines.size == old @lines.size + 1 and (old @lines).is_prefix_of(@lines)
   claim @lines[@lines.size - 1].entry.fact == fact
   claim @journals.size == old @journals.size
+  claim if fact is :holding(_) { @view.ledger.allows_the_same_as(old @view.ledger) }
 
   line = write(edit @view.ledger, fact, Clock.now())
   proof history.one_more_line(old @view.ledger, @view.ledger, @lines, line)
@@ -245,14 +253,15 @@ pub fn Meeting.record(edit self, fact: Fact) {
 pub fn Meeting.record_state(edit self, drive: DriveId, recording: RecordingId, state: CopyState) {
   require @shelves.has(drive)
   claim @view.ledger.allows_the_same_as(old @view.ledger)
-  claim before Meeting.record(_, fact) {
+  claim Meeting.add_entry returned _
+  claim before Meeting.add_entry(_, fact) {
     fact is :holding(news)
       and (news.drive, news.recording, news.state) == (drive, recording, state)
       and news.wishes == (old @view.ledger).wish_ids(recording)
   }
 
   wishes = @view.ledger.wish_ids(recording)
-  @record(:holding(CopyNews { drive, recording, state, wishes }))
+  @add_entry(:holding(CopyNews { drive, recording, state, wishes }))
 }
 
 pub fn Meeting.shelf(self, drive: DriveId) -> read Shelf { @shelves[drive] }

@@ -34,9 +34,10 @@ pub spec fn is_allowed_on(ledger: Ledger, drive: DriveId, recording: RecordingId
 
 // Whether a drive's copy counts toward the number that the project wants.
 pub fn counts(ledger: Ledger, drive: DriveId, recording: RecordingId) -> Bool {
-  claim if result {
-    is_allowed_on(ledger, drive, recording) and not ledger.is_lost(drive)
-  }
+  claim result
+    == (ledger.has_whole(drive, recording)
+      and is_allowed_on(ledger, drive, recording)
+      and not ledger.is_lost(drive))
 
   ledger.has_whole(drive, recording)
     and not ledger.is_lost(drive)

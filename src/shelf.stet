@@ -82,6 +82,8 @@ pub type Condition = whole | damaged | missing
 // Reads all of a copy. One that can't be read is as good as damaged.
 pub fn Shelf.examine(self, recording: RecordingId) -> Condition {
   claim if succeeds and result is :whole { last identify returned (id, _) and id == recording }
+  claim if succeeds and last identify returned (id, _) and id == recording { result is :whole }
+  claim if succeeds { Shelf.open failed _ or identify called }
   claim before Shelf.open(_, id) { id == recording }
 
   // A file that can't be read may still be there, so only the system's word that it isn't will do.
