@@ -15,6 +15,9 @@
    holder elsewhere that hasn't heard yet may still pass a copy to one of them, and the withdrawal is
    listed again as soon as that's known.
 5. **Nobody signs a wish.** Whoever can write to a drive is trusted to speak for the storytellers.
+6. **A wish whose only record is destroyed.** The drive is refused, but nothing can say what the lost
+   entry was. After `--accept-damage`, the earlier wish stands again, and that same meeting may copy
+   on it. Should copying wait until each storyteller has been asked again? Here it doesn't.
 
 ## Rules that must always hold
 1. My recording is never copied to a place that my latest known wishes forbid.
@@ -48,6 +51,8 @@
 - Adding the same bytes again keeps the first title and storyteller, and can't change the wishes. If
   they were added on two drives apart, the title that sorts first is kept.
 - An `add` that's interrupted may leave a recording listed with no copy. Run it again, or withdraw it.
+- An interrupted meeting may leave a drive knowing of a recording and not of who holds it. A
+  withdrawal made there has no known holder to wait for, until that drive hears more.
 - The file given to `add`, and one written by `get`, are outside the store. No withdrawal reaches
   them. `get` reads only from a drive where the recording is allowed, and won't replace a file.
 - Files in recordings/ that aren't known recordings are counted in the report and left alone.

@@ -61,40 +61,80 @@ back to an older copy. The other is when the journal loses whole lines from its 
 is missing or damaged. A drive that was last written before there were tallies has none until the
 next command that writes to it.
 
-Each command reads whole journals. With 10,000 recordings on three drives, that took under half a
-second and about 400 MB. Recordings are streamed, so their size doesn't affect memory.
+Each command reads whole journals. With 10,000 recordings on three drives, that took about a
+second and 400 MB. Recordings are streamed, so their size doesn't affect memory.
 
 ## What's proved, and what's tested
-These are proved of every command, given what the merged journals say. They don't cover the file that
-`get` saves outside the store.
-- A recording is put on a drive only if it has a wish, and every standing wish names that drive's place.
-- Before that, the drive is recorded as a holder and the journals are saved.
-- A new copy gets its name only after the bytes that were read for it have matched the recording's hash.
-- A copy is removed in only two cases. In one, as many other connected drives as the project wants
-  copies have just had theirs read and found whole. In the other, every standing wish forbids it, and
-  either the recording is withdrawn altogether or another drive is on record with a whole copy.
-- The step that removes a copy records it as gone only after the removal has succeeded.
-- A recording is in the list of unfinished withdrawals for as long as any drive is on record as
-  possibly holding it at a place that a standing wish leaves out.
-- An entry stands just if no entry heard on its subject replaces it, whatever order they came in.
+The numbers are those of the rules in NOTES.md. Each proof starts from the entries that were read
+from the journals, and ends at a call to the system, which is trusted to do what it reports.
 
-The rest is only tested: reading, merging and syncing journals, putting entries under the right
-subjects, noticing that a file is missing, that a withdrawal shown as finished leaves no copy on any drive, that a wanted recording
-survives conflicting wishes, that enough copies do get made, the list to fetch, and what's printed.
-The tests check random histories against a model, run commands at once, and try a kill, a power cut
-and a failing disk at each file operation of an add, a copy, a removal and a drop. They use simulated
-disks, and ordinary folders for the scripts in test/. No removable drive has been tried.
+**1. Where a recording goes.** It's put on a drive only if it has a wish, and every standing wish
+names that drive's place. `allow` and `withdraw` succeed only after recording and saving a wish.
+- Only tested: that the wish is for the recording and places that were typed, and `get`'s refusal
+  at a place that isn't allowed.
 
-Checksums and hashes are checked at run time. A file that was just written may be read back from the
-system's cache and not from the disk, so a `--verify` after reconnecting says more.
+**2. Dropping a copy.** Apart from the removals under 5, a copy goes only when as many other connected
+drives as the project wants copies have just had theirs read and found whole, each at a place that
+every standing wish names. That number is the largest that stands, or until one is set, the one in
+the first drive's label. `init` writes the number that it was given there, and `join` passes it on.
+- Only tested: that a copy is dropped only when room is needed.
+
+**3. Withdrawals.** Before a drive gets any of a recording, it's recorded as a holder and every
+journal at the meeting is saved. It's let off only by an entry that says the file is dropped or
+missing, which is recorded only after the removal has succeeded, or the system has said that there's
+no such file. While a drive is on record with a known recording at a place that a standing
+wish leaves out, the report that `status` and `meet` print has a line with the names of both.
+- Only tested: that the line goes once the last holder has confirmed, its heading and other words,
+  what `withdraw` and `list` print, noticing files that aren't on record, and that a full withdrawal
+  shown as finished leaves no copy on any drive. That last holds only on a drive that has heard of
+  every `add` of the recording.
+
+**4. Damaged recordings.** Hashes are checked on every copy. What's proved is that a new copy gets its
+name, and `get` reports success, only after the bytes that were read have matched, and that a copy is
+recorded as whole only after such a check.
+- Only tested: that what's written is what was read, and that a failed `get` leaves no file.
+
+**5. The last copy.** A copy is removed for a wish only if every standing wish forbids it. Unless the
+recording is withdrawn altogether, another drive also has to be on record with a whole copy that it
+reported after hearing every standing wish. That drive isn't lost, and the wishes don't all forbid it.
+So even if every copy that may go went at once, one would be left on record.
+- Only tested: that a real file survives when drives act apart on conflicting wishes.
+
+**6. Journals.** A merge leaves out no journal's entry, and makes up none except to say that a drive
+is here. Every journal at the meeting is given them all, and each new one. An entry stands just if no
+entry on its own subject replaces it, and a new one replaces all that stood there. So drives with the
+same entries, in any order, agree on which recordings exist, the places allowed, who holds a copy and
+whether it's whole, who's lost, and the number of copies. This supposes that no two different entries
+have the same 128-bit id.
+
+A save writes and syncs its entries before it counts them in the tally. Damage is looked for each
+time that a journal is read. What's proved is that its end is cut off only if the entries before the
+cut match the tally, and that without `--accept-damage`, no command goes on with a journal in which
+damage was found, or with a tally that no journal here matches.
+- Only tested: writing and reading lines and tallies, finding the damage, that drives agree on titles
+  and space, and the order of lines that makes half a merge safe.
+
+**7. Interruptions** are only tested, beyond the order of steps given above. The tests try a kill, a
+power cut and a failing disk at each file operation of an add, a copy, a removal, a drop and the
+mending of a journal, and run commands at once.
+
+Also only tested: that enough copies do get made, that a drive stays within its space, the list to
+fetch, and the rest of what's printed. Random histories are checked against a model. They have
+conflicting wishes, lost drives, the same bytes added twice, damaged and deleted files, recordings of
+three sizes, and meetings cut short by a power failure. The tests use simulated disks, and ordinary
+folders for the scripts in test/. No removable drive has been tried.
+
+A file that was just written may be read back from the system's cache and not from the disk, so a
+`--verify` after reconnecting says more.
 
 ## The code
 | In src/ | |
 |-|-|
-| facts, journal, journal_file | What a journal says, its format, and its file |
+| facts, journal, journal_file | What a journal says, its format, and its file and tally |
 | register, ledger, wishes, rules | What the entries add up to, and what that allows |
 | shelf, custody | The recordings' files, and the only code that may add or remove one |
 | meeting, plan, exchange, errands | Merging, choosing steps, taking them, and what to fetch |
 | main, commands, lookup, report | The command line |
+| history, substrings | Definitions and lemmas that only proofs use |
 
 NOTES.md has the rules, and the questions that the specification leaves open.
