@@ -72,6 +72,7 @@ pub fn open(paths: [Path], accepts_damage: Bool = false) -> Meeting {
   if not accepts_damage { refuse_losses(contents) }
   (view, lines) = merge(contents, Clock.now())
   for index, own in contents {
+    // The journals that are still to come have just their own lines, as `fill_in` requires.
     invariant every i in index..contents.size {
       journals[i].ids == contents[i].lines.map(line => line.id)
     }
