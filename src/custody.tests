@@ -1,8 +1,9 @@
 // A kill, a power cut or a failing disk, at each file operation of a command.
+import io
 import sim
-import server/scenarios { power_loss, read_file, run_command }
+import server/scenarios { main_host, power_loss, read_file, run_command }
 import ./scene {
-  adding, file_of, kept_on, meet, on_machine, stories, tell, three_drives, unfinished,
+  adding, file_of, kept_on, meet, on_machine, sound, stories, tell, three_drives, unfinished,
 }
 
 fn has_bytes(drive: Str, title: Str) -> Bool {
@@ -77,5 +78,25 @@ test "whatever fails in an add, it's kept if it said so, and can be run again" w
 
     _ = stories(command)
     expect meet("school hall") == [`copied "Raven" from school to hall`]
+  })
+}
+
+test "a copy that was just made by hand outlasts a power cut, once another has gone for it"
+    with scenarios {
+  on_machine(() => {
+    three_drives(copies: 1)
+    tell("school", "Raven")
+    _ = stories(each("space school 0", "allow school Raven hall"))
+
+    // Like `cp`, this leaves the bytes in the system's cache.
+    main_host().run_function(() => {
+      folder = io.Folder.open_to_edit(".")
+      folder.make_folders("hall/recordings")
+      folder.save(file_of("hall", "Raven"), sound("Raven"), durable: false)
+    })
+
+    _ = meet("school hall")
+    main_host().edit_disk(disk => disk.restart(0))
+    expect kept_on("Raven") == "hall"
   })
 }
