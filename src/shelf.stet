@@ -86,6 +86,14 @@ pub fn Shelf.examine(self, recording: RecordingId) -> Condition {
   claim if succeeds { Shelf.open failed _ or identify called }
   claim before Shelf.open(_, id) { id == recording }
 
+  // Other copies are removed on the strength of this one, so what was read is on the disk itself.
+  claim if succeeds and result is :whole {
+    after identify returned _ {
+      io.Folder.sync(path: path_of(recording)) returned _
+        and io.Folder.sync(path: recordings) returned _
+    }
+  }
+
   // A file that can't be read may still be there, so only the system's word that it isn't will do.
   claim if succeeds and result is :missing {
     (any Shelf.open failed error { error.reason is :missing })
