@@ -49,10 +49,12 @@ pub fn pour(file: io.File, recording: RecordingId, add: fn([u8]) fails io.Error)
 
 pub fn Shelf.open(self, recording: RecordingId) -> io.File { @folder.open(path_of(recording)) }
 
-// Removes any part of a copy that was interrupted, and makes the folder's names durable.
-pub fn Shelf.settle(self) {
+// Removes any part of a copy that was interrupted. Makes the folder's names durable, and the bytes
+// of the one recording that's named.
+pub fn Shelf.settle(self, including: RecordingId? = none) {
   @folder.make_folders(recordings)
   @folder.remove(incoming, durable: false)
+  if including is some(recording) { @folder.sync(path_of(recording)) }
   @folder.sync(recordings)
 }
 
@@ -100,10 +102,12 @@ pub fn Shelf.examine(self, recording: RecordingId) -> Condition {
       or (any identify failed error { error.reason is :missing })
   }
 
-  @settle()
   (found, _) = identify(@open(recording)) catch e {
+    @settle()
     return if e.reason is :missing { :missing } else { :damaged }
   }
 
+  // A file that someone has just put here may only be in the system's cache.
+  @settle(including: recording)
   if found == recording { :whole } else { :damaged }
 }
