@@ -52,6 +52,10 @@ pub fn Shelf.open(self, recording: RecordingId) -> io.File { @folder.open(path_o
 // Removes any part of a copy that was interrupted. Makes the folder's names durable, and the bytes
 // of the one recording that's named.
 pub fn Shelf.settle(self, including: RecordingId? = none) {
+  // Any code may call this, so it mustn't be a way to remove a recording.
+  claim before io.Folder.remove(_, path, _) { path == incoming }
+  claim never uses files except [io.Folder.make_folders, io.Folder.remove, io.Folder.sync]
+
   @folder.make_folders(recordings)
   @folder.remove(incoming, durable: false)
   if including is some(recording) { @folder.sync(path_of(recording)) }
@@ -66,7 +70,14 @@ pub fn Shelf.sizes(self) -> Map<Text, Int> {
 
 // A damaged file of that name is only replaced once the new one is known to be whole.
 pub fn Shelf.receive(self, recording: RecordingId, source: io.File) {
-  claim before io.Folder.rename(_, _, _, _, _) { pour(_, recording, _) returned _ }
+  claim before io.Folder.rename(_, from, to, is_durable, _) {
+    pour(_, recording, _) returned _
+      and from == incoming
+      and to == path_of(recording)
+      and is_durable
+  }
+
+  claim if succeeds { io.Folder.rename returned _ }
 
   @settle()
   @folder.stage_with(path_of(recording), at: incoming, add => pour(source, recording, add))
@@ -75,6 +86,14 @@ pub fn Shelf.receive(self, recording: RecordingId, source: io.File) {
 
 // When this returns, no part of the recording is on the shelf, even after a power cut.
 pub fn Shelf.remove(self, recording: RecordingId) {
+  claim if succeeds {
+    io.Folder.remove(path: path_of(recording)) returned _
+      and io.Folder.remove(path: incoming) returned _
+      and after io.Folder.remove returned _ { io.Folder.sync(path: recordings) returned _ }
+  }
+
+  claim before io.Folder.remove(_, path, _) { path == path_of(recording) or path == incoming }
+
   @folder.remove(path_of(recording), durable: false)
   @settle()
 }
