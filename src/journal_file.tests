@@ -125,3 +125,19 @@ test "a folder whose journal was moved away can join under a new name" with scen
     expect meet("school hall") == ["verified 1 copy on second"]
   })
 }
+
+test "when a wish is lost to damage, there's a chance to record it again before any file changes"
+    with scenarios {
+  on_machine(() => {
+    with_withdrawn_raven()
+    is_taken_back = each(false, true)
+    if is_taken_back { _ = stories("allow school Raven school") }
+    harm_journal("school", each(:zero_end, :cut_last_line))
+    _ = meet("school hall --accept-damage")
+    expect kept_on("Raven") == "school"
+
+    _ = stories(if is_taken_back { "allow school Raven school" } else { "withdraw school Raven" })
+    _ = meet("school hall")
+    expect kept_on("Raven") == if is_taken_back { "school" } else { "" }
+  })
+}
