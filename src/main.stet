@@ -127,6 +127,10 @@ fn print(text: Str) {
 fn meet(drives: Drives, options: Meet) -> u8 {
   claim before meeting.open(_, accepts_damage) { accepts_damage == options.accept_damage }
 
+  // A wish may have been lost, so no copy is made or removed before someone has had a look.
+  claim before shelf.Shelf.receive(_, _, _) { not options.accept_damage }
+  claim before shelf.Shelf.remove(_, _) { not options.accept_damage }
+
   // It prints the report on how things stand when the meeting is over.
   claim before report.status(view) {
     last exchange.run returned done and identical(view, done.view)
