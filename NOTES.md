@@ -16,8 +16,8 @@
    listed again as soon as that's known.
 5. **Nobody signs a wish.** Whoever can write to a drive is trusted to speak for the storytellers.
 6. **A wish whose only record is destroyed.** The drive is refused, but nothing can say what the lost
-   entry was. After `--accept-damage`, the earlier wish stands again, and that same meeting may copy
-   on it. Should copying wait until each storyteller has been asked again? Here it doesn't.
+   entry was. After `--accept-damage`, the earlier wish stands again. That meeting changes no copy, but
+   the next one does. Should it wait until each storyteller has been asked again? Here it doesn't.
 
 ## Rules that must always hold
 1. My recording is never copied to a place that my latest known wishes forbid.

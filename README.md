@@ -50,9 +50,11 @@ entries the journal had when it was last saved, so that damage at the journal's 
 such a write. Back up and restore a drive's whole folder together.
 
 A drive whose journal is damaged, or has lost entries, is refused, since one of them may have been a
-withdrawal. Connect the drives that it last met, and run `meet --accept-damage` on them all. What no
-other drive had heard is gone, so check `list` and record any such wish again, before the drive meets
-one that mustn't get the recording. If the journal's first line is the damaged one, move the journal
+withdrawal. Connect the drives that it last met, and run `meet --accept-damage` on them all. That
+mends the journals, and copies and removes nothing. What no other drive had heard is gone, so check
+`list` and record any such wish again, before any of those drives has another meeting.
+
+If the journal's first line is the damaged one, move the journal
 away, `join` the folder under a new name and mark the old name as lost. The next meeting puts its
 files back on record.
 

@@ -24,7 +24,11 @@ unique type Exchange {
   has_trouble: Bool = false,
 }
 
-pub fn run(take here: Meeting, verifies_all: Bool) -> Outcome {
+// Without `moves_files`, it only brings the journals into line with what's on the drives.
+pub fn run(take here: Meeting, verifies_all: Bool, moves_files: Bool) -> Outcome {
+  claim before shelf.Shelf.receive(_, _, _) { moves_files }
+  claim before shelf.Shelf.remove(_, _) { moves_files }
+
   // What's reported has been saved.
   claim if succeeds {
     last Meeting.save(saved) returned _ and identical(result.view, saved.view)
@@ -33,15 +37,18 @@ pub fn run(take here: Meeting, verifies_all: Bool) -> Outcome {
   var exchange = Exchange { here }
   for drive in copy exchange.here.view.present { exchange.survey(drive, verifies_all) }
 
-  // A step is taken only when those before it have nothing left to do. Removals come first, apart
-  // from those of copies that may yet be needed as a source.
-  while exchange.honor_wishes(spares_sources: true)
-    or exchange.spread()
-    or exchange.make_room()
-    or exchange.honor_wishes(spares_sources: false) {}
-
+  if moves_files { exchange.move_files() }
   exchange.here.save()
   Outcome { view: exchange.here.view, has_trouble: exchange.has_trouble }
+}
+
+// A step is taken only when those before it have nothing left to do. Removals come first, apart
+// from those of copies that may yet be needed as a source.
+fn Exchange.move_files(edit self) {
+  while @honor_wishes(spares_sources: true)
+    or @spread()
+    or @make_room()
+    or @honor_wishes(spares_sources: false) {}
 }
 
 fn Exchange.warn(edit self, message: Str) {

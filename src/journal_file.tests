@@ -133,7 +133,7 @@ test "when a wish is lost to damage, there's a chance to record it again before 
     is_taken_back = each(false, true)
     if is_taken_back { _ = stories("allow school Raven school") }
     harm_journal("school", each(:zero_end, :cut_last_line))
-    _ = meet("school hall --accept-damage")
+    expect stories("meet school hall --accept-damage").contains("record any such wish again")
     expect kept_on("Raven") == "school"
 
     _ = stories(if is_taken_back { "allow school Raven school" } else { "withdraw school Raven" })

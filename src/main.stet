@@ -77,7 +77,7 @@ data Add {
 
 data Meet {
   verify: Bool,         // read every copy on these drives, to find damage
-  accept_damage: Bool,  // skip damaged lines of a journal, and fill in what the other drives know
+  accept_damage: Bool,  // fill in a damaged journal from the others, and copy or remove nothing
 }
 
 type Names = List<Name> where it.size > 0
@@ -138,8 +138,10 @@ fn meet(drives: Drives, options: Meet) -> u8 {
 
   claim if succeeds { last report.status returned text and print(text) returned _ }
 
-  outcome = exchange.run(meeting.open(paths(drives), options.accept_damage), options.verify)
+  here = meeting.open(paths(drives), options.accept_damage)
+  outcome = exchange.run(take here, options.verify, moves_files: not options.accept_damage)
   print(report.status(outcome.view))
+  if options.accept_damage { print(report.after_damage) }
   if outcome.has_trouble { 3 } else { 0 }
 }
 

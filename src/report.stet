@@ -9,6 +9,13 @@ import ./plan
 import ./rules
 import ./substrings
 
+pub const after_damage = """
+
+  Nothing was copied or removed, since a wish that no other drive had heard may have been lost.
+  Check `list`, record any such wish again, and then run `meet` without --accept-damage.
+
+  """
+
 pub fn size(bytes: Int) -> Text { printf.format_size(bytes, :decimal) }
 
 fn short_id(recording: Recording) -> Text { Str(recording.id).first_bytes(12) }
