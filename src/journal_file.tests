@@ -141,3 +141,14 @@ test "when a wish is lost to damage, there's a chance to record it again before 
     expect kept_on("Raven") == if is_taken_back { "school" } else { "" }
   })
 }
+
+test "a journal that has lost just its last byte can be used once it's mended" with scenarios {
+  on_machine(() => {
+    with_withdrawn_raven()
+    _ = stories("copies hall 3")
+    bytes = journal_on("school")
+    write_file("school/journal", bytes[..bytes.size - 1])
+    _ = meet("school hall --accept-damage")
+    expect stories("list school") == stories("list hall")
+  })
+}
