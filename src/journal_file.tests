@@ -152,3 +152,25 @@ test "a journal that has lost just its last byte can be used once it's mended" w
     expect stories("list school") == stories("list hall")
   })
 }
+
+test "wherever a journal is damaged, once it's mended it says what the others do" with scenarios {
+  set_time_limit(120s)
+  run_as_written()  // It does its own damage.
+  on_machine(() => {
+    with_withdrawn_raven()
+
+    // The second time, the journal has been mended before.
+    for round in 0..2 {
+      _ = stories("copies hall {3 + round}")
+      var bytes = journal_on("school")
+      ends = List.filled_by(bytes.size, at => at).filter(at => bytes[at] == '\n')
+      at = if round == 0 { ends[each(2..ends.size)] - each(0, 1, 40) } else { ends[ends.size - 1] }
+      if each(true, false) { bytes.truncate(at) } else { bytes[at] ^= 1 }
+      write_file("school/journal", bytes)
+
+      _ = meet("school hall --accept-damage")
+      expect stories("list school") == stories("list hall")
+      expect stories("status school").contains("wants {3 + round} copies")
+    }
+  })
+}
