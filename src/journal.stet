@@ -13,6 +13,9 @@ pub const seal = "-- saved --\n"
 // Someone has chosen to carry on without the bad lines above this one. They stay where they are.
 pub const pardon = "-- damage above accepted --\n"
 
+// Ends a damaged journal's last line. A bare newline could complete an entry that wasn't counted.
+pub const damage_end = " -- end of damage --\n"
+
 // `text` is the whole line, so that a merge passes it on byte for byte.
 pub data Line { id: EntryId, entry: Entry, text: List<u8> }
 
