@@ -1,7 +1,7 @@
 // Damage to the end of a journal, where its latest entries are.
 import sim
 import server/scenarios { power_loss, read_file_bytes, remove_file, run_command, write_file }
-import ./scene { kept_on, meet, on_machine, refusal_of, stories, tell, three_drives }
+import ./scene { kept_on, meet, on_machine, refusal_of, stories, tell, three_drives, unfinished }
 
 type Harm = zero_end | zero_block | cut_end | cut_last_line | flip_last_byte
 
@@ -172,5 +172,24 @@ test "wherever a journal is damaged, once it's mended it says what the others do
       expect stories("list school") == stories("list hall")
       expect stories("status school").contains("wants {3 + round} copies")
     }
+  })
+}
+
+// Damages each of the school's entries that has this text.
+fn lose_entries_with(text: Str) {
+  write_file("school/journal", journal_on("school").replace(text, "lost"))
+  _ = meet("school --accept-damage")
+}
+
+test "a withdrawal is carried out even if the recording's title is lost" with scenarios {
+  on_machine(() => {
+    with_withdrawn_raven()
+    lose_entries_with("Raven")
+    if each(false, true) { lose_entries_with("holding") }
+    expect unfinished("school").size == 1
+      and unfinished("school")[0].ends_with("waiting for school")
+
+    _ = meet("school")
+    expect kept_on("Raven") == "" and unfinished("school").is_empty()
   })
 }
