@@ -186,16 +186,14 @@ fn fetch_list(view: View) -> Text {
 
 pub fn status(view: View) -> Text {
   // A recording has its line for as long as a drive may hold it where it isn't allowed.
-  claim every id, recording in view.ledger.recordings {
+  claim every id: facts.RecordingId {
     every drive: DriveId {
       if view.ledger.may_hold(drive, id) and not rules.is_allowed_on(view.ledger, drive, id) {
-        result.contains(
-          withdrawal_line(
-            view.ledger,
-            recording,
-            widest_name(rules.unfinished_withdrawals(view.ledger)),
-          )
-        )
+        listed = rules.unfinished_withdrawals(view.ledger)
+        any recording in listed {
+          recording.id == id
+            and result.contains(withdrawal_line(view.ledger, recording, widest_name(listed)))
+        }
       }
     }
   }

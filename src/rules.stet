@@ -97,6 +97,10 @@ pub fn awaited(ledger: Ledger, recording: RecordingId) -> List<DriveId> {
 
 // The recordings that have been withdrawn from some place, or from all, and may still be there.
 pub fn unfinished_withdrawals(ledger: Ledger) -> List<Recording> {
+  claim every id: RecordingId {
+    (any recording in result { recording.id == id }) == not awaited(ledger, id).is_empty()
+  }
+
   claim every _, recording in ledger.recordings {
     result.has(recording) == not awaited(ledger, recording.id).is_empty()
   }
