@@ -52,7 +52,9 @@ such a write. Back up and restore a drive's whole folder together.
 A drive whose journal is damaged, or has lost entries, is refused, since one of them may have been a
 withdrawal. Connect the drives that it last met, and run `meet --accept-damage` on them all. That
 mends the journals, and copies and removes nothing. What no other drive had heard is gone, so check
-`list` and record any such wish again, before any of those drives has another meeting.
+`list` and record any such wish again, before any of those drives has another meeting. A recording
+whose title was lost is listed as "untitled". Its wishes still hold, but it gets no new copies until
+you `get` it and `add` it again.
 
 If the journal's first line is the damaged one, move the journal
 away, `join` the folder under a new name and mark the old name as lost. The next meeting puts its
@@ -84,7 +86,7 @@ the first drive's label. `init` writes the number that it was given there, and `
 **3. Withdrawals.** Before a drive gets any of a recording, it's recorded as a holder and every
 journal at the meeting is saved. It's let off only by an entry that says the file is dropped or
 missing, which is recorded only after the removal has succeeded, or the system has said that there's
-no such file. While a drive is on record with a known recording at a place that a standing
+no such file. While a drive is on record with a recording at a place that a standing
 wish leaves out, the report that `status` and `meet` print has a line with the names of both.
 - Only tested: that the line goes once the last holder has confirmed, its heading and other words,
   what `withdraw` and `list` print, noticing files that aren't on record, and that a full withdrawal

@@ -1,7 +1,9 @@
 // Damage to the end of a journal, where its latest entries are.
 import sim
 import server/scenarios { power_loss, read_file_bytes, remove_file, run_command, write_file }
-import ./scene { kept_on, meet, on_machine, refusal_of, stories, tell, three_drives, unfinished }
+import ./scene {
+  kept_on, meet, on_machine, refusal_of, rows, stories, tell, three_drives, unfinished,
+}
 
 type Harm = zero_end | zero_block | cut_end | cut_last_line | flip_last_byte
 
@@ -191,5 +193,20 @@ test "a withdrawal is carried out even if the recording's title is lost" with sc
 
     _ = meet("school")
     expect kept_on("Raven") == "" and unfinished("school").is_empty()
+  })
+}
+
+test "a recording whose title is lost can be named by its id, and added again" with scenarios {
+  on_machine(() => {
+    three_drives()
+    tell("school", "Raven")
+    lose_entries_with("Raven")
+    expect rows(stories("meet school hall"), "Short of copies")
+      == [`"untitled" 1 of 2 allowed at archive, hall, school`]
+
+    _ = stories("get school 8735cb147f25 found.wav")
+    expect read_file_bytes("found.wav") == read_file_bytes("Raven.wav")
+    tell("school", "Raven")
+    expect meet("school hall") == [`copied "Raven" from school to hall`]
   })
 }

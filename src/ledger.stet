@@ -210,9 +210,22 @@ pub fn Ledger.fits(self, drive: DriveInfo, recording: Recording) -> Bool {
   @may_hold(drive.id, recording.id) or recording.size <= @room(drive)
 }
 
-// In order of their titles.
+// If the recording's own entry has been lost, or hasn't arrived, its title and size are unknown.
+pub fn Ledger.recording(self, id: RecordingId) -> Recording {
+  claim result.id == id
+  claim if @recordings.get(id) is some(known) { result == known }
+
+  @recordings.get(id) else Recording { id, title: "untitled", storyteller: "unknown", size: 0 }
+}
+
+// Each recording that any entry speaks of, in order of their titles.
 pub fn Ledger.all_recordings(self) -> List<Recording> {
-  @recordings.values().sorted_by(recording => (recording.title[..], Str(recording.id)))
+  claim every id: RecordingId {
+    if @recordings.has(id) or @wishes.has(id) or @holdings.has(id) { result.has(@recording(id)) }
+  }
+
+  ids = Set.of(@recordings.keys() + @wishes.keys() + @holdings.keys()).keys()
+  ids.map(id => @recording(id)).sorted_by(recording => (recording.title[..], Str(recording.id)))
 }
 
 // Each list of places that a standing wish has. There's one, unless the wishes disagree.

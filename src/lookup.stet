@@ -35,7 +35,7 @@ pub fn places(ledger: Ledger, names: [Name]) -> List<Place> {
 
 // `word` is a title, or the start of an id.
 pub fn recording(ledger: Ledger, word: Str) -> Recording {
-  matches = ledger.recordings.values().filter(each => {
+  matches = ledger.all_recordings().filter(each => {
     starts_id(word, Str(each.id)) or is_same_name(word, each.title)
   })
 

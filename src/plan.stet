@@ -23,8 +23,11 @@ pub fn source(ledger: Ledger, drives: [DriveInfo], recording: RecordingId) -> Dr
   drives.first_where(drive => ledger.has_whole(drive.id, recording))
 }
 
+// No room can be found for an untitled recording, since its size isn't on record.
 pub fn could_take(ledger: Ledger, drive: DriveInfo, recording: RecordingId) -> Bool {
-  ledger.verdict(recording, drive.place) is :permitted and not ledger.has_whole(drive.id, recording)
+  ledger.recordings.has(recording)
+    and ledger.verdict(recording, drive.place) is :permitted
+    and not ledger.has_whole(drive.id, recording)
 }
 
 // A damaged copy is worth mending even if there are enough others.

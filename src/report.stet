@@ -2,7 +2,7 @@
 import printf
 import unicode
 import ./errands { Errand, Task }
-import ./facts { DriveId, DriveInfo, Place, Recording }
+import ./facts { DriveId, DriveInfo, Place, Recording, RecordingId }
 import ./ledger { Ledger }
 import ./meeting { View }
 import ./plan
@@ -111,6 +111,8 @@ fn holdup(ledger: Ledger, recording: Recording) -> Str {
   if rules.awaited(ledger, recording.id)
       .all(drive => rules.may_remove(ledger, drive, recording.id)) {
     ""
+  } else if ledger.wished_places(recording.id).is_empty() {
+    ", unless its wishes are recorded again"
   } else if ledger.wished_places(recording.id).size > 1 {
     ", once the wishes agree"
   } else {
@@ -186,19 +188,16 @@ fn fetch_list(view: View) -> Text {
 
 pub fn status(view: View) -> Text {
   // A recording has its line for as long as a drive may hold it where it isn't allowed.
-  claim every id: facts.RecordingId {
+  claim every id: RecordingId {
     every drive: DriveId {
       if view.ledger.may_hold(drive, id) and not rules.is_allowed_on(view.ledger, drive, id) {
-        listed = rules.unfinished_withdrawals(view.ledger)
-        any recording in listed {
-          recording.id == id
-            and result.contains(withdrawal_line(view.ledger, recording, widest_name(listed)))
-        }
+        width = widest_name(rules.unfinished_withdrawals(view.ledger))
+        result.contains(withdrawal_line(view.ledger, view.ledger.recording(id), width))
       }
     }
   }
 
-  recordings = view.ledger.recordings.size.with_noun("recording", "recordings")
+  recordings = view.ledger.all_recordings().size.with_noun("recording", "recordings")
   copies = view.ledger.copies_wanted().with_noun("copy", "copies")
   above = "{recordings}. The project wants {copies} of each.\n"
     + section("Drives", view.ledger.all_drives().map(drive => drive_row(view, drive)))

@@ -98,11 +98,7 @@ pub fn awaited(ledger: Ledger, recording: RecordingId) -> List<DriveId> {
 // The recordings that have been withdrawn from some place, or from all, and may still be there.
 pub fn unfinished_withdrawals(ledger: Ledger) -> List<Recording> {
   claim every id: RecordingId {
-    (any recording in result { recording.id == id }) == not awaited(ledger, id).is_empty()
-  }
-
-  claim every _, recording in ledger.recordings {
-    result.has(recording) == not awaited(ledger, recording.id).is_empty()
+    result.has(ledger.recording(id)) == not awaited(ledger, id).is_empty()
   }
 
   ledger.all_recordings().filter(recording => not awaited(ledger, recording.id).is_empty())
