@@ -2,7 +2,7 @@
 import sim
 import server/scenarios { power_loss, read_file_bytes, remove_file, run_command, write_file }
 import ./scene {
-  kept_on, meet, on_machine, refusal_of, rows, stories, tell, three_drives, unfinished,
+  adding, kept_on, meet, on_machine, refusal_of, rows, stories, tell, three_drives, unfinished,
 }
 
 type Harm = zero_end | zero_block | cut_end | cut_last_line | flip_last_byte
@@ -208,5 +208,15 @@ test "a recording whose title is lost can be named by its id, and added again" w
     expect read_file_bytes("found.wav") == read_file_bytes("Raven.wav")
     tell("school", "Raven")
     expect meet("school hall") == [`copied "Raven" from school to hall`]
+  })
+}
+
+test "adding a recording whose title is lost doesn't undo its withdrawal" with scenarios {
+  on_machine(() => {
+    with_withdrawn_raven()
+    lose_entries_with("Raven")
+    expect refusal_of(adding("school", "Raven")).contains("has other wishes")
+    _ = meet("school hall")
+    expect kept_on("Raven") == ""
   })
 }
