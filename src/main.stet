@@ -154,6 +154,13 @@ fn run(command: Command) -> u8 {
     not accepts_damage or (command is :meet(_, options) and options.accept_damage)
   }
 
+  // Only `allow` and `withdraw` replace a wish.
+  claim before meeting.Meeting.record(here, fact) {
+    if fact is :wish(wish) and command is not :allow(_, _, _) | :withdraw(_, _) {
+      here.view.ledger.wish_ids(wish.recording).is_empty()
+    }
+  }
+
   claim if succeeds and command is :allow(_, word, places) {
     commands.wish(_, word, places) returned _
   }
