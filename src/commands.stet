@@ -86,12 +86,12 @@ pub fn add(path: Path, source: Path, title: Name, storyteller: Name, place_names
   drive = here.view.present[0]
   places = lookup.places(here.view.ledger, place_names)
   known = here.view.ledger.recordings.get(id)
-  is_new = known is none
+  is_untitled = known is none
   recording = known else Recording { id, title, storyteller, size }
+  is_new = is_untitled and here.view.ledger.wish_ids(id).is_empty()
   if not is_new and here.view.ledger.wished_places(id) != [places] {
-    fail because(
-      "that's {report.name(recording)}, which has other wishes. Only `allow` changes them"
-    )
+    name = report.name(here.view.ledger.recording(id))
+    fail because("that's {name}, which has other wishes. Only `allow` changes them")
   }
 
   if not places.has(drive.place) {
@@ -102,11 +102,9 @@ pub fn add(path: Path, source: Path, title: Name, storyteller: Name, place_names
     fail because("{drive.name} has no room for {report.size(size)}")
   }
 
-  if is_new {
-    // In this order, so that an interrupted write leaves no recording without its wish.
-    here.record(:wish(Wish { recording: id, places }))
-    here.record(:recording(recording))
-  }
+  // In this order, so that an interrupted write leaves no title without its wish.
+  if is_new { here.record(:wish(Wish { recording: id, places })) }
+  if is_untitled { here.record(:recording(recording)) }
 
   is_kept =
     here.view.ledger.may_hold(drive.id, id) and custody.verify(edit here, drive.id, id) is :whole

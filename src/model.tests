@@ -243,12 +243,15 @@ fn World.add(edit self, drive: Str, title: Str, places: [Text]) {
   allowed = if is_known and @rng.below(2) == 0 { wishes[0].keys() } else { copy places }
   allowed_here = allowed + [place_of(drive)]
   outcome = run_command(adding(drive, title, allowed_here.join(" ")))
-  if is_known and wishes.any(wish => wish != Set.of(allowed_here)) {
+  if wishes.any(wish => wish != Set.of(allowed_here)) {
     expect outcome.stderr.contains("has other wishes")
   } else if outcome.exit_code == 0 {
     expect is_whole(drive, title)
-    if not is_known {
+    if wishes.is_empty() {
       @say(drive, Saying { subject: title, places: allowed_here, line: last_line(drive, "wish") })
+    }
+
+    if not is_known {
       @say(drive, Saying { subject: "known {title}", line: last_line(drive, "recording") })
     }
 
