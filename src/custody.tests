@@ -1,7 +1,7 @@
 // A kill, a power cut or a failing disk, at each file operation of a command.
 import io
 import sim
-import server/scenarios { main_host, power_loss, read_file, run_command }
+import server/scenarios { main_host, power_loss, read_file, run_command, write_file }
 import ./scene {
   adding, file_of, kept_on, meet, on_machine, sound, stories, tell, three_drives, unfinished,
 }
@@ -98,5 +98,24 @@ test "a copy that was just made by hand outlasts a power cut, once another has g
     _ = meet("school hall")
     main_host().edit_disk(disk => disk.restart(0))
     expect kept_on("Raven") == "hall"
+  })
+}
+
+test "wherever a merge stops, a withdrawal waits for the drive that the recording was added on"
+    with scenarios {
+  on_machine(() => {
+    three_drives()
+    tell("school", "Raven")
+    heard = read_file("hall/journal") else panic("it has a journal")
+    all = read_file("school/journal") else panic("it has a journal")
+    news = all.lines()[1..].filter(line => not heard.contains(line))
+    write_file("hall/journal", heard + news[..each(0..=news.size)].map(line => "{line}\n").join(""))
+
+    outcome = run_command("withdraw hall 8735cb147f25")
+    if outcome.exit_code == 0 {
+      expect unfinished("hall").any(row => row.ends_with("waiting for school"))
+    } else {
+      expect outcome.stderr.contains("no known recording")
+    }
   })
 }
