@@ -78,6 +78,15 @@ pub fn mark_lost(path: Path, word: Str) -> Text {
 
 // Adding the same bytes again finishes an interrupted `add`, or puts back a copy that went bad.
 pub fn add(path: Path, source: Path, title: Name, storyteller: Name, place_names: [Name]) -> Text {
+  // Entries travel in order, so whoever hears of the recording has heard of a drive to wait for.
+  claim before meeting.Meeting.record(_, fact) {
+    any meeting.Meeting.record_state(_, _, held, state) returned _ {
+      state is :receiving
+        and ((fact is :wish(wish) and wish.recording == held)
+          or (fact is :recording(new) and new.id == held))
+    }
+  }
+
   if io.stat(source) is some(stat) and stat.kind is not :file { fail io.error(source, :not_file) }
   file = io.open(source)
   (id, size) = shelf.identify(file)
