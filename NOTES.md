@@ -50,9 +50,10 @@
   drive with the most to do. It can't know of recordings that were added to a drive while it was away.
 - Adding the same bytes again keeps the first title and storyteller, and can't change the wishes. If
   they were added on two drives apart, the title that sorts first is kept.
-- An `add` that's interrupted may leave a recording listed with no copy. Run it again, or withdraw it.
-- An interrupted meeting may leave a drive knowing of a recording and not of who holds it. A
-  withdrawal made there has no known holder to wait for, until that drive hears more.
+- An `add` that's interrupted may leave a recording listed with no copy, or as "untitled". Run it
+  again, or withdraw it. An interrupted meeting may leave one untitled too, until the next.
+- If a journal has a recording's title before its first holder, as older builds wrote them, an
+  interrupted meeting may pass on just the title. A withdrawal made then has nobody to wait for yet.
 - The file given to `add`, and one written by `get`, are outside the store. No withdrawal reaches
   them. `get` reads only from a drive where the recording is allowed, and won't replace a file.
 - Files in recordings/ that aren't known recordings are counted in the report and left alone.

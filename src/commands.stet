@@ -111,12 +111,16 @@ pub fn add(path: Path, source: Path, title: Name, storyteller: Name, place_names
     fail because("{drive.name} has no room for {report.size(size)}")
   }
 
-  // In this order, so that an interrupted write leaves no title without its wish.
-  if is_new { here.record(:wish(Wish { recording: id, places })) }
-  if is_untitled { here.record(:recording(recording)) }
+  was_held = here.view.ledger.may_hold(drive.id, id)
+  if is_untitled {
+    // In this order, so that an interruption leaves no wish without a holder, nor title without a
+    // wish.
+    custody.announce(edit here, drive.id, id)
+    if is_new { here.record(:wish(Wish { recording: id, places })) }
+    here.record(:recording(recording))
+  }
 
-  is_kept =
-    here.view.ledger.may_hold(drive.id, id) and custody.verify(edit here, drive.id, id) is :whole
+  is_kept = was_held and custody.verify(edit here, drive.id, id) is :whole
   if not is_kept {
     is_admitted = custody.admit(edit here, drive.id, id, file) catch Mismatch {} {
       fail because("{source.display()} changed while it was being read")

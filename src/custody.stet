@@ -35,6 +35,13 @@ pub fn verify(edit here: Meeting, drive: DriveId, recording: RecordingId) -> Con
   condition
 }
 
+// Puts a drive on record as one that a withdrawal has to wait for.
+pub fn announce(edit here: Meeting, drive: DriveId, recording: RecordingId) {
+  claim before Meeting.record_state(_, _, _, state) { state is :receiving }
+
+  here.record_state(drive, recording, :receiving)
+}
+
 // Copies `source` to the drive. Returns false if the wishes don't permit that.
 pub fn admit(edit here: Meeting, drive: DriveId, recording: RecordingId, source: io.File) -> Bool {
   // There's a wish for the recording, and every wish that stands names the place that it goes to.

@@ -19,6 +19,7 @@ claim never uses shelf.Shelf.remove except [custody.remove_forbidden, custody.dr
 
 claim never uses meeting.Meeting.record_state except [
   custody.verify,
+  custody.announce,
   custody.admit,
   custody.remove_forbidden,
   custody.drop_spare,

@@ -255,7 +255,9 @@ fn World.add(edit self, drive: Str, title: Str, places: [Text]) {
       @say(drive, Saying { subject: "known {title}", line: last_line(drive, "recording") })
     }
 
-    @say(drive, Saying { subject: "add {title}", line: last_line(drive, "holding") })
+    // To have heard a title is to have heard of the `add` that gave it.
+    line = last_line(drive, if is_known { "holding" } else { "recording" })
+    @say(drive, Saying { subject: "add {title}", line })
     @compare_notes([drive], title)
   } else {
     expect outcome.stderr.contains("has no room")
