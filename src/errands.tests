@@ -105,3 +105,14 @@ test "drives that joined apart under one name are told apart by their ids" with 
     expect stories("status hall").count("lost") == 1
   })
 }
+
+test "a drive that a withdrawal waits for is fetched, when all else that it needs is here"
+    with scenarios {
+  on_machine(() => {
+    three_drives()
+    tell("school", "Raven")
+    _ = meet("school hall")
+    _ = stories("allow school Raven {each("school", "archive")}")
+    expect to_fetch("school archive") == ["hall from hall to confirm 1 withdrawal"]
+  })
+}
