@@ -158,6 +158,11 @@ fn World.heard_by_any(self, present: [Text]) -> Set<Int> {
   all_heard
 }
 
+fn to_confirm(report: Str) -> Set<Text> {
+  errands = rows(report, "Fetch next").filter(row => row.contains("to confirm"))
+  Set.of(errands.map(row => Text(row.cut(' ').0)))
+}
+
 fn World.meet(edit self, present: [Text], options: Str = "") {
   @heard[present[0]] = @heard_by_any(present)
   for drive in present {
@@ -167,8 +172,14 @@ fn World.meet(edit self, present: [Text], options: Str = "") {
   for drive in present { @heard[drive] = copy @heard[present[0]] }
   before = files_on(present)
   journals = present.map(drive => journal_on(drive))
+  forecast = stories("status {present.join(" ")}")
   outcome = run_command("meet {present.join(" ")} {options}")
   expect outcome.exit_code == 0 or (outcome.exit_code == 3 and not @harmed.is_empty())
+
+  // Unless the files hold a surprise, it takes no meeting to learn who has a withdrawal to confirm.
+  if @is_sure and @harmed.is_empty() {
+    expect to_confirm(forecast).has_all(to_confirm(outcome.stdout))
+  }
 
   if present.size == drives.size { @is_sure = true }
   for title in titles { @compare_notes(present, title) }
