@@ -32,8 +32,9 @@ pub fn ranked(view: View) -> List<Errand> {
   drives = view.ledger.all_drives().filter(drive => not view.ledger.is_lost(drive.id))
   away = drives.filter(drive => not view.is_present(drive.id))
   var board = Board { errands: Map.of(away, drive => (drive.id, Errand { drive })) }
+  room_here = Map.of(view.present, drive => (drive.id, most_room(view, drive)))
   for recording in rules.unfinished_withdrawals(view.ledger) {
-    board.note_withdrawal(view.ledger, drives, recording)
+    board.note_withdrawal(view.ledger, drives, recording, can_keep_here(view, room_here, recording))
   }
 
   for _, recording in view.ledger.recordings { board.note_copies(view, drives, recording) }
@@ -46,9 +47,31 @@ pub fn ranked(view: View) -> List<Errand> {
   })
 }
 
-fn Board.note_withdrawal(edit self, ledger: Ledger, drives: [DriveInfo], recording: Recording) {
+// The room that a drive would have if it dropped all that it could, with the drives that are here.
+fn most_room(view: View, drive: DriveInfo) -> Int {
+  spares = plan.spares(view.ledger, view.present, drive.id)
+  view.ledger.room(drive) + spares.sum(spare => spare.recording.size)
+}
+
+// Whether a meeting of the drives that are here would end with a verified copy that can stay.
+fn can_keep_here(view: View, room: Map<DriveId, Int>, recording: Recording) -> Bool {
+  has_source = plan.source(view.ledger, view.present, recording.id) is not none
+  has_source and view.present.any(drive => {
+    has_room = view.ledger.fits(drive, recording) or recording.size <= room[drive.id]
+    rules.can_keep(view.ledger, drive.id, recording.id)
+      or (plan.could_take(view.ledger, drive, recording.id) and has_room)
+  })
+}
+
+fn Board.note_withdrawal(
+  edit self,
+  ledger: Ledger,
+  drives: [DriveInfo],
+  recording: Recording,
+  is_kept_here: Bool,
+) {
   unwanted = drives.filter(drive => plan.is_unwanted(ledger, drive.id, recording.id))
-  ready = unwanted.filter(drive => rules.may_remove(ledger, drive.id, recording.id))
+  ready = unwanted.filter(drive => is_kept_here or rules.may_remove(ledger, drive.id, recording.id))
   for drive in ready { @note(drive.id, :confirm) }
   if ready.size == unwanted.size { return }
 
@@ -80,8 +103,8 @@ fn room_makers(view: View, drives: [DriveInfo], crowded: DriveInfo) -> Set<Drive
   if waiting.is_empty() and room >= 0 { return helpers }
 
   spares = plan.spares(view.ledger, drives, crowded.id)
-  most_room = room + spares.sum(spare => spare.recording.size)
-  next = waiting.first_where(recording => recording.size <= most_room)
+  limit = room + spares.sum(spare => spare.recording.size)
+  next = waiting.first_where(recording => recording.size <= limit)
   if next is some(recording) {
     nearest_first = view.present + drives
     if plan.source(view.ledger, nearest_first, recording.id) is some(source) {
