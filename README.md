@@ -56,9 +56,10 @@ mends the journals, and copies and removes nothing. What no other drive had hear
 whose title was lost is listed as "untitled". Its wishes still hold, but it gets no new copies until
 you `get` it and `add` it again.
 
-If the journal's first line is the damaged one, move the journal
-away, `join` the folder under a new name and mark the old name as lost. The next meeting puts its
-files back on record.
+If the journal's first line is the damaged one, move the journal away and `join` the folder under a
+new name. Then put the old entries back, with `tail -n +2 OLD >> DRIVE/journal`, since a wish may be
+among them that no other drive has heard. Mark the old name as lost. The next meeting puts the files
+back on record.
 
 Two losses can't be seen from the drive itself. One is when the journal and its tally are both put
 back to an older copy. The other is when the journal loses whole lines from its end while the tally

@@ -220,3 +220,16 @@ test "adding a recording whose title is lost doesn't undo its withdrawal" with s
     expect kept_on("Raven") == ""
   })
 }
+
+test "a withdrawal outlasts a damaged label, by the steps in README.md" with scenarios {
+  on_machine(() => {
+    with_withdrawn_raven()
+    entries = journal_on("school").cut('\n').1 else panic("it has a label")
+    remove_file("school/journal")
+    _ = stories("join school --from hall --name second --place school --space 1k")
+    write_file("school/journal", journal_on("school") + entries)
+    _ = stories("lost school school")
+    _ = meet("school hall")
+    expect kept_on("Raven") == "" and unfinished("hall") == [`"Raven" waiting for school (lost)`]
+  })
+}
