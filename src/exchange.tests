@@ -100,6 +100,20 @@ test "a disk that's really full is reported, and the meeting goes on" with scena
   })
 }
 
+test "a disk with no room for its journal confirms nothing, until it has some" with scenarios {
+  on_machine(() => {
+    three_drives()
+    tell("school", "Raven")
+    _ = stories("withdraw school Raven")
+    main_host().edit_disk(disk => { disk.free_bytes = 0 })
+    expect scene.refusal_of("meet school") == "school/journal: the disk is full"
+    expect unfinished("school") == [`"Raven" waiting for school`]
+
+    main_host().edit_disk(disk => { disk.free_bytes = 10_000 })
+    expect meet("school") == [`removed "Raven" from school, as wished`]
+  })
+}
+
 test "a copy that was deleted or cut short is noticed and made again" with scenarios {
   on_machine(() => {
     three_drives(copies: 3)
