@@ -9,6 +9,7 @@ import ./journal_file
 import ./meeting
 import ./refusal { because }
 import ./report
+import ./rules
 
 fn random_id() -> Text { codec.hex(Random.bytes(8)) }
 
@@ -135,12 +136,15 @@ pub fn add(path: Path, source: Path, title: Name, storyteller: Name, place_names
 
 pub fn get(path: Path, word: Str, out: Path) -> Text {
   claim if succeeds { shelf.pour returned _ }
+  claim before shelf.pour(_, id, _) {
+    last meeting.look returned seen and rules.is_allowed_on(seen.ledger, seen.present[0].id, id)
+  }
 
   view = meeting.look([path])
   drive = view.present[0]
   recording = lookup.recording(view.ledger, word)
   name = report.name(recording)
-  if view.ledger.verdict(recording.id, drive.place) is not :permitted {
+  if rules.verdict_on(view.ledger, drive.id, recording.id) is not :permitted {
     fail because("{name} isn't allowed at {drive.place}")
   }
 
