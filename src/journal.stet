@@ -13,9 +13,6 @@ pub const seal = "-- saved --\n"
 // Someone has chosen to carry on without the bad lines above this one. They stay where they are.
 pub const pardon = "-- damage above accepted --\n"
 
-// Ends a damaged journal's last line. A bare newline could complete an entry that wasn't counted.
-pub const damage_end = " -- end of damage --\n"
-
 // `text` is the whole line, so that a merge passes it on byte for byte.
 pub data Line { id: EntryId, entry: Entry, text: List<u8> }
 
@@ -106,13 +103,20 @@ pub fn parse(bytes: [u8], tally_bytes: [u8]) -> Contents {
   while offset < bytes.size {
     text = first_line(bytes[offset..])
     line_number += 1
-    if checked(text) is some((id, body)) {
-      entry = json.decode_saved<Entry>(body) catch _ { fail Unreadable.too_new(line_number) }
-      lines.push(Line { id, entry, text })
-    } else if text == pardon.bytes {
+
+    // A line with no newline is a flaw, but its entry is read, since mending gives it one.
+    has_end = text.ends_with("\n")
+    ended = concat([text, if has_end { "" } else { "\n" }])
+    found = checked(ended)
+    if text == pardon.bytes {
       flaw = none
-    } else if text != seal.bytes and flaw is none {
+    } else if text != seal.bytes and (found is none or not has_end) and flaw is none {
       flaw = Flaw { line_number, offset, entries_before: lines.size }
+    }
+
+    if found is some((id, body)) {
+      entry = json.decode_saved<Entry>(body) catch _ { fail Unreadable.too_new(line_number) }
+      lines.push(Line { id, entry, text: ended })
     }
 
     offset += text.size

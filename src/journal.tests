@@ -79,7 +79,11 @@ test "a journal that's cut anywhere is damaged, or falls short of its tally" {
   for size in first_line(bytes).size..bytes.size {
     contents = parse(bytes[..size], tally_after(2))
     expect contents.size == size
-    expect contents.saved is some(saved) and not covers(contents.lines, saved)
+    if size == bytes.size - 1 {
+      expect contents.damaged_line == 4 and contents.lines == sample_lines()
+    } else {
+      expect contents.saved is some(saved) and not covers(contents.lines, saved)
+    }
   }
 }
 

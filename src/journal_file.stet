@@ -147,7 +147,7 @@ fn JournalFile.append_unsaved(edit self) {
 
   // A damaged journal may end in the middle of a line. Each batch seals the one before it, which
   // saves a sync.
-  lead = if @needs_pardon { journal.damage_end } else if @is_sealed { "" } else { journal.seal }
+  lead = if @needs_pardon { "\n" } else if @is_sealed { "" } else { journal.seal }
   @appender.add(concat([lead, @unsaved]))
   @appender.sync()
 

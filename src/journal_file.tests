@@ -152,6 +152,7 @@ test "a journal that has lost just its last byte can be used once it's mended" w
     write_file("school/journal", bytes[..bytes.size - 1])
     _ = meet("school hall --accept-damage")
     expect stories("list school") == stories("list hall")
+    expect meet("school hall") == [`removed "Raven" from school, as wished`]
   })
 }
 
