@@ -16,8 +16,17 @@
    listed again as soon as that's known.
 5. **Nobody signs a wish.** Whoever can write to a drive is trusted to speak for the storytellers.
 6. **A wish whose only record is destroyed.** The drive is refused, but nothing can say what the lost
-   entry was. After `--accept-damage`, the earlier wish stands again. That meeting changes no copy, but
-   the next one does. Should it wait until each storyteller has been asked again? Here it doesn't.
+   entry was. After `--accept-damage`, the earlier wish stands again. That meeting changes no copy,
+   but the next one may. Should it wait until each storyteller has been asked again? Here it doesn't.
+7. **A drive that will never come back.** A withdrawal waits for it for good, and also for the old
+   name of a drive whose label was damaged. Should someone be able to vouch that it's destroyed?
+8. **Copies that the program can't see.** `get` saves wherever it's told to, even on a drive that
+   mustn't keep the recording. A clone or a backup of a drive keeps its files, and restoring a whole
+   backup forgets any wish that no other drive has heard. Should `get` refuse a drive's folder, and
+   should a drive be tied to its disk, so that a clone or a restored one has to say so?
+9. **A disk that fills before its `--space`.** A meeting stops copying to it at the first recording
+   that won't fit, even if smaller ones would. If its journal can't grow, it can't meet, even for a
+   withdrawal, until someone frees some room. Should the program keep room in reserve by itself?
 
 ## Rules that must always hold
 1. My recording is never copied to a place that my latest known wishes forbid.
@@ -42,6 +51,8 @@
 - When room is scarce, the recordings with the fewest copies go first.
 - A spare copy stays until its drive is over its space, or has no room for a recording that's short
   of copies. A copy may be moved to another connected drive to make it spare.
+- A recording whose wishes have all been lost is neither copied nor removed, and is listed with the
+  unfinished withdrawals until a wish is recorded.
 - A damaged copy stays until a whole one replaces it, or it's removed as any other copy would be.
 - If two numbers of copies were set apart, the larger stands.
 - A lost drive is never on the list to fetch, and a withdrawal waits for it indefinitely. It stops

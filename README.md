@@ -7,7 +7,8 @@ files are copied and removed to suit the latest wishes, and you're told which dr
 Build it with `stet build`, and put tmp/main on your PATH as `stories`.
 
 ## A first project
-A drive is any folder, usually where a disk is mounted. With a recording in raven.wav:
+A drive is any folder, usually where a disk is mounted. Give it less `--space` than the disk has,
+since its journal needs room too. With a recording in raven.wav:
 
 ```sh
 stories init school --place school --space 500G --copies 2
@@ -74,30 +75,34 @@ The numbers are those of the rules in NOTES.md. Each proof starts from the entri
 from the journals, and ends at a call to the system, which is trusted to do what it reports.
 
 **1. Where a recording goes.** It's put on a drive only if it has a wish, and every standing wish
-names that drive's place. `allow` and `withdraw` succeed only after recording and saving a wish.
-- Only tested: that the wish is for the recording and places that were typed, and `get`'s refusal
-  at a place that isn't allowed.
+names that drive's place. `get` reads it only from such a drive. `allow` and `withdraw` succeed only
+after recording and saving a wish, and no other command records one where a wish already stands. A
+meeting with `--accept-damage` makes no copy and removes none.
+- Only tested: that the wish is for the recording and places that were typed.
 
 **2. Dropping a copy.** Apart from the removals under 5, a copy goes only when as many other connected
-drives as the project wants copies have just had theirs read and found whole, each at a place that
-every standing wish names. That number is the largest that stands, or until one is set, the one in
-the first drive's label. `init` writes the number that it was given there, and `join` passes it on.
+drives as the project wants copies have just had theirs read, found whole and synced to the disk,
+each at a place that every standing wish names. That number is the largest that stands, or until one
+is set, the one in the first drive's label. `init` writes the number that it was given there, and
+`join` passes it on.
 - Only tested: that a copy is dropped only when room is needed.
 
 **3. Withdrawals.** Before a drive gets any of a recording, it's recorded as a holder and every
-journal at the meeting is saved. It's let off only by an entry that says the file is dropped or
-missing, which is recorded only after the removal has succeeded, or the system has said that there's
-no such file. While a drive is on record with a recording at a place that a standing
-wish leaves out, the report that `status` and `meet` print has a line with the names of both.
+journal at the meeting is saved. `add` records the holder before the wish and the title. A holder is
+let off only by an entry that says the file is dropped or missing, which is recorded only after that
+file has been removed and its folder synced, or the system has said that there's no such file. While
+a drive is on record with a recording at a place that a standing wish leaves out, the report that
+`status` and `meet` print has a line with the names of both, even if the title has been lost.
 - Only tested: that the line goes once the last holder has confirmed, its heading and other words,
   what `withdraw` and `list` print, noticing files that aren't on record, and that a full withdrawal
   shown as finished leaves no copy on any drive. That last holds only on a drive that has heard of
-  every `add` of the recording.
+  every `add` of the recording, which matters if the same bytes were added more than once.
 
 **4. Damaged recordings.** Hashes are checked on every copy. What's proved is that a new copy gets its
 name, and `get` reports success, only after the bytes that were read have matched, and that a copy is
 recorded as whole only after such a check.
-- Only tested: that what's written is what was read, and that a failed `get` leaves no file.
+- Only tested: that the hash is of the whole file, that what's written is what was read, and that a
+  failed `get` leaves no file.
 
 **5. The last copy.** A copy is removed for a wish only if every standing wish forbids it. Unless the
 recording is withdrawn altogether, another drive also has to be on record with a whole copy that it
