@@ -59,6 +59,7 @@
   being lost when it's next connected.
 - The list to fetch puts withdrawals first, then recordings that have only one copy, and then the
   drive with the most to do. It can't know of recordings that were added to a drive while it was away.
+  Until the drives that are here have met, it takes a hopeful view of the room that they can make.
 - Adding the same bytes again keeps the first title and storyteller, and can't change the wishes. If
   they were added on two drives apart, the title that sorts first is kept.
 - An `add` that's interrupted may leave a recording listed with no copy, or as "untitled". Run it

@@ -32,9 +32,10 @@ pub fn ranked(view: View) -> List<Errand> {
   drives = view.ledger.all_drives().filter(drive => not view.ledger.is_lost(drive.id))
   away = drives.filter(drive => not view.is_present(drive.id))
   var board = Board { errands: Map.of(away, drive => (drive.id, Errand { drive })) }
-  room_here = Map.of(view.present, drive => (drive.id, most_room(view, drive)))
-  for recording in rules.unfinished_withdrawals(view.ledger) {
-    board.note_withdrawal(view.ledger, drives, recording, can_keep_here(view, room_here, recording))
+  unfinished = rules.unfinished_withdrawals(view.ledger)
+  room = room_here(view, unfinished)
+  for recording in unfinished {
+    board.note_withdrawal(view.ledger, drives, recording, can_keep_here(view, room, recording))
   }
 
   for _, recording in view.ledger.recordings { board.note_copies(view, drives, recording) }
@@ -47,10 +48,21 @@ pub fn ranked(view: View) -> List<Errand> {
   })
 }
 
-// The room that a drive would have if it dropped all that it could, with the drives that are here.
-fn most_room(view: View, drive: DriveInfo) -> Int {
-  spares = plan.spares(view.ledger, view.present, drive.id)
-  view.ledger.room(drive) + spares.sum(spare => spare.recording.size)
+// The most room that a meeting of the drives that are here could make on each of them.
+fn room_here(view: View, unfinished: [Recording]) -> Map<DriveId, Int> {
+  ledger = view.ledger
+  room = Map.of(view.present, drive => {
+    spares = plan.spares(ledger, view.present, drive.id)
+    (drive.id, ledger.room(drive) + spares.sum(spare => spare.recording.size))
+  })
+
+  is_removal_due = unfinished.any(recording => view.present.any(drive => {
+    plan.is_unwanted(ledger, drive.id, recording.id)
+      and (rules.may_remove(ledger, drive.id, recording.id) or can_keep_here(view, room, recording))
+  }))
+
+  // One removal can make way for the next, so only the meeting will show how much they free.
+  if is_removal_due { Map.of(view.present, drive => (drive.id, Int(drive.space))) } else { room }
 }
 
 // Whether a meeting of the drives that are here would end with a verified copy that can stay.

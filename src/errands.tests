@@ -116,3 +116,16 @@ test "a drive that a withdrawal waits for is fetched, when all else that it need
     expect to_fetch("school archive") == ["hall from hall to confirm 1 withdrawal"]
   })
 }
+
+test "a withdrawal's drive is fetched, when a removal here will make room for the recording"
+    with scenarios {
+  on_machine(() => {
+    three_drives(space: 100)
+    tell("school", "Raven")
+    _ = meet("school hall")
+    tell("archive", "Whale")
+    _ = stories("withdraw archive Whale")
+    _ = stories("allow school Raven archive")
+    expect to_fetch("school archive") == ["hall from hall to confirm 1 withdrawal"]
+  })
+}
