@@ -1,0 +1,104 @@
+// A withdrawal from only some places, which holders at the other places have to confirm too.
+import server/scenarios { write_file }
+import ./scene {
+  file_of, kept_on, meet, on_machine, rows, sound, stories, tell, three_drives, unfinished,
+}
+
+fn to_fetch(drives: Str) -> List<Text> { rows(stories("status {drives}"), "Fetch next") }
+
+// Raven is allowed everywhere, and is kept at the school and the hall. Every drive knows that.
+fn with_raven() {
+  three_drives()
+  tell("school", "Raven")
+  _ = meet("school hall")
+  _ = meet("school archive")
+}
+
+test "a narrower wish waits for a holder that could still copy to the place left out"
+    with scenarios {
+  on_machine(() => {
+    with_raven()
+    _ = stories("copies school 3")
+    _ = meet("school hall")
+    _ = stories("allow school Raven school hall")
+    expect meet("school").is_empty()
+    expect unfinished("school") == [`"Raven" waiting for hall`]
+    expect to_fetch("school") == ["hall from hall to confirm 1 withdrawal"]
+
+    // The hall hasn't heard, so its confirmation comes with news of another holder.
+    expect meet("hall archive") == [`copied "Raven" from hall to archive`]
+    expect meet("school hall").is_empty()
+    expect unfinished("school") == [`"Raven" waiting for archive`]
+    expect meet("archive hall") == [`removed "Raven" from archive, as wished`]
+    expect unfinished("hall").is_empty() and kept_on("Raven") == "school hall"
+  })
+}
+
+test "each holder confirms at its next meeting, without a word" with scenarios {
+  on_machine(() => {
+    with_raven()
+    expect stories("allow school Raven school hall") == """
+      "Raven" (8735cb147f25) may be kept at hall, school.
+      The withdrawal waits for a `meet` with hall, school.
+
+      """
+    expect stories("meet school archive") == """
+      1 recording. The project wants 2 copies of each.
+
+      Drives:
+        archive  at archive  0 B of 1.0 kB    here
+        hall     at hall     100 B of 1.0 kB  away
+        school   at school   100 B of 1.0 kB  here
+
+      Unfinished withdrawals:
+        "Raven" (8735cb147f25)  waiting for hall
+
+      Fetch next:
+        hall  from hall  to confirm 1 withdrawal
+
+      """
+    expect stories("meet hall archive") == """
+      1 recording. The project wants 2 copies of each.
+
+      Drives:
+        archive  at archive  0 B of 1.0 kB    here
+        hall     at hall     100 B of 1.0 kB  here
+        school   at school   100 B of 1.0 kB  away
+
+      No drive needs fetching.
+
+      """
+    expect stories("allow hall Raven school hall")
+      == "\"Raven\" (8735cb147f25) may be kept at hall, school.\n"
+  })
+}
+
+test "both kinds of holder are awaited, and a keeper is only sent for once" with scenarios {
+  on_machine(() => {
+    with_raven()
+    expect stories("allow school Raven hall") == """
+      "Raven" (8735cb147f25) may be kept at hall.
+      It stays on school until `meet` removes it there.
+      The withdrawal waits for a `meet` with hall.
+
+      """
+    expect stories("meet school") == """
+      1 recording. The project wants 2 copies of each.
+
+      Drives:
+        archive  at archive  0 B of 1.0 kB    away
+        hall     at hall     100 B of 1.0 kB  away
+        school   at school   100 B of 1.0 kB  here
+
+      Unfinished withdrawals:
+        "Raven" (8735cb147f25)  waiting for hall, school, once an allowed drive has verified a copy
+
+      Short of copies:
+        "Raven" (8735cb147f25)  1 of 2  allowed at hall
+
+      Fetch next:
+        hall  from hall  to verify 1 copy that a withdrawal waits for
+
+      """
+  })
+}
