@@ -14,18 +14,26 @@ fn place_of(drive: Str) -> Text {
 
 // `subject` is a title for a wish, "copies", "known TITLE", "add TITLE" or "lost DRIVE". `after` is
 // all that had been heard where it was said. `line` is the journal's line for it, which is how the
-// model finds out how far an interrupted meeting got.
+// model finds out how far an interrupted meeting got. `left_out` has the places that a wish took
+// away.
 data Saying {
   subject: Text,
   places: List<Text> = [],
+  left_out: List<Text> = [],
   copies: Int = 0,
   is_lost: Bool = false,
   after: Set<Int> = Set(),
   line: Text? = none,
 }
 
-// What a drive has heard of one copy. A higher `edition` is later news.
-data Sighting { edition: Int = 0, is_held: Bool = false }
+// What a drive has heard of one copy. A higher `edition` is later news. `heard` is all that the
+// holder had heard by then, and `confirmed` has the withdrawals that it had been due to confirm.
+data Sighting {
+  edition: Int = 0,
+  is_held: Bool = false,
+  heard: Set<Int> = Set(),
+  confirmed: Set<Int> = Set(),
+}
 
 data World {
   rng: random.Rng,
@@ -54,7 +62,9 @@ fn last_line(drive: Str, kind: Str) -> Text {
 }
 
 fn World.say(edit self, drive: Str, saying: Saying) {
-  @sayings.push(Saying { ..saying, after: @heard[drive] })
+  named = @latest(drive, saying.subject).flat_map(earlier => earlier.places)
+  left_out = named.filter(place => not saying.places.has(place))
+  @sayings.push(Saying { ..saying, left_out, after: @heard[drive] })
   @heard[drive].add(@sayings.size - 1)
 }
 
@@ -85,6 +95,16 @@ fn World.is_withdrawn(self, drive: Str, title: Str) -> Bool {
   not wishes.is_empty() and wishes.all(wish => wish.places.is_empty())
 }
 
+// The wishes that the drive knows to have taken away a place, which later ones haven't given back.
+fn World.withdrawals(self, drive: Str, title: Str) -> Set<Int> {
+  @heard[drive].filter(index => {
+    wish = @sayings[index]
+    since = @latest(drive, title).filter(later => later == wish or later.after.has(index))
+    wish.subject == title
+      and wish.left_out.any(place => since.any(later => not later.places.has(place)))
+  })
+}
+
 fn World.is_lost(self, asker: Str, drive: Str) -> Bool {
   @latest(asker, "lost {drive}").any(saying => saying.is_lost)
 }
@@ -101,7 +121,9 @@ fn World.compare_notes(edit self, present: [Text], title: Text) {
   @edition += 1
   for drive in drives {
     news = if present.has(drive) {
-      Sighting { edition: @edition, is_held: is_on(drive, title) }
+      var confirmed = @sighting(drive, drive, title).confirmed
+      if not @forbids(drive, drive, title) { confirmed.add_all(@withdrawals(drive, title)) }
+      Sighting { edition: @edition, is_held: is_on(drive, title), heard: @heard[drive], confirmed }
     } else {
       present
           .map(asker => @sighting(asker, drive, title))
@@ -122,7 +144,11 @@ fn World.compare_some_notes(edit self, present: [Text], title: Text, before: Fil
     for asker in present {
       if present.has(drive) {
         is_held = is_on(drive, title) and (asker == drive or before[(drive, title)] is none)
-        @sightings[(asker, drive, title)] = Sighting { edition: @edition, is_held }
+        @sightings[(asker, drive, title)] = Sighting {
+          edition: @edition,
+          is_held,
+          heard: @heard[drive],
+        }
       } else if @sighting(asker, drive, title).edition < latest {
         @sightings[(asker, drive, title)] = Sighting { edition: latest }
       }
@@ -341,27 +367,49 @@ fn World.has_heard_every(self, drive: Str, subject: Str) -> Bool {
   every index, saying in @sayings { saying.subject != subject or @heard[drive].has(index) }
 }
 
-fn World.check(self, drive: Str) {
+// Whether it's from some places or from all, a withdrawal waits for just the known holders that
+// haven't confirmed it. One that heard of it while it was forbidden, and has since been allowed the
+// recording again, may or may not have said so.
+fn World.check_wait(self, asker: Text, drive: Text, title: Text, report: Str) {
+  seen = @sighting(asker, drive, title)
+  withdrawals = @withdrawals(asker, title)
+  is_allowed = @allows(asker, drive, title)
+  is_named =
+    rows(report, "Unfinished withdrawals").any(row => row.contains(title) and row.contains(drive))
+  if seen.is_held and not (is_allowed and seen.heard.has_all(withdrawals)) { expect is_named }
+  if not @is_sure { return }
+
+  if is_named {
+    expect seen.is_held and not (is_allowed and seen.confirmed.has_all(withdrawals))
+  }
+
+  // A holder that may keep the recording is sent for, if it hasn't heard.
+  is_away = drive != asker and not @is_lost(asker, drive)
+  if is_named
+      and is_away
+      and not @forbids(asker, drive, title)
+      and not seen.heard.has_all(withdrawals) {
+    errand = rows(report, "Fetch next").first_where(row => row.starts_with(drive)) else ""
+    expect errand.contains("withdrawal")
+  }
+}
+
+fn World.check(self, drive: Text) {
   report = stories("status {drive}")
   listed = rows(report, "Unfinished withdrawals")
   for title in titles {
     wishes = @sayings.filter(saying => saying.subject == title)
 
-    // Once a withdrawal is shown as finished, no copy is left anywhere, unless someone has brought
-    // in the original again where this drive can't know of it.
-    if @is_withdrawn(drive, title)
-        and @has_heard_every(drive, "add {title}")
-        and not listed.any(row => row.contains(title)) {
-      expect not drives.any(other => is_on(other, title))
+    // Once a withdrawal is shown as finished, no drive that has the recording is still to hear of
+    // it, and a full one has left no copy anywhere. That's unless someone has brought in the
+    // original again where this drive can't know of it.
+    if @has_heard_every(drive, "add {title}") and not listed.any(row => row.contains(title)) {
+      holders = drives.filter(other => is_on(other, title))
+      expect holders.all(other => @heard[other].has_all(@withdrawals(drive, title)))
+      expect holders.is_empty() or not @is_withdrawn(drive, title)
     }
 
-    // Whether it's from some places or from all, a withdrawal waits for just the known holders.
-    awaited = drives.filter(
-      other => @sighting(drive, other, title).is_held and not @allows(drive, other, title)
-    )
-    line = listed.first_where(row => row.contains(title)) else ""
-    named = drives.filter(other => line.contains(other))
-    expect if @is_sure { named == awaited } else { Set.of(named).has_all(Set.of(awaited)) }
+    for other in drives { @check_wait(drive, other, title, report) }
 
     // Only a withdrawal or damage can put an end to a recording.
     is_wanted = not wishes.is_empty() and wishes.all(wish => not wish.places.is_empty())
