@@ -79,9 +79,14 @@ test "a withdrawn recording is listed, and can't be taken out or added again" wi
     expect refusal_of("get school Raven out.wav").ends_with("isn't allowed at school")
     expect refusal_of(adding("school", "Raven")).contains("has other wishes")
 
-    expect stories("allow school Raven school")
-      == "\"Raven\" (8735cb147f25) may be kept at school.\n"
-    expect unfinished("school").is_empty()
+    // It's still withdrawn from the hall and the archive.
+    expect stories("allow school Raven school") == """
+      "Raven" (8735cb147f25) may be kept at school.
+      The withdrawal waits for a `meet` with school.
+
+      """
+    _ = stories("meet school")
+    expect unfinished("school").is_empty() and kept_on("Raven") == "school"
   })
 }
 
@@ -96,7 +101,7 @@ test "each unfinished withdrawal has a line, with all the drives that it waits f
 
       Unfinished withdrawals:
         "Raven" (8735cb147f25)     waiting for hall, school
-        "Tulugaġa" (d4ba302e44d6)  waiting for school, once an allowed drive has verified a copy
+        "Tulugaġa" (d4ba302e44d6)  waiting for hall, school, once an allowed drive has verified a copy
 
       Short of copies:
       """)

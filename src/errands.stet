@@ -85,10 +85,13 @@ fn Board.note_withdrawal(
   unwanted = drives.filter(drive => plan.is_unwanted(ledger, drive.id, recording.id))
   ready = unwanted.filter(drive => is_kept_here or rules.may_remove(ledger, drive.id, recording.id))
   for drive in ready { @note(drive.id, :confirm) }
-  if ready.size == unwanted.size { return }
 
   for drive in drives {
-    if rules.can_keep(ledger, drive.id, recording.id) { @note(drive.id, :vouch) }
+    if ready.size < unwanted.size and rules.can_keep(ledger, drive.id, recording.id) {
+      @note(drive.id, :vouch)
+    } else if rules.has_to_hear(ledger, drive.id, recording.id) {
+      @note(drive.id, :confirm)
+    }
   }
 }
 

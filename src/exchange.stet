@@ -69,7 +69,7 @@ fn Exchange.check(edit self, drive: DriveInfo, recording: Recording) -> Conditio
 
 // Brings the journals into line with what's really on a drive. Reading everything can take hours,
 // so unless `verifies_all` is set, it takes the journal's word for a whole copy that has the right
-// size.
+// size. A holder confirms a withdrawal by saying afresh what it has, so then its copy is read too.
 fn Exchange.survey(edit self, drive: DriveInfo, verifies_all: Bool) {
   var sizes = @here.shelf(drive.id).sizes(), whole = 0
   for recording in @here.view.ledger.all_recordings() {
@@ -77,7 +77,11 @@ fn Exchange.survey(edit self, drive: DriveInfo, verifies_all: Bool) {
     if size is none and not @here.view.ledger.may_hold(drive.id, recording.id) { continue }
 
     looks_whole = size == recording.size and @here.view.ledger.has_whole(drive.id, recording.id)
-    if (verifies_all or not looks_whole) and @check(drive, recording) is :whole { whole += 1 }
+    if verifies_all or not looks_whole {
+      if @check(drive, recording) is :whole { whole += 1 }
+    } else if rules.has_to_hear(@here.view.ledger, drive.id, recording.id) {
+      _ = @check(drive, recording)
+    }
   }
 
   if whole > 0 {
@@ -147,6 +151,7 @@ fn Exchange.copy_from(edit self, source: DriveInfo, recording: Recording, target
 fn Exchange.honor_wishes(edit self, spares_sources: Bool) -> Bool {
   var has_changed = false
   for recording in rules.unfinished_withdrawals(@here.view.ledger) {
+    if rules.misplaced(@here.view.ledger, recording.id).is_empty() { continue }
     if spares_sources and plan.is_short(@here.view.ledger, recording.id) { continue }
 
     // If a copy has gone bad, those that were to be removed may be needed to mend it.

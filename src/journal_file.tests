@@ -197,6 +197,18 @@ test "a withdrawal is carried out even if the recording's title is lost" with sc
   })
 }
 
+test "a withdrawal from one place still waits, if the wish that it replaced is lost"
+    with scenarios {
+  on_machine(() => {
+    three_drives()
+    tell("school", "Raven")
+    _ = meet("school hall")
+    _ = stories("allow school Raven school hall")
+    lose_entries_with(`["archive","hall","school"]`)
+    expect unfinished("school") == [`"Raven" waiting for hall`]
+  })
+}
+
 test "a recording whose title is lost can be named by its id, and added again" with scenarios {
   on_machine(() => {
     three_drives()

@@ -4,6 +4,7 @@ import ./facts {
   CopyCount, CopyNews, DriveId, DriveInfo, Entry, EntryId, Fact, Place, Project, Recording,
   RecordingId,
 }
+import ./lineage { Lineage, Link }
 import ./register { Register }
 import ./wishes { Verdict, Wishes }
 
@@ -13,6 +14,7 @@ pub type Ledger {
   pub readonly recordings: Map<RecordingId, Recording> = Map(),
   pub readonly wishes: Map<RecordingId, Wishes> = Map(),
   pub readonly holdings: Map<RecordingId, Map<DriveId, Register<CopyNews>>> = Map(),
+  pub readonly lineages: Map<RecordingId, Lineage> = Map(),
   lost: Map<DriveId, Register<Bool>> = Map(),
   wanted: Register<CopyCount> = Register.new(),
   // The total size of the recordings that each drive may hold.
@@ -119,6 +121,8 @@ pub fn Ledger.hear(edit self, id: EntryId, entry: Entry) {
     :recording(recording) => @describe(recording)
     :wish(wish) => {
       @wishes.get_or_insert(wish.recording, Register.new()).hear(id, entry.replaces, wish.places)
+      link = Link { places: wish.places, replaces: entry.replaces }
+      @lineages.get_or_insert(wish.recording, Map()).put(id, link)
     }
     :holding(news) => {
       before = @bytes_on(news.drive, news.recording)
@@ -300,6 +304,19 @@ pub fn Ledger.has_heard_wishes(self, drive: DriveId, recording: RecordingId) -> 
 
   states = @states(drive, recording) else return false
   @wish_ids(recording).all(wish => states.standing.all((_, news) => news.wishes.has(wish)))
+}
+
+// Whether the drive knew of every withdrawal that's in force when it last spoke of its copy.
+pub fn Ledger.has_heard_withdrawals(self, drive: DriveId, recording: RecordingId) -> Bool {
+  states = @states(drive, recording) else return false
+  wished = @wishes.get(recording) else return true
+  past = @lineages[recording]
+  states.standing.all((_, news) => {
+    heard = lineage.with_earlier(past, news.wishes)
+    wished.standing.all((latest, places) => {
+      lineage.withdrawals(past, latest, places).all(wish => heard.has(wish))
+    })
+  })
 }
 
 // The drives that may hold the recording, including lost ones.

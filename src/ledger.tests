@@ -27,8 +27,8 @@ fn Writer.hear_from(edit self, lines: [Line]) {
 
 fn wish(places: [Place]) -> Fact { :wish(Wish { recording: story, places }) }
 
-fn holding(state: CopyState) -> Fact {
-  :holding(CopyNews { drive: hall, recording: story, state, wishes: [] })
+fn holding(state: CopyState, wishes: [EntryId] = []) -> Fact {
+  :holding(CopyNews { drive: hall, recording: story, state, wishes })
 }
 
 test "a later wish replaces an earlier one, even if its clock is years behind" {
@@ -68,7 +68,8 @@ fn answers(ledger: Ledger) -> Text {
   places = ledger.wished_places(story)
   title = ledger.recordings.get(story)?.title else ""
   state = (ledger.may_hold(hall, story), ledger.has_whole(hall, story), ledger.is_lost(hall))
-  "{places} {title} {state} {ledger.copies_wanted()} {ledger.bytes_used(hall)}"
+  has_heard = ledger.has_heard_withdrawals(hall, story)
+  "{places} {title} {state} {has_heard} {ledger.copies_wanted()} {ledger.bytes_used(hall)}"
 }
 
 test "the order in which entries are heard doesn't matter" (steps: List<(Bool, Step)>, seed: u64) {
@@ -84,7 +85,7 @@ test "the order in which entries are heard doesn't matter" (steps: List<(Bool, S
         if at_hall { places.push("hall") }
         drive.write(wish(places))
       }
-      :hold(state) => drive.write(holding(state))
+      :hold(state) => drive.write(holding(state, drive.ledger.wish_ids(story)))
       :want(count) => drive.write(:copies(count))
       :lose(is_lost) => drive.write(:whereabouts(Whereabouts { drive: hall, is_lost }))
       :title(n) =>

@@ -82,12 +82,10 @@ fn drive_row(view: View, drive: DriveInfo) -> List<Text> {
   ]
 }
 
-fn awaited_text(ledger: Ledger, recording: Recording) -> Text {
-  claim every drive in rules.awaited(ledger, recording.id) {
-    result.contains(drive_name(ledger, drive))
-  }
+fn drive_list(ledger: Ledger, drives: [DriveId]) -> Text {
+  claim every drive in drives { result.contains(drive_name(ledger, drive)) }
 
-  names = rules.awaited(ledger, recording.id).map(drive => drive_name(ledger, drive)).sorted()
+  names = drives.map(drive => drive_name(ledger, drive)).sorted()
   prove every each in names { names.join(", ").contains(each) } by {
     substrings.within_join(names, ", ", each)
   }
@@ -96,19 +94,28 @@ fn awaited_text(ledger: Ledger, recording: Recording) -> Text {
 }
 
 pub fn new_wish(ledger: Ledger, recording: Recording) -> Text {
-  wish = if ledger.is_withdrawn(recording.id) {
+  var text = if ledger.is_withdrawn(recording.id) {
     "{name(recording)} is withdrawn.\n"
   } else {
     "{name(recording)} may be kept at {wishes_text(ledger, recording)}.\n"
   }
 
-  if rules.awaited(ledger, recording.id).is_empty() { return wish }
-  wish + "It stays on {awaited_text(ledger, recording)} until `meet` removes it there.\n"
+  misplaced = rules.misplaced(ledger, recording.id)
+  if not misplaced.is_empty() {
+    text.add("It stays on {drive_list(ledger, misplaced)} until `meet` removes it there.\n")
+  }
+
+  keepers = rules.awaited(ledger, recording.id).filter(drive => not misplaced.has(drive))
+  if not keepers.is_empty() {
+    text.add("The withdrawal waits for a `meet` with {drive_list(ledger, keepers)}.\n")
+  }
+
+  text
 }
 
-// What has to happen before the awaited drives can give the recording up, if anything.
+// What has to happen before the misplaced copies can go, if anything.
 fn holdup(ledger: Ledger, recording: Recording) -> Str {
-  if rules.awaited(ledger, recording.id)
+  if rules.misplaced(ledger, recording.id)
       .all(drive => rules.may_remove(ledger, drive, recording.id)) {
     ""
   } else if ledger.wished_places(recording.id).is_empty() {
@@ -128,7 +135,7 @@ fn withdrawal_line(ledger: Ledger, recording: Recording, name_width: Int) -> Tex
   }
 
   padding = " ".repeat(max(name_width - unicode.display_width(name(recording)), 0))
-  awaited = awaited_text(ledger, recording)
+  awaited = drive_list(ledger, rules.awaited(ledger, recording.id))
   "  {name(recording)}{padding}  waiting for {awaited}{holdup(ledger, recording)}\n"
 }
 

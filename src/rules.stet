@@ -83,9 +83,8 @@ pub proof fn removals_leave_a_copy(ledger: Ledger, drive: DriveId, recording: Re
   }
 }
 
-// The drives that have yet to confirm that they've given the recording up. Marking a drive as lost
-// doesn't take it off this list, since whoever has it may still have the recording.
-pub fn awaited(ledger: Ledger, recording: RecordingId) -> List<DriveId> {
+// The drives that may hold the recording at a place that a standing wish leaves out.
+pub fn misplaced(ledger: Ledger, recording: RecordingId) -> List<DriveId> {
   claim every drive: DriveId {
     result.has(drive)
       == (ledger.may_hold(drive, recording)
@@ -95,7 +94,32 @@ pub fn awaited(ledger: Ledger, recording: RecordingId) -> List<DriveId> {
   ledger.holders(recording).filter(drive => verdict_on(ledger, drive, recording) is not :permitted)
 }
 
-// The recordings that have been withdrawn from some place, or from all, and may still be there.
+// Whether a drive that may keep its copy has yet to say that it has heard of a withdrawal. Until it
+// has heard, it could pass a copy to the place that was left out.
+pub fn has_to_hear(ledger: Ledger, drive: DriveId, recording: RecordingId) -> Bool {
+  ledger.may_hold(drive, recording)
+    and not ledger.has_heard_withdrawals(drive, recording)
+    and verdict_on(ledger, drive, recording) is not :forbidden
+}
+
+// The drives that have yet to confirm a withdrawal, by giving the recording up or by hearing of it.
+// Marking a drive as lost doesn't take it off this list, since whoever has it may still have the
+// recording.
+pub fn awaited(ledger: Ledger, recording: RecordingId) -> List<DriveId> {
+  claim every drive: DriveId {
+    result.has(drive)
+      == (ledger.may_hold(drive, recording)
+        and (verdict_on(ledger, drive, recording) is not :permitted
+          or not ledger.has_heard_withdrawals(drive, recording)))
+  }
+
+  ledger.holders(recording).filter(drive => {
+    verdict_on(ledger, drive, recording) is not :permitted or has_to_hear(ledger, drive, recording)
+  })
+}
+
+// The recordings that have been withdrawn from some place, or from all, and may still be there or
+// be copied there.
 pub fn unfinished_withdrawals(ledger: Ledger) -> List<Recording> {
   claim every id: RecordingId {
     result.has(ledger.recording(id)) == not awaited(ledger, id).is_empty()

@@ -102,3 +102,67 @@ test "both kinds of holder are awaited, and a keeper is only sent for once" with
       """
   })
 }
+
+test "only allowing the place again ends the wait, and a holder needn't hear the wishes since"
+    with scenarios {
+  on_machine(() => {
+    with_raven()
+    _ = stories("join spare --from school --name spare --place city --space 1k")
+    _ = stories("allow school Raven school hall")
+    if each(false, true) { _ = meet("school hall") }
+    before = unfinished("school")
+    for places in ["hall school", "school hall city"] {
+      _ = stories("allow school Raven {places}")
+      expect unfinished("school") == before
+    }
+
+    _ = stories("allow school Raven school hall city archive")
+    expect unfinished("school").is_empty()
+
+    // To take it away again is a new withdrawal.
+    _ = stories("allow school Raven school hall city")
+    expect unfinished("school") == [`"Raven" waiting for hall, school`]
+  })
+}
+
+test "a wish that was made apart doesn't allow the place again" with scenarios {
+  on_machine(() => {
+    with_raven()
+    _ = stories("allow school Raven school hall")
+    _ = stories("allow archive Raven school hall archive")
+    _ = meet("school archive")
+    expect unfinished("school") == [`"Raven" waiting for hall`]
+  })
+}
+
+test "a holder confirms by itself, even in a meeting that only mends journals" with scenarios {
+  on_machine(() => {
+    with_raven()
+    _ = stories("allow school Raven school hall")
+    expect meet(each("school", "school --accept-damage")).is_empty()
+    expect unfinished("school") == [`"Raven" waiting for hall`]
+  })
+}
+
+test "a damaged copy confirms, but no other copy goes on the strength of it" with scenarios {
+  on_machine(() => {
+    with_raven()
+    _ = stories("allow archive Raven hall")
+    write_file(file_of("hall", "Raven"), each("Rav", sound("Ravel")))
+    expect meet("hall archive", exit_code: 3) == [`warning: "Raven" is damaged on hall`]
+    expect meet("school archive").is_empty() and kept_on("Raven") == "school"
+    expect unfinished("school")
+      == [`"Raven" waiting for school, once an allowed drive has verified a copy`]
+  })
+}
+
+test "a lost holder is waited for, and never fetched" with scenarios {
+  on_machine(() => {
+    with_raven()
+    _ = stories("lost school hall")
+    expect stories("allow school Raven school hall").ends_with("with hall (lost), school.\n")
+    _ = meet("school")
+    expect unfinished("school") == [`"Raven" waiting for hall (lost)`]
+    expect to_fetch("school").is_empty()
+  })
+}
