@@ -74,6 +74,10 @@ pub spec fn Ledger.has_replaced(self, id: EntryId, fact: Fact) -> Bool {
   }
 }
 
+spec fn Ledger.link(self, recording: RecordingId, wish: EntryId) -> Link? {
+  (try @lineages.get(recording)).get(wish)
+}
+
 // This ledger is `before` with one more entry, which has reached its own subject and no other.
 pub spec fn Ledger.has_heard(self, before: Ledger, id: EntryId, entry: Entry) -> Bool {
   (every other: EntryId {
@@ -111,6 +115,18 @@ pub fn Ledger.hear(edit self, id: EntryId, entry: Entry) {
   claim @has_heard(old self, id, entry)
   claim @project == old @project
   claim if entry.fact is :holding(_) { @allows_the_same_as(old self) }
+
+  // Each wish is remembered, with those that it replaces, even once it no longer stands.
+  claim every recording: RecordingId {
+    every other: EntryId {
+      @link(recording, other)
+        == if other == id and entry.fact is :wish(wish) and wish.recording == recording {
+          Link { places: wish.places, replaces: entry.replaces }
+        } else {
+          (old self).link(recording, other)
+        }
+    }
+  }
 
   match entry.fact {
     :drive(info) => @drives.get_or_insert(info.id, Register.new()).hear(id, entry.replaces, info)
@@ -308,6 +324,17 @@ pub fn Ledger.has_heard_wishes(self, drive: DriveId, recording: RecordingId) -> 
 
 // Whether the drive knew of every withdrawal that's in force when it last spoke of its copy.
 pub fn Ledger.has_heard_withdrawals(self, drive: DriveId, recording: RecordingId) -> Bool {
+  claim if result and @wishes.get(recording) is some(wished) {
+    @lineages.get(recording) is some(past)
+      and @holdings.get(recording) is some(holders)
+      and holders.get(drive) is some(known)
+      and every latest, places in wished.standing {
+        every wish in lineage.withdrawals(past, latest, places) {
+          every _, news in known.standing { lineage.with_earlier(past, news.wishes).has(wish) }
+        }
+      }
+  }
+
   states = @states(drive, recording) else return false
   wished = @wishes.get(recording) else return true
   past = @lineages[recording]

@@ -194,10 +194,13 @@ fn fetch_list(view: View) -> Text {
 }
 
 pub fn status(view: View) -> Text {
-  // A recording has its line for as long as a drive may hold it where it isn't allowed.
+  // A recording has its line for as long as a drive may hold it where it isn't allowed, or may
+  // hold it anywhere without having heard of a withdrawal.
   claim every id: RecordingId {
     every drive: DriveId {
-      if view.ledger.may_hold(drive, id) and not rules.is_allowed_on(view.ledger, drive, id) {
+      if view.ledger.may_hold(drive, id)
+          and not (rules.is_allowed_on(view.ledger, drive, id)
+            and view.ledger.has_heard_withdrawals(drive, id)) {
         width = widest_name(rules.unfinished_withdrawals(view.ledger))
         result.contains(withdrawal_line(view.ledger, view.ledger.recording(id), width))
       }
