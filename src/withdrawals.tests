@@ -166,3 +166,27 @@ test "a lost holder is waited for, and never fetched" with scenarios {
     expect to_fetch("school").is_empty()
   })
 }
+
+test "a copy that was written, and has never been read, lets no other go" with scenarios {
+  on_machine(() => {
+    with_raven()
+    _ = stories("allow archive Raven archive")
+    tell("archive", "Raven", "archive")
+    _ = stories("join spare --from archive --name spare --place hall --space 1k")
+    expect meet("hall spare").is_empty()
+
+    _ = meet("archive spare")
+    expect meet("hall spare") == [`removed "Raven" from hall, as wished`]
+  })
+}
+
+test "a new copy is read at the meeting that makes it, if a withdrawal may need it" with scenarios {
+  on_machine(() => {
+    with_raven()
+    _ = stories("allow school Raven school archive")
+    expect meet("school archive") == [`copied "Raven" from school to archive`]
+    _ = stories("lost archive school")
+    _ = stories("join spare --from archive --name spare --place hall --space 1k")
+    expect meet("hall spare") == [`removed "Raven" from hall, as wished`]
+  })
+}
