@@ -65,6 +65,18 @@ pub fn may_remove(ledger: Ledger, drive: DriveId, recording: RecordingId) -> Boo
           and ledger.has_heard_wishes(other, recording)
       }))
 
+  // Nothing that's still wanted goes on the strength of a copy that hasn't been read since.
+  claim if result and not ledger.is_withdrawn(recording) {
+    any other in ledger.holders(recording) {
+      verdict_on(ledger, other, recording) is not :forbidden
+        and ledger.states(other, recording) is some(states)
+        and every _, news in states.standing {
+          news.state is :verified
+            and every wish in ledger.wish_ids(recording) { news.wishes.has(wish) }
+        }
+    }
+  }
+
   if verdict_on(ledger, drive, recording) is not :forbidden { return false }
   ledger.is_withdrawn(recording) or ledger.holders(recording).any(other => {
     can_keep(ledger, other, recording) and ledger.has_heard_wishes(other, recording)
