@@ -178,7 +178,7 @@ fn Exchange.vouch_for(edit self, recording: Recording) -> Bool {
     @here.view.present.any(drive => plan.is_unwanted(ledger, drive.id, recording.id))
   due = @here.view.present.filter(drive => {
     rules.can_keep(ledger, drive.id, recording.id)
-      and (is_removal_here or not ledger.has_heard_wishes(drive.id, recording.id))
+      and (is_removal_here or not ledger.is_verified_since_wishes(drive.id, recording.id))
   })
 
   for drive in due {

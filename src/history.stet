@@ -74,7 +74,7 @@ pub proof fn same_lines_same_answers(
   claim a.may_hold(drive, recording) == b.may_hold(drive, recording)
   claim a.has_whole(drive, recording) == b.has_whole(drive, recording)
   claim if a.may_hold(drive, recording) {
-    a.has_heard_wishes(drive, recording) == b.has_heard_wishes(drive, recording)
+    a.is_verified_since_wishes(drive, recording) == b.is_verified_since_wishes(drive, recording)
   }
 
   claim a.is_lost(drive) == b.is_lost(drive)

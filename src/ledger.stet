@@ -307,11 +307,13 @@ pub fn Ledger.has_whole(self, drive: DriveId, recording: RecordingId) -> Bool {
     and states.standing.all((_, news) => news.state.is_whole)
 }
 
-// Whether the drive knew of every standing wish when it last spoke of its copy.
-pub fn Ledger.has_heard_wishes(self, drive: DriveId, recording: RecordingId) -> Bool {
+// Whether the drive last said that it had read its copy and found it whole, and knew of every
+// standing wish by then.
+pub fn Ledger.is_verified_since_wishes(self, drive: DriveId, recording: RecordingId) -> Bool {
   claim result
     == (@holdings.get(recording) is some(holders)
       and holders.get(drive) is some(known)
+      and (every _, news in known.standing { news.state is :verified })
       and if @wishes.get(recording) is some(wished) {
         every wish, _ in wished.standing {
           every _, news in known.standing { news.wishes.has(wish) }
@@ -319,7 +321,8 @@ pub fn Ledger.has_heard_wishes(self, drive: DriveId, recording: RecordingId) -> 
       })
 
   states = @states(drive, recording) else return false
-  @wish_ids(recording).all(wish => states.standing.all((_, news) => news.wishes.has(wish)))
+  states.standing.all((_, news) => news.state is :verified)
+    and @wish_ids(recording).all(wish => states.standing.all((_, news) => news.wishes.has(wish)))
 }
 
 // Whether the drive knew of every withdrawal that's in force when it last spoke of its copy.
@@ -372,7 +375,7 @@ pub proof fn same_entries_same_answers(
   claim a.may_hold(drive, recording) == b.may_hold(drive, recording)
   claim a.has_whole(drive, recording) == b.has_whole(drive, recording)
   claim if a.may_hold(drive, recording) {
-    a.has_heard_wishes(drive, recording) == b.has_heard_wishes(drive, recording)
+    a.is_verified_since_wishes(drive, recording) == b.is_verified_since_wishes(drive, recording)
   }
 
   claim a.is_lost(drive) == b.is_lost(drive)

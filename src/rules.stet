@@ -62,7 +62,7 @@ pub fn may_remove(ledger: Ledger, drive: DriveId, recording: RecordingId) -> Boo
           and ledger.has_whole(other, recording)
           and verdict_on(ledger, other, recording) is not :forbidden
           and not ledger.is_lost(other)
-          and ledger.has_heard_wishes(other, recording)
+          and ledger.is_verified_since_wishes(other, recording)
       }))
 
   // Nothing that's still wanted goes on the strength of a copy that hasn't been read since.
@@ -79,7 +79,7 @@ pub fn may_remove(ledger: Ledger, drive: DriveId, recording: RecordingId) -> Boo
 
   if verdict_on(ledger, drive, recording) is not :forbidden { return false }
   ledger.is_withdrawn(recording) or ledger.holders(recording).any(other => {
-    can_keep(ledger, other, recording) and ledger.has_heard_wishes(other, recording)
+    can_keep(ledger, other, recording) and ledger.is_verified_since_wishes(other, recording)
   })
 }
 
