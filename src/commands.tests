@@ -21,6 +21,19 @@ test "a recording comes back as it went in" with scenarios {
   })
 }
 
+test "a recording isn't saved on the drive that it came from" with scenarios {
+  on_machine(() => {
+    three_drives()
+    tell("hall", "Raven", "school hall")
+    out = each("hall/listen.wav", "hall/recordings/../listen.wav", "school/../hall/listen.wav")
+    expect refusal_of("get hall Raven {out}").contains("inside")
+    expect read_file("hall/listen.wav") is none
+
+    for beside in ["hall/../listen.wav", "hall.wav"] { _ = stories("get hall Raven {beside}") }
+    expect read_file("listen.wav") == sound("Raven") and read_file("hall.wav") == sound("Raven")
+  })
+}
+
 test "a place is the same however its accents are typed" with scenarios {
   on_machine(() => {
     _ = stories("init school --place Utqia\u{121}vik --space 1k")

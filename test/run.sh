@@ -19,6 +19,27 @@ has_files archive 0
 stories get hall Raven listen.wav
 cmp raven.wav listen.wav
 
+# However the two are spelled, `get` saves nothing inside the drive.
+is_inside() {
+  code=0
+  refusal=$("$PROGRAM" get "$1" Raven "$2" 2>&1) || code=$?
+  case "$code $refusal" in "1 "*inside*) ;; *) echo "get $1 Raven $2: $code $refusal"; exit 1 ;; esac
+}
+ln -s hall to-hall
+ln -s hall/recordings to-shelf
+ln -s hall/listen.wav to-nothing
+before=$(ls -AR hall)
+(cd hall && is_inside . listen.wav)
+(cd hall/recordings && is_inside .. listen.wav)
+is_inside hall "$PWD/hall/listen.wav"
+is_inside hall to-hall/listen.wav
+is_inside to-hall hall/listen.wav
+is_inside hall to-shelf/../listen.wav
+is_inside hall to-nothing
+is_inside hall hall/journal
+is_inside hall hall/new/listen.wav
+[ "$(ls -AR hall)" = "$before" ]
+
 stories withdraw school Raven
 
 # The withdrawal is at the very end of the journal, and damage there mustn't undo it.
