@@ -140,6 +140,10 @@ pub fn get(path: Path, word: Str, out: Path) -> Text {
     last meeting.look returned seen and rules.is_allowed_on(seen.ledger, seen.present[0].id, id)
   }
 
+  // It writes one file, which the system has said isn't on the drive.
+  claim before io.save_with(saved, _, _) { io.is_within(saved, path) returned false }
+  claim never uses files except [files.read, meeting.look, io.save_with]
+
   view = meeting.look([path])
   drive = view.present[0]
   recording = lookup.recording(view.ledger, word)
