@@ -146,6 +146,7 @@ pub fn get(path: Path, word: Str, out: Path) -> Text {
 
   view = meeting.look([path])
   drive = view.present[0]
+  refuse_inside(out, path)
   recording = lookup.recording(view.ledger, word)
   name = report.name(recording)
   if rules.verdict_on(view.ledger, drive.id, recording.id) is not :permitted {
@@ -162,6 +163,18 @@ pub fn get(path: Path, word: Str, out: Path) -> Text {
   }
 
   "Saved {name} as {out.display()}.\n"
+}
+
+// The drive would confirm a withdrawal with the saved file still on it.
+fn refuse_inside(out: Path, drive: Path) {
+  if io.is_within(out, drive) {
+    fail because("{out.display()} is inside the drive. Save it somewhere else")
+  }
+
+  // It would take wider access to files to follow a link that leads to nothing.
+  if io.exists(out) and io.stat(out) is none {
+    fail because("{out.display()}: it already exists, as a link that may lead inside the drive")
+  }
 }
 
 fn save_outside(file: io.File, recording: Recording, out: Path) {
