@@ -162,7 +162,7 @@ pub fn get(path: Path, word: Str, out: Path) -> Text {
     fail because("the copy of {name} on {drive.name} is damaged")
   }
 
-  "Saved {name} as {out.display()}.\n"
+  "Saved {name} as {out.display()}.\n" + report.outside_copy(view.ledger, recording)
 }
 
 // The drive would confirm a withdrawal with the saved file still on it.

@@ -34,6 +34,23 @@ test "a recording isn't saved on the drive that it came from" with scenarios {
   })
 }
 
+test "a saved file comes with the places that every standing wish names" with scenarios {
+  on_machine(() => {
+    three_drives()
+    tell("school", "Raven", "school hall")
+    _ = stories("meet school hall")
+    expect stories("get hall Raven hall/../listen.wav") == """
+      Saved "Raven" (8735cb147f25) as hall/../listen.wav.
+      No withdrawal reaches that file. Keep it only at hall, school.
+
+      """
+    _ = stories("allow hall Raven school hall")
+    _ = stories("allow school Raven school archive")
+    _ = stories("meet school hall")
+    expect stories("get school Raven again.wav").ends_with("Keep it only at school.\n")
+  })
+}
+
 test "a place is the same however its accents are typed" with scenarios {
   on_machine(() => {
     _ = stories("init school --place Utqia\u{121}vik --space 1k")

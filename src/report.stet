@@ -113,6 +113,13 @@ pub fn new_wish(ledger: Ledger, recording: Recording) -> Text {
   text
 }
 
+// What to tell someone who has just been given a file of the recording.
+pub fn outside_copy(ledger: Ledger, recording: Recording) -> Text {
+  named = Set.of(ledger.wished_places(recording.id).flat_map(places => places)).keys()
+  allowed = named.filter(place => ledger.verdict(recording.id, place) is :permitted).sorted()
+  "No withdrawal reaches that file. Keep it only at {place_list(allowed)}.\n"
+}
+
 // What has to happen before the misplaced copies can go, if anything.
 fn holdup(ledger: Ledger, recording: Recording) -> Str {
   if rules.misplaced(ledger, recording.id)
