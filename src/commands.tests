@@ -72,6 +72,17 @@ test "a recording isn't added against its wishes, or without room" with scenario
   })
 }
 
+test "a folder isn't added, and is called a folder" with scenarios {
+  on_machine(() => {
+    three_drives()
+    write_file("tapes/notes.txt", "side A\n")
+    before = read_file("school/journal")
+    expect refusal_of("add school tapes --title Whale --storyteller Aana --allow school")
+      .contains("folder")
+    expect read_file("school/journal") == before
+  })
+}
+
 test "a damaged copy isn't handed out, and adding the original mends it" with scenarios {
   on_machine(() => {
     three_drives(space: 100)
