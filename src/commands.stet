@@ -88,7 +88,10 @@ pub fn add(path: Path, source: Path, title: Name, storyteller: Name, place_names
     }
   }
 
-  if io.stat(source) is some(stat) and stat.kind is not :file { fail io.error(source, :not_file) }
+  if io.stat(source) is some(stat) and stat.kind is not :file {
+    fail io.error(source, if stat.kind is :folder { :is_folder } else { :not_file })
+  }
+
   file = io.open(source)
   (id, size) = shelf.identify(file)
 
