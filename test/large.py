@@ -23,8 +23,8 @@ def stories(*arguments):
     return done.stdout
 
 
-def line(fact):
-    body = json.dumps({"at": "2027-01-07T00:00:00Z", "fact": fact, "replaces": []})
+def line(fact, replaces=()):
+    body = json.dumps({"at": "2027-01-07T00:00:00Z", "fact": fact, "replaces": replaces})
     return f"{hashlib.sha256(body.encode()).hexdigest()[:32]} {body}\n"
 
 
@@ -37,6 +37,7 @@ for drive in DRIVES[1:]:
     stories("join", drive, "--from", "school", "--place", drive, "--space", "1T")
 
 os.makedirs("school/recordings", exist_ok=True)
+wishes = {}
 with open("school/journal", "a") as journal:
     for number in range(RECORDINGS):
         sound = f"story {number}".ljust(1000).encode()
@@ -44,7 +45,8 @@ with open("school/journal", "a") as journal:
         with open(f"school/recordings/{name}", "wb") as file:
             file.write(sound)
         details = {"id": name, "title": f"Story {number}", "storyteller": "Aana", "size": 1000}
-        journal.write(line({"wish": {"recording": name, "places": DRIVES}}))
+        wishes[name] = line({"wish": {"recording": name, "places": DRIVES}})
+        journal.write(wishes[name])
         journal.write(line({"recording": details}))
 
 stories("meet", "school", "hall")
@@ -53,6 +55,14 @@ assert "help make room" in stories("status", "school")
 stories("meet", *DRIVES)
 assert counts() == [0, RECORDINGS, RECORDINGS]
 assert len(stories("list", "hall").splitlines()) == RECORDINGS + 1
+
+# Every recording is withdrawn from the school, which no longer has any.
+with open("hall/journal", "a") as journal:
+    for name, wish in wishes.items():
+        journal.write(line({"wish": {"recording": name, "places": DRIVES[1:]}}, [wish[:32]]))
+assert stories("meet", "hall").count("waiting for archive") == RECORDINGS
+assert f"to confirm {RECORDINGS:,} withdrawals" in stories("status", "hall")
+assert "Unfinished" not in stories("meet", "hall", "archive")
 
 with open("long.wav", "wb") as file:
     for _ in range(LONG_MEGABYTES):
