@@ -1,46 +1,40 @@
 # Notes
 
 ## Open questions about the spec
-1. **Two wishes made apart.** The drives' clocks can't say which of two wishes is the later, if
-   neither drive had heard of the other's. Both stand until someone records a new one. Meanwhile the
-   recording is copied only where both allow, and removed only where both forbid, even if one of
-   them is a withdrawal. Should a withdrawal win outright? It can't be undone, so here it doesn't.
-2. **A copy is in a place that's no longer allowed, but the recording is still wanted elsewhere.**
-   That copy stays, listed as an unfinished withdrawal, until one drive that may keep the recording
-   has heard the wish and verified its own copy. Removing it at once would honor the wish sooner,
-   but could destroy the recording. A full withdrawal never waits.
-3. **Titles travel.** Every journal has every title, storyteller's name and wish, for good, even at
-   places that may not keep the recording. If a title is itself sensitive, use a neutral one.
-4. **Who confirms a withdrawal from only some places?** Here, the known holders at those places. A
-   holder elsewhere that hasn't heard yet may still pass a copy to one of them, and the withdrawal is
-   listed again as soon as that's known.
-5. **Nobody signs a wish.** Whoever can write to a drive is trusted to speak for the storytellers.
-6. **A wish whose only record is destroyed.** The drive is refused, but nothing can say what the lost
-   entry was. After `--accept-damage`, the earlier wish stands again. That meeting changes no copy,
-   but the next one may. Should it wait until each storyteller has been asked again? Here it doesn't.
-7. **A drive that will never come back.** A withdrawal waits for it for good, and also for the old
-   name of a drive whose label was damaged. Should someone be able to vouch that it's destroyed?
-8. **Copies that the program can't see.** `get` saves wherever it's told to, even on a drive that
-   mustn't keep the recording. A clone or a backup of a drive keeps its files, and restoring a whole
-   backup forgets any wish that no other drive has heard. Should `get` refuse a drive's folder, and
-   should a drive be tied to its disk, so that a clone or a restored one has to say so?
-9. **A disk that fills before its `--space`.** A meeting stops copying to it at the first recording
-   that won't fit, even if smaller ones would. If its journal can't grow, it can't meet, even for a
-   withdrawal, until someone frees some room. Should the program keep room in reserve by itself?
+1. **Fetching a holder that can't confirm yet.** An awaited holder that's away is listed to "confirm",
+   unless fetching it couldn't get that done: its copy is forbidden and still waits for a keeper, or
+   the wishes disagree about its place and it has heard every withdrawal. Such a drive is still named
+   in "waiting for". Should it be on the list to fetch as well?
 
 ## Rules that must always hold
 1. My recording is never copied to a place that my latest known wishes forbid.
 2. A copy is dropped to save space only when as many other copies as the project wants have just
    been read and found whole.
-3. My withdrawal stays listed as unfinished until every known holder has confirmed it, and no drive
-   gets a copy without becoming a known holder first.
+3. My withdrawal, from one place or from all, stays listed as unfinished until every known holder, at
+   any place, has confirmed it. No drive gets a copy without becoming a known holder first.
 4. A recording never changes: damaged bytes are never passed on as the recording.
-5. Unless I withdraw it altogether, the last known copy of my recording is never removed.
+5. Unless I withdraw it altogether, the last known copy of my recording is never removed, and no
+   copy is removed on the strength of one that wasn't read after my wish was heard.
 6. What a journal has saved is never changed or lost, and drives that have met know the same things,
    whatever order they met in.
 7. Pulling a drive out, or losing power, at any moment breaks none of these.
 
 ## Other rules
+- Two wishes that were made apart both stand, until someone records a new one. Meanwhile the recording
+  is copied only where both allow, and removed only where both forbid, even if one is a withdrawal.
+- A wish that leaves out a place named by a wish that it replaces is a withdrawal from that place.
+  One that only adds places, or repeats them, starts no wait, and ends one only by allowing that place
+  again. A wish that was made apart from the withdrawal doesn't allow it again.
+- A wish that replaces one that damage has destroyed is taken for a withdrawal, since it may be one.
+- A holder that may keep the recording confirms at any meeting that knows of the wish, even one with
+  `--accept-damage`. It reads its copy then, and confirms whatever it finds. Nothing is printed, apart
+  from the usual warning if the copy is damaged. Any other holder confirms by giving its copy up.
+- A forbidden copy of a recording that's still wanted stays until a drive that may keep it has heard
+  the wishes, and then read its own copy and found it whole. To have just received one isn't enough.
+  A full withdrawal never waits for that.
+- "waiting for" names both kinds of holder in one sorted list, and the words after it are only about
+  those that must give the recording up. `allow` names each kind on a line of its own.
+- A holder that's listed to verify a recording's copy isn't also listed to confirm its withdrawal.
 - A wish names its places, so a place that joins later gets nothing until a wish names it. A wish
   can only name a place that has a known drive, which catches misspellings.
 - A drive's place never changes, even while it's carried to a meeting. To rehouse one for good, set
@@ -67,7 +61,9 @@
 - If a journal has a recording's title before its first holder, as older builds wrote them, an
   interrupted meeting may pass on just the title. A withdrawal made then has nobody to wait for yet.
 - The file given to `add`, and one written by `get`, are outside the store. No withdrawal reaches
-  them. `get` reads only from a drive where the recording is allowed, and won't replace a file.
+  them. `get` reads only from a drive where the recording is allowed, and won't replace a file or
+  save inside that drive. It then names the places that every standing wish allows.
+- `add` refuses a folder, and records nothing.
 - Files in recordings/ that aren't known recordings are counted in the report and left alone.
 - A removal deletes the file, and doesn't overwrite its blocks.
 - Don't clone a drive's folder to make another drive: use `join`. Two clones can't meet, and if

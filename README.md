@@ -36,11 +36,31 @@ stories meet school hall          # the hall confirms, and the withdrawal is fin
 | `meet DRIVE...` | Merge, copy, remove and report. One drive is enough |
 | `status DRIVE...`, `list DRIVE...` | Report, or list the recordings, without writing anything |
 
-A meeting checks each file's size, and reads those that it copies or relies on for a removal. Now and
-then, add `--verify` to read them all. A damaged copy is replaced from a good one.
+An `allow` that leaves out a place is a withdrawal from that place. It's unfinished until every known
+holder has been at a meeting that knows of it, since one that hasn't heard could still send a copy there.
+
+A meeting checks each file's size, and reads those that it copies, relies on for a removal, or keeps
+while confirming a withdrawal. Now and then, add `--verify` to read them all. A damaged copy is
+replaced from a good one.
 
 The exit code is 0 for success, 1 for a refusal or a failure, 2 for a wrong command line, and 3 for a
 meeting that ended with warnings. It's safe to run an interrupted meeting again.
+
+## Limits
+- No withdrawal reaches a file that `get` has saved. It refuses to save inside the DRIVE that it was
+  given, after following links and `..`. It doesn't recognize any other drive, the rest of the disk
+  that DRIVE is on, or the same folder mounted in a second place.
+- Every journal has every title, storyteller's name and wish, for good, even at places that may not
+  keep the recording. If a title is itself sensitive, use a neutral one.
+- Wishes aren't signed. Whoever can write to a drive is trusted to speak for the storytellers.
+- If a wish's only record is destroyed, the earlier wish stands until a person records it again.
+- Nobody can confirm for a drive that's absent. A withdrawal waits for good for one that never comes
+  back, and for the old name of one whose label was damaged.
+- A drive isn't tied to its disk. A clone or a backup keeps its files, and restoring a whole backup
+  forgets any wish that no other drive has heard.
+- No room is kept in reserve. If a disk fills before its `--space`, a meeting stops copying to it at the
+  first recording that won't fit. If its journal can't grow, it can't meet, even for a withdrawal,
+  until someone frees some room.
 
 ## On a drive
 `recordings/` has each recording as a plain file, named by its SHA-256. `journal` is text: a line for
@@ -75,9 +95,10 @@ The numbers are those of the rules in NOTES.md. Each proof starts from the entri
 from the journals, and ends at a call to the system, which is trusted to do what it reports.
 
 **1. Where a recording goes.** It's put on a drive only if it has a wish, and every standing wish
-names that drive's place. `get` reads it only from such a drive. `allow` and `withdraw` succeed only
-after recording and saving a wish, and no other command records one where a wish already stands. A
-meeting with `--accept-damage` makes no copy and removes none.
+names that drive's place. `get` reads it only from such a drive, and saves it only where the system has
+said is outside that drive. `allow` and `withdraw` succeed only after recording and saving a wish, and
+no other command records one where a wish already stands. A meeting with `--accept-damage` makes no
+copy and removes none.
 - Only tested: that the wish is for the recording and places that were typed.
 
 **2. Dropping a copy.** Apart from the removals under 5, a copy goes only when as many other connected
@@ -92,11 +113,15 @@ journal at the meeting is saved. `add` records the holder before the wish and th
 let off only by an entry that says the file is dropped or missing, which is recorded only after that
 file has been removed and its folder synced, or the system has said that there's no such file. While
 a drive is on record with a recording at a place that a standing wish leaves out, the report that
-`status` and `meet` print has a line with the names of both, even if the title has been lost.
-- Only tested: that the line goes once the last holder has confirmed, its heading and other words,
-  what `withdraw` and `list` print, noticing files that aren't on record, and that a full withdrawal
-  shown as finished leaves no copy on any drive. That last holds only on a drive that has heard of
-  every `add` of the recording, which matters if the same bytes were added more than once.
+`status` and `meet` print has a line with the names of both, even if the title has been lost. The same
+goes for a holder at any place, if a wish has taken away a place that hasn't been allowed again, and
+the holder last spoke of its copy without knowing of that wish or a later one.
+- Only tested: that the record of which wish replaced which is complete after a merge, that a meeting
+  has each holder confirm, that the line goes once the last one has, its heading and other words, what
+  `allow`, `withdraw` and `list` print, and noticing files that aren't on record.
+- Also only tested: that once a withdrawal is shown as finished, every drive with the file has heard of
+  it, and a full one has left no copy. That holds only on a drive that has heard of every `add` of the
+  recording, which matters if the same bytes were added more than once.
 
 **4. Damaged recordings.** Hashes are checked on every copy. What's proved is that a new copy gets its
 name, and `get` reports success, only after the bytes that were read have matched, and that a copy is
@@ -105,9 +130,9 @@ recorded as whole only after such a check.
   failed `get` leaves no file.
 
 **5. The last copy.** A copy is removed for a wish only if every standing wish forbids it. Unless the
-recording is withdrawn altogether, another drive also has to be on record with a whole copy that it
-reported after hearing every standing wish. That drive isn't lost, and the wishes don't all forbid it.
-So even if every copy that may go went at once, one would be left on record.
+recording is withdrawn altogether, another drive also has to be on record as having read its copy and
+found it whole, after hearing every standing wish. That drive isn't lost, and the wishes don't all
+forbid it. So even if every copy that may go went at once, one would be left on record.
 - Only tested: that a real file survives when drives act apart on conflicting wishes.
 
 **6. Journals.** A merge leaves out no journal's entry, and makes up none except to say that a drive
@@ -121,8 +146,8 @@ A save writes and syncs its entries before it counts them in the tally. Damage i
 time that a journal is read. What's proved is that its end is cut off only if the entries before the
 cut match the tally, and that without `--accept-damage`, no command goes on with a journal in which
 damage was found, or with a tally that no journal here matches.
-- Only tested: writing and reading lines and tallies, finding the damage, that drives agree on titles
-  and space, and the order of lines that makes half a merge safe.
+- Only tested: writing and reading lines and tallies, finding the damage, that drives agree on titles,
+  space and who has heard of a withdrawal, and the order of lines that makes half a merge safe.
 
 **7. Interruptions** are only tested, beyond the order of steps given above. The tests try a kill, a
 power cut and a failing disk at each file operation of an add, a copy, a removal, a drop and the
@@ -141,7 +166,7 @@ A file that was just written may be read back from the system's cache and not fr
 | In src/ | |
 |-|-|
 | facts, journal, journal_file | What a journal says, its format, and its file and tally |
-| register, ledger, wishes, rules | What the entries add up to, and what that allows |
+| register, ledger, wishes, lineage, rules | What the entries add up to, and what that allows |
 | shelf, custody | The recordings' files, and the only code that may add or remove one |
 | meeting, plan, exchange, errands | Merging, choosing steps, taking them, and what to fetch |
 | main, commands, lookup, report | The command line |
