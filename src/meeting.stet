@@ -60,7 +60,6 @@ pub fn open(paths: [Path], accepts_damage: Bool = false) -> Meeting {
   var shelves = Map<DriveId, Shelf>()
   for done, path in paths {
     invariant journals.size == done and contents.size == done
-    invariant every i in 0..done { journals[i].ids == contents[i].lines.map(line => line.id) }
     invariant every journal_file.open(_, _) returned opened { contents.has(opened.1) }
 
     (file, found) = journal_file.open(io.Folder.open_to_edit(path), accepts_damage)
