@@ -137,6 +137,11 @@ pub fn add(path: Path, source: Path, title: Name, storyteller: Name, place_names
   "{report.name(recording)} is on {drive.name}.\n"
 }
 
+pub fn list(paths: [Path], storyteller: Name?) -> Text {
+  ledger = meeting.look(paths).ledger
+  report.catalog(ledger, storyteller.map(name => lookup.teller(ledger, name)))
+}
+
 pub fn get(path: Path, word: Str, out: Path) -> Text {
   claim if succeeds { shelf.pour returned _ }
   claim before shelf.pour(_, id, _) {

@@ -171,3 +171,31 @@ test "whatever fails, a withdrawal that was reported is kept" with scenarios {
     ])
   })
 }
+
+fn titles_by(teller: Str, drives: Str) -> List<Text> {
+  listed = stories("list {drives} --storyteller {teller}").lines()
+  listed[1..].map(row => Text(row.words().list()[1]))
+}
+
+test "one storyteller's recordings are listed, however her name is typed" with scenarios {
+  on_machine(() => {
+    three_drives()
+    tell("school", "Raven", teller: "A\u{121}naq")
+    tell("school", "Seal", teller: "Taata")
+    tell("hall", "Loon", "hall", teller: "AG\u{307}NAQ")
+    expect titles_by("a\u{121}naq", "school hall") == ["Loon", "Raven"]
+    expect refusal_of("list school --storyteller Agnaq") == "no known recording is told by Agnaq"
+  })
+}
+
+test "the same bytes belong to two storytellers only if they were added apart" with scenarios {
+  on_machine(() => {
+    three_drives()
+    tell("school", "Raven")
+    tell("school", "Raven", teller: "Taata")
+    expect refusal_of("list school --storyteller Taata") == "no known recording is told by Taata"
+
+    tell("hall", "Raven", "hall", teller: "Taata")
+    expect titles_by(each("Aana", "Taata"), each("school hall", "hall school")) == ["Raven"]
+  })
+}

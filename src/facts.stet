@@ -1,12 +1,16 @@
 // What a journal can say. These types are the format on disk, so change them with care.
 import codec
 import json { Json }
+import unicode
 
 // A name that a person typed. It's always safe to print.
 pub type Name = Text where is_name(it), "can't be blank or have control characters"
 
 // A place's name, in the form that `unicode.name_key` gives, so that `==` compares places.
 pub type Place = distinct Text where is_name(Str(it))
+
+// A storyteller's name in that form too. Journals have the name as it was typed.
+pub type Teller = distinct Text
 
 // The SHA-256 of a recording's bytes, which is also the name of its file.
 pub type RecordingId = distinct Text where is_hex(Str(it), 64)
@@ -83,5 +87,7 @@ fn is_hex(text: Str, digits: Size) -> Bool {
 }
 
 pub fn recording_id(digest: [u8; 32]) -> RecordingId { RecordingId(codec.hex(digest)) }
+
+pub fn teller_named(name: Str) -> Teller { Teller(unicode.name_key(name)) }
 
 expect is_name("Utqiaġvik") and not is_name(" ") and not is_name("a\nb")

@@ -2,7 +2,7 @@
 // question here gets the more cautious answer.
 import ./facts {
   CopyCount, CopyNews, DriveId, DriveInfo, Entry, EntryId, Fact, Place, Project, Recording,
-  RecordingId,
+  RecordingId, Teller,
 }
 import ./lineage { Lineage, Link }
 import ./register { Register }
@@ -12,6 +12,8 @@ pub type Ledger {
   pub readonly project: Project,
   pub readonly drives: Map<DriveId, Register<DriveInfo>> = Map(),
   pub readonly recordings: Map<RecordingId, Recording> = Map(),
+  // Bytes that were added apart under two storytellers belong to both.
+  pub readonly tellers: Map<RecordingId, List<Teller>> = Map(),
   pub readonly wishes: Map<RecordingId, Wishes> = Map(),
   pub readonly holdings: Map<RecordingId, Map<DriveId, Register<CopyNews>>> = Map(),
   pub readonly lineages: Map<RecordingId, Lineage> = Map(),
@@ -134,7 +136,11 @@ pub fn Ledger.hear(edit self, id: EntryId, entry: Entry) {
       @lost.get_or_insert(news.drive, Register.new()).hear(id, entry.replaces, news.is_lost)
     }
     :copies(count) => @wanted.hear(id, entry.replaces, count)
-    :recording(recording) => @describe(recording)
+    :recording(recording) => {
+      @describe(recording)
+      @tellers.get_or_insert(recording.id, [])
+        .push_unique(facts.teller_named(recording.storyteller))
+    }
     :wish(wish) => {
       @wishes.get_or_insert(wish.recording, Register.new()).hear(id, entry.replaces, wish.places)
       link = Link { places: wish.places, replaces: entry.replaces }
@@ -246,6 +252,15 @@ pub fn Ledger.all_recordings(self) -> List<Recording> {
 
   ids = Set.of(@recordings.keys() + @wishes.keys() + @holdings.keys()).keys()
   ids.map(id => @recording(id)).sorted_by(recording => (recording.title[..], Str(recording.id)))
+}
+
+// An untitled recording has none.
+pub fn Ledger.tellers_of(self, recording: RecordingId) -> [Teller] {
+  @tellers.get(recording) else []
+}
+
+pub fn Ledger.recordings_of(self, teller: Teller) -> List<RecordingId> {
+  @tellers.filter_map((recording, tellers) => if tellers.has(teller) { recording } else { none })
 }
 
 // Each list of places that a standing wish has. There's one, unless the wishes disagree.

@@ -1,6 +1,6 @@
 // Finds what a person has named on the command line.
 import unicode
-import ./facts { DriveInfo, Name, Place, Recording }
+import ./facts { DriveInfo, Name, Place, Recording, Teller }
 import ./ledger { Ledger }
 import ./refusal { because }
 
@@ -44,6 +44,14 @@ pub fn recording(ledger: Ledger, word: Str) -> Recording {
     [only] => only
     else => fail because("{matches.size} recordings are called {word}. Name one by its id")
   }
+}
+
+// It refuses a name that has no recording, since a misspelled one would be given a limit that binds
+// nothing.
+pub fn teller(ledger: Ledger, name: Str) -> Teller {
+  named = facts.teller_named(name)
+  if ledger.recordings_of(named).is_empty() { fail because("no known recording is told by {name}") }
+  named
 }
 
 // `word` is a name, or the start of an id, since drives that joined apart may share a name.

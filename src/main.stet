@@ -54,7 +54,7 @@ type Command =
   | lost(drive: cli.File, name: Name)  // say that another drive is lost or broken
   | meet(drives: Drives, Meet)  // merge the journals, and copy and remove recordings
   | status(drives: Drives)  // say how things stand
-  | list(drives: Drives)  // list the recordings
+  | list(drives: Drives, Listing)  // list the recordings
 
 data Init {
   place: Name,            // where the drive is kept
@@ -81,6 +81,10 @@ data Meet {
   accept_damage: Bool,  // fill in a damaged journal from the others, and copy or remove nothing
 }
 
+data Listing {
+  storyteller: Name?,  // list only this storyteller's recordings
+}
+
 type Names = List<Name> where it.size > 0
 type Drives = List<cli.File> where it.size > 0
 data Space { bytes: Size }
@@ -103,6 +107,7 @@ Add is cli.Cli {
 }
 
 Meet is cli.Cli
+Listing is cli.Cli { storyteller as "--storyteller NAME" }
 
 Space is Shown {
   fn text(self) -> Text { "{@bytes}" }
@@ -197,7 +202,7 @@ fn run(command: Command) -> u8 {
     :lost(drive, name) => commands.mark_lost(drive.path(), name)
     :meet(drives, options) => return meet(drives, options)
     :status(drives) => report.status(meeting.look(paths(drives)))
-    :list(drives) => report.catalog(meeting.look(paths(drives)).ledger)
+    :list(drives, options) => commands.list(paths(drives), options.storyteller)
   }
 
   print(text)

@@ -2,7 +2,7 @@
 import printf
 import unicode
 import ./errands { Errand, Task }
-import ./facts { DriveId, DriveInfo, Place, Recording, RecordingId }
+import ./facts { DriveId, DriveInfo, Place, Recording, RecordingId, Teller }
 import ./ledger { Ledger }
 import ./meeting { View }
 import ./plan
@@ -45,9 +45,10 @@ fn holders_text(ledger: Ledger, recording: Recording) -> Text {
   if names.is_empty() { "no drive" } else { names.sorted().join(", ") }
 }
 
-pub fn catalog(ledger: Ledger) -> Text {
+pub fn catalog(ledger: Ledger, only: Teller?) -> Text {
   var rows: List<List<Text>> = [["ID", "TITLE", "STORYTELLER", "SIZE", "ALLOWED AT", "KEPT ON"]]
   for recording in ledger.all_recordings() {
+    if only is some(teller) and not ledger.tellers_of(recording.id).has(teller) { continue }
     rows.push([
       short_id(recording),
       recording.title,

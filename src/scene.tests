@@ -43,14 +43,19 @@ pub fn file_of(drive: Str, title: Str) -> Text {
 }
 
 // Writes the recording to a file, and returns the arguments that add it.
-pub fn adding(drive: Str, title: Str, places: Str = "school hall archive") -> Text {
+pub fn adding(
+  drive: Str,
+  title: Str,
+  places: Str = "school hall archive",
+  teller: Str = "Aana",
+) -> Text {
   write_file("{title}.wav", sound(title))
   allowed = places.words().map(place => "--allow {place}").join(" ")
-  "add {drive} {title}.wav --title {title} --storyteller Aana {allowed}"
+  "add {drive} {title}.wav --title {title} --storyteller {teller} {allowed}"
 }
 
-pub fn tell(drive: Str, title: Str, places: Str = "school hall archive") {
-  _ = stories(adding(drive, title, places))
+pub fn tell(drive: Str, title: Str, places: Str = "school hall archive", teller: Str = "Aana") {
+  _ = stories(adding(drive, title, places, teller))
 }
 
 // The drives whose files have the whole recording, whatever their journals say.
