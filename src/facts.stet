@@ -38,6 +38,10 @@ pub data Recording { id: RecordingId, title: Name, storyteller: Name, size: Size
 // The only places where a recording may be kept. A wish with no places is a full withdrawal.
 pub data Wish { recording: RecordingId, places: List<Place> }
 
+// The only places where any of a storyteller's recordings may be kept. An empty list withdraws them
+// all, and none lifts the limit.
+pub data Limit { storyteller: Name, places: List<Place>? }
+
 // What last happened to a copy. `receiving` and `dropping` are saved before the file is touched, so
 // that a copy is on record for as long as any of its bytes may be there, and counts only while all
 // of them are.
@@ -52,7 +56,7 @@ pub table CopyState | may_hold: Bool | is_whole: Bool {
 }
 
 // Only the drive itself says this, and only while it's connected. `wishes` are the entries that
-// then stood for the recording's wishes, as far as the drive knew.
+// then stood for the recording's wishes and its storytellers' limits, as far as the drive knew.
 pub data CopyNews {
   drive: DriveId,
   recording: RecordingId,
@@ -69,6 +73,7 @@ pub type Fact =
   | recording(Recording)
   | wish(Wish)
   | holding(CopyNews)
+  | limit(Limit)
 
 // `replaces` names the entries on the same subject that stood when this one was written. That alone
 // orders entries. `at` is for people to read, since a laptop's clock may be wrong.

@@ -4,6 +4,7 @@ import ./facts {
   CopyCount, CopyNews, DriveId, DriveInfo, Entry, EntryId, Fact, Place, Project, Recording,
   RecordingId, Teller,
 }
+import ./limits { Limits }
 import ./lineage { Lineage, Link }
 import ./register { Register }
 import ./wishes { Verdict, Wishes }
@@ -15,6 +16,7 @@ pub type Ledger {
   // Bytes that were added apart under two storytellers belong to both.
   pub readonly tellers: Map<RecordingId, List<Teller>> = Map(),
   pub readonly wishes: Map<RecordingId, Wishes> = Map(),
+  pub readonly limits: Map<Teller, Limits> = Map(),
   pub readonly holdings: Map<RecordingId, Map<DriveId, Register<CopyNews>>> = Map(),
   pub readonly lineages: Map<RecordingId, Lineage> = Map(),
   lost: Map<DriveId, Register<Bool>> = Map(),
@@ -43,6 +45,8 @@ pub spec fn same_subject(a: Fact, b: Fact) -> Bool {
     :wish(one) => b is :wish(other) and one.recording == other.recording
     :holding(one) =>
       b is :holding(other) and one.drive == other.drive and one.recording == other.recording
+    :limit(one) => b is :limit(other)
+      and facts.teller_named(one.storyteller) == facts.teller_named(other.storyteller)
   }
 }
 
@@ -59,6 +63,8 @@ pub spec fn Ledger.stands(self, id: EntryId, fact: Fact) -> Bool {
     :holding(news) => @holdings.get(news.recording) is some(holders)
       and holders.get(news.drive) is some(known)
       and known.standing.get(id) == news
+    :limit(limit) => @limits.get(facts.teller_named(limit.storyteller)) is some(known)
+      and known.standing.get(id) == limit
   }
 }
 
@@ -73,6 +79,8 @@ pub spec fn Ledger.has_replaced(self, id: EntryId, fact: Fact) -> Bool {
     :holding(news) => @holdings.get(news.recording) is some(holders)
       and holders.get(news.drive) is some(known)
       and known.replaced.has(id)
+    :limit(limit) =>
+      @limits.get(facts.teller_named(limit.storyteller)) is some(known) and known.replaced.has(id)
   }
 }
 
@@ -153,6 +161,10 @@ pub fn Ledger.hear(edit self, id: EntryId, entry: Entry) {
       change = @bytes_on(news.drive, news.recording) - before
       @used.get_or_insert(news.drive, 0) += change
     }
+    :limit(limit) => {
+      teller = facts.teller_named(limit.storyteller)
+      @limits.get_or_insert(teller, Register.new()).hear(id, entry.replaces, limit)
+    }
   }
 }
 
@@ -190,6 +202,7 @@ pub fn Ledger.replaced_by(self, fact: Fact) -> List<EntryId> {
     :recording(_) => []
     :wish(wish) => @wish_ids(wish.recording)
     :holding(news) => @states(news.drive, news.recording)?.ids() else []
+    :limit(limit) => @limit_ids(facts.teller_named(limit.storyteller))
   }
 }
 
@@ -268,12 +281,41 @@ pub fn Ledger.wished_places(self, recording: RecordingId) -> List<List<Place>> {
   if @wishes.get(recording) is some(standing) { wishes.versions(standing) } else { [] }
 }
 
+// Each list of places that the wishes and the limits leave. There's one, unless they disagree.
+pub fn Ledger.allowed_places(self, recording: RecordingId) -> List<List<Place>> {
+  var lists = @wished_places(recording)
+  for teller in @tellers_of(recording) {
+    if @limits.get(teller) is some(standing) { lists = limits.narrow(standing, lists) }
+  }
+
+  lists
+}
+
+// The recording's own wishes and each of its storytellers' limits all have to permit a place, and
+// any one of them can forbid it.
 pub fn Ledger.verdict(self, recording: RecordingId, place: Place) -> Verdict {
-  if @wishes.get(recording) is some(standing) { wishes.verdict(standing, place) } else { :disputed }
+  own: Verdict = if @wishes.get(recording) is some(standing) {
+    wishes.verdict(standing, place)
+  } else {
+    :disputed
+  }
+
+  tellers = @tellers_of(recording)
+  if tellers.any(teller => @limit_verdict(teller, place) is :forbidden) { return :forbidden }
+
+  is_within_limits = tellers.all(teller => @limit_verdict(teller, place) is :permitted)
+  if own is :permitted and not is_within_limits { :disputed } else { own }
+}
+
+pub fn Ledger.limit_verdict(self, teller: Teller, place: Place) -> Verdict {
+  if @limits.get(teller) is some(standing) { limits.verdict(standing, place) } else { :permitted }
 }
 
 pub spec fn Ledger.allows_the_same_as(self, other: Ledger) -> Bool {
-  identical(@wishes, other.wishes) and identical(@drives, other.drives)
+  identical(@wishes, other.wishes)
+    and identical(@limits, other.limits)
+    and identical(@tellers, other.tellers)
+    and identical(@drives, other.drives)
 }
 
 pub fn Ledger.wish_ids(self, recording: RecordingId) -> List<EntryId> {
@@ -284,13 +326,25 @@ pub fn Ledger.wish_ids(self, recording: RecordingId) -> List<EntryId> {
   @wishes.get(recording)?.ids() else []
 }
 
+pub fn Ledger.limit_ids(self, teller: Teller) -> List<EntryId> {
+  @limits.get(teller)?.ids() else []
+}
+
+// The standing wishes and limits that say where the recording may be kept.
+pub fn Ledger.binding_ids(self, recording: RecordingId) -> List<EntryId> {
+  @wish_ids(recording) + @tellers_of(recording).flat_map(teller => @limit_ids(teller))
+}
+
 pub fn Ledger.is_withdrawn(self, recording: RecordingId) -> Bool {
   claim result
     == (@wishes.get(recording) is some(known)
       and known.standing.size > 0
       and every _, places in known.standing { places.is_empty() })
 
-  @wishes.get(recording) is some(standing) and wishes.is_withdrawn(standing)
+  (@wishes.get(recording) is some(standing) and wishes.is_withdrawn(standing))
+    or @tellers_of(recording).any(teller => {
+      @limits.get(teller) is some(known) and limits.is_withdrawn(known)
+    })
 }
 
 pub fn Ledger.states(self, drive: DriveId, recording: RecordingId) -> read Register<CopyNews>? {
@@ -323,7 +377,7 @@ pub fn Ledger.has_whole(self, drive: DriveId, recording: RecordingId) -> Bool {
 }
 
 // Whether the drive last said that it had read its copy and found it whole, and knew of every
-// standing wish by then.
+// standing wish and limit by then.
 pub fn Ledger.is_verified_since_wishes(self, drive: DriveId, recording: RecordingId) -> Bool {
   claim result
     == (@holdings.get(recording) is some(holders)
@@ -337,7 +391,7 @@ pub fn Ledger.is_verified_since_wishes(self, drive: DriveId, recording: Recordin
 
   states = @states(drive, recording) else return false
   states.standing.all((_, news) => news.state is :verified)
-    and @wish_ids(recording).all(wish => states.standing.all((_, news) => news.wishes.has(wish)))
+    and @binding_ids(recording).all(wish => states.standing.all((_, news) => news.wishes.has(wish)))
 }
 
 // Whether the drive knew of every withdrawal that's in force when it last spoke of its copy.

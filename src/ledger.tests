@@ -1,5 +1,5 @@
 import random
-import ./facts { CopyState, Whereabouts, Wish }
+import ./facts { CopyState, Limit, Name, Whereabouts, Wish }
 import ./journal { Line }
 
 const story = facts.recording_id([1; 32])
@@ -26,6 +26,12 @@ fn Writer.hear_from(edit self, lines: [Line]) {
 }
 
 fn wish(places: [Place]) -> Fact { :wish(Wish { recording: story, places }) }
+
+fn limit(storyteller: Name, places: List<Place>?) -> Fact { :limit(Limit { storyteller, places }) }
+
+fn told_by(storyteller: Name) -> Fact {
+  :recording(Recording { id: story, title: "Raven", storyteller, size: 5 })
+}
 
 fn holding(state: CopyState, wishes: [EntryId] = []) -> Fact {
   :holding(CopyNews { drive: hall, recording: story, state, wishes })
@@ -61,11 +67,69 @@ test "a copy that a drive has both dropped and received may be there, but doesn'
   expect drive.ledger.holders(story) == [hall] and not drive.ledger.has_whole(hall, story)
 }
 
+test "a recording may be kept only where its wish and the limit both allow, until a lift" {
+  var drive = writer()
+  drive.write(limit("AANA", ["city", "hall"]))
+  drive.write(limit("Taata", []))
+  drive.write(wish(["hall", "school"]))
+  drive.write(told_by("Aana"))
+  expect drive.ledger.allowed_places(story) == [["hall"]]
+  expect drive.ledger.verdict(story, "hall") == :permitted
+  expect drive.ledger.verdict(story, each("city", "school")) == :forbidden
+
+  drive.write(limit("Aana", ["city"]))
+  expect drive.ledger.allowed_places(story) == [[]] and not drive.ledger.is_withdrawn(story)
+  drive.write(limit("Aana", []))
+  expect drive.ledger.is_withdrawn(story)
+  drive.write(limit("aana", none))
+  expect drive.ledger.allowed_places(story) == [["hall", "school"]]
+}
+
+test "limits made apart forbid only what they all forbid, even if one is for nowhere" {
+  var first = writer(), second = writer()
+  first.write(wish(["hall", "school"]))
+  first.write(told_by("Aana"))
+  first.write(limit("Aana", []))
+  second.write(limit("Aana", ["hall"]))
+  first.hear_from(second.lines)
+  expect first.ledger.verdict(story, "hall") == :disputed
+  expect first.ledger.verdict(story, "school") == :forbidden
+  expect first.ledger.allowed_places(story) == [[], ["hall"]]
+  expect not first.ledger.is_withdrawn(story)
+}
+
+test "each of two storytellers' limits forbids by itself" {
+  var drive = writer()
+  drive.write(wish(["archive", "hall", "school"]))
+  for teller in ["Aana", "Taata"] { drive.write(told_by(teller)) }
+  drive.write(limit("Aana", ["hall", "school"]))
+  drive.write(limit("Taata", ["archive", "hall"]))
+  expect drive.ledger.allowed_places(story) == [["hall"]]
+  expect drive.ledger.verdict(story, each("archive", "school")) == :forbidden
+}
+
 type Few = Int where 1 <= it <= 3
-type Step = wish(Bool, Bool) | hold(CopyState) | want(Few) | lose(Bool) | title(Few) | listen
+
+type Step =
+  | wish(Bool, Bool)
+  | limit(Few, (Bool, Bool)?)
+  | hold(CopyState)
+  | want(Few)
+  | lose(Bool)
+  | title(Few, Few)
+  | listen
+
+fn storyteller(which: Few) -> Name { ["Aana", "AANA", "Taata"][which - 1] }
+
+fn some_places(at_school: Bool, at_hall: Bool) -> List<Place> {
+  var places = List<Place>()
+  if at_school { places.push("school") }
+  if at_hall { places.push("hall") }
+  places
+}
 
 fn answers(ledger: Ledger) -> Text {
-  places = ledger.wished_places(story)
+  places = (ledger.wished_places(story), ledger.allowed_places(story), ledger.is_withdrawn(story))
   title = ledger.recordings.get(story)?.title else ""
   state = (ledger.may_hold(hall, story), ledger.has_whole(hall, story), ledger.is_lost(hall))
   has_heard = ledger.has_heard_withdrawals(hall, story)
@@ -79,17 +143,18 @@ test "the order in which entries are heard doesn't matter" (steps: List<(Bool, S
     news = copy writers[other].lines
     edit drive = writers[mine]
     match step {
-      :wish(at_school, at_hall) => {
-        var places = List<Place>()
-        if at_school { places.push("school") }
-        if at_hall { places.push("hall") }
-        drive.write(wish(places))
-      }
-      :hold(state) => drive.write(holding(state, drive.ledger.wish_ids(story)))
+      :wish(at_school, at_hall) => drive.write(wish(some_places(at_school, at_hall)))
+      :limit(who, reach) =>
+        drive.write(limit(storyteller(who), reach.map(each => some_places(each.0, each.1))))
+      :hold(state) => drive.write(holding(state, drive.ledger.binding_ids(story)))
       :want(count) => drive.write(:copies(count))
       :lose(is_lost) => drive.write(:whereabouts(Whereabouts { drive: hall, is_lost }))
-      :title(n) =>
-        drive.write(:recording(Recording { id: story, title: "{n}", storyteller: "A", size: 5 }))
+      :title(n, who) => drive.write(:recording(Recording {
+        id: story,
+        title: "{n}",
+        storyteller: storyteller(who),
+        size: 5,
+      }))
       :listen => drive.hear_from(news)
     }
   }

@@ -257,10 +257,10 @@ pub fn Meeting.record_state(edit self, drive: DriveId, recording: RecordingId, s
   claim before Meeting.add_entry(_, fact) {
     fact is :holding(news)
       and (news.drive, news.recording, news.state) == (drive, recording, state)
-      and news.wishes == (old @view.ledger).wish_ids(recording)
+      and news.wishes == (old @view.ledger).binding_ids(recording)
   }
 
-  wishes = @view.ledger.wish_ids(recording)
+  wishes = @view.ledger.binding_ids(recording)
   @add_entry(:holding(CopyNews { drive, recording, state, wishes }))
 }
 

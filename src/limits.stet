@@ -1,0 +1,35 @@
+// What one storyteller's standing limits say. As with wishes, there's usually one, but there are
+// several if they were made on drives that hadn't heard from each other.
+import ./facts { Limit, Place }
+import ./register { Register }
+import ./wishes { Verdict }
+
+pub type Limits = Register<Limit>
+
+pub fn allows(limit: Limit, place: Place) -> Bool {
+  limit.places is not some(places) or places.has(place)
+}
+
+// Unlike a recording with no wish, a storyteller with no limit permits every place.
+pub fn verdict(limits: Limits, place: Place) -> Verdict {
+  has_yes = limits.standing.any((_, limit) => allows(limit, place))
+  has_no = limits.standing.any((_, limit) => not allows(limit, place))
+  if not has_no { :permitted } else if has_yes { :disputed } else { :forbidden }
+}
+
+// Whether the storyteller wants none of her recordings kept anywhere.
+pub fn is_withdrawn(limits: Limits) -> Bool {
+  limits.standing.size > 0
+    and limits.standing.all((_, limit) => limit.places is some(places) and places.is_empty())
+}
+
+// The different lists that are left of these, when each is put under each standing limit.
+pub fn narrow(limits: Limits, lists: [List<Place>]) -> List<List<Place>> {
+  var left = limits.standing.values().flat_map(limit => {
+    lists.map(places => places.filter(place => allows(limit, place)))
+  })
+
+  left.sort()
+  left.dedup()
+  left
+}
