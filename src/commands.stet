@@ -4,8 +4,11 @@ import io
 import ./custody
 import ./lookup
 import ./shelf { Mismatch, Shelf }
-import ./facts { CopyCount, DriveId, DriveInfo, Label, Name, Project, ProjectId, Recording, Wish }
+import ./facts {
+  CopyCount, DriveId, DriveInfo, Label, Limit, Name, Project, ProjectId, Recording, Wish,
+}
 import ./journal_file
+import ./ledger { Ledger }
 import ./meeting
 import ./refusal { because }
 import ./report
@@ -101,6 +104,13 @@ pub fn add(path: Path, source: Path, title: Name, storyteller: Name, place_names
   known = here.view.ledger.recordings.get(id)
   is_untitled = known is none
   recording = known else Recording { id, title, storyteller, size }
+  tellers = if is_untitled {
+    [facts.teller_named(storyteller)]
+  } else {
+    copy here.view.ledger.tellers_of(id)
+  }
+
+  refuse_outside_limits(here.view.ledger, tellers, drive)
   is_new = is_untitled and here.view.ledger.wish_ids(id).is_empty()
   if not is_new and here.view.ledger.wished_places(id) != [places] {
     name = report.name(here.view.ledger.recording(id))
@@ -130,11 +140,22 @@ pub fn add(path: Path, source: Path, title: Name, storyteller: Name, place_names
       fail because("{source.display()} changed while it was being read")
     }
 
-    if not is_admitted { panic("the wishes were just found to allow this place") }
+    if not is_admitted {
+      panic("the wishes and limits were just found to allow this place")
+    }
   }
 
   here.save()
-  "{report.name(recording)} is on {drive.name}.\n"
+  "{report.name(recording)} is on {drive.name}.\n" + report.left_out(here.view.ledger, id, places)
+}
+
+fn refuse_outside_limits(ledger: Ledger, tellers: [facts.Teller], drive: DriveInfo) {
+  for teller in tellers {
+    if ledger.limit_verdict(teller, drive.place) is not :permitted {
+      limit = report.limit_name(ledger, teller)
+      fail because("{drive.name} is at {drive.place}, which {limit} leaves out")
+    }
+  }
 }
 
 pub fn list(paths: [Path], storyteller: Name?) -> Text {
@@ -215,4 +236,18 @@ pub fn wish(path: Path, word: Str, place_names: [Name]) -> Text {
   here.record(:wish(Wish { recording: recording.id, places }))
   here.save()
   report.new_wish(here.view.ledger, recording)
+    + report.left_out(here.view.ledger, recording.id, places)
+}
+
+// Replaces every limit that this drive knows of for the storyteller. With an empty list it
+// withdraws all her recordings, and with none it's a lift. As with a wish, files are left for
+// `meet`.
+pub fn limit(path: Path, storyteller: Name, place_names: List<Name>?) -> Text {
+  var here = meeting.open([path])
+  _ = lookup.teller(here.view.ledger, storyteller)
+  places = place_names.map(names => lookup.places(here.view.ledger, names))
+  made = Limit { storyteller, places }
+  here.record(:limit(made))
+  here.save()
+  report.new_limit(here.view.ledger, made)
 }

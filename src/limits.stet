@@ -1,6 +1,6 @@
 // What one storyteller's standing limits say. As with wishes, there's usually one, but there are
 // several if they were made on drives that hadn't heard from each other.
-import ./facts { Limit, Place }
+import ./facts { Limit, Name, Place }
 import ./register { Register }
 import ./wishes { Verdict }
 
@@ -21,6 +21,11 @@ pub fn verdict(limits: Limits, place: Place) -> Verdict {
 pub fn is_withdrawn(limits: Limits) -> Bool {
   limits.standing.size > 0
     and limits.standing.all((_, limit) => limit.places is some(places) and places.is_empty())
+}
+
+// The storyteller's name, as it was typed for a limit that stands. Every drive picks the same one.
+pub fn name(limits: Limits) -> Name {
+  limits.standing.map((_, limit) => limit.storyteller).min() else panic("a limit stands")
 }
 
 // The different lists that are left of these, when each is put under each standing limit.

@@ -49,6 +49,7 @@ type Command =
   | get(drive: cli.File, recording: Name, out: cli.File)  // save a recording as an ordinary file
   | allow(drive: cli.File, recording: Name, places: Names)  // say where a recording may be kept
   | withdraw(drive: cli.File, recording: Name)  // say that it may be kept nowhere
+  | limit(drive: cli.File, storyteller: Name, Reach)  // say where any of her recordings may be kept
   | copies(drive: cli.File, count: CopyCount)  // set how many copies the project wants
   | space(drive: cli.File, size: Space)  // set how much this drive may hold
   | lost(drive: cli.File, name: Name)  // say that another drive is lost or broken
@@ -75,6 +76,14 @@ data Add {
   storyteller: Name,
   allow: Names,  // a place where it may be kept. Give one for each place
 }
+
+data Reach {
+  places: List<Name>,  // the only places for her recordings
+  nowhere: Bool,       // withdraw them all
+  lift: Bool,          // end the limit
+}
+  where [not places.is_empty(), nowhere, lift].count(is_given => is_given) == 1,
+    "give just one of some places, --nowhere or --lift"
 
 data Meet {
   verify: Bool,         // read every copy on these drives, to find damage
@@ -106,6 +115,7 @@ Add is cli.Cli {
   title as "--title TITLE", storyteller as "--storyteller NAME", allow as "--allow PLACE"
 }
 
+Reach is cli.Cli { places as "PLACE" }
 Meet is cli.Cli
 Listing is cli.Cli { storyteller as "--storyteller NAME" }
 
@@ -197,6 +207,9 @@ fn run(command: Command) -> u8 {
     :get(drive, recording, out) => commands.get(drive.path(), recording, out.path())
     :allow(drive, recording, places) => commands.wish(drive.path(), recording, places)
     :withdraw(drive, recording) => commands.wish(drive.path(), recording, [])
+    :limit(drive, storyteller, reach) => {
+      commands.limit(drive.path(), storyteller, if reach.lift { none } else { reach.places })
+    }
     :copies(drive, count) => commands.set_copies(drive.path(), count)
     :space(drive, size) => commands.set_space(drive.path(), size.bytes)
     :lost(drive, name) => commands.mark_lost(drive.path(), name)

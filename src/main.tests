@@ -114,6 +114,15 @@ test "a wrong command line exits with 2" with scenarios {
     // Leaving out the places mustn't pass for a withdrawal.
     expect run_command("allow a Raven").exit_code == 2
     expect run_command("add a a.wav --title Raven --storyteller Aana").exit_code == 2
+    for reach in [
+      "",
+      "hall --nowhere",
+      "hall --lift",
+      "--nowhere --lift",
+      "hall --nowhere --lift",
+    ] {
+      expect run_command("limit a Aana {reach}").exit_code == 2
+    }
   })
 }
 

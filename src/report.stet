@@ -2,8 +2,9 @@
 import printf
 import unicode
 import ./errands { Errand, Task }
-import ./facts { DriveId, DriveInfo, Place, Recording, RecordingId, Teller }
+import ./facts { DriveId, DriveInfo, Limit, Place, Recording, RecordingId, Teller }
 import ./ledger { Ledger }
+import ./limits
 import ./meeting { View }
 import ./plan
 import ./rules
@@ -33,7 +34,7 @@ fn place_list(places: [Place]) -> Text {
 }
 
 fn wishes_text(ledger: Ledger, recording: Recording) -> Text {
-  ledger.wished_places(recording.id).map(places => place_list(places)).join(" OR ")
+  ledger.allowed_places(recording.id).map(places => place_list(places)).join(" OR ")
 }
 
 fn holders_text(ledger: Ledger, recording: Recording) -> Text {
@@ -114,6 +115,35 @@ pub fn new_wish(ledger: Ledger, recording: Recording) -> Text {
   text
 }
 
+pub fn limit_name(ledger: Ledger, teller: Teller) -> Text {
+  "{limits.name(ledger.limits[teller])}'s limit"
+}
+
+// A line for each of the recording's storytellers whose limits leave out some of these places.
+pub fn left_out(ledger: Ledger, recording: RecordingId, places: [Place]) -> Text {
+  var text = ""
+  for teller in ledger.tellers_of(recording).sorted() {
+    outside = places.filter(place => ledger.limit_verdict(teller, place) is not :permitted)
+    if not outside.is_empty() {
+      text.add("{limit_name(ledger, teller)} leaves out {place_list(outside)}.\n")
+    }
+  }
+
+  text
+}
+
+pub fn new_limit(ledger: Ledger, limit: Limit) -> Text {
+  teller = facts.teller_named(limit.storyteller)
+  subject =
+    "{limit.storyteller}'s recordings ({ledger.recordings_of(teller).size.with_commas()} known)"
+  places = limit.places else return "{subject} have no limit.\n"
+  if places.is_empty() {
+    "{subject} are withdrawn.\n"
+  } else {
+    "{subject} may be kept only at {place_list(places)}.\n"
+  }
+}
+
 // What to tell someone who has just been given a file of the recording.
 pub fn outside_copy(ledger: Ledger, recording: Recording) -> Text {
   named = Set.of(ledger.wished_places(recording.id).flat_map(places => places)).keys()
@@ -123,13 +153,16 @@ pub fn outside_copy(ledger: Ledger, recording: Recording) -> Text {
 
 // What has to happen before the misplaced copies can go, if anything.
 fn holdup(ledger: Ledger, recording: Recording) -> Str {
+  allowed = ledger.allowed_places(recording.id)
   if rules.misplaced(ledger, recording.id)
       .all(drive => rules.may_remove(ledger, drive, recording.id)) {
     ""
-  } else if ledger.wished_places(recording.id).is_empty() {
+  } else if allowed.is_empty() {
     ", unless its wishes are recorded again"
-  } else if ledger.wished_places(recording.id).size > 1 {
+  } else if allowed.size > 1 {
     ", once the wishes agree"
+  } else if allowed[0].is_empty() {
+    ", once a place is allowed"
   } else {
     ", once an allowed drive has verified a copy"
   }

@@ -1,0 +1,201 @@
+// One wish for all of a storyteller's recordings.
+import server/scenarios { read_file }
+import ./scene {
+  adding, kept_on, meet, on_machine, refusal_of, rows, stories, tell, three_drives, unfinished,
+}
+
+// Raven is Aana's. It's allowed everywhere, and is kept at the school and the archive. Every drive
+// knows that.
+fn with_raven() {
+  three_drives()
+  tell("school", "Raven")
+  _ = meet("school archive")
+  _ = meet("school hall")
+}
+
+fn short_of_copies(drives: Str) -> List<Text> {
+  rows(stories("status {drives}"), "Short of copies")
+}
+
+test "a limit says what it has recorded, and changes no file" with scenarios {
+  on_machine(() => {
+    with_raven()
+    tell("school", "Whale")
+    tell("school", "Seal", teller: "Taata")
+    expect stories("limit school AANA school HALL school")
+      .starts_with("AANA's recordings (2 known) may be kept only at hall, school.\n")
+    expect stories("limit school Taata --nowhere")
+      .starts_with("Taata's recordings (1 known) are withdrawn.\n")
+    expect stories("limit school aana --lift") == "aana's recordings (2 known) have no limit.\n"
+    expect kept_on("Raven") == "school archive" and kept_on("Seal") == "school"
+  })
+}
+
+test "a limit needs a known storyteller and known places" with scenarios {
+  on_machine(() => {
+    with_raven()
+    before = read_file("school/journal")
+    expect refusal_of("limit school Ana {each("hall", "--nowhere", "--lift")}")
+      == "no known recording is told by Ana"
+    expect refusal_of("limit school Aana school hal") == "no known drive is kept at hal"
+    expect read_file("school/journal") == before
+  })
+}
+
+test "a limit binds a recording that was added where it wasn't known, and nobody else's"
+    with scenarios {
+  on_machine(() => {
+    with_raven()
+    tell("hall", "Whale")
+    tell("hall", "Seal", teller: "Taata")
+    _ = stories("limit school Aana school hall")
+    _ = meet("school archive")
+    expect meet("hall archive") == [`copied "Seal" from hall to archive`]
+    expect kept_on("Raven") == "school" and kept_on("Whale") == "hall"
+  })
+}
+
+test "every list of places shows what a limit leaves, and a lift gives the rest back"
+    with scenarios {
+  on_machine(() => {
+    with_raven()
+    _ = stories("limit school Aana school hall")
+    expect stories("list school").contains("100 B  hall, school  archive, school")
+    expect short_of_copies("school") == [`"Raven" 1 of 2 allowed at hall, school`]
+    expect stories("get school Raven out.wav").ends_with("Keep it only at hall, school.\n")
+    _ = stories("allow hall Raven archive school")
+    _ = stories("allow school Raven archive hall school")
+    expect rows(stories("status school hall"), "Wishes that disagree")
+      == [`"Raven" ask Aana: hall, school OR school`]
+
+    _ = meet("school hall archive")
+    _ = stories("limit school Aana --lift")
+    expect meet("school archive") == [`copied "Raven" from school to archive`]
+  })
+}
+
+test "`get` doesn't read from a drive outside the limit" with scenarios {
+  on_machine(() => {
+    with_raven()
+    _ = stories("limit archive Aana school")
+    expect refusal_of("get archive Raven out.wav").ends_with("isn't allowed at archive")
+  })
+}
+
+test "`add` is refused outside the limit, whoever's name the same bytes are given" with scenarios {
+  on_machine(() => {
+    with_raven()
+    _ = stories("limit archive aana hall school")
+    if each(false, true) {
+      _ = stories("limit hall Aana --lift")
+      _ = meet("hall archive")
+    }
+
+    before = read_file("archive/journal")
+    for command in [
+      adding("archive", "Fox", teller: "AANA"),
+      adding("archive", "Raven", teller: "Taata"),
+    ] {
+      expect refusal_of(command).ends_with("'s limit leaves out")
+    }
+
+    expect read_file("archive/journal") == before and kept_on("Fox") == ""
+    tell("archive", "Fox", teller: "Taata")
+  })
+}
+
+test "`add` and `allow` record the places as typed, and say which are left out" with scenarios {
+  on_machine(() => {
+    with_raven()
+    _ = stories("limit school AANA school")
+    for _ in 0..2 {
+      expect stories(adding("school", "Whale"))
+        .ends_with("is on school.\nAANA's limit leaves out archive, hall.\n")
+    }
+
+    expect stories("allow school Whale school").ends_with("with school.\n")
+    expect stories("allow school Whale school hall") == """
+      "Whale" (12d1019f9bc0) may be kept at school.
+      The withdrawal waits for a `meet` with school.
+      AANA's limit leaves out hall.
+
+      """
+    _ = stories("limit school Aana --lift")
+    expect short_of_copies("school") == [`"Whale" 1 of 2 allowed at hall, school`]
+  })
+}
+
+test "a recording that's left with no place keeps its copies, and moves once it has one"
+    with scenarios {
+  on_machine(() => {
+    with_raven()
+    _ = stories("allow school Raven archive school")
+    _ = stories("limit school Aana hall")
+    _ = stories("space school 0")
+    expect meet("school hall archive").is_empty() and kept_on("Raven") == "school archive"
+    expect unfinished("hall") == [`"Raven" waiting for archive, school, once a place is allowed`]
+
+    _ = stories("allow hall Raven hall")
+    _ = meet("school hall archive")
+    expect kept_on("Raven") == "hall"
+  })
+}
+
+test "--nowhere removes the last copy, and `allow` doesn't undo it" with scenarios {
+  on_machine(() => {
+    with_raven()
+    _ = stories("limit school Aana --nowhere")
+    expect stories("allow school Raven school") == """
+      "Raven" (8735cb147f25) is withdrawn.
+      It stays on archive, school until `meet` removes it there.
+      Aana's limit leaves out school.
+
+      """
+    _ = meet("school archive")
+    expect kept_on("Raven") == "" and short_of_copies("school").is_empty()
+  })
+}
+
+test "no copy goes for a limit on the strength of one that was read before it" with scenarios {
+  on_machine(() => {
+    with_raven()
+    _ = meet("school archive --verify")
+    _ = stories("limit school Aana archive")
+    _ = stories(each("limit archive Aana school", "allow archive Raven school"))
+    expect meet("school").is_empty() and meet("archive").is_empty()
+    expect meet("school archive").is_empty() and kept_on("Raven") == "school archive"
+  })
+}
+
+test "while limits disagree, a copy goes only where all allow, and is removed where all forbid"
+    with scenarios {
+  on_machine(() => {
+    with_raven()
+    _ = stories("limit school Aana school hall")
+    _ = stories("limit hall Aana --nowhere")
+    expect meet("school hall archive") == [`removed "Raven" from archive, as wished`]
+    expect unfinished("hall") == [`"Raven" waiting for school, once the wishes agree`]
+    expect short_of_copies("hall") == [`"Raven" 0 of 2 allowed at nowhere OR hall, school`]
+
+    _ = stories("limit archive Aana school hall")
+    expect meet("school hall archive") == [`copied "Raven" from school to hall`]
+  })
+}
+
+test "bytes that two storytellers added apart are bound by both limits" with scenarios {
+  on_machine(() => {
+    three_drives(copies: 3)
+    _ = meet("school hall archive")
+    tell("school", "Raven")
+    tell("archive", "Raven", teller: "Taata")
+    _ = stories("limit school Aana school hall")
+    _ = stories("limit archive Taata archive hall")
+    _ = meet("school hall archive")
+    expect kept_on("Raven") == "hall"
+    expect stories("allow hall Raven school hall archive")
+      .ends_with("at hall.\nAana's limit leaves out archive.\nTaata's limit leaves out school.\n")
+
+    _ = stories("limit hall {each("Aana", "Taata")} --nowhere")
+    expect meet("hall") == [`removed "Raven" from hall, as wished`]
+  })
+}
