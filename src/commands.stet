@@ -43,7 +43,9 @@ pub fn join(path: Path, drive: DriveInfo, member: Path) -> Text {
   }
 
   journal_file.create(path, Label { project: ledger.project, drive })
-  _ = meeting.open([member, path])
+  var here = meeting.open([member, path])
+  here.confirm_limits(drive.id)
+  here.save()
   "{drive.name} has joined the project, at {drive.place}.\n"
 }
 

@@ -35,7 +35,12 @@ pub fn run(take here: Meeting, verifies_all: Bool, moves_files: Bool) -> Outcome
   }
 
   var exchange = Exchange { here }
-  for drive in copy exchange.here.view.present { exchange.survey(drive, verifies_all) }
+  for drive in copy exchange.here.view.present {
+    // Entries travel in order, so whoever learns that the drive has heard a limit knows what's on
+    // it.
+    exchange.survey(drive, verifies_all)
+    exchange.here.confirm_limits(drive.id)
+  }
 
   if moves_files { exchange.move_files() }
   exchange.here.save()

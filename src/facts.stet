@@ -64,6 +64,10 @@ pub data CopyNews {
   wishes: List<EntryId>,
 }
 
+// The drive has been at a meeting that knew of this limit, or has joined from a drive that did.
+// Only the drive itself says this, and nothing takes it back.
+pub data Hearing { drive: DriveId, limit: EntryId }
+
 pub data Whereabouts { drive: DriveId, is_lost: Bool }
 
 pub type Fact =
@@ -74,6 +78,7 @@ pub type Fact =
   | wish(Wish)
   | holding(CopyNews)
   | limit(Limit)
+  | hearing(Hearing)
 
 // `replaces` names the entries on the same subject that stood when this one was written. That alone
 // orders entries. `at` is for people to read, since a laptop's clock may be wrong.

@@ -1,7 +1,7 @@
 // All that a set of journal entries says. Where two entries on one subject both stand, each
 // question here gets the more cautious answer.
 import ./facts {
-  CopyCount, CopyNews, DriveId, DriveInfo, Entry, EntryId, Fact, Place, Project, Recording,
+  CopyCount, CopyNews, DriveId, DriveInfo, Entry, EntryId, Fact, Hearing, Place, Project, Recording,
   RecordingId, Teller,
 }
 import ./limits { Limits }
@@ -17,6 +17,7 @@ pub type Ledger {
   pub readonly tellers: Map<RecordingId, List<Teller>> = Map(),
   pub readonly wishes: Map<RecordingId, Wishes> = Map(),
   pub readonly limits: Map<Teller, Limits> = Map(),
+  pub readonly hearings: Set<Hearing> = Set(),
   pub readonly holdings: Map<RecordingId, Map<DriveId, Register<CopyNews>>> = Map(),
   pub readonly lineages: Map<RecordingId, Lineage> = Map(),
   lost: Map<DriveId, Register<Bool>> = Map(),
@@ -41,7 +42,7 @@ pub spec fn same_subject(a: Fact, b: Fact) -> Bool {
     :drive(one) => b is :drive(other) and one.id == other.id
     :whereabouts(one) => b is :whereabouts(other) and one.drive == other.drive
     :copies(_) => b is :copies(_)
-    :recording(_) => false
+    :recording(_) | :hearing(_) => false
     :wish(one) => b is :wish(other) and one.recording == other.recording
     :holding(one) =>
       b is :holding(other) and one.drive == other.drive and one.recording == other.recording
@@ -57,7 +58,7 @@ pub spec fn Ledger.stands(self, id: EntryId, fact: Fact) -> Bool {
     :whereabouts(news) =>
       @lost.get(news.drive) is some(known) and known.standing.get(id) == news.is_lost
     :copies(count) => @wanted.standing.get(id) == count
-    :recording(_) => false
+    :recording(_) | :hearing(_) => false
     :wish(wish) =>
       @wishes.get(wish.recording) is some(known) and known.standing.get(id) == wish.places
     :holding(news) => @holdings.get(news.recording) is some(holders)
@@ -74,7 +75,7 @@ pub spec fn Ledger.has_replaced(self, id: EntryId, fact: Fact) -> Bool {
     :drive(info) => @drives.get(info.id) is some(known) and known.replaced.has(id)
     :whereabouts(news) => @lost.get(news.drive) is some(known) and known.replaced.has(id)
     :copies(_) => @wanted.replaced.has(id)
-    :recording(_) => false
+    :recording(_) | :hearing(_) => false
     :wish(wish) => @wishes.get(wish.recording) is some(known) and known.replaced.has(id)
     :holding(news) => @holdings.get(news.recording) is some(holders)
       and holders.get(news.drive) is some(known)
@@ -165,6 +166,7 @@ pub fn Ledger.hear(edit self, id: EntryId, entry: Entry) {
       teller = facts.teller_named(limit.storyteller)
       @limits.get_or_insert(teller, Register.new()).hear(id, entry.replaces, limit)
     }
+    :hearing(hearing) => _ = @hearings.add(hearing)
   }
 }
 
@@ -199,7 +201,7 @@ pub fn Ledger.replaced_by(self, fact: Fact) -> List<EntryId> {
     :drive(info) => @drives.get(info.id)?.ids() else []
     :whereabouts(news) => @lost.get(news.drive)?.ids() else []
     :copies(_) => @wanted.ids()
-    :recording(_) => []
+    :recording(_) | :hearing(_) => []
     :wish(wish) => @wish_ids(wish.recording)
     :holding(news) => @states(news.drive, news.recording)?.ids() else []
     :limit(limit) => @limit_ids(facts.teller_named(limit.storyteller))
@@ -328,6 +330,16 @@ pub fn Ledger.wish_ids(self, recording: RecordingId) -> List<EntryId> {
 
 pub fn Ledger.limit_ids(self, teller: Teller) -> List<EntryId> {
   @limits.get(teller)?.ids() else []
+}
+
+// The storytellers who have a standing limit that isn't a lift, in order.
+pub fn Ledger.limited(self) -> List<Teller> {
+  @limits.keys().filter(teller => limits.is_in_force(@limits[teller])).sorted()
+}
+
+// The storyteller's standing limits that the drive isn't known to have heard.
+pub fn Ledger.unheard_limits(self, drive: DriveId, teller: Teller) -> List<EntryId> {
+  @limit_ids(teller).filter(limit => not @hearings.has(Hearing { drive, limit }))
 }
 
 // The standing wishes and limits that say where the recording may be kept.

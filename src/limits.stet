@@ -23,6 +23,18 @@ pub fn is_withdrawn(limits: Limits) -> Bool {
     and limits.standing.all((_, limit) => limit.places is some(places) and places.is_empty())
 }
 
+pub fn is_in_force(limits: Limits) -> Bool {
+  limits.standing.any((_, limit) => limit.places is not none)
+}
+
+// The different lists of places that stand, in order, with none last for a lift.
+pub fn versions(limits: Limits) -> List<List<Place>?> {
+  var lists = limits.standing.map((_, limit) => limit.places)
+  lists.sort_by(places => (places is none, places else []))
+  lists.dedup()
+  lists
+}
+
 // The storyteller's name, as it was typed for a limit that stands. Every drive picks the same one.
 pub fn name(limits: Limits) -> Name {
   limits.standing.map((_, limit) => limit.storyteller).min() else panic("a limit stands")

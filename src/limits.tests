@@ -1,7 +1,8 @@
 // One wish for all of a storyteller's recordings.
-import server/scenarios { read_file }
+import server/scenarios { read_file, write_file }
 import ./scene {
-  adding, kept_on, meet, on_machine, refusal_of, rows, stories, tell, three_drives, unfinished,
+  adding, file_of, kept_on, limit_rows, meet, on_machine, refusal_of, rows, sound, stories, tell,
+  three_drives, unfinished,
 }
 
 // Raven is Aana's. It's allowed everywhere, and is kept at the school and the archive. Every drive
@@ -22,10 +23,16 @@ test "a limit says what it has recorded, and changes no file" with scenarios {
     with_raven()
     tell("school", "Whale")
     tell("school", "Seal", teller: "Taata")
-    expect stories("limit school AANA school HALL school")
-      .starts_with("AANA's recordings (2 known) may be kept only at hall, school.\n")
-    expect stories("limit school Taata --nowhere")
-      .starts_with("Taata's recordings (1 known) are withdrawn.\n")
+    expect stories("limit school AANA school HALL school") == """
+      AANA's recordings (2 known) may be kept only at hall, school.
+      The withdrawal waits for a `meet` with archive, hall, school.
+
+      """
+    expect stories("limit school Taata --nowhere") == """
+      Taata's recordings (1 known) are withdrawn.
+      The withdrawal waits for a `meet` with archive, hall, school.
+
+      """
     expect stories("limit school aana --lift") == "aana's recordings (2 known) have no limit.\n"
     expect kept_on("Raven") == "school archive" and kept_on("Seal") == "school"
   })
@@ -197,5 +204,83 @@ test "bytes that two storytellers added apart are bound by both limits" with sce
 
     _ = stories("limit hall {each("Aana", "Taata")} --nowhere")
     expect meet("hall") == [`removed "Raven" from hall, as wished`]
+  })
+}
+
+test "each limit waits for every drive to be at a meeting, even one that's wider" with scenarios {
+  on_machine(() => {
+    with_raven()
+    for places in ["archive, school", "archive, school", "archive, hall, school"] {
+      _ = stories("limit school Aana {places.replace(",", "")}")
+      expect limit_rows("school hall archive")
+        == ["Aana {places} waiting for archive, hall, school"]
+      expect meet(each("school", "school --accept-damage")).is_empty()
+      expect limit_rows("school") == ["Aana {places} waiting for archive, hall"]
+      expect unfinished("school").is_empty()
+
+      expect meet("school archive").is_empty() and meet("archive hall").is_empty()
+      expect limit_rows("school") == ["Aana {places} waiting for hall"]
+      expect limit_rows("hall") == ["Aana {places} finished"]
+      _ = meet("school hall")
+    }
+
+    before = read_file("school/journal")
+    _ = meet("school hall")
+    expect read_file("school/journal") == before
+
+    _ = stories("limit school Aana --lift")
+    expect not stories("status school").contains("limits")
+  })
+}
+
+test "a drive hears a limit by joining, but the one that it joins from doesn't" with scenarios {
+  on_machine(() => {
+    with_raven()
+    _ = stories("limit school Aana archive school")
+    _ = stories("join spare --from school --name spare --place hall --space 1k")
+    _ = stories("join early --from hall --name early --place hall --space 1k")
+    expect limit_rows(each("school", "spare"))
+      == ["Aana archive, school waiting for archive, hall, school"]
+    _ = meet("school hall archive")
+    expect limit_rows("school") == ["Aana archive, school waiting for early"]
+  })
+}
+
+test "a limit waits for a drive that has heard, while it holds a recording outside it"
+    with scenarios {
+  on_machine(() => {
+    with_raven()
+    _ = stories("limit school Aana archive school")
+    write_file(file_of("hall", "Raven"), sound("Raven"))
+    _ = meet("school hall archive --accept-damage")
+    expect limit_rows("school") == ["Aana archive, school waiting for hall"]
+    expect unfinished("school")[0].starts_with(`"Raven" waiting for hall,`)
+
+    _ = meet("school hall")
+    expect limit_rows("school") == ["Aana archive, school finished"]
+
+    // A recording's own wish isn't the limit's business.
+    _ = stories("withdraw school Raven")
+    expect limit_rows("school") == ["Aana archive, school finished"]
+  })
+}
+
+test "limits are listed by name, and those that disagree with a lift last" with scenarios {
+  on_machine(() => {
+    with_raven()
+    tell("school", "Seal", "school", teller: "Taata")
+    _ = stories("limit school Taata school")
+    _ = stories("limit school aana school")
+    _ = stories("limit hall aana --lift")
+    _ = stories("limit archive aana --nowhere")
+    expect stories("meet school hall archive").contains("""
+        school   at school   200 B of 1.0 kB  here
+
+      Storytellers' limits:
+        aana   nowhere OR school OR anywhere  waiting for archive, school
+        Taata  school                         finished
+
+      Unfinished withdrawals:
+      """)
   })
 }

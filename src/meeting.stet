@@ -233,6 +233,7 @@ fn write(edit ledger: Ledger, fact: Fact, now: Moment) -> Line {
 // Adds a fact to every journal here. It isn't durable until `save`.
 pub fn Meeting.record(edit self, fact: Fact) {
   proved require fact is not :holding(_)  // Only custody speaks of copies, by `record_state`.
+  proved require fact is not :hearing(_)  // That's for `confirm_limits`.
   claim @lines.size == old @lines.size + 1 and @lines[@lines.size - 1].entry.fact == fact
 
   @add_entry(fact)
@@ -262,6 +263,18 @@ pub fn Meeting.record_state(edit self, drive: DriveId, recording: RecordingId, s
 
   wishes = @view.ledger.binding_ids(recording)
   @add_entry(:holding(CopyNews { drive, recording, state, wishes }))
+}
+
+// Records that a drive here has heard every standing limit. A lift is included, since it may turn
+// out to stand beside a limit that was made apart.
+pub fn Meeting.confirm_limits(edit self, drive: DriveId) {
+  require @shelves.has(drive)
+
+  for teller in @view.ledger.limits.keys() {
+    for limit in @view.ledger.unheard_limits(drive, teller) {
+      @add_entry(:hearing(facts.Hearing { drive, limit }))
+    }
+  }
 }
 
 pub fn Meeting.shelf(self, drive: DriveId) -> read Shelf { @shelves[drive] }

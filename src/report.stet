@@ -95,6 +95,10 @@ fn drive_list(ledger: Ledger, drives: [DriveId]) -> Text {
   names.join(", ")
 }
 
+fn wait_line(ledger: Ledger, drives: [DriveId]) -> Text {
+  "The withdrawal waits for a `meet` with {drive_list(ledger, drives)}.\n"
+}
+
 pub fn new_wish(ledger: Ledger, recording: Recording) -> Text {
   var text = if ledger.is_withdrawn(recording.id) {
     "{name(recording)} is withdrawn.\n"
@@ -108,9 +112,7 @@ pub fn new_wish(ledger: Ledger, recording: Recording) -> Text {
   }
 
   keepers = rules.awaited(ledger, recording.id).filter(drive => not misplaced.has(drive))
-  if not keepers.is_empty() {
-    text.add("The withdrawal waits for a `meet` with {drive_list(ledger, keepers)}.\n")
-  }
+  if not keepers.is_empty() { text.add(wait_line(ledger, keepers)) }
 
   text
 }
@@ -137,11 +139,13 @@ pub fn new_limit(ledger: Ledger, limit: Limit) -> Text {
   subject =
     "{limit.storyteller}'s recordings ({ledger.recordings_of(teller).size.with_commas()} known)"
   places = limit.places else return "{subject} have no limit.\n"
-  if places.is_empty() {
-    "{subject} are withdrawn.\n"
+  reach = if places.is_empty() {
+    "are withdrawn"
   } else {
-    "{subject} may be kept only at {place_list(places)}.\n"
+    "may be kept only at {place_list(places)}"
   }
+
+  "{subject} {reach}.\n" + wait_line(ledger, rules.awaited_by_limit(ledger, teller))
 }
 
 // What to tell someone who has just been given a file of the recording.
@@ -200,6 +204,19 @@ fn withdrawal_section(ledger: Ledger) -> Text {
   "\nUnfinished withdrawals:\n" + lines.join("")
 }
 
+fn limit_progress(ledger: Ledger, teller: Teller) -> Text {
+  awaited = rules.awaited_by_limit(ledger, teller)
+  if awaited.is_empty() { "finished" } else { "waiting for {drive_list(ledger, awaited)}" }
+}
+
+fn limit_row(ledger: Ledger, teller: Teller) -> List<Text> {
+  versions = limits.versions(ledger.limits[teller]).map(version => {
+    if version is some(places) { place_list(places) } else { "anywhere" }
+  })
+
+  [limits.name(ledger.limits[teller]), versions.join(" OR "), limit_progress(ledger, teller)]
+}
+
 fn dispute_rows(ledger: Ledger) -> List<List<Text>> {
   disputed =
     ledger.all_recordings().filter(recording => ledger.wished_places(recording.id).size > 1)
@@ -252,6 +269,10 @@ pub fn status(view: View) -> Text {
   copies = view.ledger.copies_wanted().with_noun("copy", "copies")
   above = "{recordings}. The project wants {copies} of each.\n"
     + section("Drives", view.ledger.all_drives().map(drive => drive_row(view, drive)))
+    + section(
+      "Storytellers' limits",
+      view.ledger.limited().map(teller => limit_row(view.ledger, teller)),
+    )
   withdrawals = withdrawal_section(view.ledger)
   below = section("Wishes that disagree", dispute_rows(view.ledger))
     + section("Short of copies", shortage_rows(view.ledger))

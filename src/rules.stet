@@ -1,5 +1,5 @@
 // The decisions that the storytellers rely on, as questions about a ledger.
-import ./facts { DriveId, Recording, RecordingId }
+import ./facts { DriveId, Recording, RecordingId, Teller }
 import ./ledger { Ledger }
 import ./wishes { Verdict }
 
@@ -138,4 +138,19 @@ pub fn unfinished_withdrawals(ledger: Ledger) -> List<Recording> {
   }
 
   ledger.all_recordings().filter(recording => not awaited(ledger, recording.id).is_empty())
+}
+
+// The drives that a storyteller's limits wait for. Any drive that hasn't heard may hold recordings
+// of hers that no other knows of, even if it's lost. One that has heard may still hold one outside
+// them.
+pub fn awaited_by_limit(ledger: Ledger, teller: Teller) -> List<DriveId> {
+  unaware =
+    ledger.drives.keys().filter(drive => not ledger.unheard_limits(drive, teller).is_empty())
+  holders = ledger.recordings_of(teller).flat_map(recording => ledger.holders(recording))
+  outside = Set.of(holders).keys().filter(drive => not is_within_limit(ledger, drive, teller))
+  Set.of(unaware + outside).keys()
+}
+
+fn is_within_limit(ledger: Ledger, drive: DriveId, teller: Teller) -> Bool {
+  ledger.drive(drive) is some(info) and ledger.limit_verdict(teller, info.place) is :permitted
 }

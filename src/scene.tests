@@ -78,6 +78,10 @@ pub fn unfinished(drives: Str) -> List<Text> {
   rows(stories("status {drives}"), "Unfinished withdrawals")
 }
 
+pub fn limit_rows(drives: Str) -> List<Text> {
+  rows(stories("status {drives}"), "Storytellers' limits")
+}
+
 // Holds a meeting, and returns the lines that say what it did.
 pub fn meet(arguments: Str, exit_code: Int = 0) -> List<Text> {
   outcome = run_command("meet {arguments}")
