@@ -38,6 +38,14 @@ pub fn ranked(view: View) -> List<Errand> {
     board.note_withdrawal(view.ledger, drives, recording, can_keep_here(view, room, recording))
   }
 
+  for teller in view.ledger.limited() {
+    for drive in away {
+      if not view.ledger.unheard_limits(drive.id, teller).is_empty() {
+        board.note(drive.id, :confirm)
+      }
+    }
+  }
+
   for _, recording in view.ledger.recordings { board.note_copies(view, drives, recording) }
   for drive in drives {
     for helper in room_makers(view, drives, drive) { board.note(helper, :make_room) }

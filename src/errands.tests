@@ -1,6 +1,8 @@
 // Which drive the report says to fetch.
 import server/scenarios
-import ./scene { meet, on_machine, refusal_of, rows, stories, tell, three_drives, unfinished }
+import ./scene {
+  limit_rows, meet, on_machine, refusal_of, rows, stories, tell, three_drives, unfinished,
+}
 
 fn to_fetch(drives: Str) -> List<Text> { rows(stories("status {drives}"), "Fetch next") }
 
@@ -127,5 +129,28 @@ test "a withdrawal's drive is fetched, when a removal here will make room for th
     _ = stories("withdraw archive Whale")
     _ = stories("allow school Raven archive")
     expect to_fetch("school archive") == ["hall from hall to confirm 1 withdrawal"]
+  })
+}
+
+test "a drive is fetched to hear each storyteller's limits, unless it's lost" with scenarios {
+  on_machine(() => {
+    three_drives(copies: 1)
+    tell("school", "Raven")
+    tell("school", "Seal", teller: "Taata")
+    _ = meet("school hall archive")
+    _ = stories("limit school Aana school")
+    _ = stories("limit archive Aana school archive")
+    _ = meet("school archive")
+    _ = stories("limit school Taata school")
+    expect to_fetch("school")
+      == ["hall from hall to confirm 2 withdrawals", "archive from archive to confirm 1 withdrawal"]
+
+    _ = stories("limit school Taata --lift")
+    expect to_fetch("school") == ["hall from hall to confirm 1 withdrawal"]
+
+    _ = stories("lost school hall")
+    expect limit_rows("school") == ["Aana archive, school OR school waiting for hall (lost)"]
+    expect to_fetch("school").is_empty()
+    expect stories("limit school Aana school").ends_with("with archive, hall (lost), school.\n")
   })
 }

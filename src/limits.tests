@@ -284,3 +284,118 @@ test "limits are listed by name, and those that disagree with a lift last" with 
       """)
   })
 }
+
+fn add_bytes(drive: Str, title: Str, teller: Str, bytes: Str, places: Str) {
+  write_file("{title}.wav", bytes)
+  allowed = places.words().map(place => "--allow {place}").join(" ")
+  _ = stories("add {drive} {title}.wav --title {title} --storyteller {teller} {allowed}")
+}
+
+test "Aana keeps none of hers at the archive, and Taata withdraws them all" with scenarios {
+  on_machine(() => {
+    three_drives(space: 1_000_000)
+    _ = meet("school hall")
+    add_bytes("school", "Raven", "Aana", "raven song\n", "archive hall school")
+    add_bytes("school", "Seal", "Taata", "seal hunt at the ice edge\n", "archive hall school")
+    add_bytes("archive", "Loon", "Aana", "loon call\n", "archive")
+    _ = meet("school archive")
+    add_bytes("hall", "Whale", "Aana", "whale feast\n", "archive hall school")
+    write_file("fox.wav", "fox story\n")
+
+    expect stories("limit school Aana school hall") == """
+      Aana's recordings (2 known) may be kept only at hall, school.
+      The withdrawal waits for a `meet` with archive, hall, school.
+
+      """
+    expect stories("meet school archive") == """
+      removed "Raven" (c05da0b67603) from archive, as wished
+      3 recordings. The project wants 2 copies of each.
+
+      Drives:
+        archive  at archive  36 B of 1.0 MB  here
+        hall     at hall     0 B of 1.0 MB   away
+        school   at school   37 B of 1.0 MB  here
+
+      Storytellers' limits:
+        Aana  hall, school  waiting for archive, hall
+
+      Unfinished withdrawals:
+        "Loon" (c1fe6eb233f7)  waiting for archive, once a place is allowed
+
+      Short of copies:
+        "Loon" (c1fe6eb233f7)   0 of 2  allowed at nowhere
+        "Raven" (c05da0b67603)  1 of 2  allowed at hall, school
+
+      Fetch next:
+        hall  from hall  to confirm 1 withdrawal, receive 1 recording
+
+      """
+    expect stories("allow archive Loon archive hall") == """
+      "Loon" (c1fe6eb233f7) may be kept at hall.
+      It stays on archive until `meet` removes it there.
+      Aana's limit leaves out archive.
+
+      """
+    expect stories("meet hall archive") == """
+      copied "Loon" (c1fe6eb233f7) from archive to hall
+      removed "Loon" (c1fe6eb233f7) from archive, as wished
+      4 recordings. The project wants 2 copies of each.
+
+      Drives:
+        archive  at archive  26 B of 1.0 MB  here
+        hall     at hall     22 B of 1.0 MB  here
+        school   at school   37 B of 1.0 MB  away
+
+      Storytellers' limits:
+        Aana  hall, school  finished
+
+      Short of copies:
+        "Loon" (c1fe6eb233f7)   1 of 2  allowed at hall
+        "Raven" (c05da0b67603)  1 of 2  allowed at hall, school
+        "Whale" (700f80952739)  1 of 2  allowed at hall, school
+
+      Fetch next:
+        school  from school  to supply 1 recording, receive 1 recording
+
+      """
+    expect refusal_of("add archive fox.wav --title Fox --storyteller AANA --allow archive")
+      == "archive is at archive, which Aana's limit leaves out"
+    expect stories("list archive --storyteller aana") == """
+      ID            TITLE  STORYTELLER  SIZE  ALLOWED AT    KEPT ON
+      c1fe6eb233f7  Loon   Aana         10 B  hall          hall
+      c05da0b67603  Raven  Aana         11 B  hall, school  school
+      700f80952739  Whale  Aana         12 B  hall, school  hall
+
+      """
+    expect stories("limit hall Taata --nowhere") == """
+      Taata's recordings (1 known) are withdrawn.
+      The withdrawal waits for a `meet` with archive, hall, school.
+
+      """
+    expect stories("meet hall archive") == """
+      removed "Seal" (0a72fa82179a) from archive, as wished
+      4 recordings. The project wants 2 copies of each.
+
+      Drives:
+        archive  at archive  0 B of 1.0 MB   here
+        hall     at hall     22 B of 1.0 MB  here
+        school   at school   37 B of 1.0 MB  away
+
+      Storytellers' limits:
+        Aana   hall, school  finished
+        Taata  nowhere       waiting for school
+
+      Unfinished withdrawals:
+        "Seal" (0a72fa82179a)  waiting for school
+
+      Short of copies:
+        "Loon" (c1fe6eb233f7)   1 of 2  allowed at hall
+        "Raven" (c05da0b67603)  1 of 2  allowed at hall, school
+        "Whale" (700f80952739)  1 of 2  allowed at hall, school
+
+      Fetch next:
+        school  from school  to confirm 2 withdrawals, supply 1 recording, receive 1 recording
+
+      """
+  })
+}
