@@ -6,22 +6,25 @@ import ./scene { adding, file_of, on_machine, rows, sound, stories, three_drives
 
 const drives: List<Text> = ["school", "hall", "archive", "spare"]
 const titles: List<Text> = ["Raven", "Whale", "Loon", "Caribou"]
+const tellers: List<Text> = ["Aana", "Taata"]
 const all_sizes = 400
 
 fn place_of(drive: Str) -> Text {
   if drive == "spare" { "hall" } else { drive }
 }
 
-// `subject` is a title for a wish, "copies", "known TITLE", "add TITLE" or "lost DRIVE". `after` is
-// all that had been heard where it was said. `line` is the journal's line for it, which is how the
-// model finds out how far an interrupted meeting got. `left_out` has the places that a wish took
-// away.
+// `subject` is a title for a wish, "copies", "known TITLE", "add TITLE", "limit TELLER" or
+// "lost DRIVE". `after` is all that had been heard where it was said. `line` is the journal's line
+// for it, which is how the model finds out how far an interrupted meeting got. `left_out` has the
+// places that a wish took away. A lift has every place.
 data Saying {
   subject: Text,
   places: List<Text> = [],
   left_out: List<Text> = [],
   copies: Int = 0,
   is_lost: Bool = false,
+  is_lift: Bool = false,
+  teller: Text = "",
   after: Set<Int> = Set(),
   line: Text? = none,
 }
@@ -38,6 +41,7 @@ data Sighting {
 data World {
   rng: random.Rng,
   percent_interrupted: Int,
+  has_limits: Bool = false,
   sayings: List<Saying> = [],
   heard: Map<Text, Set<Int>> = Map.of(drives, drive => (drive, Set())),
   harmed: Set<Text> = Set(),  // the recordings of which the test has damaged or deleted a copy
@@ -45,6 +49,8 @@ data World {
   // by who has heard, the holder and the title
   sightings: Map<(Text, Text, Text), Sighting> = Map(),
   edition: Int = 0,
+  // what a drive had heard by the end of its meetings, by who has news of that and the drive
+  met: Map<(Text, Text), Set<Int>> = Map(),
   // After an interruption, and until all the drives meet, the model can't be sure who's taken for
   // lost, and a drive may know of more holders than its sightings show.
   is_sure: Bool = true,
@@ -79,20 +85,33 @@ fn World.wanted(self, drive: Str) -> Int {
   @latest(drive, "copies").map(saying => saying.copies).max() else 2
 }
 
-// Whether all the wishes that `asker` knows of allow the recording on the drive.
+// Each storyteller that the drive knows the recording to have been added under.
+fn World.tellers_of(self, drive: Str, title: Str) -> List<Text> {
+  @latest(drive, "known {title}").map(saying => saying.teller)
+}
+
+// The recording's own wishes, and then the limits of each of its storytellers.
+fn World.voices(self, drive: Str, title: Str) -> List<List<Saying>> {
+  subjects = [Text(title)] + @tellers_of(drive, title).map(teller => "limit {teller}")
+  subjects.map(subject => @latest(drive, subject)).filter(voice => not voice.is_empty())
+}
+
+fn World.is_outside(self, asker: Str, drive: Str, teller: Str) -> Bool {
+  @latest(asker, "limit {teller}").any(limit => not limit.places.has(place_of(drive)))
+}
+
+// Whether all the wishes and limits that `asker` knows of allow the recording on the drive.
 fn World.allows(self, asker: Str, drive: Str, title: Str) -> Bool {
-  wishes = @latest(asker, title)
-  not wishes.is_empty() and wishes.all(wish => wish.places.has(place_of(drive)))
+  not @latest(asker, title).is_empty()
+    and @voices(asker, title).all(voice => voice.all(wish => wish.places.has(place_of(drive))))
 }
 
 fn World.forbids(self, asker: Str, drive: Str, title: Str) -> Bool {
-  wishes = @latest(asker, title)
-  not wishes.is_empty() and wishes.all(wish => not wish.places.has(place_of(drive)))
+  @voices(asker, title).any(voice => voice.all(wish => not wish.places.has(place_of(drive))))
 }
 
 fn World.is_withdrawn(self, drive: Str, title: Str) -> Bool {
-  wishes = @latest(drive, title)
-  not wishes.is_empty() and wishes.all(wish => wish.places.is_empty())
+  @voices(drive, title).any(voice => voice.all(wish => wish.places.is_empty()))
 }
 
 // The wishes that the drive knows to have taken away a place, which later ones haven't given back.
@@ -156,6 +175,15 @@ fn World.compare_some_notes(edit self, present: [Text], title: Text, before: Fil
   }
 }
 
+// The drives that are together have now heard all that's known here, and pass on who else has.
+fn World.compare_meetings(edit self, present: [Text]) {
+  for drive in drives {
+    var news = if present.has(drive) { copy @heard[drive] } else { Set<Int>() }
+    for asker in present { news.add_all(@met.get((asker, drive)) else Set()) }
+    for asker in present { @met[(asker, drive)] = news }
+  }
+}
+
 fn World.pick(edit self, choices: [Text]) -> Text { choices[@rng.below(choices.size)] }
 
 fn World.some_of(edit self, choices: [Text], percent: Int) -> List<Text> {
@@ -209,6 +237,7 @@ fn World.meet(edit self, present: [Text], options: Str = "") {
 
   if present.size == drives.size { @is_sure = true }
   for title in titles { @compare_notes(present, title) }
+  @compare_meetings(present)
   @check_changes(present, before)
   for index, drive in present {
     expect journal_on(drive).starts_with(journals[index])
@@ -279,8 +308,14 @@ fn World.add(edit self, drive: Str, title: Str, places: [Text]) {
   is_known = not @latest(drive, "known {title}").is_empty()
   allowed = if is_known and @rng.below(2) == 0 { wishes[0].keys() } else { copy places }
   allowed_here = allowed + [place_of(drive)]
-  outcome = run_command(adding(drive, title, allowed_here.join(" ")))
-  if wishes.any(wish => wish != Set.of(allowed_here)) {
+  teller = if @has_limits { @pick(tellers) } else { "Aana" }
+  owners = if is_known { @tellers_of(drive, title) } else { [teller] }
+  journal = journal_on(drive)
+  outcome = run_command(adding(drive, title, allowed_here.join(" "), teller))
+  if owners.any(owner => @is_outside(drive, drive, owner)) {
+    expect outcome.exit_code == 1 and outcome.stderr.contains("limit")
+    expect journal_on(drive) == journal
+  } else if wishes.any(wish => wish != Set.of(allowed_here)) {
     expect outcome.stderr.contains("has other wishes")
   } else if outcome.exit_code == 0 {
     expect is_whole(drive, title)
@@ -289,7 +324,7 @@ fn World.add(edit self, drive: Str, title: Str, places: [Text]) {
     }
 
     if not is_known {
-      @say(drive, Saying { subject: "known {title}", line: last_line(drive, "recording") })
+      @say(drive, Saying { subject: "known {title}", teller, line: last_line(drive, "recording") })
     }
 
     // To have heard a title is to have heard of the `add` that gave it.
@@ -298,6 +333,27 @@ fn World.add(edit self, drive: Str, title: Str, places: [Text]) {
     @compare_notes([drive], title)
   } else {
     expect outcome.stderr.contains("has no room")
+  }
+}
+
+fn World.set_limit(edit self, drive: Str) {
+  teller = @pick(tellers)
+  is_lift = @rng.below(4) == 0
+  places = if is_lift { copy drives[..3] } else { @some_of(drives[..3], 60) }
+  reach = if is_lift {
+    "--lift"
+  } else if places.is_empty() {
+    "--nowhere"
+  } else {
+    places.join(" ")
+  }
+
+  outcome = run_command("limit {drive} {teller} {reach}")
+  is_known = titles.any(title => @tellers_of(drive, title).has(teller))
+  expect outcome.exit_code == if is_known { 0 } else { 1 }
+  if is_known {
+    line = last_line(drive, "limit")
+    @say(drive, Saying { subject: "limit {teller}", places, is_lift, line })
   }
 }
 
@@ -326,6 +382,8 @@ fn World.harm(edit self, drive: Str, title: Str) {
 
 fn World.step(edit self) {
   drive = @pick(drives)
+  if @has_limits and @rng.below(7) == 0 { return @set_limit(drive) }
+
   title = @pick(titles)
   places = @some_of(drives[..3], 75)
   is_known = not @latest(drive, "known {title}").is_empty()
@@ -394,6 +452,44 @@ fn World.check_wait(self, asker: Text, drive: Text, title: Text, report: Str) {
   }
 }
 
+// A limit waits for just the drives that haven't heard it, or have a recording of hers outside it.
+fn World.check_limit(self, asker: Text, teller: Text, report: Str) {
+  subject = "limit {teller}"
+  standing = @latest(asker, subject)
+  row = rows(report, "Storytellers' limits").first_where(each => each.starts_with(teller))
+  expect (row is none) == standing.all(limit => limit.is_lift)
+  line = row else return
+
+  known = @heard[asker].filter(index => @sayings[index].subject == subject)
+  for drive in drives {
+    is_named = (line.cut_text("waiting for").1 else "").contains(drive)
+    is_outside = @is_outside(asker, drive, teller)
+    if not is_named { expect @heard[drive].has_all(known) }
+
+    // Judged from the files: a drive that's let off has nothing that it knows to be hers, wherever
+    // that was added, unless it has heard a newer limit or the same bytes were added twice.
+    if not is_named and is_outside and @latest(drive, subject).all(limit => standing.has(limit)) {
+      expect not titles.any(title => {
+        is_on(drive, title)
+          and @sayings.filter(each => each.subject == "known {title}").map(each => each.teller)
+            == [teller]
+      })
+    }
+
+    if not @is_sure { continue }
+
+    has_heard = @met[(asker, drive)].has_all(known)
+    holds_one = titles.any(title => {
+      @tellers_of(asker, title).has(teller) and @sighting(asker, drive, title).is_held
+    })
+
+    expect is_named == (not has_heard or (is_outside and holds_one))
+    if not has_heard and drive != asker and not @is_lost(asker, drive) {
+      expect to_confirm(report).has(drive)
+    }
+  }
+}
+
 fn World.check(self, drive: Text) {
   report = stories("status {drive}")
   listed = rows(report, "Unfinished withdrawals")
@@ -412,9 +508,15 @@ fn World.check(self, drive: Text) {
     for other in drives { @check_wait(drive, other, title, report) }
 
     // Only a withdrawal or damage can put an end to a recording.
-    is_wanted = not wishes.is_empty() and wishes.all(wish => not wish.places.is_empty())
+    limits = @sayings.filter(saying => @sayings.any(told => {
+      told.subject == "known {title}" and saying.subject == "limit {told.teller}"
+    }))
+
+    is_wanted = not wishes.is_empty() and (wishes + limits).all(wish => not wish.places.is_empty())
     if is_wanted and not @harmed.has(title) { expect drives.any(other => is_whole(other, title)) }
   }
+
+  for teller in tellers { @check_limit(drive, teller, report) }
 
   for other in drives {
     is_shown_lost =
@@ -477,4 +579,13 @@ test "the rules hold however many meetings are interrupted" with scenarios {
   set_time_limit(300s)
   run_as_written()  // The test above already tries these commands on damaged input.
   play(World { rng: random.new(u64(each(100..200))), percent_interrupted: 40 })
+}
+
+test "the rules hold when two storytellers set limits, with or without interruptions"
+    with scenarios {
+  set_time_limit(300s)
+  run_as_written()
+  seed = each(200..320)
+  percent_interrupted = if seed % 3 == 0 { 40 } else { 0 }
+  play(World { rng: random.new(u64(seed)), percent_interrupted, has_limits: true })
 }
