@@ -166,9 +166,8 @@ test "whatever fails, a withdrawal that was reported is kept" with scenarios {
   on_machine(() => {
     three_drives()
     tell("school", "Raven")
-    check_all_or_nothing("withdraw school Raven", reads: ["list school"], ignored_files: [
-      "school/journal",
-    ])
+    command = each("withdraw school Raven", "limit school Aana --nowhere")
+    check_all_or_nothing(command, reads: ["list school"], ignored_files: ["school/journal"])
   })
 }
 

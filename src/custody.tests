@@ -3,7 +3,8 @@ import io
 import sim
 import server/scenarios { main_host, power_loss, read_file, run_command, write_file }
 import ./scene {
-  adding, file_of, kept_on, meet, on_machine, sound, stories, tell, three_drives, unfinished,
+  adding, file_of, kept_on, limit_rows, meet, on_machine, sound, stories, tell, three_drives,
+  unfinished,
 }
 
 fn has_bytes(drive: Str, title: Str) -> Bool {
@@ -117,5 +118,45 @@ test "wherever a merge stops, a withdrawal waits for the drive that the recordin
     } else {
       expect outcome.stderr.contains("no known recording")
     }
+  })
+}
+
+test "whatever fails, a limit isn't finished with a recording outside it, and costs no last copy"
+    with scenarios {
+  set_time_limit(120s)
+  on_machine(() => {
+    three_drives(copies: 1)
+    tell("school", "Raven", "school")
+    _ = stories("limit school Aana school hall")
+    _ = meet("school hall")
+    tell("archive", "Loon")
+    simulate(() => _ = run_command("meet school archive"))
+    power_loss()
+    expect kept_on("Loon") != ""
+    for drive in ["school", "archive"] {
+      if has_bytes("archive", "Loon") {
+        expect limit_rows(drive).all(row => row.contains("waiting for archive"))
+      }
+    }
+
+    _ = meet("school archive")
+    expect kept_on("Loon") == "school" and limit_rows("school") == ["Aana hall, school finished"]
+  })
+}
+
+test "wherever a merge stops, a limit waits for a drive whose recording isn't known to be hers yet"
+    with scenarios {
+  on_machine(() => {
+    three_drives()
+    tell("school", "Raven", "school")
+    _ = stories("limit school Aana school hall")
+    _ = meet("school hall")
+    tell("archive", "Loon", "archive")
+    heard = read_file("hall/journal") else panic("it has a journal")
+    _ = meet("school archive")
+    all = read_file("school/journal") else panic("it has a journal")
+    news = all.lines()[1..].filter(line => not heard.contains(line))
+    write_file("hall/journal", heard + news[..each(0..=news.size)].map(line => "{line}\n").join(""))
+    expect limit_rows("hall") == ["Aana hall, school waiting for archive"]
   })
 }

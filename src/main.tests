@@ -138,6 +138,7 @@ test "whatever fails, a setting is the old one or the new one" with scenarios {
 table Concurrent | arguments: Str {
   copies         | "copies school 3"
   withdraw       | "withdraw school Raven"
+  limit          | "limit school Aana school"
   meet           | "meet hall school"
   status         | "status school hall"
 }

@@ -64,6 +64,17 @@ assert stories("meet", "hall").count("waiting for archive") == RECORDINGS
 assert f"to confirm {RECORDINGS:,} withdrawals" in stories("status", "hall")
 assert "Unfinished" not in stories("meet", "hall", "archive")
 
+# One limit leaves them all with no place, another moves them, and a lift lets them spread again.
+assert f"({RECORDINGS:,} known)" in stories("limit", "hall", "Aana", "school")
+assert stories("meet", *DRIVES).count("once a place is allowed") == RECORDINGS
+stories("limit", "hall", "Aana", "hall")
+assert f"to confirm {RECORDINGS + 1:,} withdrawals" in stories("meet", "hall")
+assert "Aana  hall  finished" in stories("meet", *DRIVES)
+assert counts() == [0, RECORDINGS, 0]
+assert len(stories("list", "hall", "--storyteller", "aana").splitlines()) == RECORDINGS + 1
+stories("limit", "hall", "Aana", "--lift")
+stories("meet", *DRIVES)
+
 with open("long.wav", "wb") as file:
     for _ in range(LONG_MEGABYTES):
         file.write(os.urandom(1_000_000))
