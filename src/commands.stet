@@ -245,6 +245,24 @@ pub fn wish(path: Path, word: Str, place_names: [Name]) -> Text {
 // withdraws all her recordings, and with none it's a lift. As with a wish, files are left for
 // `meet`.
 pub fn limit(path: Path, storyteller: Name, place_names: List<Name>?) -> Text {
+  // The limit is for the storyteller and the places that were named, and it's saved.
+  claim before meeting.Meeting.record(_, fact) {
+    fact is :limit(recorded)
+      and recorded.storyteller == storyteller
+      and if place_names is some(names) {
+        last lookup.places(_, names) returned found
+          and recorded.places == found
+          and found.is_empty() == names.is_empty()
+      } else {
+        recorded.places is none
+      }
+  }
+
+  claim if succeeds { meeting.Meeting.record returned _ }
+  claim if succeeds {
+    after meeting.Meeting.record returned _ { meeting.Meeting.save returned _ }
+  }
+
   var here = meeting.open([path])
   _ = lookup.teller(here.view.ledger, storyteller)
   places = place_names.map(names => lookup.places(here.view.ledger, names))

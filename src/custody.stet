@@ -51,6 +51,11 @@ pub fn admit(edit here: Meeting, drive: DriveId, recording: RecordingId, source:
       and every _, places in known.standing { places.has(target.place) }
   }
 
+  // Nor does any limit of any of its storytellers leave that place out.
+  claim before Shelf.receive(target, id, _) {
+    (old here.view.ledger).limits_allow(id, target.place)
+  }
+
   // The drive is saved as a holder before it gets a byte.
   claim before Meeting.save(_) {
     Meeting.record_state(_, drive, recording, :receiving) returned _

@@ -1,8 +1,8 @@
 // What a collection of journal lines means, for claims. It's said without regard to their order, so
 // drives that have the same lines know the same things.
-import ./facts { DriveId, EntryId, Fact, Place, RecordingId }
+import ./facts { DriveId, EntryId, Fact, Hearing, Place, RecordingId, Teller }
 import ./journal { Line }
-import ./ledger { Ledger, same_subject }
+import ./ledger { Ledger, names_teller, same_subject }
 
 // An id is a hash of its entry, which a proof can't know. So this is a condition of the claims.
 pub spec fn ids_are_unique(lines: [Line]) -> Bool {
@@ -29,6 +29,14 @@ spec fn describes(lines: [Line], recording: RecordingId) -> Bool {
   }
 }
 
+spec fn attributes(lines: [Line], recording: RecordingId, teller: Teller) -> Bool {
+  any line in lines { names_teller(line.entry.fact, recording, teller) }
+}
+
+spec fn confirms(lines: [Line], hearing: Hearing) -> Bool {
+  any line in lines { line.entry.fact == :hearing(hearing) }
+}
+
 // An entry stands just if it's among the lines, and none on its subject replaces it.
 pub spec fn sums_up(ledger: Ledger, lines: [Line]) -> Bool {
   opaque
@@ -38,12 +46,20 @@ pub spec fn sums_up(ledger: Ledger, lines: [Line]) -> Bool {
     and (every id: EntryId {
       every fact: Fact {
         ledger.stands(id, fact)
-          == (fact is not :recording(_) and says(lines, id, fact) and not replaces(lines, id, fact))
+          == (fact is not :recording(_) | :hearing(_)
+            and says(lines, id, fact)
+            and not replaces(lines, id, fact))
       }
     })
-    and every recording: RecordingId {
+    and (every recording: RecordingId {
       ledger.recordings.has(recording) == describes(lines, recording)
-    }
+    })
+    and (every recording: RecordingId {
+      every teller: Teller {
+        ledger.is_told_by(recording, teller) == attributes(lines, recording, teller)
+      }
+    })
+    and every hearing: Hearing { ledger.hearings.has(hearing) == confirms(lines, hearing) }
 }
 
 pub proof fn one_more_line(before: Ledger, after: Ledger, lines: [Line], line: Line) {
@@ -77,6 +93,7 @@ pub proof fn same_lines_same_answers(
     a.is_verified_since_wishes(drive, recording) == b.is_verified_since_wishes(drive, recording)
   }
 
+  claim every hearing: Hearing { a.hearings.has(hearing) == b.hearings.has(hearing) }
   claim a.is_lost(drive) == b.is_lost(drive)
   claim a.copies_wanted() == b.copies_wanted()
 

@@ -25,10 +25,13 @@ pub type Ledger {
   // The total size of the recordings that each drive may hold.
   used: Map<DriveId, Int> = Map(),
 }
-  // Nothing is filed under another drive or recording than the one that it's about.
+  // Nothing is filed under another drive, storyteller or recording than the one that it's about.
   claim every id, recording in @recordings { recording.id == id }
   claim every id, known in @drives {
     every _, info in known.standing { info.id == id }
+  }
+  claim every teller, known in @limits {
+    every _, limit in known.standing { facts.teller_named(limit.storyteller) == teller }
   }
   claim every recording, holders in @holdings {
     every drive, known in holders {
@@ -89,6 +92,46 @@ spec fn Ledger.link(self, recording: RecordingId, wish: EntryId) -> Link? {
   (try @lineages.get(recording)).get(wish)
 }
 
+pub spec fn names_teller(fact: Fact, recording: RecordingId, teller: Teller) -> Bool {
+  fact is :recording(told)
+    and told.id == recording
+    and facts.teller_named(told.storyteller) == teller
+}
+
+pub spec fn Ledger.is_told_by(self, recording: RecordingId, teller: Teller) -> Bool {
+  @tellers.get(recording) is some(named) and named.has(teller)
+}
+
+// No standing limit of any of the recording's storytellers leaves the place out.
+pub spec fn Ledger.limits_allow(self, recording: RecordingId, place: Place) -> Bool {
+  opaque
+  every teller, known in @limits {
+    if @is_told_by(recording, teller) { limits.all_allow(known, place) }
+  }
+}
+
+// The limits of one of the recording's storytellers all leave the place out.
+pub spec fn Ledger.limits_forbid(self, recording: RecordingId, place: Place) -> Bool {
+  opaque
+  any teller, known in @limits {
+    @is_told_by(recording, teller) and limits.all_forbid(known, place)
+  }
+}
+
+// The limits of one of the recording's storytellers are all for nowhere.
+pub spec fn Ledger.limits_withdraw(self, recording: RecordingId) -> Bool {
+  opaque
+  any teller, known in @limits {
+    @is_told_by(recording, teller) and limits.all_withdraw(known)
+  }
+}
+
+// Whether this is a standing limit of one of the recording's storytellers.
+pub spec fn Ledger.is_limit_on(self, id: EntryId, recording: RecordingId) -> Bool {
+  opaque
+  any teller, known in @limits { @is_told_by(recording, teller) and known.standing.has(id) }
+}
+
 // This ledger is `before` with one more entry, which has reached its own subject and no other.
 pub spec fn Ledger.has_heard(self, before: Ledger, id: EntryId, entry: Entry) -> Bool {
   (every other: EntryId {
@@ -109,10 +152,19 @@ pub spec fn Ledger.has_heard(self, before: Ledger, id: EntryId, entry: Entry) ->
             })
       }
     })
-    and every recording: RecordingId {
+    and (every recording: RecordingId {
       @recordings.has(recording)
         == (before.recordings.has(recording)
           or (entry.fact is :recording(new) and new.id == recording))
+    })
+    and (every recording: RecordingId {
+      every teller: Teller {
+        @is_told_by(recording, teller)
+          == (before.is_told_by(recording, teller) or names_teller(entry.fact, recording, teller))
+      }
+    })
+    and every hearing: Hearing {
+      @hearings.has(hearing) == (before.hearings.has(hearing) or entry.fact == :hearing(hearing))
     }
 }
 
@@ -271,10 +323,14 @@ pub fn Ledger.all_recordings(self) -> List<Recording> {
 
 // An untitled recording has none.
 pub fn Ledger.tellers_of(self, recording: RecordingId) -> [Teller] {
+  claim every teller: Teller { result.has(teller) == @is_told_by(recording, teller) }
+
   @tellers.get(recording) else []
 }
 
 pub fn Ledger.recordings_of(self, teller: Teller) -> List<RecordingId> {
+  claim every id: RecordingId { result.has(id) == @is_told_by(id, teller) }
+
   @tellers.filter_map((recording, tellers) => if tellers.has(teller) { recording } else { none })
 }
 
@@ -296,6 +352,17 @@ pub fn Ledger.allowed_places(self, recording: RecordingId) -> List<List<Place>> 
 // The recording's own wishes and each of its storytellers' limits all have to permit a place, and
 // any one of them can forbid it.
 pub fn Ledger.verdict(self, recording: RecordingId, place: Place) -> Verdict {
+  claim (result is :permitted)
+    == (@wishes.get(recording) is some(known)
+      and known.standing.size > 0
+      and (every _, places in known.standing { places.has(place) })
+      and @limits_allow(recording, place))
+  claim (result is :forbidden)
+    == (@limits_forbid(recording, place)
+      or (@wishes.get(recording) is some(known)
+        and known.standing.size > 0
+        and every _, places in known.standing { not places.has(place) }))
+
   own: Verdict = if @wishes.get(recording) is some(standing) {
     wishes.verdict(standing, place)
   } else {
@@ -329,29 +396,49 @@ pub fn Ledger.wish_ids(self, recording: RecordingId) -> List<EntryId> {
 }
 
 pub fn Ledger.limit_ids(self, teller: Teller) -> List<EntryId> {
+  claim every id: EntryId {
+    result.has(id) == (@limits.get(teller) is some(known) and known.standing.has(id))
+  }
+
   @limits.get(teller)?.ids() else []
 }
 
 // The storytellers who have a standing limit that isn't a lift, in order.
 pub fn Ledger.limited(self) -> List<Teller> {
+  claim every teller: Teller {
+    result.has(teller)
+      == (@limits.get(teller) is some(known)
+        and any _, limit in known.standing { limit.places is not none })
+  }
+
   @limits.keys().filter(teller => limits.is_in_force(@limits[teller])).sorted()
 }
 
 // The storyteller's standing limits that the drive isn't known to have heard.
 pub fn Ledger.unheard_limits(self, drive: DriveId, teller: Teller) -> List<EntryId> {
+  claim every limit: EntryId {
+    result.has(limit)
+      == (@limit_ids(teller).has(limit) and not @hearings.has(Hearing { drive, limit }))
+  }
+
   @limit_ids(teller).filter(limit => not @hearings.has(Hearing { drive, limit }))
 }
 
 // The standing wishes and limits that say where the recording may be kept.
 pub fn Ledger.binding_ids(self, recording: RecordingId) -> List<EntryId> {
+  claim every id: EntryId {
+    result.has(id) == (@wish_ids(recording).has(id) or @is_limit_on(id, recording))
+  }
+
   @wish_ids(recording) + @tellers_of(recording).flat_map(teller => @limit_ids(teller))
 }
 
 pub fn Ledger.is_withdrawn(self, recording: RecordingId) -> Bool {
   claim result
-    == (@wishes.get(recording) is some(known)
-      and known.standing.size > 0
-      and every _, places in known.standing { places.is_empty() })
+    == ((@wishes.get(recording) is some(known)
+        and known.standing.size > 0
+        and every _, places in known.standing { places.is_empty() })
+      or @limits_withdraw(recording))
 
   (@wishes.get(recording) is some(standing) and wishes.is_withdrawn(standing))
     or @tellers_of(recording).any(teller => {
@@ -395,6 +482,11 @@ pub fn Ledger.is_verified_since_wishes(self, drive: DriveId, recording: Recordin
     == (@holdings.get(recording) is some(holders)
       and holders.get(drive) is some(known)
       and (every _, news in known.standing { news.state is :verified })
+      and (every limit: EntryId {
+        if @is_limit_on(limit, recording) {
+          every _, news in known.standing { news.wishes.has(limit) }
+        }
+      })
       and if @wishes.get(recording) is some(wished) {
         every wish, _ in wished.standing {
           every _, news in known.standing { news.wishes.has(wish) }
@@ -445,8 +537,9 @@ pub proof fn same_entries_same_answers(
   recording: RecordingId,
   place: Place,
 ) {
-  require every id: EntryId {
-    every fact: Fact { a.stands(id, fact) == b.stands(id, fact) }
+  require have_same_entries(a, b)
+  require every teller: Teller {
+    a.is_told_by(recording, teller) == b.is_told_by(recording, teller)
   }
 
   require a.project == b.project
@@ -462,8 +555,100 @@ pub proof fn same_entries_same_answers(
   claim a.is_lost(drive) == b.is_lost(drive)
   claim a.copies_wanted() == b.copies_wanted()
 
+  same_limits(a, b, recording, place)
+  same_wishes(a, b, drive, recording, place)
+  same_holdings(a, b, drive, recording)
   has_entries_of(a, b, drive, recording)
   has_entries_of(b, a, drive, recording)
+}
+
+pub spec fn have_same_entries(a: Ledger, b: Ledger) -> Bool {
+  every id: EntryId {
+    every fact: Fact { a.stands(id, fact) == b.stands(id, fact) }
+  }
+}
+
+proof fn same_wishes(a: Ledger, b: Ledger, drive: DriveId, recording: RecordingId, place: Place) {
+  require have_same_entries(a, b)
+  require a.limits_allow(recording, place) == b.limits_allow(recording, place)
+  require a.limits_forbid(recording, place) == b.limits_forbid(recording, place)
+  require a.limits_withdraw(recording) == b.limits_withdraw(recording)
+
+  claim a.verdict(recording, place) == b.verdict(recording, place)
+  claim a.is_withdrawn(recording) == b.is_withdrawn(recording)
+
+  has_wishes_of(a, b, drive, recording, place)
+  has_wishes_of(b, a, drive, recording, place)
+}
+
+proof fn has_wishes_of(a: Ledger, b: Ledger, drive: DriveId, recording: RecordingId, place: Place) {
+  require have_same_entries(a, b)
+  claim if b.wishes.get(recording) is some(known) and known.standing.size > 0 {
+    a.wishes.get(recording) is some(own)
+      and own.standing.size > 0
+      and wishes.verdict(own, place) == wishes.verdict(known, place)
+      and wishes.is_withdrawn(own) == wishes.is_withdrawn(known)
+  }
+
+  has_entries_of(a, b, drive, recording)
+  has_entries_of(b, a, drive, recording)
+}
+
+proof fn same_holdings(a: Ledger, b: Ledger, drive: DriveId, recording: RecordingId) {
+  require have_same_entries(a, b)
+  require every id: EntryId { a.is_limit_on(id, recording) == b.is_limit_on(id, recording) }
+
+  claim a.may_hold(drive, recording) == b.may_hold(drive, recording)
+  claim a.has_whole(drive, recording) == b.has_whole(drive, recording)
+  claim if a.may_hold(drive, recording) {
+    a.is_verified_since_wishes(drive, recording) == b.is_verified_since_wishes(drive, recording)
+  }
+
+  has_entries_of(a, b, drive, recording)
+  has_entries_of(b, a, drive, recording)
+}
+
+proof fn same_limits(a: Ledger, b: Ledger, recording: RecordingId, place: Place) {
+  require have_same_entries(a, b)
+  require every teller: Teller {
+    a.is_told_by(recording, teller) == b.is_told_by(recording, teller)
+  }
+
+  claim a.limits_allow(recording, place) == b.limits_allow(recording, place)
+  claim a.limits_forbid(recording, place) == b.limits_forbid(recording, place)
+  claim a.limits_withdraw(recording) == b.limits_withdraw(recording)
+  claim every id: EntryId { a.is_limit_on(id, recording) == b.is_limit_on(id, recording) }
+
+  prove every teller: Teller {
+    a.has_limits_of(b, teller, place) and b.has_limits_of(a, teller, place)
+  } by {
+    has_limits_of(a, b, teller, place)
+    has_limits_of(b, a, teller, place)
+  }
+}
+
+// If the other has a standing limit of the storyteller's, this ledger's limits say the same.
+spec fn Ledger.has_limits_of(self, other: Ledger, teller: Teller, place: Place) -> Bool {
+  if other.limits.get(teller) is some(known) and known.standing.size > 0 {
+    @limits.get(teller) is some(own)
+      and (every id, _ in known.standing { own.standing.has(id) })
+      and limits.all_allow(own, place) == limits.all_allow(known, place)
+      and limits.all_forbid(own, place) == limits.all_forbid(known, place)
+      and limits.all_withdraw(own) == limits.all_withdraw(known)
+  }
+}
+
+proof fn has_limits_of(a: Ledger, b: Ledger, teller: Teller, place: Place) {
+  require have_same_entries(a, b)
+  claim a.has_limits_of(b, teller, place)
+
+  prove if b.limits.get(teller) is some(known) {
+    every id, limit in known.standing { a.stands(id, :limit(limit)) }
+  }
+
+  prove if a.limits.get(teller) is some(own) {
+    every id, limit in own.standing { b.stands(id, :limit(limit)) }
+  }
 }
 
 proof fn has_entries_of(a: Ledger, b: Ledger, drive: DriveId, recording: RecordingId) {

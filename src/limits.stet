@@ -6,12 +6,34 @@ import ./wishes { Verdict }
 
 pub type Limits = Register<Limit>
 
-pub fn allows(limit: Limit, place: Place) -> Bool {
+// No standing limit leaves the place out.
+pub spec fn all_allow(limits: Limits, place: Place) -> Bool {
+  every _, limit in limits.standing {
+    if limit.places is some(places) { places.has(place) }
+  }
+}
+
+// There's a limit, and every one that stands leaves the place out. A lift leaves out none.
+pub spec fn all_forbid(limits: Limits, place: Place) -> Bool {
+  limits.standing.size > 0
+    and every _, limit in limits.standing { limit.places is some(places) and not places.has(place) }
+}
+
+// There's a limit, and every one that stands is a `--nowhere`.
+pub spec fn all_withdraw(limits: Limits) -> Bool {
+  limits.standing.size > 0
+    and every _, limit in limits.standing { limit.places is some(places) and places.is_empty() }
+}
+
+fn allows(limit: Limit, place: Place) -> Bool {
   limit.places is not some(places) or places.has(place)
 }
 
 // Unlike a recording with no wish, a storyteller with no limit permits every place.
 pub fn verdict(limits: Limits, place: Place) -> Verdict {
+  claim (result is :permitted) == all_allow(limits, place)
+  claim (result is :forbidden) == all_forbid(limits, place)
+
   has_yes = limits.standing.any((_, limit) => allows(limit, place))
   has_no = limits.standing.any((_, limit) => not allows(limit, place))
   if not has_no { :permitted } else if has_yes { :disputed } else { :forbidden }
@@ -19,6 +41,8 @@ pub fn verdict(limits: Limits, place: Place) -> Verdict {
 
 // Whether the storyteller wants none of her recordings kept anywhere.
 pub fn is_withdrawn(limits: Limits) -> Bool {
+  claim result == all_withdraw(limits)
+
   limits.standing.size > 0
     and limits.standing.all((_, limit) => limit.places is some(places) and places.is_empty())
 }

@@ -25,6 +25,9 @@ claim never uses meeting.Meeting.record_state except [
   custody.drop_spare,
 ]
 
+// A drive hears a limit only at a meeting, or by joining.
+claim never uses meeting.Meeting.confirm_limits except [exchange.run, commands.join]
+
 // Nothing else shortens a journal.
 claim never uses io.Appender.cut_to except [journal_file.open, io.Appender.add, io.Appender.sync]
 
@@ -176,6 +179,18 @@ fn run(command: Command) -> u8 {
       here.view.ledger.wish_ids(wish.recording).is_empty()
     }
   }
+
+  // Only `limit` replaces a limit, and it withdraws or lifts only if it's told to.
+  claim before meeting.Meeting.record(_, fact) {
+    if fact is :limit(limit) {
+      command is :limit(_, storyteller, reach)
+        and limit.storyteller == storyteller
+        and (limit.places is none) == reach.lift
+        and (limit.places is some(places) and places.is_empty()) == reach.nowhere
+    }
+  }
+
+  claim if succeeds and command is :limit(_, _, _) { commands.limit returned _ }
 
   claim if succeeds and command is :allow(_, word, places) {
     commands.wish(_, word, places) returned _

@@ -269,6 +269,7 @@ pub fn Meeting.record_state(edit self, drive: DriveId, recording: RecordingId, s
 // out to stand beside a limit that was made apart.
 pub fn Meeting.confirm_limits(edit self, drive: DriveId) {
   require @shelves.has(drive)
+  claim before Meeting.add_entry(_, fact) { fact is :hearing(hearing) and hearing.drive == drive }
 
   for teller in @view.ledger.limits.keys() {
     for limit in @view.ledger.unheard_limits(drive, teller) {

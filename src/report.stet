@@ -205,6 +205,11 @@ fn withdrawal_section(ledger: Ledger) -> Text {
 }
 
 fn limit_progress(ledger: Ledger, teller: Teller) -> Text {
+  claim (result == "finished") == rules.awaited_by_limit(ledger, teller).is_empty()
+  claim every drive in rules.awaited_by_limit(ledger, teller) {
+    result.contains(drive_name(ledger, drive))
+  }
+
   awaited = rules.awaited_by_limit(ledger, teller)
   if awaited.is_empty() { "finished" } else { "waiting for {drive_list(ledger, awaited)}" }
 }

@@ -1,35 +1,31 @@
 // The decisions that the storytellers rely on, as questions about a ledger.
-import ./facts { DriveId, Recording, RecordingId, Teller }
+import ./facts { DriveId, Hearing, Recording, RecordingId, Teller }
 import ./ledger { Ledger }
+import ./limits
 import ./wishes { Verdict }
 
 // A drive is unknown only if a damaged journal has lost its entry. Nothing is taken for granted
 // then.
 pub fn verdict_on(ledger: Ledger, drive: DriveId, recording: RecordingId) -> Verdict {
-  claim result is :disputed
-    or (ledger.drive(drive) is some(info)
-      and ledger.wishes.get(recording) is some(known)
-      and known.standing.size > 0
-      and every _, places in known.standing { places.has(info.place) == (result is :permitted) })
-
-  // It's disputed only if something is unknown, or the wishes really do disagree about the place.
-  claim if result is :disputed
-      and ledger.drive(drive) is some(info)
-      and ledger.wishes.get(recording) is some(known)
-      and known.standing.size > 0 {
-    (any _, places in known.standing { places.has(info.place) })
-      and (any _, places in known.standing { not places.has(info.place) })
-  }
+  // So it's disputed only if something is unknown, or wishes or limits disagree about the place.
+  claim (result is :permitted) == is_allowed_on(ledger, drive, recording)
+  claim (result is :forbidden)
+    == (ledger.drive(drive) is some(info)
+      and (ledger.limits_forbid(recording, info.place)
+        or (ledger.wishes.get(recording) is some(known)
+          and known.standing.size > 0
+          and every _, places in known.standing { not places.has(info.place) })))
 
   if ledger.drive(drive) is some(info) { ledger.verdict(recording, info.place) } else { :disputed }
 }
 
-// There's a wish for the recording, and every wish that stands names the drive's place.
+// There's a wish for the recording, and every wish and limit that stands allows the drive's place.
 pub spec fn is_allowed_on(ledger: Ledger, drive: DriveId, recording: RecordingId) -> Bool {
   ledger.drive(drive) is some(info)
     and ledger.wishes.get(recording) is some(known)
     and known.standing.size > 0
-    and every _, places in known.standing { places.has(info.place) }
+    and (every _, places in known.standing { places.has(info.place) })
+    and ledger.limits_allow(recording, info.place)
 }
 
 // Whether a drive's copy counts toward the number that the project wants.
@@ -72,7 +68,7 @@ pub fn may_remove(ledger: Ledger, drive: DriveId, recording: RecordingId) -> Boo
         and ledger.states(other, recording) is some(states)
         and every _, news in states.standing {
           news.state is :verified
-            and every wish in ledger.wish_ids(recording) { news.wishes.has(wish) }
+            and every wish in ledger.binding_ids(recording) { news.wishes.has(wish) }
         }
     }
   }
@@ -95,7 +91,17 @@ pub proof fn removals_leave_a_copy(ledger: Ledger, drive: DriveId, recording: Re
   }
 }
 
-// The drives that may hold the recording at a place that a standing wish leaves out.
+// A recording that's left with no place loses no copy, unless it's been withdrawn.
+pub proof fn no_place_is_no_withdrawal(ledger: Ledger, drive: DriveId, recording: RecordingId) {
+  require not ledger.is_withdrawn(recording)
+  require every other in ledger.holders(recording) {
+    verdict_on(ledger, other, recording) is :forbidden
+  }
+
+  claim not may_remove(ledger, drive, recording)
+}
+
+// The drives that may hold the recording at a place that a standing wish or limit leaves out.
 pub fn misplaced(ledger: Ledger, recording: RecordingId) -> List<DriveId> {
   claim every drive: DriveId {
     result.has(drive)
@@ -140,17 +146,63 @@ pub fn unfinished_withdrawals(ledger: Ledger) -> List<Recording> {
   ledger.all_recordings().filter(recording => not awaited(ledger, recording.id).is_empty())
 }
 
-// The drives that a storyteller's limits wait for. Any drive that hasn't heard may hold recordings
-// of hers that no other knows of, even if it's lost. One that has heard may still hold one outside
-// them.
-pub fn awaited_by_limit(ledger: Ledger, teller: Teller) -> List<DriveId> {
-  unaware =
-    ledger.drives.keys().filter(drive => not ledger.unheard_limits(drive, teller).is_empty())
-  holders = ledger.recordings_of(teller).flat_map(recording => ledger.holders(recording))
-  outside = Set.of(holders).keys().filter(drive => not is_within_limit(ledger, drive, teller))
-  Set.of(unaware + outside).keys()
+// The known drives that haven't heard all of a storyteller's standing limits, even lost ones. Any
+// of them may hold recordings of hers that no other drive knows of.
+fn unaware_of_limit(ledger: Ledger, teller: Teller) -> List<DriveId> {
+  claim every drive: DriveId {
+    result.has(drive)
+      == (ledger.drives.has(drive) and any limit in ledger.limit_ids(teller) {
+        not ledger.hearings.has(Hearing { drive, limit })
+      })
+  }
+
+  ledger.drives.keys().filter(drive => not ledger.unheard_limits(drive, teller).is_empty())
 }
 
 fn is_within_limit(ledger: Ledger, drive: DriveId, teller: Teller) -> Bool {
+  claim result
+    == (ledger.drive(drive) is some(info)
+      and if ledger.limits.get(teller) is some(known) { limits.all_allow(known, info.place) })
+
   ledger.drive(drive) is some(info) and ledger.limit_verdict(teller, info.place) is :permitted
+}
+
+// The drives that may hold a recording of the storyteller's at a place that a limit leaves out.
+fn outside_limit(ledger: Ledger, teller: Teller) -> List<DriveId> {
+  claim every drive: DriveId {
+    result.has(drive)
+      == (not is_within_limit(ledger, drive, teller)
+        and any recording in ledger.recordings_of(teller) { ledger.may_hold(drive, recording) })
+  }
+
+  holders = ledger.recordings_of(teller).flat_map(recording => ledger.holders(recording))
+  Set.of(holders).keys().filter(drive => not is_within_limit(ledger, drive, teller))
+}
+
+// The drives that a storyteller's limits wait for.
+pub fn awaited_by_limit(ledger: Ledger, teller: Teller) -> List<DriveId> {
+  claim every drive: DriveId {
+    result.has(drive)
+      == (unaware_of_limit(ledger, teller).has(drive) or outside_limit(ledger, teller).has(drive))
+  }
+
+  // If it waits for nobody, every known drive has heard each limit, and none is on record with a
+  // recording of hers outside any of them.
+  claim if result.is_empty() and ledger.limits.get(teller) is some(known) {
+    every drive, _ in ledger.drives {
+      every limit, _ in known.standing { ledger.hearings.has(Hearing { drive, limit }) }
+    }
+  }
+
+  claim if result.is_empty() and ledger.limits.get(teller) is some(known) {
+    every recording: RecordingId {
+      every drive: DriveId {
+        if ledger.is_told_by(recording, teller) and ledger.may_hold(drive, recording) {
+          ledger.drive(drive) is some(info) and limits.all_allow(known, info.place)
+        }
+      }
+    }
+  }
+
+  Set.of(unaware_of_limit(ledger, teller) + outside_limit(ledger, teller)).keys()
 }
