@@ -31,13 +31,22 @@ stories meet school hall          # the hall confirms, and the withdrawal is fin
 | `add`, `get` | Put a recording in, and save a checked copy of one. Name it by its title or the start of its id |
 | `allow DRIVE RECORDING PLACE...` | Replace the list of places where it may be kept |
 | `withdraw DRIVE RECORDING` | Allow it nowhere. As with `allow`, the files change at the next `meet` |
+| `limit DRIVE STORYTELLER PLACE...` | Set the only places for any of her recordings. In place of them, `--nowhere` withdraws them all, and `--lift` ends the limit |
 | `copies DRIVE N`, `space DRIVE SIZE` | Set how many copies the project wants, and how much this drive may hold |
 | `lost DRIVE NAME` | Stop counting another drive's copies |
 | `meet DRIVE...` | Merge, copy, remove and report. One drive is enough |
-| `status DRIVE...`, `list DRIVE...` | Report, or list the recordings, without writing anything |
+| `status DRIVE...`, `list DRIVE...` | Report, or list the recordings, without writing anything. `list --storyteller NAME` lists only hers |
 
 An `allow` that leaves out a place is a withdrawal from that place. It's unfinished until every known
-holder has been at a meeting that knows of it, since one that hasn't heard could still send a copy there.
+holder has been at a meeting that knows of it, since one that hasn't heard could still send a copy
+there.
+
+A storyteller's `limit` covers all her recordings, even those that are added later or on a drive that's
+away. Each may be kept only where both its own wishes and the limit allow. One that's left with no
+place keeps its copies until it's given one, since only `withdraw` and `--nowhere` remove a last copy.
+The report follows each limit under "Storytellers' limits". It's finished once every known drive has
+been at a meeting that knows of it, or has joined from a drive that does, and none has a recording of
+hers outside it.
 
 A meeting checks each file's size, and reads those that it copies, relies on for a removal, or keeps
 while confirming a withdrawal. Now and then, add `--verify` to read them all. A damaged copy is
@@ -52,6 +61,9 @@ meeting that ended with warnings. It's safe to run an interrupted meeting again.
   that DRIVE is on, or the same folder mounted in a second place.
 - Every journal has every title, storyteller's name and wish, for good, even at places that may not
   keep the recording. If a title is itself sensitive, use a neutral one.
+- A storyteller is known only by her name. A limit doesn't reach a recording that was added under
+  another spelling, or one that's "untitled" because damage has destroyed the entry with her name.
+- Once a drive's journal has a limit, builds from before there were limits refuse that drive.
 - Wishes aren't signed. Whoever can write to a drive is trusted to speak for the storytellers.
 - If a wish's only record is destroyed, the earlier wish stands until a person records it again.
 - Nobody can confirm for a drive that's absent. A withdrawal waits for good for one that never comes
@@ -94,28 +106,31 @@ second and 400 MB. Recordings are streamed, so their size doesn't affect memory.
 The numbers are those of the rules in NOTES.md. Each proof starts from the entries that were read
 from the journals, and ends at a call to the system, which is trusted to do what it reports.
 
-**1. Where a recording goes.** It's put on a drive only if it has a wish, and every standing wish
-names that drive's place. `get` reads it only from such a drive, and saves it only where the system has
-said is outside that drive. `allow` and `withdraw` succeed only after recording and saving a wish, and
-no other command records one where a wish already stands. A meeting with `--accept-damage` makes no
-copy and removes none.
-- Only tested: that the wish is for the recording and places that were typed.
+**1 and 8. Where a recording goes.** It's put on a drive only if it has a wish, every standing wish
+names that drive's place, and no standing limit of any of its storytellers leaves the place out. `get`
+reads it only from such a drive, and saves it only where the system has said is outside that drive.
+`allow` and `withdraw` succeed only after recording and saving a wish, and no other command records one
+where a wish already stands. `limit` succeeds only after recording and saving a limit for the name that
+was typed, which is a lift just with `--lift`, and for nowhere just with `--nowhere`. No other command
+records one. A meeting with `--accept-damage` makes no copy and removes none.
+- Only tested: that a wish is for the recording that was typed, that a wish or a limit has the places
+  that were typed, which spellings of a name match, and that a refused `add` records nothing.
 
 **2. Dropping a copy.** Apart from the removals under 5, a copy goes only when as many other connected
 drives as the project wants copies have just had theirs read, found whole and synced to the disk,
-each at a place that every standing wish names. That number is the largest that stands, or until one
-is set, the one in the first drive's label. `init` writes the number that it was given there, and
-`join` passes it on.
+each at a place that every standing wish and limit allows. That number is the largest that stands, or
+until one is set, the one in the first drive's label. `init` writes the number that it was given there,
+and `join` passes it on.
 - Only tested: that a copy is dropped only when room is needed.
 
 **3. Withdrawals.** Before a drive gets any of a recording, it's recorded as a holder and every
 journal at the meeting is saved. `add` records the holder before the wish and the title. A holder is
 let off only by an entry that says the file is dropped or missing, which is recorded only after that
 file has been removed and its folder synced, or the system has said that there's no such file. While
-a drive is on record with a recording at a place that a standing wish leaves out, the report that
-`status` and `meet` print has a line with the names of both, even if the title has been lost. The same
-goes for a holder at any place, if a wish has taken away a place that hasn't been allowed again, and
-the holder last spoke of its copy without knowing of that wish or a later one.
+a drive is on record with a recording at a place that a standing wish or limit leaves out, the report
+that `status` and `meet` print has a line with the names of both, even if the title has been lost. The
+same goes for a holder at any place, if a wish has taken away a place that hasn't been allowed again,
+and the holder last spoke of its copy without knowing of that wish or a later one.
 - Only tested: that the record of which wish replaced which is complete after a merge, that a meeting
   has each holder confirm, that the line goes once the last one has, its heading and other words, what
   `allow`, `withdraw` and `list` print, and noticing files that aren't on record.
@@ -129,18 +144,20 @@ recorded as whole only after such a check.
 - Only tested: that the hash is of the whole file, that what's written is what was read, and that a
   failed `get` leaves no file.
 
-**5. The last copy.** A copy is removed for a wish only if every standing wish forbids it. Unless the
-recording is withdrawn altogether, another drive also has to be on record as having read its copy and
-found it whole, after hearing every standing wish. That drive isn't lost, and the wishes don't all
-forbid it. So even if every copy that may go went at once, one would be left on record.
-- Only tested: that a real file survives when drives act apart on conflicting wishes.
+**5 and 10. The last copy.** A copy is removed for a wish or a limit only if it's forbidden by every
+standing wish, or by every standing limit of one of its storytellers. The recording is withdrawn
+altogether only if those wishes, or those limits, are all for nowhere. Otherwise another drive also has
+to be on record as having read its copy and found it whole, after hearing every standing wish and
+limit. That drive isn't lost, and its own copy isn't forbidden. So even if every copy that may go went
+at once, one would be left on record, and a recording that's left with no place loses none.
+- Only tested: that a real file survives when drives act apart on conflicting wishes or limits.
 
 **6. Journals.** A merge leaves out no journal's entry, and makes up none except to say that a drive
 is here. Every journal at the meeting is given them all, and each new one. An entry stands just if no
 entry on its own subject replaces it, and a new one replaces all that stood there. So drives with the
 same entries, in any order, agree on which recordings exist, the places allowed, who holds a copy and
-whether it's whole, who's lost, and the number of copies. This supposes that no two different entries
-have the same 128-bit id.
+whether it's whole, who has heard each limit, who's lost, and the number of copies. This supposes that
+no two different entries have the same 128-bit id.
 
 A save writes and syncs its entries before it counts them in the tally. Damage is looked for each
 time that a journal is read. What's proved is that its end is cut off only if the entries before the
@@ -151,13 +168,21 @@ damage was found, or with a tally that no journal here matches.
 
 **7. Interruptions** are only tested, beyond the order of steps given above. The tests try a kill, a
 power cut and a failing disk at each file operation of an add, a copy, a removal, a drop and the
-mending of a journal, and run commands at once.
+mending of a journal, and of recording and carrying out a limit. They also run commands at once.
+
+**9. A finished limit.** The word for a storyteller's limits is "finished" just if every known drive is
+on record as having heard each one that stands, and none is on record with a recording of hers outside
+any of them. Otherwise it names each such drive. A drive is put on record as having heard only while
+it's connected, and only by `meet` or `join`.
+- Only tested: that the report has this word on her line, and has a line for each limit, that a drive
+  confirms just the limits that it has saved, and only after its files have been put on record, and
+  that the drive that another joins from doesn't.
 
 Also only tested: that enough copies do get made, that a drive stays within its space, the list to
 fetch, and the rest of what's printed. Random histories are checked against a model. They have
-conflicting wishes, lost drives, the same bytes added twice, damaged and deleted files, recordings of
-three sizes, and meetings cut short by a power failure. The tests use simulated disks, and ordinary
-folders for the scripts in test/. No removable drive has been tried.
+conflicting wishes and limits, lost drives, the same bytes added twice, damaged and deleted files,
+recordings of three sizes, and meetings cut short by a power failure. The tests use simulated disks,
+and ordinary folders for the scripts in test/. No removable drive has been tried.
 
 A file that was just written may be read back from the system's cache and not from the disk, so a
 `--verify` after reconnecting says more.
@@ -166,7 +191,7 @@ A file that was just written may be read back from the system's cache and not fr
 | In src/ | |
 |-|-|
 | facts, journal, journal_file | What a journal says, its format, and its file and tally |
-| register, ledger, wishes, lineage, rules | What the entries add up to, and what that allows |
+| register, ledger, wishes, limits, lineage, rules | What the entries add up to, and what that allows |
 | shelf, custody | The recordings' files, and the only code that may add or remove one |
 | meeting, plan, exchange, errands | Merging, choosing steps, taking them, and what to fetch |
 | main, commands, lookup, report | The command line |
