@@ -1,18 +1,15 @@
 # Notes
 
 ## Open questions about the spec
-1. **Fetching a holder that can't confirm yet.** An awaited holder that's away is listed to "confirm",
-   unless fetching it couldn't get that done: its copy is forbidden and still waits for a keeper, or
-   the wishes disagree about its place and it has heard every withdrawal. Such a drive is still named
-   in "waiting for". Should it be on the list to fetch as well?
-2. **One storyteller's `--nowhere`, on bytes that belong to two.** Both limits bind them, so either one
-   withdraws them altogether, as a `withdraw` does, and the other storyteller loses the last copy too.
-   Should they be kept until both have withdrawn them?
-3. **A recording's places while limits disagree.** Its list shows what each wish and each limit would
-   leave, joined by " OR ", as it does for wishes that disagree. Should it show only where all allow?
+1. **Waiting for a retired drive.** It's "no longer one of the project's drives", but it has confirmed
+   nothing, and may yet turn up with its recordings. So rules 3 and 9 still wait for it, under the name
+   "hall (lost)", and it stays in those lines of the report for good. That goes for each later limit
+   too, even if the drive had nothing of hers on record. Should there be a way to end the wait, such as
+   someone's word that the drive was destroyed?
 
 ## Rules that must always hold
 A storyteller's limit counts as a wish in each of these, and `--nowhere` as withdrawing altogether.
+A lost or retired drive is still a known drive, and a known holder of what it had.
 1. My recording is never copied to a place that my latest known wishes forbid.
 2. A copy is dropped to save space only when as many other copies as the project wants have just
    been read and found whole.
@@ -29,6 +26,9 @@ A storyteller's limit counts as a wish in each of these, and `--nowhere` as with
 9. My limit is shown as finished only when every known drive has heard it, and none is on record with
    a recording of mine outside it.
 10. Unless I withdraw it altogether, no limit costs my recording its last copy.
+11. Retiring a drive costs no recording a copy, and a retired drive's copies never count toward the
+    number that the project wants.
+12. Drives that have met agree on which drives are retired, whatever order they met in.
 
 ## Other rules
 - Two wishes that were made apart both stand, until someone records a new one. Meanwhile the recording
@@ -37,6 +37,8 @@ A storyteller's limit counts as a wish in each of these, and `--nowhere` as with
   Meanwhile a recording is copied only where all wishes and limits allow, and removed only where every
   wish, or every limit of one of its storytellers, forbids. Their line in the report waits for each
   drive to hear them all, and for a holder outside any one of them.
+- While wishes or limits disagree, a recording's list of places shows what each wish and each limit
+  would leave, joined by " OR ".
 - Each new limit waits for every known drive, even if it's wider or the same. A drive hears it at any
   `meet` that knows of it, or by joining from a drive that does. The drive that it was recorded on, or
   that another joined from, still needs a `meet`. A lift that stands alone waits for nobody.
@@ -60,9 +62,13 @@ A storyteller's limit counts as a wish in each of these, and `--nowhere` as with
   received one isn't enough. A full withdrawal never waits for that.
 - "waiting for" names both kinds of holder in one sorted list, and the words after it are only about
   those that must give the recording up. `allow` names each kind on a line of its own.
+- An awaited holder that's away is listed to "confirm", unless fetching it couldn't get that done: its
+  copy is forbidden and still waits for a keeper, or the wishes disagree about its place and it has
+  heard every withdrawal. Such a drive is still named in "waiting for".
 - A holder that's listed to verify a recording's copy isn't also listed to confirm its withdrawal.
 - A wish names its places, so a place that joins later gets nothing until a wish names it. A wish
-  can only name a place that has a known drive, which catches misspellings.
+  or a limit can only name a place that has a known drive, even a retired one, which catches
+  misspellings.
 - A drive's place never changes, even while it's carried to a meeting. To rehouse one for good, set
   its space to 0, hold meetings until it's empty, and set up a new drive.
 - Places, titles, and the names of drives and storytellers are matched without regard to case, or to
@@ -79,12 +85,20 @@ A storyteller's limit counts as a wish in each of these, and `--nowhere` as with
 - If two numbers of copies were set apart, the larger stands.
 - A lost drive is never on the list to fetch, and a withdrawal waits for it indefinitely. It stops
   being lost when it's next connected.
+- Only a lost drive can be retired. It's then still lost, and marking it as lost again leaves it
+  retired. It has no row under "Drives", `list` leaves it out of KEPT ON, and `join` may reuse its name.
+- A drive stops being retired, and lost, when it's connected with a drive that knows it was retired.
+  If it turned up where that wasn't known, it stays retired until then. If its name has been reused,
+  the two drives share it, and are told apart by their ids.
+- A name that's typed means the drive that isn't retired. If all that have the name are retired, it
+  means the one that was heard of last. A retired drive can always be named by its id.
 - The list to fetch puts withdrawals first, then recordings that have only one copy, and then the
   drive with the most to do. It can't know of recordings that were added to a drive while it was away.
   Until the drives that are here have met, it takes a hopeful view of the room that they can make.
 - Adding the same bytes again keeps the first title and storyteller, and can't change the wishes. If
   they were added on two drives apart, the title that sorts first is shown, with its storyteller. They
-  belong to both storytellers, and both limits bind them.
+  belong to both storytellers, and both limits bind them. Either one's `--nowhere` withdraws them
+  altogether, as a `withdraw` does, so the other storyteller loses the last copy too.
 - An `add` that's interrupted may leave a recording listed with no copy, or as "untitled". Run it
   again, or withdraw it. An interrupted meeting may leave one untitled too, until the next.
 - If a journal has a recording's title before its first holder, as older builds wrote them, an
