@@ -70,6 +70,10 @@ pub data Hearing { drive: DriveId, limit: EntryId }
 
 pub data Whereabouts { drive: DriveId, is_lost: Bool }
 
+// Whether the drive is gone for good. It's a subject apart from the drive's whereabouts, so that
+// marking it as lost again doesn't take this back.
+pub data Retirement { drive: DriveId, is_retired: Bool }
+
 pub type Fact =
   | drive(DriveInfo)
   | whereabouts(Whereabouts)
@@ -79,6 +83,7 @@ pub type Fact =
   | holding(CopyNews)
   | limit(Limit)
   | hearing(Hearing)
+  | retirement(Retirement)
 
 // `replaces` names the entries on the same subject that stood when this one was written. That alone
 // orders entries. `at` is for people to read, since a laptop's clock may be wrong.

@@ -21,6 +21,7 @@ pub type Ledger {
   pub readonly holdings: Map<RecordingId, Map<DriveId, Register<CopyNews>>> = Map(),
   pub readonly lineages: Map<RecordingId, Lineage> = Map(),
   lost: Map<DriveId, Register<Bool>> = Map(),
+  retired: Map<DriveId, Register<Bool>> = Map(),
   wanted: Register<CopyCount> = Register.new(),
   // The total size of the recordings that each drive may hold.
   used: Map<DriveId, Int> = Map(),
@@ -44,6 +45,7 @@ pub spec fn same_subject(a: Fact, b: Fact) -> Bool {
   match a {
     :drive(one) => b is :drive(other) and one.id == other.id
     :whereabouts(one) => b is :whereabouts(other) and one.drive == other.drive
+    :retirement(one) => b is :retirement(other) and one.drive == other.drive
     :copies(_) => b is :copies(_)
     :recording(_) | :hearing(_) => false
     :wish(one) => b is :wish(other) and one.recording == other.recording
@@ -60,6 +62,8 @@ pub spec fn Ledger.stands(self, id: EntryId, fact: Fact) -> Bool {
     :drive(info) => @drives.get(info.id) is some(known) and known.standing.get(id) == info
     :whereabouts(news) =>
       @lost.get(news.drive) is some(known) and known.standing.get(id) == news.is_lost
+    :retirement(news) =>
+      @retired.get(news.drive) is some(known) and known.standing.get(id) == news.is_retired
     :copies(count) => @wanted.standing.get(id) == count
     :recording(_) | :hearing(_) => false
     :wish(wish) =>
@@ -77,6 +81,7 @@ pub spec fn Ledger.has_replaced(self, id: EntryId, fact: Fact) -> Bool {
   match fact {
     :drive(info) => @drives.get(info.id) is some(known) and known.replaced.has(id)
     :whereabouts(news) => @lost.get(news.drive) is some(known) and known.replaced.has(id)
+    :retirement(news) => @retired.get(news.drive) is some(known) and known.replaced.has(id)
     :copies(_) => @wanted.replaced.has(id)
     :recording(_) | :hearing(_) => false
     :wish(wish) => @wishes.get(wish.recording) is some(known) and known.replaced.has(id)
@@ -196,6 +201,9 @@ pub fn Ledger.hear(edit self, id: EntryId, entry: Entry) {
     :whereabouts(news) => {
       @lost.get_or_insert(news.drive, Register.new()).hear(id, entry.replaces, news.is_lost)
     }
+    :retirement(news) => {
+      @retired.get_or_insert(news.drive, Register.new()).hear(id, entry.replaces, news.is_retired)
+    }
     :copies(count) => @wanted.hear(id, entry.replaces, count)
     :recording(recording) => {
       @describe(recording)
@@ -252,6 +260,7 @@ pub fn Ledger.replaced_by(self, fact: Fact) -> List<EntryId> {
   match fact {
     :drive(info) => @drives.get(info.id)?.ids() else []
     :whereabouts(news) => @lost.get(news.drive)?.ids() else []
+    :retirement(news) => @retired.get(news.drive)?.ids() else []
     :copies(_) => @wanted.ids()
     :recording(_) | :hearing(_) => []
     :wish(wish) => @wish_ids(wish.recording)
@@ -282,15 +291,26 @@ pub fn Ledger.drive(self, id: DriveId) -> DriveInfo? {
   (try @drives.get(id)).standing.values().min_by(info => info.space)
 }
 
-// In order of their names.
+// In order of their names, including retired ones.
 pub fn Ledger.all_drives(self) -> List<DriveInfo> {
   @drives.keys().filter_map(id => @drive(id)).sorted_by(drive => (drive.name[..], Str(drive.id)))
 }
 
+// A retired drive is lost too, even if it has been seen where nobody knew that it was retired.
 pub fn Ledger.is_lost(self, drive: DriveId) -> Bool {
-  claim result == (@lost.get(drive) is some(known) and any _, is_lost in known.standing { is_lost })
+  claim result
+    == (@is_retired(drive)
+      or (@lost.get(drive) is some(known) and any _, is_lost in known.standing { is_lost }))
 
-  @lost.get(drive) is some(news) and news.standing.any((_, is_lost) => is_lost)
+  @is_retired(drive)
+    or (@lost.get(drive) is some(news) and news.standing.any((_, is_lost) => is_lost))
+}
+
+pub fn Ledger.is_retired(self, drive: DriveId) -> Bool {
+  claim result
+    == (@retired.get(drive) is some(known) and any _, is_retired in known.standing { is_retired })
+
+  @retired.get(drive) is some(news) and news.standing.any((_, is_retired) => is_retired)
 }
 
 pub fn Ledger.bytes_used(self, drive: DriveId) -> Int { @used.get(drive) else 0 }

@@ -1,5 +1,5 @@
 import random
-import ./facts { CopyState, Limit, Name, Whereabouts, Wish }
+import ./facts { CopyState, Limit, Name, Retirement, Whereabouts, Wish }
 import ./journal { Line }
 
 const story = facts.recording_id([1; 32])
@@ -36,6 +36,10 @@ fn told_by(storyteller: Name) -> Fact {
 fn holding(state: CopyState, wishes: [EntryId] = []) -> Fact {
   :holding(CopyNews { drive: hall, recording: story, state, wishes })
 }
+
+fn lost(is_lost: Bool) -> Fact { :whereabouts(Whereabouts { drive: hall, is_lost }) }
+
+fn retired(is_retired: Bool) -> Fact { :retirement(Retirement { drive: hall, is_retired }) }
 
 test "a later wish replaces an earlier one, even if its clock is years behind" {
   var drive = writer()
@@ -108,6 +112,22 @@ test "each of two storytellers' limits forbids by itself" {
   expect drive.ledger.verdict(story, each("archive", "school")) == :forbidden
 }
 
+test "a retired drive stays retired and lost, whatever is said of its whereabouts" {
+  var first = writer(), second = writer()
+  first.write(lost(true))
+  second.hear_from(first.lines)
+  first.write(retired(true))
+  if each(false, true) { second.hear_from(first.lines) }
+  second.write(lost(each(false, true)))
+  first.hear_from(second.lines)
+  expect first.ledger.is_retired(hall) and first.ledger.is_lost(hall)
+
+  first.write(retired(false))
+  first.write(lost(false))
+  second.hear_from(first.lines)
+  expect not second.ledger.is_retired(hall) and not second.ledger.is_lost(hall)
+}
+
 type Few = Int where 1 <= it <= 3
 
 type Step =
@@ -116,6 +136,7 @@ type Step =
   | hold(CopyState)
   | want(Few)
   | lose(Bool)
+  | retire(Bool)
   | title(Few, Few)
   | listen
 
@@ -131,7 +152,8 @@ fn some_places(at_school: Bool, at_hall: Bool) -> List<Place> {
 fn answers(ledger: Ledger) -> Text {
   places = (ledger.wished_places(story), ledger.allowed_places(story), ledger.is_withdrawn(story))
   title = ledger.recordings.get(story)?.title else ""
-  state = (ledger.may_hold(hall, story), ledger.has_whole(hall, story), ledger.is_lost(hall))
+  held = (ledger.may_hold(hall, story), ledger.has_whole(hall, story))
+  state = (held, ledger.is_lost(hall), ledger.is_retired(hall))
   has_heard = ledger.has_heard_withdrawals(hall, story)
   "{places} {title} {state} {has_heard} {ledger.copies_wanted()} {ledger.bytes_used(hall)}"
 }
@@ -148,7 +170,8 @@ test "the order in which entries are heard doesn't matter" (steps: List<(Bool, S
         drive.write(limit(storyteller(who), reach.map(each => some_places(each.0, each.1))))
       :hold(state) => drive.write(holding(state, drive.ledger.binding_ids(story)))
       :want(count) => drive.write(:copies(count))
-      :lose(is_lost) => drive.write(:whereabouts(Whereabouts { drive: hall, is_lost }))
+      :lose(is_lost) => drive.write(lost(is_lost))
+      :retire(is_retired) => drive.write(retired(is_retired))
       :title(n, who) => drive.write(:recording(Recording {
         id: story,
         title: "{n}",

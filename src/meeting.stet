@@ -129,6 +129,9 @@ spec fn has_good_source(line: Line, journals: [Contents]) -> Bool {
       or (line.entry.fact is :whereabouts(news)
         and news.drive == contents.label.drive.id
         and not news.is_lost)
+      or (line.entry.fact is :retirement(news)
+        and news.drive == contents.label.drive.id
+        and not news.is_retired)
   }
 }
 
@@ -186,6 +189,11 @@ fn merge(journals: [Contents], now: Moment) -> (View, List<Line>) {
   }
 
   for label in labels {
+    if ledger.is_retired(label.drive.id) {
+      back = facts.Retirement { drive: label.drive.id, is_retired: false }
+      lines.push(write(edit ledger, :retirement(back), now))
+    }
+
     if ledger.is_lost(label.drive.id) {
       found = facts.Whereabouts { drive: label.drive.id, is_lost: false }
       lines.push(write(edit ledger, :whereabouts(found), now))
