@@ -82,6 +82,17 @@ pub fn mark_lost(path: Path, word: Str) -> Text {
   "The copies on {drive.name} won't count unless it turns up again.\n"
 }
 
+// The drive's copies stay on record, so a withdrawal or a limit still waits for it.
+pub fn retire(path: Path, word: Str) -> Text {
+  var here = meeting.open([path])
+  drive = lookup.drive(here.view.ledger, word)
+  if not here.view.ledger.is_lost(drive.id) { fail because("{drive.name} isn't marked as lost") }
+
+  here.record(:retirement(facts.Retirement { drive: drive.id, is_retired: true }))
+  here.save()
+  "{drive.name} is retired.\n"
+}
+
 // Adding the same bytes again finishes an interrupted `add`, or puts back a copy that went bad.
 pub fn add(path: Path, source: Path, title: Name, storyteller: Name, place_names: [Name]) -> Text {
   // Entries travel in order, so whoever hears of the recording has heard of a drive to wait for.

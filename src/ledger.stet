@@ -296,6 +296,11 @@ pub fn Ledger.all_drives(self) -> List<DriveInfo> {
   @drives.keys().filter_map(id => @drive(id)).sorted_by(drive => (drive.name[..], Str(drive.id)))
 }
 
+// The project's drives, in order of their names.
+pub fn Ledger.unretired_drives(self) -> List<DriveInfo> {
+  @all_drives().filter(drive => not @is_retired(drive.id))
+}
+
 // A retired drive is lost too, even if it has been seen where nobody knew that it was retired.
 pub fn Ledger.is_lost(self, drive: DriveId) -> Bool {
   claim result

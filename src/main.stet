@@ -56,6 +56,7 @@ type Command =
   | copies(drive: cli.File, count: CopyCount)  // set how many copies the project wants
   | space(drive: cli.File, size: Space)  // set how much this drive may hold
   | lost(drive: cli.File, name: Name)  // say that another drive is lost or broken
+  | retire(drive: cli.File, name: Name)  // say that a lost drive is gone for good
   | meet(drives: Drives, Meet)  // merge the journals, and copy and remove recordings
   | status(drives: Drives)  // say how things stand
   | list(drives: Drives, Listing)  // list the recordings
@@ -228,6 +229,7 @@ fn run(command: Command) -> u8 {
     :copies(drive, count) => commands.set_copies(drive.path(), count)
     :space(drive, size) => commands.set_space(drive.path(), size.bytes)
     :lost(drive, name) => commands.mark_lost(drive.path(), name)
+    :retire(drive, name) => commands.retire(drive.path(), name)
     :meet(drives, options) => return meet(drives, options)
     :status(drives) => report.status(meeting.look(paths(drives)))
     :list(drives, options) => commands.list(paths(drives), options.storyteller)

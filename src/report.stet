@@ -38,7 +38,8 @@ fn wishes_text(ledger: Ledger, recording: Recording) -> Text {
 }
 
 fn holders_text(ledger: Ledger, recording: Recording) -> Text {
-  names = ledger.holders(recording.id).map(drive => {
+  holders = ledger.holders(recording.id).filter(drive => not ledger.is_retired(drive))
+  names = holders.map(drive => {
     drive_name(ledger, drive)
       + if ledger.has_whole(drive, recording.id) { "" } else { " (not whole)" }
   })
@@ -273,7 +274,7 @@ pub fn status(view: View) -> Text {
   recordings = view.ledger.all_recordings().size.with_noun("recording", "recordings")
   copies = view.ledger.copies_wanted().with_noun("copy", "copies")
   above = "{recordings}. The project wants {copies} of each.\n"
-    + section("Drives", view.ledger.all_drives().map(drive => drive_row(view, drive)))
+    + section("Drives", view.ledger.unretired_drives().map(drive => drive_row(view, drive)))
     + section(
       "Storytellers' limits",
       view.ledger.limited().map(teller => limit_row(view.ledger, teller)),

@@ -1,0 +1,139 @@
+// Being done with a drive that's gone for good.
+import server/scenarios { read_file }
+import ./scene {
+  kept_on, limit_rows, meet, on_machine, refusal_of, rows, stories, tell, three_drives, unfinished,
+}
+
+// Raven is allowed everywhere, and is kept at the school and the hall. Every drive knows that.
+fn with_raven() {
+  three_drives()
+  tell("school", "Raven")
+  _ = meet("school hall")
+  _ = meet("school archive")
+}
+
+fn retire(drive: Str, name: Str) {
+  _ = stories("lost {drive} {name}")
+  expect stories("retire {drive} {name}") == "{name} is retired.\n"
+}
+
+// The name and the last word of each row under "Drives".
+fn roll_call(drives: Str) -> Text {
+  listed = rows(stories("status {drives}"), "Drives")
+  listed.map(row => "{row.cut(' ').0} {row.cut_last(' ').1 else ""}").join(", ")
+}
+
+// KEPT ON, for the first recording.
+fn listed_on(drives: Str) -> Text {
+  lines = stories("list {drives}").lines()
+  lines[1][lines[0].size - "KEPT ON".size..]
+}
+
+test "only a drive that's marked as lost can be retired" with scenarios {
+  on_machine(() => {
+    with_raven()
+    _ = stories("lost hall archive")
+    before = read_file("school/journal")
+    name = each("archive", "school")
+    expect refusal_of("retire school {name}") == "{name} isn't marked as lost"
+    expect refusal_of("retire school hal") == "no known drive is called hal"
+    expect read_file("school/journal") == before
+  })
+}
+
+test "a retired drive leaves the report and the list, whatever is repeated" with scenarios {
+  on_machine(() => {
+    with_raven()
+    _ = stories("lost school hall")
+    expect listed_on("school") == "hall (lost), school"
+    for _ in 0..2 {
+      expect stories("retire school HALL") == "hall is retired.\n"
+      expect stories("lost school hall")
+        == "The copies on hall won't count unless it turns up again.\n"
+      expect roll_call("school") == "archive away, school here" and listed_on("school") == "school"
+    }
+
+    expect listed_on("archive") == "hall, school"
+    _ = stories("lost archive hall")
+    expect meet(each("school archive", "archive school"))
+      == [`copied "Raven" from school to archive`]
+    expect roll_call("archive") == "archive here, school away"
+    expect listed_on("archive") == "archive, school" and kept_on("Raven") == "school hall archive"
+  })
+}
+
+test "a retired drive's place can still be named" with scenarios {
+  on_machine(() => {
+    with_raven()
+    retire("school", "hall")
+    tell("school", "Seal", "school hall")
+    expect stories("allow school Raven school hall").contains("may be kept at hall, school.\n")
+    expect stories("limit school Aana hall").contains("may be kept only at hall.\n")
+  })
+}
+
+test "no copy goes on the strength of one on a retired drive" with scenarios {
+  on_machine(() => {
+    with_raven()
+    _ = stories("allow hall Raven hall")
+    _ = meet("hall archive")
+    retire("archive", "hall")
+    _ = stories("copies school 1")
+    _ = stories("space school 0")
+    expect meet("school archive").is_empty() and kept_on("Raven") == "school hall"
+  })
+}
+
+test "withdrawals and limits still wait for a retired drive, which may yet turn up" with scenarios {
+  on_machine(() => {
+    with_raven()
+    retire("school", "hall")
+    retire("school", "archive")
+    _ = stories(each("withdraw school Raven", "allow school Raven school hall"))
+    _ = stories("limit school Aana school hall")
+    _ = meet("school")
+    expect unfinished("school") == [`"Raven" waiting for hall (lost)`]
+    expect limit_rows("school") == ["Aana hall, school waiting for archive (lost), hall (lost)"]
+    expect stories("status school").ends_with("No drive needs fetching.\n")
+
+    _ = meet("school hall archive")
+    expect unfinished("school").is_empty()
+      and limit_rows("school") == ["Aana hall, school finished"]
+  })
+}
+
+test "a retired drive that turns up is neither lost nor retired, and its copies count"
+    with scenarios {
+  on_machine(() => {
+    with_raven()
+    retire("school", "hall")
+    expect roll_call("school hall") == "archive away, hall here, school here"
+    expect roll_call("school") == "archive away, school here"
+
+    _ = meet("school hall")
+    expect meet("school archive").is_empty() and listed_on("archive") == "hall, school"
+    expect roll_call("archive") == "archive here, hall away, school away"
+    expect refusal_of("retire archive hall") == "hall isn't marked as lost"
+
+    _ = stories("lost archive hall")
+    expect roll_call("archive") == "archive here, hall lost, school away"
+  })
+}
+
+test "a drive that was retired in one place and seen in another stays retired, until it's connected"
+    with scenarios {
+  on_machine(() => {
+    with_raven()
+    _ = stories("lost archive hall")
+    _ = meet("school archive")
+    _ = stories("retire school hall")
+    _ = meet("archive hall")
+    _ = meet(each("school archive", "archive school"))
+    expect roll_call("school") == "archive away, school here"
+    expect roll_call("archive") == "archive here, school away"
+
+    _ = meet("hall archive")
+    _ = meet("archive school")
+    expect roll_call("school") == "archive away, hall away, school here"
+  })
+}
