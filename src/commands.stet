@@ -38,7 +38,7 @@ pub fn join(path: Path, drive: DriveInfo, member: Path) -> Text {
   }
 
   ledger = meeting.look([member]).ledger
-  if ledger.all_drives().any(known => lookup.is_same_name(known.name, drive.name)) {
+  if ledger.unretired_drives().any(known => lookup.is_same_name(known.name, drive.name)) {
     fail because("there's already a drive named {drive.name}. Choose another with --name")
   }
 

@@ -1,8 +1,8 @@
 // One wish for all of a storyteller's recordings.
 import server/scenarios { read_file, write_file }
 import ./scene {
-  adding, file_of, kept_on, limit_rows, meet, on_machine, refusal_of, rows, sound, stories, tell,
-  three_drives, unfinished,
+  add_bytes, adding, file_of, kept_on, limit_rows, meet, on_machine, refusal_of, rows, sound,
+  stories, tell, three_drives, unfinished,
 }
 
 // Raven is Aana's. It's allowed everywhere, and is kept at the school and the archive. Every drive
@@ -283,12 +283,6 @@ test "limits are listed by name, and those that disagree with a lift last" with 
       Unfinished withdrawals:
       """)
   })
-}
-
-fn add_bytes(drive: Str, title: Str, teller: Str, bytes: Str, places: Str) {
-  write_file("{title}.wav", bytes)
-  allowed = places.words().map(place => "--allow {place}").join(" ")
-  _ = stories("add {drive} {title}.wav --title {title} --storyteller {teller} {allowed}")
 }
 
 test "Aana keeps none of hers at the archive, and Taata withdraws them all" with scenarios {

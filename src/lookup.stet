@@ -54,12 +54,17 @@ pub fn teller(ledger: Ledger, name: Str) -> Teller {
   named
 }
 
-// `word` is a name, or the start of an id, since drives that joined apart may share a name.
+// `word` is a name, or the start of an id, since drives that joined apart may share a name. A
+// retired drive is meant only if no other matches, and of several, the one that was heard of last.
 pub fn drive(ledger: Ledger, word: Str) -> DriveInfo {
-  matches = ledger.all_drives()
+  named = ledger.all_drives()
     .filter(each => starts_id(word, Str(each.id)) or is_same_name(word, each.name))
+  matches = named.filter(each => not ledger.is_retired(each.id))
   match matches {
-    [] => fail because("no known drive is called {word}")
+    [] => {
+      as_heard = ledger.drives.keys().filter_map(id => named.first_where(each => each.id == id))
+      as_heard.last() else fail because("no known drive is called {word}")
+    }
     [only] => only
     else => {
       choices = matches.map(each => "{each.id} at {each.place}").join(", ")

@@ -1,7 +1,8 @@
 // Being done with a drive that's gone for good.
 import server/scenarios { read_file }
 import ./scene {
-  kept_on, limit_rows, meet, on_machine, refusal_of, rows, stories, tell, three_drives, unfinished,
+  add_bytes, kept_on, limit_rows, meet, on_machine, refusal_of, rows, stories, tell, three_drives,
+  unfinished,
 }
 
 // Raven is allowed everywhere, and is kept at the school and the hall. Every drive knows that.
@@ -135,5 +136,126 @@ test "a drive that was retired in one place and seen in another stays retired, u
     _ = meet("hall archive")
     _ = meet("archive school")
     expect roll_call("school") == "archive away, hall away, school here"
+  })
+}
+
+// From the label on the journal's first line.
+fn id_of(drive: Str) -> Text {
+  journal = read_file("{drive}/journal") else panic("it has a journal")
+  (journal.cut_text(`"drive":{"id":"`).1 else panic("it has a label")).first_bytes(16)
+}
+
+test "a name is free once its drive is retired, and then means the new drive" with scenarios {
+  on_machine(() => {
+    with_raven()
+    joining = "join new --from school --place hall --space 1k"
+    taken = "there's already a drive named hall. Choose another with --name"
+    _ = stories("lost school hall")
+    expect refusal_of(joining) == taken
+    _ = stories("retire school hall")
+    expect refusal_of("join new --from {each("archive", "hall")} --place hall --space 1k") == taken
+
+    _ = stories(joining)
+    expect refusal_of("join newer --from school --place hall --space 1k") == taken
+    expect refusal_of("retire school hall") == "hall isn't marked as lost"
+    expect refusal_of("lost new hall") == "hall is right here"
+    expect stories("retire school {id_of("hall")}") == "hall is retired.\n"
+    expect meet("school new") == [`copied "Raven" from school to hall`]
+    expect roll_call("school") == "archive away, hall away, school here"
+    expect listed_on("school") == "hall, school"
+
+    // The new drive can't confirm for the old one.
+    _ = stories("withdraw school Raven")
+    _ = meet("school new")
+    expect unfinished("school") == [`"Raven" waiting for hall (lost)`]
+  })
+}
+
+test "retiring can be repeated, however many drives have had the name" with scenarios {
+  on_machine(() => {
+    with_raven()
+    retire("school", "hall")
+    for number, name in ["HALL", "Hall", "hALL"] {
+      _ = stories("join new{number} --from school --name {name} --place hall --space 1k")
+      retire("school", name)
+      expect stories("retire school hall") == "{name} is retired.\n"
+    }
+
+    expect roll_call("school") == "archive away, school here"
+  })
+}
+
+test "a drive that turns up after its name was reused is told apart by its id" with scenarios {
+  on_machine(() => {
+    with_raven()
+    retire("school", "hall")
+    _ = stories("join new --from school --place hall --space 1k")
+    _ = meet("school hall")
+    expect roll_call("school") == "archive away, hall away, hall away, school here"
+    expect refusal_of("lost school hall")
+      .starts_with("2 drives are called hall. Name one by its id")
+
+    for command in ["lost", "retire"] { _ = stories("{command} school {id_of("hall")}") }
+    expect roll_call("new school") == "archive away, hall here, school here"
+  })
+}
+
+test "the hall's drive is replaced, and the school's spare turns up again" with scenarios {
+  on_machine(() => {
+    three_drives(space: 1_000_000)
+    _ = stories("join spare --from school --name spare --place school --space 1M")
+    _ = meet("school hall archive")
+    add_bytes("school", "Raven", "Aana", "raven story\n", "archive hall school")
+    add_bytes("hall", "Whale", "Taata", "whale story\n", "hall")
+    _ = meet("school hall")
+    add_bytes("spare", "Seal", "Taata", "seal story\n", "hall school")
+    _ = meet("school spare")
+    for name in ["hall", "spare"] { _ = stories("lost school {name}") }
+
+    expect refusal_of("retire school archive").contains("lost")
+    expect stories("retire school HALL") == "hall is retired.\n"
+    expect stories("retire school spare") == "spare is retired.\n"
+    expect stories("meet school archive") == """
+      copied "Raven" (ea9c480effb6) from school to archive
+      3 recordings. The project wants 2 copies of each.
+
+      Drives:
+        archive  at archive  12 B of 1.0 MB  here
+        school   at school   23 B of 1.0 MB  here
+
+      Short of copies:
+        "Whale" (58245279d5af)  0 of 2  allowed at hall
+        "Seal" (5565a4bc6996)   1 of 2  allowed at hall, school
+
+      No drive needs fetching.
+
+      """
+    expect stories("list archive") == """
+      ID            TITLE  STORYTELLER  SIZE  ALLOWED AT             KEPT ON
+      ea9c480effb6  Raven  Aana         12 B  archive, hall, school  archive, school
+      5565a4bc6996  Seal   Taata        11 B  hall, school           school
+      58245279d5af  Whale  Taata        12 B  hall                   no drive
+
+      """
+    expect stories("join new --from archive --place hall --space 1M")
+      == "hall has joined the project, at hall.\n"
+    expect stories("meet archive new spare") == """
+      3 recordings. The project wants 2 copies of each.
+
+      Drives:
+        archive  at archive  12 B of 1.0 MB  here
+        hall     at hall     0 B of 1.0 MB   here
+        school   at school   23 B of 1.0 MB  away
+        spare    at school   11 B of 1.0 MB  here
+
+      Short of copies:
+        "Whale" (58245279d5af)  0 of 2  allowed at hall
+
+      No drive needs fetching.
+
+      """
+    expect stories("lost archive hall")
+      == "The copies on hall won't count unless it turns up again.\n"
+    expect roll_call("archive") == "archive here, hall lost, school away, spare away"
   })
 }

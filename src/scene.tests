@@ -54,6 +54,12 @@ pub fn adding(
   "add {drive} {title}.wav --title {title} --storyteller {teller} {allowed}"
 }
 
+pub fn add_bytes(drive: Str, title: Str, teller: Str, bytes: Str, places: Str) {
+  write_file("{title}.wav", bytes)
+  allowed = places.words().map(place => "--allow {place}").join(" ")
+  _ = stories("add {drive} {title}.wav --title {title} --storyteller {teller} {allowed}")
+}
+
 pub fn tell(drive: Str, title: Str, places: Str = "school hall archive", teller: Str = "Aana") {
   _ = stories(adding(drive, title, places, teller))
 }
