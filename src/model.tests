@@ -13,16 +13,17 @@ fn place_of(drive: Str) -> Text {
   if drive == "spare" { "hall" } else { drive }
 }
 
-// `subject` is a title for a wish, "copies", "known TITLE", "add TITLE", "limit TELLER" or
-// "lost DRIVE". `after` is all that had been heard where it was said. `line` is the journal's line
-// for it, which is how the model finds out how far an interrupted meeting got. `left_out` has the
-// places that a wish took away. A lift has every place.
+// `subject` is a title for a wish, "copies", "known TITLE", "add TITLE", "limit TELLER",
+// "lost DRIVE" or "retired DRIVE". `after` is all that had been heard where it was said. `line` is
+// the journal's line for it, which is how the model finds out how far an interrupted meeting got.
+// `left_out` has the places that a wish took away. A lift has every place.
 data Saying {
   subject: Text,
   places: List<Text> = [],
   left_out: List<Text> = [],
   copies: Int = 0,
   is_lost: Bool = false,
+  is_retired: Bool = false,
   is_lift: Bool = false,
   teller: Text = "",
   after: Set<Int> = Set(),
@@ -42,6 +43,7 @@ data World {
   rng: random.Rng,
   percent_interrupted: Int,
   has_limits: Bool = false,
+  has_retirements: Bool = false,
   sayings: List<Saying> = [],
   heard: Map<Text, Set<Int>> = Map.of(drives, drive => (drive, Set())),
   harmed: Set<Text> = Set(),  // the recordings of which the test has damaged or deleted a copy
@@ -124,8 +126,12 @@ fn World.withdrawals(self, drive: Str, title: Str) -> Set<Int> {
   })
 }
 
+fn World.is_retired(self, asker: Str, drive: Str) -> Bool {
+  @latest(asker, "retired {drive}").any(saying => saying.is_retired)
+}
+
 fn World.is_lost(self, asker: Str, drive: Str) -> Bool {
-  @latest(asker, "lost {drive}").any(saying => saying.is_lost)
+  @is_retired(asker, drive) or @latest(asker, "lost {drive}").any(saying => saying.is_lost)
 }
 
 fn is_on(drive: Str, title: Str) -> Bool { read_file(file_of(drive, title)) is not none }
@@ -217,9 +223,17 @@ fn to_confirm(report: Str) -> Set<Text> {
   Set.of(errands.map(row => Text(row.cut(' ').0)))
 }
 
+// The drives that have a row under "Drives".
+fn with_rows(report: Str) -> List<Text> { rows(report, "Drives").map(row => Text(row.cut(' ').0)) }
+
+fn is_shown_lost(report: Str, drive: Str) -> Bool {
+  rows(report, "Drives").any(row => row.starts_with(drive) and row.ends_with("lost"))
+}
+
 fn World.meet(edit self, present: [Text], options: Str = "") {
   @heard[present[0]] = @heard_by_any(present)
   for drive in present {
+    if @is_retired(present[0], drive) { @say(present[0], Saying { subject: "retired {drive}" }) }
     if @is_lost(present[0], drive) { @say(present[0], Saying { subject: "lost {drive}" }) }
   }
 
@@ -242,6 +256,10 @@ fn World.meet(edit self, present: [Text], options: Str = "") {
   for index, drive in present {
     expect journal_on(drive).starts_with(journals[index])
     expect stories("list {drive}") == stories("list {present[0]}")
+    if @has_retirements {
+      expect with_rows(stories("status {drive}")) == with_rows(outcome.stdout)
+    }
+
     expect not titles.any(title => @is_withdrawn(drive, title) and is_on(drive, title))
   }
 }
@@ -357,6 +375,31 @@ fn World.set_limit(edit self, drive: Str) {
   }
 }
 
+fn World.mark_lost(edit self, drive: Str, gone: Str) {
+  _ = stories("lost {drive} {gone}")
+  line = last_line(drive, "whereabouts")
+  @say(drive, Saying { subject: "lost {gone}", is_lost: true, line })
+}
+
+// To retire a drive changes no file, and nothing in the report but its own row.
+fn World.retire(edit self, drive: Str) {
+  gone = @pick(drives.filter(other => other != drive))
+  if @rng.below(2) == 0 { @mark_lost(drive, gone) }
+
+  (files, before) = (files_on(drives), stories("status {drive}"))
+  is_lost = is_shown_lost(before, gone) or not with_rows(before).has(gone)
+  if @is_sure { expect is_lost == @is_lost(drive, gone) }
+  expect run_command("retire {drive} {gone}").exit_code == if is_lost { 0 } else { 1 }
+  if not is_lost { return }
+
+  line = last_line(drive, "retirement")
+  @say(drive, Saying { subject: "retired {gone}", is_retired: true, line })
+  after = stories("status {drive}")
+  expect with_rows(after) == with_rows(before).filter(other => other != gone)
+  expect after.split_text("\n\n").list()[2..] == before.split_text("\n\n").list()[2..]
+  expect files_on(drives) == files
+}
+
 fn World.set_copies(edit self, drive: Str) {
   copies = 1 + @rng.below(3)
   _ = stories("copies {drive} {copies}")
@@ -383,6 +426,7 @@ fn World.harm(edit self, drive: Str, title: Str) {
 fn World.step(edit self) {
   drive = @pick(drives)
   if @has_limits and @rng.below(7) == 0 { return @set_limit(drive) }
+  if @has_retirements and @rng.below(7) == 0 { return @retire(drive) }
 
   title = @pick(titles)
   places = @some_of(drives[..3], 75)
@@ -404,15 +448,7 @@ fn World.step(edit self) {
     8 => @set_copies(drive)
     9 | 10 => @set_space(drive, @any_space())
     11 => if is_on(drive, title) { @harm(drive, title) }
-    12 | 13 => {
-      gone = @pick(drives.filter(other => other != drive))
-      _ = stories("lost {drive} {gone}")
-      @say(drive, Saying {
-        subject: "lost {gone}",
-        is_lost: true,
-        line: last_line(drive, "whereabouts"),
-      })
-    }
+    12 | 13 => @mark_lost(drive, @pick(drives.filter(other => other != drive)))
     else => {
       var present = @some_of(drives, 45)
       present.push_unique(drive)
@@ -519,10 +555,17 @@ fn World.check(self, drive: Text) {
   for teller in tellers { @check_limit(drive, teller, report) }
 
   for other in drives {
-    is_shown_lost =
-      rows(report, "Drives").any(row => row.starts_with(other) and row.ends_with("lost"))
-    if @is_sure { expect is_shown_lost == @is_lost(drive, other) }
-    if is_shown_lost {
+    has_row = with_rows(report).has(other)
+    is_taken_for_lost = is_shown_lost(report, other) or not has_row
+    if @is_sure {
+      expect is_taken_for_lost == @is_lost(drive, other) and has_row != @is_retired(drive, other)
+    }
+
+    if not has_row {
+      expect not stories("list {drive}").contains("{other} (lost)")
+    }
+
+    if is_taken_for_lost {
       expect not rows(report, "Fetch next").any(row => row.starts_with(other))
     }
   }
@@ -588,4 +631,16 @@ test "the rules hold when two storytellers set limits, with or without interrupt
   seed = each(200..320)
   percent_interrupted = if seed % 3 == 0 { 40 } else { 0 }
   play(World { rng: random.new(u64(seed)), percent_interrupted, has_limits: true })
+}
+
+test "the rules hold when drives are retired, and turn up again" with scenarios {
+  set_time_limit(300s)
+  run_as_written()
+  seed = each(320..410)
+  play(World {
+    rng: random.new(u64(seed)),
+    percent_interrupted: if seed % 3 == 0 { 40 } else { 0 },
+    has_limits: seed % 2 == 0,
+    has_retirements: true,
+  })
 }
