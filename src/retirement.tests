@@ -1,5 +1,5 @@
 // Being done with a drive that's gone for good.
-import server/scenarios { read_file }
+import server/scenarios { check_all_or_nothing, check_concurrent, read_file }
 import ./scene {
   add_bytes, kept_on, limit_rows, meet, on_machine, refusal_of, rows, stories, tell, three_drives,
   unfinished,
@@ -136,6 +136,33 @@ test "a drive that was retired in one place and seen in another stays retired, u
     _ = meet("hall archive")
     _ = meet("archive school")
     expect roll_call("school") == "archive away, hall away, school here"
+  })
+}
+
+test "whatever fails, a drive is retired or is still just lost" with scenarios {
+  on_machine(() => {
+    with_raven()
+    _ = stories("lost school hall")
+    check_all_or_nothing(
+      "retire school hall",
+      reads: ["status school", "list school"],
+      ignored_files: ["school/journal"],
+    )
+  })
+}
+
+test "retiring a drive while another command runs acts as if one ran after the other"
+    with scenarios {
+  set_time_limit(120s)
+  on_machine(() => {
+    with_raven()
+    _ = stories("lost school hall")
+    check_concurrent(
+      "retire school hall",
+      each("retire school hall", "lost school hall", "meet hall school", "meet archive school"),
+      reads: ["status school", "status archive", "list school"],
+      busy: ["is busy"],
+    )
   })
 }
 

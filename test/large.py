@@ -86,3 +86,13 @@ subprocess.run(["cmp", "long.wav", "again.wav"], check=True)
 stories("withdraw", "archive", "Long")
 assert "Unfinished" not in stories("meet", *DRIVES)
 assert counts() == [0, RECORDINGS, RECORDINGS]
+
+# The hall's drive dies with every recording on it, and is replaced. Then it turns up after all.
+stories("lost", "archive", "hall")
+assert stories("retire", "archive", "hall") == "hall is retired.\n"
+assert "(lost)" not in stories("list", "archive")
+assert stories("status", "archive").count("1 of 2") == RECORDINGS
+stories("join", "new", "--from", "archive", "--place", "hall", "--space", "1T")
+assert stories("meet", "archive", "new").count("from archive to hall") == RECORDINGS
+assert stories("meet", "archive", "hall").count("at hall") == 2
+assert counts() == [0, RECORDINGS, RECORDINGS]
