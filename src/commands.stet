@@ -84,6 +84,21 @@ pub fn mark_lost(path: Path, word: Str) -> Text {
 
 // The drive's copies stay on record, so a withdrawal or a limit still waits for it.
 pub fn retire(path: Path, word: Str) -> Text {
+  // It records only that the drive that was named is retired, if that's lost, and saves it.
+  claim before meeting.Meeting.record(at, fact) {
+    fact is :retirement(news)
+      and last lookup.drive(_, word) returned named
+      and (news.drive, news.is_retired) == (named.id, true)
+      and at.view.ledger.is_lost(news.drive)
+  }
+
+  claim if succeeds { meeting.Meeting.record returned _ }
+  claim if succeeds {
+    after meeting.Meeting.record returned _ { meeting.Meeting.save returned _ }
+  }
+
+  claim Shelf.remove never called
+
   var here = meeting.open([path])
   drive = lookup.drive(here.view.ledger, word)
   if not here.view.ledger.is_lost(drive.id) { fail because("{drive.name} isn't marked as lost") }

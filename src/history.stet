@@ -95,6 +95,7 @@ pub proof fn same_lines_same_answers(
 
   claim every hearing: Hearing { a.hearings.has(hearing) == b.hearings.has(hearing) }
   claim a.is_lost(drive) == b.is_lost(drive)
+  claim a.is_retired(drive) == b.is_retired(drive)
   claim a.copies_wanted() == b.copies_wanted()
 
   ledger.same_entries_same_answers(a, b, drive, recording, place)

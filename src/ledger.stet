@@ -183,6 +183,7 @@ pub fn Ledger.hear(edit self, id: EntryId, entry: Entry) {
   claim @has_heard(old self, id, entry)
   claim @project == old @project
   claim if entry.fact is :holding(_) { @allows_the_same_as(old self) }
+  claim if entry.fact is :retirement(_) { @differs_only_in_retirements(old self) }
 
   // Each wish is remembered, with those that it replaces, even once it no longer stands.
   claim every recording: RecordingId {
@@ -412,6 +413,14 @@ pub spec fn Ledger.allows_the_same_as(self, other: Ledger) -> Bool {
     and identical(@drives, other.drives)
 }
 
+pub spec fn Ledger.differs_only_in_retirements(self, other: Ledger) -> Bool {
+  @allows_the_same_as(other)
+    and identical(@holdings, other.holdings)
+    and identical(@lineages, other.lineages)
+    and identical(@hearings, other.hearings)
+    and identical(@lost, other.lost)
+}
+
 pub fn Ledger.wish_ids(self, recording: RecordingId) -> List<EntryId> {
   claim every id: EntryId {
     result.has(id) == (@wishes.get(recording) is some(known) and known.standing.has(id))
@@ -578,6 +587,7 @@ pub proof fn same_entries_same_answers(
   }
 
   claim a.is_lost(drive) == b.is_lost(drive)
+  claim a.is_retired(drive) == b.is_retired(drive)
   claim a.copies_wanted() == b.copies_wanted()
 
   same_limits(a, b, recording, place)
@@ -694,6 +704,12 @@ proof fn has_entries_of(a: Ledger, b: Ledger, drive: DriveId, recording: Recordi
   claim if b.lost.get(drive) is some(known) {
     every id, is_lost in known.standing {
       a.stands(id, :whereabouts(facts.Whereabouts { drive, is_lost }))
+    }
+  }
+
+  claim if b.retired.get(drive) is some(known) {
+    every id, is_retired in known.standing {
+      a.stands(id, :retirement(facts.Retirement { drive, is_retired }))
     }
   }
 

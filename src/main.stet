@@ -191,6 +191,12 @@ fn run(command: Command) -> u8 {
     }
   }
 
+  // Only `retire` retires a drive.
+  claim before meeting.Meeting.record(_, fact) {
+    if fact is :retirement(_) { command is :retire(_, _) }
+  }
+
+  claim if succeeds and command is :retire(_, word) { commands.retire(_, word) returned _ }
   claim if succeeds and command is :limit(_, _, _) { commands.limit returned _ }
 
   claim if succeeds and command is :allow(_, word, places) {

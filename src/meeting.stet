@@ -189,6 +189,8 @@ fn merge(journals: [Contents], now: Moment) -> (View, List<Line>) {
   }
 
   for label in labels {
+    invariant if ids_are_unique(lines) { sums_up(ledger, lines) }
+
     if ledger.is_retired(label.drive.id) {
       back = facts.Retirement { drive: label.drive.id, is_retired: false }
       lines.push(write(edit ledger, :retirement(back), now))

@@ -34,6 +34,7 @@ pub fn counts(ledger: Ledger, drive: DriveId, recording: RecordingId) -> Bool {
     == (ledger.has_whole(drive, recording)
       and is_allowed_on(ledger, drive, recording)
       and not ledger.is_lost(drive))
+  claim if ledger.is_retired(drive) { not result }
 
   ledger.has_whole(drive, recording)
     and not ledger.is_lost(drive)
@@ -87,6 +88,7 @@ pub proof fn removals_leave_a_copy(ledger: Ledger, drive: DriveId, recording: Re
   claim any other in ledger.holders(recording) {
     ledger.has_whole(other, recording)
       and not ledger.is_lost(other)
+      and not ledger.is_retired(other)
       and not may_remove(ledger, other, recording)
   }
 }
@@ -99,6 +101,27 @@ pub proof fn no_place_is_no_withdrawal(ledger: Ledger, drive: DriveId, recording
   }
 
   claim not may_remove(ledger, drive, recording)
+}
+
+// Retiring drives that were lost stops no copy from counting, lets none go, and ends no wait.
+pub proof fn retiring_costs_nothing(
+  before: Ledger,
+  after: Ledger,
+  drive: DriveId,
+  recording: RecordingId,
+  teller: Teller,
+) {
+  require after.differs_only_in_retirements(before)
+  require every other: DriveId {
+    if after.is_retired(other) != before.is_retired(other) {
+      after.is_retired(other) and before.is_lost(other)
+    }
+  }
+
+  claim counts(after, drive, recording) == counts(before, drive, recording)
+  claim may_remove(after, drive, recording) == may_remove(before, drive, recording)
+  claim awaited(after, recording).has(drive) == awaited(before, recording).has(drive)
+  claim awaited_by_limit(after, teller).has(drive) == awaited_by_limit(before, teller).has(drive)
 }
 
 // The drives that may hold the recording at a place that a standing wish or limit leaves out.
