@@ -34,6 +34,7 @@ stories meet school hall          # the hall confirms, and the withdrawal is fin
 | `limit DRIVE STORYTELLER PLACE...` | Set the only places for any of her recordings. In place of them, `--nowhere` withdraws them all, and `--lift` ends the limit |
 | `copies DRIVE N`, `space DRIVE SIZE` | Set how many copies the project wants, and how much this drive may hold |
 | `lost DRIVE NAME` | Stop counting another drive's copies |
+| `retire DRIVE NAME` | Say that a lost drive is gone for good, which frees its name |
 | `meet DRIVE...` | Merge, copy, remove and report. One drive is enough |
 | `status DRIVE...`, `list DRIVE...` | Report, or list the recordings, without writing anything. `list --storyteller NAME` lists only hers |
 
@@ -55,6 +56,25 @@ replaced from a good one.
 The exit code is 0 for success, 1 for a refusal or a failure, 2 for a wrong command line, and 3 for a
 meeting that ended with warnings. It's safe to run an interrupted meeting again.
 
+## Replacing a dead drive
+Say that the hall's drive has died, and that its replacement is mounted at new-hall:
+
+```sh
+stories lost school hall          # its copies stop counting
+stories retire school hall        # it leaves "Drives" and KEPT ON, and its name is free
+stories join new-hall --from school --place hall --space 500G
+stories meet school new-hall      # copies what's short, and says which drive to fetch for the rest
+```
+
+The new drive is called "hall", and that name now means it. Join from a drive that has heard of the
+retirement: the others hear at their meetings. If the old drive turns up after all, and is connected
+with one that has heard, it's neither lost nor retired, and its copies count again. The two then share
+the name, so `lost` and `retire` ask for an id.
+
+Retiring a drive doesn't confirm anything for it. A withdrawal of a recording that it had, and any limit
+that it hasn't heard, still waits for "hall (lost)", since whoever finds the drive may find the
+recordings.
+
 ## Limits
 - No withdrawal reaches a file that `get` has saved. It refuses to save inside the DRIVE that it was
   given, after following links and `..`. It doesn't recognize any other drive, the rest of the disk
@@ -63,11 +83,12 @@ meeting that ended with warnings. It's safe to run an interrupted meeting again.
   keep the recording. If a title is itself sensitive, use a neutral one.
 - A storyteller is known only by her name. A limit doesn't reach a recording that was added under
   another spelling, or one that's "untitled" because damage has destroyed the entry with her name.
-- Once a drive's journal has a limit, builds from before there were limits refuse that drive.
+- Once a drive's journal has a limit, builds from before there were limits refuse that drive. The same
+  goes for a retirement.
 - Wishes aren't signed. Whoever can write to a drive is trusted to speak for the storytellers.
 - If a wish's only record is destroyed, the earlier wish stands until a person records it again.
 - Nobody can confirm for a drive that's absent. A withdrawal waits for good for one that never comes
-  back, and for the old name of one whose label was damaged.
+  back, even if it's retired, and for the old name of one whose label was damaged.
 - A drive isn't tied to its disk. A clone or a backup keeps its files, and restoring a whole backup
   forgets any wish that no other drive has heard.
 - No room is kept in reserve. If a disk fills before its `--space`, a meeting stops copying to it at the
@@ -91,8 +112,8 @@ you `get` it and `add` it again.
 
 If the journal's first line is the damaged one, move the journal away and `join` the folder under a
 new name. Then put the old entries back, with `tail -n +2 OLD >> DRIVE/journal`, since a wish may be
-among them that no other drive has heard. Mark the old name as lost. The next meeting puts the files
-back on record.
+among them that no other drive has heard. Mark the old name as lost, and retire it. The next meeting
+puts the files back on record.
 
 Two losses can't be seen from the drive itself. One is when the journal and its tally are both put
 back to an older copy. The other is when the journal loses whole lines from its end while the tally
@@ -168,7 +189,8 @@ damage was found, or with a tally that no journal here matches.
 
 **7. Interruptions** are only tested, beyond the order of steps given above. The tests try a kill, a
 power cut and a failing disk at each file operation of an add, a copy, a removal, a drop and the
-mending of a journal, and of recording and carrying out a limit. They also run commands at once.
+mending of a journal, of recording and carrying out a limit, and of retiring a drive. They also run
+commands at once.
 
 **9. A finished limit.** The word for a storyteller's limits is "finished" just if every known drive is
 on record as having heard each one that stands, and none is on record with a recording of hers outside
@@ -178,11 +200,21 @@ it's connected, and only by `meet` or `join`.
   confirms just the limits that it has saved, and only after its files have been put on record, and
   that the drive that another joins from doesn't.
 
+**11 and 12. Retired drives.** `retire` succeeds only after recording and saving that a drive which was
+lost is retired. It records nothing else of its own and removes no recording, and no other command
+retires a drive. A retired drive's copies don't count, and no copy is removed for a wish or a limit on
+the strength of one. Whether a lost drive is retired makes no difference to which copies count, which
+may be removed for a wish or a limit, or which drives a withdrawal or a limit waits for. Drives with
+the same entries agree on which drives are retired, on the same supposition as in 6.
+- Only tested: which drive a name means, that a refused `retire` records nothing, that a drive that's
+  connected is neither lost nor retired, reusing a name, and leaving the drive out of "Drives" and
+  KEPT ON.
+
 Also only tested: that enough copies do get made, that a drive stays within its space, the list to
 fetch, and the rest of what's printed. Random histories are checked against a model. They have
-conflicting wishes and limits, lost drives, the same bytes added twice, damaged and deleted files,
-recordings of three sizes, and meetings cut short by a power failure. The tests use simulated disks,
-and ordinary folders for the scripts in test/. No removable drive has been tried.
+conflicting wishes and limits, lost and retired drives, the same bytes added twice, damaged and deleted
+files, recordings of three sizes, and meetings cut short by a power failure. The tests use simulated
+disks, and ordinary folders for the scripts in test/. No removable drive has been tried.
 
 A file that was just written may be read back from the system's cache and not from the disk, so a
 `--verify` after reconnecting says more.
