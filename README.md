@@ -124,94 +124,132 @@ Each command reads whole journals. With 10,000 recordings on three drives, that 
 second and 400 MB. Recordings are streamed, so their size doesn't affect memory.
 
 ## What's proved, and what's tested
-The numbers are those of the rules in NOTES.md. Each proof starts from the entries that were read
-from the journals, and ends at a call to the system, which is trusted to do what it reports.
+The numbers are those of the rules in NOTES.md. A wish or a limit *stands* until a later one replaces
+it. A *holder* is a drive that the journals say may have some of a recording.
 
-**1 and 8. Where a recording goes.** It's put on a drive only if it has a wish, every standing wish
-names that drive's place, and no standing limit of any of its storytellers leaves the place out. `get`
-reads it only from such a drive, and saves it only where the system has said is outside that drive.
-`allow` and `withdraw` succeed only after recording and saving a wish, and no other command records one
-where a wish already stands. `limit` succeeds only after recording and saving a limit for the name that
-was typed, which is a lift just with `--lift`, and for nowhere just with `--nowhere`. No other command
-records one. A meeting with `--accept-damage` makes no copy and removes none.
-- Only tested: that a wish is for the recording that was typed, that a wish or a limit has the places
-  that were typed, which spellings of a name match, and that a refused `add` records nothing.
+Each proof starts from the entries that were read from the journals, and ends at a call to the system,
+which is trusted to do what it reports. So the proofs say nothing of what has happened to a drive
+since it was last heard from, or of files that no meeting has put on record. It's only tested that each
+folder is taken for the drive that its label names. REVIEWS.md has cases that the tests miss.
 
-**2. Dropping a copy.** Apart from the removals under 5, a copy goes only when as many other connected
-drives as the project wants copies have just had theirs read, found whole and synced to the disk,
-each at a place that every standing wish and limit allows. That number is the largest that stands, or
-until one is set, the one in the first drive's label. `init` writes the number that it was given there,
-and `join` passes it on.
-- Only tested: that a copy is dropped only when room is needed.
+**1 and 8. Where a recording goes.** Proved:
+- A recording is put on a drive only if it has a wish, every standing wish names that drive's place,
+  and no standing limit of any of its storytellers leaves the place out.
+- `get` reads it only from such a drive, and saves it only where the system says is outside that drive.
+- `allow` and `withdraw` succeed only after saving a wish. No other command records a wish where one
+  already stands.
+- `limit` succeeds only after saving a limit for the name that was typed. It's a lift just with
+  `--lift`, and for nowhere just with `--nowhere`. No other command records a limit.
+- A meeting with `--accept-damage` makes no copy and removes none.
 
-**3. Withdrawals.** Before a drive gets any of a recording, it's recorded as a holder and every
-journal at the meeting is saved. `add` records the holder before the wish and the title. A holder is
-let off only by an entry that says the file is dropped or missing, which is recorded only after that
-file has been removed and its folder synced, or the system has said that there's no such file. While
-a drive is on record with a recording at a place that a standing wish or limit leaves out, the report
-that `status` and `meet` print has a line with the names of both, even if the title has been lost. The
-same goes for a holder at any place, if a wish has taken away a place that hasn't been allowed again,
-and the holder last spoke of its copy without knowing of that wish or a later one.
-- Only tested: that the record of which wish replaced which is complete after a merge, that a meeting
-  has each holder confirm, that the line goes once the last one has, its heading and other words, what
-  `allow`, `withdraw` and `list` print, and noticing files that aren't on record.
-- Also only tested: that once a withdrawal is shown as finished, every drive with the file has heard of
-  it, and a full one has left no copy. That holds only on a drive that has heard of every `add` of the
-  recording, which matters if the same bytes were added more than once.
+Only tested: that a wish is for the recording that was typed, that a wish or a limit has the places
+that were typed, that `add` records the storyteller that was typed, and which spellings of a name
+match. If the bytes are already known, `add` keeps their first storyteller, so the limit of the one
+that was typed doesn't reach them. It's also only tested that a refused `add` records nothing. One that
+stops because its file changed does leave the recording listed.
 
-**4. Damaged recordings.** Hashes are checked on every copy. What's proved is that a new copy gets its
-name, and `get` reports success, only after the bytes that were read have matched, and that a copy is
-recorded as whole only after such a check.
-- Only tested: that the hash is of the whole file, that what's written is what was read, and that a
-  failed `get` leaves no file.
+**2. Dropping a copy.** Proved:
+- Apart from the removals under 5, a copy goes only when enough other connected drives have just had
+  theirs read, found whole and synced to the disk. Each is at a place that every standing wish and
+  limit allows.
+- Enough means the number of copies that the project wants. That's the number given to `init`, which
+  `join` passes on, until another is set. If several were set apart, it's the largest.
 
-**5 and 10. The last copy.** A copy is removed for a wish or a limit only if it's forbidden by every
-standing wish, or by every standing limit of one of its storytellers. The recording is withdrawn
-altogether only if those wishes, or those limits, are all for nowhere. Otherwise another drive also has
-to be on record as having read its copy and found it whole, after hearing every standing wish and
-limit. That drive isn't lost, and its own copy isn't forbidden. So even if every copy that may go went
-at once, one would be left on record, and a recording that's left with no place loses none.
-- Only tested: that a real file survives when drives act apart on conflicting wishes or limits.
+Only tested: that a copy is dropped only when room is needed. A meeting can drop one for room that it
+was about to free anyway.
 
-**6. Journals.** A merge leaves out no journal's entry, and makes up none except to say that a drive
-is here. Every journal at the meeting is given them all, and each new one. An entry stands just if no
-entry on its own subject replaces it, and a new one replaces all that stood there. So drives with the
-same entries, in any order, agree on which recordings exist, the places allowed, who holds a copy and
-whether it's whole, who has heard each limit, who's lost, and the number of copies. This supposes that
-no two different entries have the same 128-bit id.
+**3. Withdrawals.** Proved:
+- Before a drive gets any of a recording, it's recorded as a holder and every journal at the meeting
+  is saved. `add` records the holder before the wish and the title.
+- A drive stops being a holder only after its file has been removed and the folder synced, or the
+  system has said that there's no such file. A file that someone has renamed or moved counts as gone.
+- While a holder is at a place that a standing wish or limit leaves out, `status` and `meet` print a
+  line that names the recording and that drive, even if the title has been lost.
+- After a wish takes a place away, the line also names every other holder that isn't on record as
+  having heard of that wish or a later one, unless the place has been allowed again.
 
-A save writes and syncs its entries before it counts them in the tally. Damage is looked for each
-time that a journal is read. What's proved is that its end is cut off only if the entries before the
-cut match the tally, and that without `--accept-damage`, no command goes on with a journal in which
-damage was found, or with a tally that no journal here matches.
-- Only tested: writing and reading lines and tallies, finding the damage, that drives agree on titles,
-  space and who has heard of a withdrawal, and the order of lines that makes half a merge safe.
+Only tested: that a merge keeps track of which wish replaced which, that a meeting has each holder
+confirm, that the line goes once the last one has, the report's wording, what `allow`, `withdraw` and
+`list` print, and noticing files that aren't on record.
+
+Also only tested: that once a withdrawal is shown as finished, every drive with the file has heard of
+it, and a full one has left no copy. If the same bytes were added more than once, that holds only on a
+drive that has heard of every `add`.
+
+**4. Damaged recordings.** Hashes are checked on every copy. It's proved that a new copy gets its name,
+a copy is recorded as whole, and `get` reports success, only after the bytes that were read have
+matched.
+
+Only tested: that the hash is of the whole file, that what's written is what was read, and that a
+failed `get` leaves no file. One that's interrupted, as by Ctrl-C, can leave part of the recording in a
+hidden file beside the one that you asked for.
+
+**5 and 10. The last copy.** Proved:
+- A copy is removed for a wish or a limit only if every standing wish forbids it, or every standing
+  limit of one of its storytellers does.
+- A recording is withdrawn altogether only if every standing wish is for nowhere, or every standing
+  limit of one of its storytellers is.
+- Unless it's withdrawn altogether, another drive has to be on record as having read its own copy and
+  found it whole, after hearing every standing wish and limit. That drive isn't lost, and its copy
+  isn't forbidden.
+- So a copy is always left on record, and a recording that's left with no place loses none.
+
+That other drive may be away, and may have read its copy long ago. If the copy has gone bad since, or
+the drive has died and isn't marked as lost, the last good copy can be removed.
+
+Only tested: that a real file survives when drives act apart on conflicting wishes or limits.
+
+**6. Journals.** Proved:
+- A merge leaves out no journal's entry, and makes up none except to say that a drive is here. Every
+  journal at the meeting is given them all, and each new one.
+- An entry stands until another on the same subject replaces it, and a new one replaces all that stood
+  on its subject.
+- Drives with the same entries, in any order, agree on which recordings exist, the places allowed, who
+  holds a copy and whether it's whole, who has heard each limit, who's lost or retired, and the number
+  of copies. This supposes that no two different entries have the same 128-bit id.
+- A save writes and syncs its entries before it counts them in the tally. A journal's end is cut off
+  only if every entry that the tally counts comes before the cut.
+- Without `--accept-damage`, no command goes on with a journal in which damage was found, or with a
+  tally that no connected journal matches.
+
+Only tested: writing and reading lines and tallies, finding the damage, that drives agree on titles,
+space and who has heard of a withdrawal, and the order of lines that makes half a merge safe. Damage is
+looked for each time that a journal is read. But while its tally is missing, new damage goes unseen in
+lines that were written before or during an `--accept-damage` that mended a bad line.
 
 **7. Interruptions** are only tested, beyond the order of steps given above. The tests try a kill, a
 power cut and a failing disk at each file operation of an add, a copy, a removal, a drop and the
 mending of a journal, of recording and carrying out a limit, and of retiring a drive. They also run
 commands at once.
 
-**9. A finished limit.** The word for a storyteller's limits is "finished" just if every known drive is
-on record as having heard each one that stands, and none is on record with a recording of hers outside
-any of them. Otherwise it names each such drive. A drive is put on record as having heard only while
-it's connected, and only by `meet` or `join`.
-- Only tested: that the report has this word on her line, and has a line for each limit, that a drive
-  confirms just the limits that it has saved, and only after its files have been put on record, and
-  that the drive that another joins from doesn't.
+**9. A finished limit.** Proved:
+- A storyteller's limits are called "finished" just if every known drive is on record as having heard
+  each one that stands, and no holder of a recording of hers is outside any of them. Otherwise each
+  drive that they wait for is named.
+- Only `meet` and `join` put a drive on record as having heard. That it's connected then is checked
+  on every call.
 
-**11 and 12. Retired drives.** `retire` succeeds only after recording and saving that a drive which was
-lost is retired. It records nothing else of its own and removes no recording, and no other command
-retires a drive. A retired drive's copies don't count, and no copy is removed for a wish or a limit on
-the strength of one. Whether a lost drive is retired makes no difference to which copies count, which
-may be removed for a wish or a limit, or which drives a withdrawal or a limit waits for. Drives with
-the same entries agree on which drives are retired, on the same supposition as in 6.
-- Only tested: which drive a name means, that a refused `retire` records nothing, that a drive that's
-  connected is neither lost nor retired, reusing a name, and leaving the drive out of "Drives" and
-  KEPT ON.
+Only tested: that the report has a line for each limit and puts this word on the right one, that a
+drive confirms just the limits that it has saved, and that the drive that another joins from doesn't.
+It's also only tested that a meeting puts a drive's files on record before the drive confirms. `join`
+confirms without looking at them, so if the folder already has recordings, run `meet` on it before you
+trust "finished".
 
-Also only tested: that enough copies do get made, that a drive stays within its space, the list to
-fetch, and the rest of what's printed. Random histories are checked against a model. They have
+**11 and 12. Retired drives.** Proved:
+- `retire` succeeds only after saving that a drive which was lost is retired. It removes no recording,
+  and no other command retires a drive.
+- The rule for which copies count never counts a retired drive's, and no copy is removed for a wish or
+  a limit on the strength of one.
+- Retiring a lost drive changes nothing about which copies count, which may be removed for a wish or a
+  limit, or which drives a withdrawal or a limit waits for.
+- Drives with the same entries agree on which drives are retired, as in 6.
+
+Only tested: that "Short of copies" and the choice of what to copy follow that rule for counting, which
+drive a name means, that a refused `retire` records nothing, that a drive that's connected is neither
+lost nor retired, reusing a name, and leaving the drive out of "Drives" and KEPT ON.
+
+**The rest** is only tested: that enough copies do get made, that a drive stays within its space, the
+list to fetch, and all else that's printed. Random histories are checked against a model. They have
 conflicting wishes and limits, lost and retired drives, the same bytes added twice, damaged and deleted
 files, recordings of three sizes, and meetings cut short by a power failure. The tests use simulated
 disks, and ordinary folders for the scripts in test/. No removable drive has been tried.
