@@ -105,3 +105,108 @@ I saw each of these. Most are named in README.md or NOTES.md, and look deliberat
     while it was being read", but stays in `list`. After a second try, the title names two recordings.
 11. **Each `--verify` costs memory for good.** With 10,000 recordings on three drives, it's about 100 MB a
     time. After twelve, `status` took 1.4 GB, and each journal was 131 MB.
+
+## 2027-01-07, a second review, of 1cc8d5e
+The code is the same as above, so those findings stand and aren't repeated. I read it all again, and
+tried README.md's own procedures, the choice of drive for a move, the order of the list to fetch, repeated
+and odd options, 460 odd characters as a place, and 5,000 recordings on ten crowded drives under 300 limits
+(no command took 4 s). With `strace -e inject`, I also failed the file calls of a meeting that copies,
+removes and drops, one at a time and from each one on, as a full, failing or read-only disk would. In
+those 1,746 runs nothing panicked, no needed copy was lost, and the next meeting finished the work.
+Still not tried: a removable drive, a disk that's really full, or a real power cut.
+
+**The start** is as above.
+
+### Bugs, worst first
+**1. README.md's repair of a damaged first line can lose a withdrawal, and the recording is copied.** It
+takes damage at both ends of one journal. The last four lines are README.md's steps.
+```sh
+init school --place school --space 1M
+join hall --from school --place hall --space 1M
+add school raven.wav --title Raven --storyteller Aana --allow school --allow hall
+withdraw school Raven
+sed -i '1s/project/prXject/; $s/"at"/"aX"/' school/journal
+mv school/journal old; join school --from hall --place school --space 1M --name school2
+tail -n +2 old >> school/journal
+lost school school; retire school school
+meet school hall
+```
+- Right: a refusal, as there is when only the last line is damaged. README.md says that a damaged journal
+  is refused, and this is neither of its two unseen losses. The drive's tally was whole.
+- Got: `copied "Raven" … from school2 to hall`, no warning, no withdrawal listed, and exit 0. The same
+  happens if the withdrawal's line is whole, and the `-- saved --` above it is damaged instead. The whole
+  line is then cut from the journal.
+
+**2. `get` replaces a file that appears while it's running.** Add a recording of 400 MB as Big.
+```sh
+get school Big listen.wav &
+sleep 0.1; echo mine > listen.wav; wait
+```
+- Right: a refusal, with the file left alone. NOTES.md says that `get` "won't replace a file".
+- Got: "Saved", exit 0, and the other file is gone. With `get school Raven listen.wav` in place of the
+  `echo`, both say "Saved". The file is then Big, though one of them said that it's Raven and may be kept
+  at the hall, where Big isn't allowed.
+
+**3. A move puts both copies in one building, though another place is connected and has room.** From the
+start, empty the hall's drive as NOTES.md says to:
+```sh
+join school2 --from school --name school2 --place school --space 2M    # the others have 1M
+allow school Raven school hall archive
+space hall 0
+meet school school2 hall archive
+```
+- Right: Raven goes to the archive. NOTES.md says "A place with no copy is preferred for the next one". It
+  does go there if the hall's drive is marked as lost instead.
+- Got: `copied … from school to school2` and `dropped … from hall`. A recording that was in two buildings
+  is now in one, with "No drive needs fetching". (In gap 9 above, no copy is made at all.)
+
+**4. A meeting removes a good copy, and leaves the damaged one beside it unmended.** With `--copies 3`, put
+Raven on all three drives. Then:
+```sh
+copies archive 1; allow archive Raven hall archive; meet archive hall
+truncate -s 1 hall/recordings/*
+meet school hall --verify
+```
+- Right: the hall's copy is mended from the school's, which is then removed. README.md says "A damaged copy
+  is replaced from a good one".
+- Got: "verified 1 copy on school", a warning that the hall's is damaged, `removed "Raven" … from school`,
+  and then a request to fetch the archive to supply it. The only good copy left is one that wasn't there.
+
+**5. The drive that would finish a withdrawal isn't first on the list to fetch.** From the start, add two
+recordings on the school's drive, allowed at the school and the archive. Then:
+```sh
+add school owl.wav --title Owl --storyteller Aana --allow school
+allow school Owl hall
+meet school
+```
+- Right: the hall comes first, since `meet school hall` finishes Owl's withdrawal from the school. NOTES.md
+  says "The list to fetch puts withdrawals first".
+- Got: the archive, "to receive 2 recordings", and then the hall, "to receive 1 recording". Nothing in
+  that list says that the withdrawal waits for the hall.
+
+**6. One full disk stops a move that another drive could take.** From the start, join a shed with `--space
+2M`, allow Raven at all four places, run `space hall 0`, and have all four meet while the shed's disk is
+full. I used `strace -f -P $PWD/shed/recordings -e inject=renameat:error=ENOSPC`.
+- Right: a warning about the shed, and Raven moves to the empty archive, as it does if the shed is left out.
+- Got: the warning and no move, and the same at the next meeting. The hall stays at "12 B of 0 B".
+
+### For the owner to decide
+I saw each of these.
+1. **A second `--storyteller` silently replaces the first.** `add … --storyteller Aana --storyteller Taata`
+   succeeds, and records only Taata. After Aana's `--nowhere`, a meeting copies the recording and shows her
+   limit as "finished". `--allow` is repeated in just that way. Should it be refused, or record both?
+2. **A working drive can stay lost.** After `lost school hall`, `meet hall archive`, `withdraw school Raven`
+   and `meet school archive`, the report has "waiting for hall (lost)" and "No drive needs fetching".
+   NOTES.md says that a drive "stops being lost when it's next connected". That holds only if a drive there
+   knows of the mark, which NOTES.md says only of retiring. Change the rule, or the program?
+3. **Damage that `get` finds is forgotten.** With one byte of the hall's copy changed, `get` says that it's
+   damaged, and gives no advice. The next `meet school hall` doesn't mend it, counts it, and exits with 0.
+4. **A failing drive can't meet at all.** That's so if its journal is read-only, or can't be read even with
+   `--accept-damage`, or if the system can't look up one file in recordings/. In the last case the message is
+   "hall/recordings: the system reported an error", and the withdrawn file stays on both drives. Should
+   such a drive still supply copies, or the others go on without it?
+5. **The list to fetch doesn't say when drives are needed together.** With Raven on all three and `space
+   hall 0`, `meet school hall` asks for the archive, and `meet school archive` asks for the hall, for ever.
+6. **A limit hides a recording's own wish.** `list` shows only what the limit leaves. So adding the bytes
+   again with the places that it shows is refused ("has other wishes"), and nobody is shown beforehand where
+   a `--lift` would send the recording.
