@@ -126,6 +126,46 @@ test "a wrong command line exits with 2" with scenarios {
   })
 }
 
+test "an option that takes one value can't be given twice, even with the same one" with scenarios {
+  on_machine(() => {
+    three_drives()
+    tell("school", "Raven")
+    write_file("owl.wav", "owl story\n")
+    before = read_file("school/journal")
+    command = each(
+      "init new --place shed --space 1k --name shed --copies 2",
+      "join new --from school --place shed --space 1k --name shed",
+      "add school owl.wav --title Owl --storyteller Aana --allow school --allow hall",
+      "list school --storyteller Aana",
+    )
+    words = command.words().list()
+    for at, option in words {
+      if not option.starts_with("--") or option == "--allow" { continue }
+
+      other = if option == "--storyteller" { "Taata" } else { "3" }
+      for again in ["{option} {words[at + 1]}", "{option} {other}", "{option}={other}"] {
+        outcome = run_command("{command} {again}")
+        expect outcome.exit_code == 2 and outcome.stdout == ""
+        expect outcome.stderr.contains("{option} was given twice")
+      }
+    }
+
+    expect read_file("school/journal") == before and read_file("new/journal") is none
+    _ = stories(command)
+  })
+}
+
+test "an option that takes no value can be repeated" with scenarios {
+  on_machine(() => {
+    three_drives()
+    tell("school", "Raven")
+    expect stories("meet school --verify --verify").starts_with("verified 1 copy")
+    expect stories("meet school --accept-damage --accept-damage").contains("Nothing was copied")
+    expect stories("limit school Aana --nowhere --nowhere").contains("are withdrawn")
+    expect stories("limit school Aana --lift --lift").contains("have no limit")
+  })
+}
+
 test "whatever fails, a setting is the old one or the new one" with scenarios {
   on_machine(() => {
     three_drives()
