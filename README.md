@@ -54,7 +54,8 @@ while confirming a withdrawal. Now and then, add `--verify` to read them all. A 
 replaced from a good one.
 
 The exit code is 0 for success, 1 for a refusal or a failure, 2 for a wrong command line, and 3 for a
-meeting that ended with warnings. It's safe to run an interrupted meeting again.
+meeting that ended with warnings. It's safe to run an interrupted meeting again. Of the options that
+take a value, only `--allow` may be given twice.
 
 ## Replacing a dead drive
 Say that the hall's drive has died, and that its replacement is mounted at new-hall:

@@ -246,7 +246,7 @@ fn run(command: Command) -> u8 {
 }
 
 fn main() -> u8 {
-  command = cli.read<Command>("stories") catch e { return cli.report(e) }
+  command = cli.read<Command>("stories", reject_repeats: true) catch e { return cli.report(e) }
   run(command) catch failure {
     message = match failure {
       Refusal(refusal) => refusal.message
