@@ -191,10 +191,35 @@ test "the same bytes belong to two storytellers only if they were added apart" w
   on_machine(() => {
     three_drives()
     tell("school", "Raven")
-    tell("school", "Raven", teller: "Taata")
+    before = read_file("school/journal")
+    expect refusal_of(adding("school", "Raven", teller: "Taata"))
+      == `that's "Raven" (8735cb147f25), which is told by Aana`
+    expect read_file("school/journal") == before
     expect refusal_of("list school --storyteller Taata") == "no known recording is told by Taata"
 
     tell("hall", "Raven", "hall", teller: "Taata")
     expect titles_by(each("Aana", "Taata"), each("school hall", "hall school")) == ["Raven"]
+  })
+}
+
+test "bytes can be added again under any name that they belong to" with scenarios {
+  on_machine(() => {
+    three_drives()
+    scene.add_bytes("school", "Raven", "Aana", "raven story\n", "school hall")
+    _ = stories("meet school hall")
+    again = "add school Raven.wav --title Crow --allow hall --allow school --storyteller"
+    expect refusal_of("{again} Taata").contains("Aana")
+    expect stories("{again} AANA") == "\"Raven\" (ea9c480effb6) is on school.\n"
+    expect stories("list school") == """
+      ID            TITLE  STORYTELLER  SIZE  ALLOWED AT    KEPT ON
+      ea9c480effb6  Raven  Aana         12 B  hall, school  hall, school
+
+      """
+
+    tell("school", "Seal")
+    tell("hall", "Seal", teller: "Taata")
+    _ = stories("meet school hall")
+    for teller in ["aana", "TAATA"] { tell("school", "Seal", teller: teller) }
+    expect refusal_of(adding("school", "Seal", teller: "Amau")).ends_with("told by Aana")
   })
 }

@@ -219,8 +219,10 @@ test "a recording whose title is lost can be named by its id, and added again" w
 
     _ = stories("get school 8735cb147f25 found.wav")
     expect read_file_bytes("found.wav") == read_file_bytes("Raven.wav")
-    tell("school", "Raven")
+    teller = each("Aana", "Taata")
+    tell("school", "Raven", teller: teller)
     expect meet("school hall") == [`copied "Raven" from school to hall`]
+    expect stories("list hall --storyteller {teller}").contains("Raven")
   })
 }
 
