@@ -119,6 +119,14 @@ pub fn add(path: Path, source: Path, title: Name, storyteller: Name, place_names
     }
   }
 
+  // The recording is saved as that of the storyteller who was named, so her limits reach it.
+  claim if succeeds {
+    any shelf.identify returned (id, _) {
+      last meeting.Meeting.save(saved) returned _
+        and saved.view.ledger.is_told_by(id, facts.teller_named(storyteller))
+    }
+  }
+
   if io.stat(source) is some(stat) and stat.kind is not :file {
     fail io.error(source, if stat.kind is :folder { :is_folder } else { :not_file })
   }

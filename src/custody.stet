@@ -72,6 +72,8 @@ pub fn admit(edit here: Meeting, drive: DriveId, recording: RecordingId, source:
       and (state is :receiving or (state is :received and Shelf.receive returned _))
   }
 
+  claim here.view.ledger.allows_the_same_as(old here.view.ledger)
+
   if here.view.ledger.verdict(recording, here.shelf(drive).place) is not :permitted { return false }
 
   // Every journal here learns of the new holder first, so that a withdrawal will wait for it even

@@ -245,6 +245,9 @@ pub fn Meeting.record(edit self, fact: Fact) {
   proved require fact is not :holding(_)  // Only custody speaks of copies, by `record_state`.
   proved require fact is not :hearing(_)  // That's for `confirm_limits`.
   claim @lines.size == old @lines.size + 1 and @lines[@lines.size - 1].entry.fact == fact
+  claim if fact is :recording(told) {
+    @view.ledger.is_told_by(told.id, facts.teller_named(told.storyteller))
+  }
 
   @add_entry(fact)
 }
@@ -254,6 +257,9 @@ fn Meeting.add_entry(edit self, fact: Fact) {
   claim @lines[@lines.size - 1].entry.fact == fact
   claim @journals.size == old @journals.size
   claim if fact is :holding(_) { @view.ledger.allows_the_same_as(old @view.ledger) }
+  claim if fact is :recording(told) {
+    @view.ledger.is_told_by(told.id, facts.teller_named(told.storyteller))
+  }
 
   line = write(edit @view.ledger, fact, Clock.now())
   proof history.one_more_line(old @view.ledger, @view.ledger, @lines, line)

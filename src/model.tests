@@ -333,6 +333,9 @@ fn World.add(edit self, drive: Str, title: Str, places: [Text]) {
   if owners.any(owner => @is_outside(drive, drive, owner)) {
     expect outcome.exit_code == 1 and outcome.stderr.contains("limit")
     expect journal_on(drive) == journal
+  } else if not owners.has(teller) {
+    expect outcome.exit_code == 1 and owners.any(owner => outcome.stderr.contains(owner))
+    expect journal_on(drive) == journal
   } else if wishes.any(wish => wish != Set.of(allowed_here)) {
     expect outcome.stderr.contains("has other wishes")
   } else if outcome.exit_code == 0 {
