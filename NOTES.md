@@ -29,6 +29,7 @@ A lost or retired drive is still a known drive, and a known holder of what it ha
 11. Retiring a drive costs no recording a copy, and a retired drive's copies never count toward the
     number that the project wants.
 12. Drives that have met agree on which drives are retired, whatever order they met in.
+13. When `add` succeeds, the recording belongs to the storyteller who was named, so her limits reach it.
 
 ## Other rules
 - Two wishes that were made apart both stand, until someone records a new one. Meanwhile the recording
@@ -99,6 +100,9 @@ A lost or retired drive is still a known drive, and a known holder of what it ha
   they were added on two drives apart, the title that sorts first is shown, with its storyteller. They
   belong to both storytellers, and both limits bind them. Either one's `--nowhere` withdraws them
   altogether, as a `withdraw` does, so the other storyteller loses the last copy too.
+- Adding known bytes under a storyteller that they don't belong to is refused, naming the one that
+  `list` shows. If her limit leaves the drive out, that's the reason given. An untitled recording takes
+  the name that's typed.
 - An `add` that's interrupted may leave a recording listed with no copy, or as "untitled". Run it
   again, or withdraw it. An interrupted meeting may leave one untitled too, until the next.
 - If a journal has a recording's title before its first holder, as older builds wrote them, an

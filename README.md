@@ -84,6 +84,7 @@ recordings.
   keep the recording. If a title is itself sensitive, use a neutral one.
 - A storyteller is known only by her name. A limit doesn't reach a recording that was added under
   another spelling, or one that's "untitled" because damage has destroyed the entry with her name.
+  A wrong name can't be put right: adding the same bytes under another is refused.
 - Once a drive's journal has a limit, builds from before there were limits refuse that drive. The same
   goes for a retirement.
 - Wishes aren't signed. Whoever can write to a drive is trusted to speak for the storytellers.
@@ -133,7 +134,7 @@ which is trusted to do what it reports. So the proofs say nothing of what has ha
 since it was last heard from, or of files that no meeting has put on record. It's only tested that each
 folder is taken for the drive that its label names. REVIEWS.md has cases that the tests miss.
 
-**1 and 8. Where a recording goes.** Proved:
+**1, 8 and 13. Where a recording goes.** Proved:
 - A recording is put on a drive only if it has a wish, every standing wish names that drive's place,
   and no standing limit of any of its storytellers leaves the place out.
 - `get` reads it only from such a drive, and saves it only where the system says is outside that drive.
@@ -141,13 +142,13 @@ folder is taken for the drive that its label names. REVIEWS.md has cases that th
   already stands.
 - `limit` succeeds only after saving a limit for the name that was typed. It's a lift just with
   `--lift`, and for nowhere just with `--nowhere`. No other command records a limit.
+- `add` succeeds only after saving the recording as one of the storyteller's whose name was typed.
 - A meeting with `--accept-damage` makes no copy and removes none.
 
 Only tested: that a wish is for the recording that was typed, that a wish or a limit has the places
-that were typed, that `add` records the storyteller that was typed, and which spellings of a name
-match. If the bytes are already known, `add` keeps their first storyteller, so the limit of the one
-that was typed doesn't reach them. It's also only tested that a refused `add` records nothing. One that
-stops because its file changed does leave the recording listed.
+that were typed, and which spellings of a name match. It's also only tested that known bytes can be
+added again under any storyteller that they belong to, and that a refused `add` records nothing. One
+that stops because its file changed does leave the recording listed.
 
 **2. Dropping a copy.** Proved:
 - Apart from the removals under 5, a copy goes only when enough other connected drives have just had

@@ -147,6 +147,10 @@ pub fn add(path: Path, source: Path, title: Name, storyteller: Name, place_names
   }
 
   refuse_outside_limits(here.view.ledger, tellers, drive)
+  if not tellers.has(facts.teller_named(storyteller)) {
+    fail because("that's {report.name(recording)}, which is told by {recording.storyteller}")
+  }
+
   is_new = is_untitled and here.view.ledger.wish_ids(id).is_empty()
   if not is_new and here.view.ledger.wished_places(id) != [places] {
     name = report.name(here.view.ledger.recording(id))
