@@ -1,7 +1,7 @@
 // Being done with a drive that's gone for good.
 import server/scenarios { check_all_or_nothing, check_concurrent, read_file }
 import ./scene {
-  add_bytes, kept_on, limit_rows, meet, on_machine, refusal_of, rows, stories, tell, three_drives,
+  add_bytes, id_of, kept_on, limit_rows, meet, on_machine, refusal_of, rows, stories, tell, three_drives,
   unfinished,
 }
 
@@ -164,12 +164,6 @@ test "retiring a drive while another command runs acts as if one ran after the o
       busy: ["is busy"],
     )
   })
-}
-
-// From the label on the journal's first line.
-fn id_of(drive: Str) -> Text {
-  journal = read_file("{drive}/journal") else panic("it has a journal")
-  (journal.cut_text(`"drive":{"id":"`).1 else panic("it has a label")).first_bytes(16)
 }
 
 test "a name is free once its drive is retired, and then means the new drive" with scenarios {

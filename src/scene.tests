@@ -27,6 +27,12 @@ pub fn three_drives(copies: Int = 2, space: Int = 1000) {
   _ = stories("join archive --from school --place archive --space {space}")
 }
 
+// From the label on the journal's first line.
+pub fn id_of(drive: Str) -> Text {
+  journal = read_file("{drive}/journal") else panic("it has a journal")
+  (journal.cut_text(`"drive":{"id":"`).1 else panic("it has a label")).first_bytes(16)
+}
+
 // In these tests, a recording's bytes are its title, padded with dots. Most have 100 bytes.
 pub fn sound(title: Str) -> Text {
   size = match title {
