@@ -91,6 +91,9 @@ A lost or retired drive is still a known drive, and a known holder of what it ha
 - A drive stops being retired, and lost, when it's connected with a drive that knows it was retired.
   If it turned up where that wasn't known, it stays retired until then. If its name has been reused,
   the two drives share it, and are told apart by their ids.
+- While drives that aren't retired share a name, whatever its case, `meet`, `status`, `list`, `allow`,
+  `withdraw` and `limit` show each with its whole id, even in a refusal. "(lost)" and "(not whole)"
+  follow the id. Drives are sorted by name as it was typed, with capitals first, and then by id.
 - A name that's typed means the drive that isn't retired. If all that have the name are retired, it
   means the one that was heard of last. A retired drive can always be named by its id.
 - The list to fetch puts withdrawals first, then recordings that have only one copy, and then the

@@ -70,7 +70,8 @@ stories meet school new-hall      # copies what's short, and says which drive to
 The new drive is called "hall", and that name now means it. Join from a drive that has heard of the
 retirement: the others hear at their meetings. If the old drive turns up after all, and is connected
 with one that has heard, it's neither lost nor retired, and its copies count again. The two then share
-the name, so `lost` and `retire` ask for an id.
+the name, so each is shown with its id, as `hall (8c33bdab1f83d9c8)`, and `lost` and `retire` ask for
+one. To see which disk has which, run `status school hall`, and look for the one that's "here".
 
 Retiring a drive doesn't confirm anything for it. A withdrawal of a recording that it had, and any limit
 that it hasn't heard, still waits for "hall (lost)", since whoever finds the drive may find the

@@ -56,6 +56,8 @@ fn Exchange.move_files(edit self) {
     or @honor_wishes(spares_sources: false) {}
 }
 
+fn Exchange.name_of(self, drive: DriveInfo) -> Text { @here.view.ledger.shown_name(drive) }
+
 fn Exchange.warn(edit self, message: Str) {
   @has_trouble = true
   Console.print("warning: {message}")
@@ -66,7 +68,7 @@ fn Exchange.check(edit self, drive: DriveInfo, recording: Recording) -> Conditio
   was_whole = @here.view.ledger.has_whole(drive.id, recording.id)
   condition = custody.verify(edit @here, drive.id, recording.id)
   if condition is :damaged or (condition is :missing and was_whole) {
-    @warn("{report.name(recording)} is {condition.name} on {drive.name}")
+    @warn("{report.name(recording)} is {condition.name} on {@name_of(drive)}")
   }
 
   condition
@@ -90,14 +92,14 @@ fn Exchange.survey(edit self, drive: DriveInfo, verifies_all: Bool) {
   }
 
   if whole > 0 {
-    Console.print("verified {whole.with_noun("copy", "copies")} on {drive.name}")
+    Console.print("verified {whole.with_noun("copy", "copies")} on {@name_of(drive)}")
   }
 
   // Hidden files are left out, since desktops scatter them on any drive.
   strangers = sizes.count((name, _) => not name.starts_with("."))
   if strangers > 0 {
     Console.print(
-      "left alone {strangers.with_noun("unknown file", "unknown files")} on {drive.name}"
+      "left alone {strangers.with_noun("unknown file", "unknown files")} on {@name_of(drive)}"
     )
   }
 }
@@ -131,7 +133,7 @@ fn Exchange.send(edit self, recording: Recording, target: DriveInfo) -> Bool {
       if @check(source, recording) is :whole {
         @sent.add((target.id, recording.id))
         if error.reason is :full { @full.add(target.id) }
-        @warn("couldn't copy {report.name(recording)} to {target.name}: {error.unquoted()}")
+        @warn("couldn't copy {report.name(recording)} to {@name_of(target)}: {error.unquoted()}")
       }
 
       if @here.view.ledger.may_hold(target.id, recording.id) { _ = @check(target, recording) }
@@ -149,7 +151,7 @@ fn Exchange.copy_from(edit self, source: DriveInfo, recording: Recording, target
 
   if not is_admitted { panic("the plan chose a place that the wishes don't permit") }
   @sent.add((target.id, recording.id))
-  Console.print("copied {report.name(recording)} from {source.name} to {target.name}")
+  Console.print("copied {report.name(recording)} from {@name_of(source)} to {@name_of(target)}")
 }
 
 // Removes the copies here that the wishes forbid. Returns whether it changed anything.
@@ -202,7 +204,7 @@ fn Exchange.remove(edit self, drive: DriveInfo, recording: Recording) -> Bool {
   }
 
   if is_removed {
-    Console.print("removed {report.name(recording)} from {drive.name}, as wished")
+    Console.print("removed {report.name(recording)} from {@name_of(drive)}, as wished")
   }
 
   is_removed
@@ -266,16 +268,16 @@ fn Exchange.drop(edit self, drive: DriveInfo, spare: Spare) {
 
   for witness in witnesses {
     if not @here.view.ledger.has_whole(witness.id, recording.id) {
-      @warn("{report.name(recording)} has gone bad on {witness.name}")
+      @warn("{report.name(recording)} has gone bad on {@name_of(witness)}")
     }
   }
 
   if is_dropped {
-    Console.print("dropped {report.name(recording)} from {drive.name}, to save space")
+    Console.print("dropped {report.name(recording)} from {@name_of(drive)}, to save space")
   }
 }
 
 fn Exchange.give_up_removing(edit self, drive: DriveInfo, recording: Recording, error: io.Error) {
   @stuck.add((drive.id, recording.id))
-  @warn("couldn't remove {report.name(recording)} from {drive.name}: {error.unquoted()}")
+  @warn("couldn't remove {report.name(recording)} from {@name_of(drive)}: {error.unquoted()}")
 }

@@ -115,7 +115,7 @@ fn refuse_losses(journals: [Contents]) {
   for own in journals {
     saved = own.saved else continue
     if not journals.any(other => journal.covers(other.lines, saved)) {
-      name = own.label.drive.name
+      name = name_among(journals, own.label)
       fail because("the journal on {name} has lost entries. {journal_file.damage_advice}")
     }
   }
@@ -158,7 +158,7 @@ fn merge(journals: [Contents], now: Moment) -> (View, List<Line>) {
   claim if succeeds and ids_are_unique(result.1) { sums_up(result.0.ledger, result.1) }
 
   labels = journals.map(contents => contents.label)
-  refuse_strangers(labels)
+  refuse_strangers(journals)
 
   var ledger = Ledger(labels[0].project), lines = List<Line>(), heard = Set<EntryId>()
   for done, contents in journals {
@@ -211,16 +211,30 @@ fn merge(journals: [Contents], now: Moment) -> (View, List<Line>) {
   (View { ledger, present }, lines)
 }
 
-fn refuse_strangers(labels: [Label]) {
-  for index, label in labels {
-    if label.project.id != labels[0].project.id {
-      fail because("{label.drive.name} and {labels[0].drive.name} belong to different projects")
+fn refuse_strangers(journals: [Contents]) {
+  first = journals[0].label
+  for index, own in journals {
+    if own.label.project.id != first.project.id {
+      names = "{name_among(journals, own.label)} and {name_among(journals, first)}"
+      fail because("{names} belong to different projects")
     }
 
-    if labels[..index].any(earlier => earlier.drive.id == label.drive.id) {
-      fail because("two of these folders are copies of the drive {label.drive.name}")
+    if journals[..index].any(earlier => earlier.label.drive.id == own.label.drive.id) {
+      name = name_among(journals, own.label)
+      fail because("two of these folders are copies of the drive {name}")
     }
   }
+}
+
+// What to call a drive in a refusal, when the journals won't be merged.
+fn name_among(journals: [Contents], label: Label) -> Text {
+  var ledger = Ledger(label.project)
+  for contents in journals {
+    if contents.label.project.id != label.project.id { continue }
+    for line in contents.lines { ledger.hear(line.id, line.entry) }
+  }
+
+  ledger.shown_name(label.drive)
 }
 
 fn write(edit ledger: Ledger, fact: Fact, now: Moment) -> Line {

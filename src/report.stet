@@ -25,7 +25,7 @@ pub fn name(recording: Recording) -> Text { "\"{recording.title}\" ({short_id(re
 
 // A drive is unknown only if a damaged journal has lost its entry.
 fn drive_name(ledger: Ledger, drive: DriveId) -> Text {
-  known_as = ledger.drive(drive)?.name else Text(drive)
+  known_as = ledger.drive(drive).map(info => ledger.shown_name(info)) else Text(drive)
   if ledger.is_lost(drive) { "{known_as} (lost)" } else { known_as }
 }
 
@@ -72,7 +72,7 @@ fn section(title: Str, rows: [List<Text>]) -> Text {
 
 fn drive_row(view: View, drive: DriveInfo) -> List<Text> {
   [
-    drive.name,
+    view.ledger.shown_name(drive),
     "at {drive.place}",
     "{size(view.ledger.bytes_used(drive.id))} of {size(drive.space)}",
     if view.is_present(drive.id) {
@@ -244,16 +244,16 @@ fn shortage_rows(ledger: Ledger) -> List<List<Text>> {
   })
 }
 
-fn errand_row(errand: Errand) -> List<Text> {
+fn errand_row(ledger: Ledger, errand: Errand) -> List<Text> {
   tasks = Task.all.filter(task => errand.count(task) > 0).map(task => {
     "{task.verb} {errand.count(task).with_noun(task.one, task.many)}"
   })
 
-  [errand.drive.name, "from {errand.drive.place}", "to {tasks.join(", ")}"]
+  [ledger.shown_name(errand.drive), "from {errand.drive.place}", "to {tasks.join(", ")}"]
 }
 
 fn fetch_list(view: View) -> Text {
-  rows = errands.ranked(view).map(errand => errand_row(errand))
+  rows = errands.ranked(view).map(errand => errand_row(view.ledger, errand))
   if rows.is_empty() { "\nNo drive needs fetching.\n" } else { section("Fetch next", rows) }
 }
 

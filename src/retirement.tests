@@ -1,8 +1,8 @@
 // Being done with a drive that's gone for good.
 import server/scenarios { check_all_or_nothing, check_concurrent, read_file }
 import ./scene {
-  add_bytes, id_of, kept_on, limit_rows, meet, on_machine, refusal_of, rows, stories, tell, three_drives,
-  unfinished,
+  add_bytes, id_of, kept_on, limit_rows, meet, on_machine, refusal_of, rows, stories, tell,
+  three_drives, unfinished,
 }
 
 // Raven is allowed everywhere, and is kept at the school and the hall. Every drive knows that.

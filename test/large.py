@@ -95,4 +95,5 @@ assert stories("status", "archive").count("1 of 2") == RECORDINGS
 stories("join", "new", "--from", "archive", "--place", "hall", "--space", "1T")
 assert stories("meet", "archive", "new").count("from archive to hall") == RECORDINGS
 assert stories("meet", "archive", "hall").count("at hall") == 2
+assert stories("list", "archive").count("hall (") == 2 * RECORDINGS
 assert counts() == [0, RECORDINGS, RECORDINGS]
