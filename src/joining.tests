@@ -1,6 +1,9 @@
 // A `join` that's refused, fails or is cut short.
 import io
-import server/scenarios { main_host, read_file, run_command }
+import sim
+import server/scenarios {
+  check_concurrent, main_host, power_loss, read_file, remove_file, run_command, write_file,
+}
 import ./scene { adding, limit_rows, meet, on_machine, refusal_of, stories, tell, three_drives }
 
 const joining = "join shed --from school --place shed --space 1M"
@@ -57,5 +60,97 @@ test "a join that the other drive has no room to record is finished by running i
     expect refusal_of(adding("shed", "Owl", "shed")).ends_with("Aana's limit leaves out")
     expect stories("status school").contains("at shed")
     expect limit_rows("school") == ["Aana hall, school finished"]
+  })
+}
+
+// Stops a join just after the school has heard of the shed.
+fn half_join() {
+  _ = stories(joining)
+  lines = (read_file("shed/journal") else panic("it has a journal")).lines()
+  write_file("shed/journal", lines[..lines.size - 1].join("\n") + "\n")
+  remove_file("shed/tally")
+}
+
+test "whatever fails in a join, a drive that works is known and keeps the limit, and it can be finished"
+    with scenarios {
+  set_time_limit(120s)
+  on_machine(() => {
+    three_drives()
+    tell("school", "Raven", "school hall")
+    if each(false, true) { half_join() }
+    _ = stories("limit school Aana school hall")
+    _ = meet("school hall archive")
+    outcome = simulate(() => run_command(joining))
+    power_loss()
+
+    _ = refusal_of(adding("shed", "Owl", "shed"))
+    if run_command("status shed").exit_code == 0 {
+      expect stories("status school").contains("at shed")
+    }
+
+    if outcome.exit_code != 0 {
+      again = run_command(joining)
+      if again.exit_code != 0 {
+        expect again.stderr.contains("run `meet school shed`")
+        _ = meet("school shed")
+      }
+    }
+
+    expect refusal_of(adding("shed", "Owl", "shed")).ends_with("Aana's limit leaves out")
+    expect stories("status school").count("at shed") == 1
+    expect limit_rows("school") == ["Aana hall, school finished"]
+  })
+}
+
+test "wherever a second try stops, the drive doesn't work before it has heard a new limit"
+    with scenarios {
+  on_machine(() => {
+    three_drives()
+    tell("school", "Raven", "school hall")
+    half_join()
+    had = (read_file("shed/journal") else panic("it has a journal")).lines().size
+    _ = stories("limit school Aana school hall")
+    _ = stories(joining)
+    lines = (read_file("shed/journal") else panic("it has a journal")).lines()
+    write_file("shed/journal", lines[..each(had..=lines.size)].join("\n") + "\n")
+    remove_file("shed/tally")
+    _ = refusal_of(adding("shed", "Owl", "shed"))
+  })
+}
+
+test "a journal with just a label, as older builds left, finishes joining too" with scenarios {
+  on_machine(() => {
+    with_limit()
+    _ = stories("join shed --from hall --place shed --space 1M")
+    lines = (read_file("shed/journal") else panic("it has a journal")).lines()
+    write_file("shed/journal", lines[..2].join("\n") + "\n")
+    remove_file("shed/tally")
+    _ = stories(joining)
+    expect refusal_of(adding("shed", "Owl", "shed")).ends_with("Aana's limit leaves out")
+  })
+}
+
+test "a working drive can't join, and is left as it was" with scenarios {
+  on_machine(() => {
+    three_drives()
+    _ = stories("init other --place shed --space 1M")
+    folder = each("school", "hall", "other")
+    before = (read_file("{folder}/journal"), read_file("school/journal"))
+    expect refusal_of("join {folder} --from school --place shed --space 1M")
+      == "{folder} already has a journal"
+    expect (read_file("{folder}/journal"), read_file("school/journal")) == before
+  })
+}
+
+test "a join beside another command acts as if one ran after the other" with scenarios {
+  set_time_limit(120s)
+  on_machine(() => {
+    with_limit()
+    check_concurrent(
+      joining,
+      each(joining, "join barn --from school --place barn --space 1M", "limit school Aana hall"),
+      reads: ["status school", "status shed"],
+      busy: ["is busy"],
+    )
   })
 }
