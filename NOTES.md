@@ -30,6 +30,8 @@ A lost or retired drive is still a known drive, and a known holder of what it ha
     number that the project wants.
 12. Drives that have met agree on which drives are retired, whatever order they met in.
 13. When `add` succeeds, the recording belongs to the storyteller who was named, so her limits reach it.
+14. A drive that joins from one that knows my limit never takes a recording of mine outside it, even
+    if the `join` failed.
 
 ## Other rules
 - Two wishes that were made apart both stand, until someone records a new one. Meanwhile the recording
@@ -116,6 +118,10 @@ A lost or retired drive is still a known drive, and a known holder of what it ha
 - `add` refuses a folder, and records nothing.
 - Files in recordings/ that aren't known recordings are counted in the report and left alone.
 - A removal deletes the file, and doesn't overwrite its blocks.
+- A `join` that's refused as busy sets up nothing. After one that fails or is cut short, the new drive
+  is refused until the one that it joined from has recorded it, and has passed on all that it knows.
+- Running `join` again finishes it, if the name, place and space are the same, even if another drive has
+  taken that name meanwhile. If the drive already works, it's refused, and says which `meet` to run.
 - Don't clone a drive's folder to make another drive: use `join`. Two clones can't meet, and if
   they're used apart, one's confirmation would be taken for the other's.
 - A journal that has lost entries, but has no bad line, needs no `--accept-damage` if another journal

@@ -57,6 +57,9 @@ The exit code is 0 for success, 1 for a refusal or a failure, 2 for a wrong comm
 meeting that ended with warnings. It's safe to run an interrupted meeting again. Of the options that
 take a value, only `--allow` may be given twice.
 
+If a `join` fails or is cut short, run it again. That finishes it, or says which `meet` will. The new
+drive can't be used until the one that it joins from has recorded it.
+
 ## Replacing a dead drive
 Say that the hall's drive has died, and that its replacement is mounted at new-hall:
 
@@ -250,6 +253,12 @@ trust "finished".
 Only tested: that "Short of copies" and the choice of what to copy follow that rule for counting, which
 drive a name means, that a refused `retire` records nothing, that a drive that's connected is neither
 lost nor retired, reusing a name, and leaving the drive out of "Drives" and KEPT ON.
+
+**14. Joining.** It's proved that `join` makes a journal only after opening that of the drive that it
+joins from, and starts it with every entry that was found there.
+
+Only tested: that a busy `join` sets up nothing, that a drive which is still joining is refused, and
+that a second try finishes it. The tests try each failure under 7, at each file operation.
 
 **The rest** is only tested: that enough copies do get made, that a drive stays within its space, the
 list to fetch, and all else that's printed. Random histories are checked against a model. They have

@@ -21,30 +21,16 @@ pub fn new_drive(name: Name, place: Name, space: Size) -> DriveInfo {
 }
 
 pub fn init(path: Path, drive: DriveInfo, copies: CopyCount) -> Text {
-  claim before journal_file.create(_, label) { label.project.copies == copies }
+  claim before journal_file.create(_, label, _) { label.project.copies == copies }
 
-  journal_file.create(path, Label {
-    project: Project { id: ProjectId(random_id()), copies },
-    drive,
-  })
-
+  project = Project { id: ProjectId(random_id()), copies }
+  journal_file.create(path, Label { project, drive }, [])
   "Started a project on {drive.name}, at {drive.place}.\n"
 }
 
 pub fn join(path: Path, drive: DriveInfo, member: Path) -> Text {
-  // A new drive starts from the number of copies that the project began with.
-  claim before journal_file.create(_, label) {
-    last meeting.look returned view and label.project == view.ledger.project
-  }
-
-  ledger = meeting.look([member]).ledger
-  if ledger.unretired_drives().any(known => lookup.is_same_name(known.name, drive.name)) {
-    fail because("there's already a drive named {drive.name}. Choose another with --name")
-  }
-
-  journal_file.create(path, Label { project: ledger.project, drive })
-  var here = meeting.open([member, path])
-  here.confirm_limits(drive.id)
+  var here = meeting.open_to_join(path, drive, member)
+  here.confirm_limits(here.view.present[1].id)
   here.save()
   "{drive.name} has joined the project, at {drive.place}.\n"
 }

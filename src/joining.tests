@@ -22,7 +22,7 @@ test "a join that's refused as busy sets up nothing" with scenarios {
     before = read_file("school/journal")
     is_reader = each(true, false)
     main_host().run_function(() => {
-      file = io.open("school/journal")
+      file = io.open_to_write("school/journal")
       file.lock(shared: is_reader)
       expect refusal_of(joining) == "school is busy with another command"
       file.unlock()
@@ -45,6 +45,7 @@ test "a join that the other drive has no room to record is finished by running i
     expect run_command(joining).exit_code == 1
     main_host().edit_disk(disk => { disk.max_file_size = usual })
 
+    options = `--name "shed" --place "shed" --space 1000000`
     for command in [
       adding("shed", "Owl", "shed"),
       "status shed",
@@ -52,8 +53,7 @@ test "a join that the other drive has no room to record is finished by running i
       "join barn --from shed --place barn --space 1M",
       "join shed --from school --place hall --name shed --space 1M",
     ] {
-      expect refusal_of(command)
-        == "shed hasn't finished joining. Run `join` again, with --name shed --place shed --space 1000000"
+      expect refusal_of(command) == "shed hasn't finished joining. Run `join` again, with {options}"
     }
 
     _ = stories(joining)
@@ -63,12 +63,20 @@ test "a join that the other drive has no room to record is finished by running i
   })
 }
 
+fn lines_on(drive: Str) -> List<Text> {
+  (read_file("{drive}/journal") else panic("it has a journal")).lines().map(line => "{line}\n")
+}
+
+// Leaves a drive as if only this much of its journal had been written.
+fn keep_lines(drive: Str, count: Int) {
+  write_file("{drive}/journal", lines_on(drive)[..count].join(""))
+  remove_file("{drive}/tally")
+}
+
 // Stops a join just after the school has heard of the shed.
 fn half_join() {
   _ = stories(joining)
-  lines = (read_file("shed/journal") else panic("it has a journal")).lines()
-  write_file("shed/journal", lines[..lines.size - 1].join("\n") + "\n")
-  remove_file("shed/tally")
+  keep_lines("shed", lines_on("shed").size - 1)
 }
 
 test "whatever fails in a join, a drive that works is known and keeps the limit, and it can be finished"
@@ -102,18 +110,27 @@ test "whatever fails in a join, a drive that works is known and keeps the limit,
   })
 }
 
+test "wherever a project's first join stops, its first drive still works" with scenarios {
+  on_machine(() => {
+    _ = stories("init school --place school --space 1M")
+    half_join()
+    keep_lines("school", each(2..=lines_on("school").size))
+    _ = stories("status school")
+    _ = stories(joining)
+    expect stories("status school").count("at shed") == 1
+  })
+}
+
 test "wherever a second try stops, the drive doesn't work before it has heard a new limit"
     with scenarios {
   on_machine(() => {
     three_drives()
     tell("school", "Raven", "school hall")
     half_join()
-    had = (read_file("shed/journal") else panic("it has a journal")).lines().size
+    had = lines_on("shed").size
     _ = stories("limit school Aana school hall")
     _ = stories(joining)
-    lines = (read_file("shed/journal") else panic("it has a journal")).lines()
-    write_file("shed/journal", lines[..each(had..=lines.size)].join("\n") + "\n")
-    remove_file("shed/tally")
+    keep_lines("shed", each(had..=lines_on("shed").size))
     _ = refusal_of(adding("shed", "Owl", "shed"))
   })
 }
@@ -122,9 +139,7 @@ test "a journal with just a label, as older builds left, finishes joining too" w
   on_machine(() => {
     with_limit()
     _ = stories("join shed --from hall --place shed --space 1M")
-    lines = (read_file("shed/journal") else panic("it has a journal")).lines()
-    write_file("shed/journal", lines[..2].join("\n") + "\n")
-    remove_file("shed/tally")
+    keep_lines("shed", 2)
     _ = stories(joining)
     expect refusal_of(adding("shed", "Owl", "shed")).ends_with("Aana's limit leaves out")
   })

@@ -25,10 +25,24 @@ pub unique type JournalFile {
 
 pub spec fn JournalFile.is_saved(self) -> Bool { @unsaved.is_empty() and @saved == @tally }
 
-pub fn create(path: Path, label: Label) {
+// The journal appears with all these lines, or not at all.
+pub fn create(path: Path, label: Label, lines: [Line]) {
+  var bytes = journal.start(label)
+  for line in lines { bytes.extend(line.text) }
+
   folder = io.Folder.open_or_create(path)
-  folder.save_new(file_name, journal.start(label)) catch io.Error { reason: :exists, .. } {
+  folder.save_new(file_name, bytes) catch io.Error { reason: :exists, .. } {
     fail because("{folder.name} already has a journal")
+  }
+}
+
+// Reads the journal that's in the way of a new one, if there is one.
+pub fn existing(path: Path) -> Contents? {
+  folder = io.Folder.open_to_read(path) catch io.Error { reason: :missing, .. } { return none }
+  if not folder.exists(file_name) { return none }
+
+  read(folder) catch refusal.Refusal(reason) {
+    fail because("{folder.name} already has a journal, and {reason.message}")
   }
 }
 
@@ -41,7 +55,11 @@ pub fn read(folder: io.Folder) -> Contents {
   parse(folder, file, accepts_damage: false)
 }
 
-pub fn open(take folder: io.Folder, accepts_damage: Bool) -> (JournalFile, Contents) {
+pub fn open(
+  take folder: io.Folder,
+  accepts_damage: Bool,
+  wait: Duration = 0s,
+) -> (JournalFile, Contents) {
   claim before io.Appender.cut_to(_, size) {
     last journal.parse returned found and size == found.size
   }
@@ -56,7 +74,7 @@ pub fn open(take folder: io.Folder, accepts_damage: Bool) -> (JournalFile, Conte
   }
 
   require_journal(folder)
-  var appender = folder.open_appender(file_name, wait: 0s) catch io.Error { reason: :busy, .. } {
+  var appender = folder.open_appender(file_name, wait: wait) catch io.Error { reason: :busy, .. } {
     fail in_use(folder)
   }
 

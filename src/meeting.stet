@@ -5,7 +5,8 @@ import ./history { ids_are_unique, sums_up }
 import ./journal { Contents, Line }
 import ./journal_file { JournalFile }
 import ./ledger { Ledger, same_subject }
-import ./refusal { because }
+import ./lookup
+import ./refusal { Refusal, because }
 import ./shelf { Shelf }
 
 // `present` has the drives in the order that they were named.
@@ -36,6 +37,7 @@ pub fn look(paths: [Path]) -> View {
   refuse_repeats(paths)
   contents = paths.map(path => journal_file.read(io.Folder.open_to_read(path)))
   refuse_losses(contents)
+  refuse_unjoined(contents)
   merge(contents, Clock.now()).0
 }
 
@@ -45,14 +47,14 @@ pub fn open(paths: [Path], accepts_damage: Bool = false) -> Meeting {
 
   // Each journal ends up with every entry that any of them had.
   claim if succeeds {
-    every journal_file.open(_, _) returned opened {
+    every journal_file.open(_, _, _) returned opened {
       every line in opened.1.lines {
         every file in result.journals { file.ids.has(line.id) }
       }
     }
   }
 
-  claim before journal_file.open(_, accepts) { accepts == accepts_damage }
+  claim before journal_file.open(_, accepts, _) { accepts == accepts_damage }
   claim before merge(found, _) { accepts_damage or refuse_losses(found) returned _ }
 
   refuse_repeats(paths)
@@ -60,7 +62,7 @@ pub fn open(paths: [Path], accepts_damage: Bool = false) -> Meeting {
   var shelves = Map<DriveId, Shelf>()
   for done, path in paths {
     invariant journals.size == done and contents.size == done
-    invariant every journal_file.open(_, _) returned opened { contents.has(opened.1) }
+    invariant every journal_file.open(_, _, _) returned opened { contents.has(opened.1) }
 
     (file, found) = journal_file.open(io.Folder.open_to_edit(path), accepts_damage)
     shelves[found.label.drive.id] = Shelf(found.label.drive, io.Folder.open_to_edit(path))
@@ -69,6 +71,100 @@ pub fn open(paths: [Path], accepts_damage: Bool = false) -> Meeting {
   }
 
   if not accepts_damage { refuse_losses(contents) }
+  refuse_unjoined(contents)
+  convene(take journals, contents, take shelves)
+}
+
+// Opens a meeting of `member` and then `path`, which becomes a drive in three steps. It gets a
+// journal with all that the member knows, the member saves the entry that introduces it, and then
+// it saves that entry too. It can't be used before that, so it's never unknown or unaware of a
+// limit.
+pub fn open_to_join(path: Path, drive: DriveInfo, member: Path) -> Meeting {
+  claim if succeeds { result.journals.size == 2 and result.is_saved() }
+  claim before journal_file.open(_, accepts_damage, _) { not accepts_damage }
+  claim before merge(found, _) { refuse_losses(found) returned _ }
+
+  // Nothing is set up until the member is locked. The new journal starts with all the member's
+  // entries, and with the number of copies that the project began with.
+  claim before journal_file.create(_, label, lines) {
+    any journal_file.open returned opened {
+      label.project == opened.1.label.project and every own in opened.1.lines {
+        any line in lines { line.id == own.id }
+      }
+    }
+  }
+
+  earlier = journal_file.existing(path)
+  (host, known) = journal_file.open(io.Folder.open_to_edit(member), accepts_damage: false)
+  is_begun = earlier is some(begun) and is_second_try(begun, known.label, drive, path, member)
+  if not is_begun { set_up(path, drive, known) }
+
+  // Once it has set something up, it's too late to be refused as busy.
+  wait = if is_begun { 0s } else { forever }
+  (guest, found) =
+    journal_file.open(io.Folder.open_to_edit(path), accepts_damage: false, wait: wait)
+  var shelves = Map<DriveId, Shelf>()
+  shelves[known.label.drive.id] = Shelf(known.label.drive, io.Folder.open_to_edit(member))
+  shelves[found.label.drive.id] = Shelf(found.label.drive, io.Folder.open_to_edit(path))
+  contents = [known, found]
+  refuse_losses(contents)
+  refuse_unjoined(contents[..1])
+  convene([host, guest], contents, take shelves)
+}
+
+// Whether this journal is one that the same `join` left unfinished.
+fn is_second_try(own: Contents, host: Label, drive: DriveInfo, path: Path, member: Path) -> Bool {
+  if own.label.project.id != host.project.id { return false }
+
+  begun = own.label.drive
+  if not own.lines.any(line => introduces(line, begun.id)) {
+    if begun != (DriveInfo { ..drive, id: begun.id }) { fail unjoined(begun) }
+    return true
+  }
+
+  // It may have been in use, and only a meeting puts its files on record before it confirms a
+  // limit.
+  if lookup.is_same_name(begun.name, drive.name) {
+    advice = "If its `join` didn't finish, run `meet {member.display()} {path.display()}`"
+    fail because("there's already a drive named {begun.name} in {path.display()}. {advice}")
+  }
+
+  false
+}
+
+fn set_up(path: Path, drive: DriveInfo, member: Contents) {
+  contents = [member]
+  refuse_losses(contents)
+  refuse_unjoined(contents)
+  (view, lines) = merge(contents, Clock.now())
+  if view.ledger.unretired_drives().any(known => lookup.is_same_name(known.name, drive.name)) {
+    fail because("there's already a drive named {drive.name}. Choose another with --name")
+  }
+
+  journal_file.create(path, Label { project: view.ledger.project, drive }, lines)
+}
+
+// Gives each journal all that the others have, and saves them in order.
+fn convene(
+  take journals: List<JournalFile>,
+  contents: [Contents],
+  take shelves: Map<DriveId, Shelf>,
+) -> Meeting {
+  proved require journals.size == contents.size
+  proved require every i in 0..contents.size {
+    journals[i].ids == contents[i].lines.map(line => line.id)
+  }
+
+  proved require every id, shelf in shelves { shelf.drive == id }
+  claim if succeeds { result.journals.size == contents.size and result.is_saved() }
+  claim if succeeds {
+    every own in contents {
+      every line in own.lines {
+        every file in result.journals { file.ids.has(line.id) }
+      }
+    }
+  }
+
   (view, lines) = merge(contents, Clock.now())
   for index, own in contents {
     // The journals that are still to come have just their own lines, as `fill_in` requires.
@@ -76,7 +172,7 @@ pub fn open(paths: [Path], accepts_damage: Bool = false) -> Meeting {
       journals[i].ids == contents[i].lines.map(line => line.id)
     }
 
-    fill_in(edit journals[index], own.lines, lines)
+    fill_in(edit journals[index], own, lines)
   }
 
   var meeting = Meeting { view, shelves, journals, lines: proof_only(lines) }
@@ -84,15 +180,53 @@ pub fn open(paths: [Path], accepts_damage: Bool = false) -> Meeting {
   meeting
 }
 
-// Gives a journal, which has the lines `own`, those that it lacks.
-fn fill_in(edit file: JournalFile, own: [Line], lines: [Line]) {
-  proved require file.ids == own.map(line => line.id)
+// Gives a journal, which was read as `own`, the lines that it lacks. A drive that's joining gets
+// its introduction last, since that lets it be used.
+fn fill_in(edit file: JournalFile, own: Contents, lines: [Line]) {
+  proved require file.ids == own.lines.map(line => line.id)
   claim every line in lines { file.ids.has(line.id) }
 
-  known = Set.of(own.map(line => line.id))
-  for line in lines {
-    if not known.has(line.id) { file.add(line) }
+  known = Set.of(own.lines.map(line => line.id))
+  var held_back = List<Line>()
+  for done, line in lines {
+    invariant every id in known { file.ids.has(id) }
+    invariant every earlier in lines[..done] { file.ids.has(earlier.id) or held_back.has(earlier) }
+
+    if known.has(line.id) { continue }
+    if introduces(line, own.label.drive.id) and not own.lines.is_empty() {
+      held_back.push(line)
+    } else {
+      file.add(line)
+    }
   }
+
+  for done, line in held_back {
+    invariant every due in lines { file.ids.has(due.id) or held_back[done..].has(due) }
+
+    file.add(line)
+  }
+}
+
+fn introduces(line: Line, drive: DriveId) -> Bool {
+  line.entry.fact is :drive(info) and info.id == drive
+}
+
+// A drive that no journal here introduces is still joining. That's unless it's a project's first,
+// which starts with no entries, or damage may have destroyed its entry.
+fn refuse_unjoined(journals: [Contents]) {
+  for own in journals {
+    drive = own.label.drive
+    if journals.any(other => other.lines.any(line => introduces(line, drive.id))) { continue }
+
+    is_damaged = own.damaged_line is not none
+      or (own.saved is some(saved) and not journal.covers(own.lines, saved))
+    if not own.lines.is_empty() and not is_damaged { fail unjoined(drive) }
+  }
+}
+
+fn unjoined(drive: DriveInfo) -> Refusal {
+  options = "--name \"{drive.name}\" --place \"{drive.place}\" --space {drive.space}"
+  because("{drive.name} hasn't finished joining. Run `join` again, with {options}")
 }
 
 fn refuse_repeats(paths: [Path]) {
