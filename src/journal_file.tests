@@ -248,3 +248,57 @@ test "a withdrawal outlasts a damaged label, by the steps in README.md" with sce
     expect kept_on("Raven") == "" and unfinished("hall") == [`"Raven" waiting for school (lost)`]
   })
 }
+
+// README.md's steps for a damaged first line. They used to leave that line out.
+fn rejoin_school(drops_first_line: Bool = false) {
+  moved = journal_on("school")
+  remove_file("school/journal")
+  _ = stories("join school --from hall --name second --place school --space 1k")
+  put_back = if drops_first_line { moved.cut('\n').1 else [] } else { moved[..] }
+  write_file("school/journal", journal_on("school") + put_back)
+}
+
+// Changes the last place where the school's journal has this text.
+fn spoil_last(text: Str) {
+  var bytes = journal_on("school")
+  at = List.filled_by(bytes.size, at => at).last_where(at => bytes[at..].starts_with(text))
+    else panic("the journal has that text")
+  bytes[at + 2] = 'X'
+  write_file("school/journal", bytes)
+}
+
+test "a journal that's damaged at both ends is still refused once its label is replaced"
+    with scenarios {
+  on_machine(() => {
+    with_withdrawn_raven()
+    spoiled = each(`"at"`, "saved")
+    for text in ["project", spoiled] { spoil_last(text) }
+    if each(false, true) { remove_file("school/tally") }
+    expect refusal_of("meet school hall") == "school/journal doesn't begin with a drive's label"
+
+    rejoin_school(drops_first_line: each(true, false))
+    repaired = journal_on("school")
+    for command in ["lost school school", "meet school hall", "list school"] {
+      expect refusal_of(command).ends_with(damage_advice)
+    }
+
+    _ = meet("school hall --accept-damage")
+    expect journal_on("school").starts_with(repaired) and kept_on("Raven") == "school"
+    expect stories("list hall").contains("nowhere") == (spoiled == "saved")
+  })
+}
+
+test "damage that was accepted doesn't excuse later damage, on a drive with no tally"
+    with scenarios {
+  on_machine(() => {
+    with_withdrawn_raven()
+    spoil_last("saved")
+    _ = meet("school --accept-damage")
+    remove_file("school/tally")
+    spoil_last(`"places":[]`)
+    expect refusal_of("meet school hall").ends_with(damage_advice)
+
+    _ = meet("school --accept-damage")
+    _ = stories("withdraw school Raven")
+  })
+}
