@@ -302,3 +302,89 @@ test "damage that was accepted doesn't excuse later damage, on a drive with no t
     _ = stories("withdraw school Raven")
   })
 }
+
+type LineHarm = flip | flip_newline | zero_onward | cut_within | cut_before | delete
+
+// Harms the school's journal at the withdrawal's line, or the seal above it.
+fn harm_line(harm: LineHarm, is_seal: Bool) {
+  var bytes = journal_on("school")
+  wish = bytes.find_bytes(`"places":[]`) else panic("it has a withdrawal")
+  start = bytes[..wish].cut_last('\n').0.size + 1 - if is_seal { journal.seal.size } else { 0 }
+  end = start + bytes[start..].cut('\n').0.size
+  match harm {
+    :flip => bytes[start + 5] ^= 1
+    :flip_newline => bytes[end] ^= 1
+    :zero_onward => for at in start..bytes.size { bytes[at] = 0 }
+    :cut_within => bytes.truncate(start + 5)
+    :cut_before => bytes.truncate(start)
+    :delete => bytes.remove_range(start, end + 1)
+  }
+
+  write_file("school/journal", bytes)
+}
+
+type TallyState = whole | missing | damaged
+type Repair = not_needed | by_readme | without_first_line | not_put_back
+
+test "whatever mishaps come together, a withdrawal is heeded or its journal is refused"
+    with scenarios {
+  set_time_limit(120s)
+  run_as_written()  // It does its own damage.
+  (harm, tally, repair) = (each(LineHarm.all), each(TallyState.all), each(Repair.all))
+
+  // With no tally, only a bad line can show a loss, so the old journal has to be put back whole.
+  is_unseen = if repair is :not_needed { harm is :cut_before } else { repair is not :by_readme }
+  if tally is not :whole and is_unseen { return }
+
+  on_machine(() => {
+    with_withdrawn_raven()
+    withdrawal = concat(["\n", journal_on("school").trim_end().cut_last('\n').1 else [], "\n"])
+    if each(false, true) {
+      write_file("school/journal", journal_on("school").replace("received", "lost"))
+      _ = meet("school --accept-damage")
+    }
+
+    _ = stories("copies school 3")
+    harm_line(harm, is_seal: each(false, true))
+    is_whole = journal_on("school").contains(withdrawal) and repair is not :not_put_back
+    if tally is :missing { remove_file("school/tally") }
+    if tally is :damaged { write_file("school/tally", "noise") }
+    if repair is not :not_needed {
+      spoil_last("project")
+      if repair is :not_put_back { write_file("school/journal", "") }
+      rejoin_school(drops_first_line: repair is :without_first_line)
+    }
+
+    harmed = journal_on("school")
+    outcome = run_command("meet school hall")
+    if outcome.exit_code == 0 {
+      expect kept_on("Raven") == ""
+    } else {
+      expect outcome.stderr.contains(damage_advice) and kept_on("Raven") == "school"
+      expect refusal_of("meet hall school").ends_with(damage_advice)
+      _ = meet("school hall --accept-damage")
+    }
+
+    expect journal_on("school").starts_with(harmed)
+    expect stories("list school") == stories("list hall")
+    if is_whole { expect stories("list hall").contains("nowhere") }
+  })
+}
+
+test "whatever fails while a label is replaced, the old journal's loss isn't forgotten"
+    with scenarios {
+  set_time_limit(120s)
+  on_machine(() => {
+    with_withdrawn_raven()
+    remove_file("school/journal")
+    joining = "join school --from hall --name second --place school --space 1k"
+    simulate(() => _ = run_command(joining))
+    power_loss()
+    _ = run_command(joining)
+    expect refusal_of("meet school hall").ends_with(damage_advice)
+
+    _ = meet("school hall --accept-damage")
+    expect stories("status hall").contains("second")
+    _ = stories("lost school school")
+  })
+}
