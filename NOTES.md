@@ -6,6 +6,11 @@
    "hall (lost)", and it stays in those lines of the report for good. That goes for each later limit
    too, even if the drive had nothing of hers on record. Should there be a way to end the wait, such as
    someone's word that the drive was destroyed?
+2. **Two more losses that can't be seen.** Rule 15 excepts just two, but each has a near relative. If
+   a tally alone is put back to an older copy, damage to the journal's last write looks just like a
+   write that never finished. If the tally is missing, lines that are neatly deleted from the middle,
+   along with their seal, leave a journal that an older build could have written. Refusing these would
+   refuse sound drives too, so they're counted with README.md's two. Is that acceptable?
 
 ## Rules that must always hold
 A storyteller's limit counts as a wish in each of these, and `--nowhere` as withdrawing altogether.
@@ -32,6 +37,8 @@ A lost or retired drive is still a known drive, and a known holder of what it ha
 13. When `add` succeeds, the recording belongs to the storyteller who was named, so her limits reach it.
 14. A drive that joins from one that knows my limit never takes a recording of mine outside it, even
     if the `join` failed.
+15. Apart from the two losses that README.md says can't be seen, a journal that has lost my withdrawal
+    is refused until it's mended or someone accepts the damage.
 
 ## Other rules
 - Two wishes that were made apart both stand, until someone records a new one. Meanwhile the recording
@@ -126,5 +133,9 @@ A lost or retired drive is still a known drive, and a known holder of what it ha
   they're used apart, one's confirmation would be taken for the other's.
 - A journal that has lost entries, but has no bad line, needs no `--accept-damage` if another journal
   at the meeting begins with just the entries that it had, as when the two last met each other.
-- On a drive with no readable tally, any bad line counts as damage, even a write that never finished.
+- On a drive with no readable tally, any bad line counts as damage, even a write that never finished
+  or damage that was accepted before. So do two seals in a row.
+- A folder that joins again keeps its old tally, and is refused as having lost entries, until it has
+  those entries together, meets a drive that begins with them, or the damage is accepted. `init` starts
+  a new project, and ignores an old tally.
 - A command doesn't wait for a drive that another is using. It says that the drive is busy.

@@ -116,15 +116,27 @@ mends the journals, and copies and removes nothing. What no other drive had hear
 whose title was lost is listed as "untitled". Its wishes still hold, but it gets no new copies until
 you `get` it and `add` it again.
 
-If the journal's first line is the damaged one, move the journal away and `join` the folder under a
-new name. Then put the old entries back, with `tail -n +2 OLD >> DRIVE/journal`, since a wish may be
-among them that no other drive has heard. Mark the old name as lost, and retire it. The next meeting
-puts the files back on record.
+If the journal's first line is the damaged one, the folder has to join again under a new name. Leave
+its tally where it is, and put back all of the old journal, even the damaged line, since it may have a
+wish that no other drive has heard. For the school's drive:
+
+```sh
+mv school/journal old-journal
+stories join school --from hall --name school2 --place school --space 500G
+cat old-journal >> school/journal
+stories meet school hall --accept-damage    # with any other drives that it last met
+stories list school                         # record any wish again that's been lost
+stories lost school school
+stories retire school school
+```
+
+Once the old journal is back, the drive is refused until you accept the damage, and every whole line
+is kept. Before that, it's refused if its old tally counts entries that it lacks.
 
 Two losses can't be seen from the drive itself. One is when the journal and its tally are both put
 back to an older copy. The other is when the journal loses whole lines from its end while the tally
 is missing or damaged. A drive that was last written before there were tallies has none until the
-next command that writes to it.
+next command that writes to it. NOTES.md asks about two cases that are much like these.
 
 Each command reads whole journals. With 10,000 recordings on three drives, that took about a
 second and 400 MB. Recordings are streamed, so their size doesn't affect memory.
@@ -205,7 +217,7 @@ the drive has died and isn't marked as lost, the last good copy can be removed.
 
 Only tested: that a real file survives when drives act apart on conflicting wishes or limits.
 
-**6. Journals.** Proved:
+**6 and 15. Journals.** Proved:
 - A merge leaves out no journal's entry, and makes up none except to say that a drive is here. Every
   journal at the meeting is given them all, and each new one.
 - An entry stands until another on the same subject replaces it, and a new one replaces all that stood
@@ -216,12 +228,12 @@ Only tested: that a real file survives when drives act apart on conflicting wish
 - A save writes and syncs its entries before it counts them in the tally. A journal's end is cut off
   only if every entry that the tally counts comes before the cut.
 - Without `--accept-damage`, no command goes on with a journal in which damage was found, or with a
-  tally that no connected journal matches.
+  tally of its own that no connected journal matches.
 
 Only tested: writing and reading lines and tallies, finding the damage, that drives agree on titles,
-space and who has heard of a withdrawal, and the order of lines that makes half a merge safe. Damage is
-looked for each time that a journal is read. But while its tally is missing, new damage goes unseen in
-lines that were written before or during an `--accept-damage` that mended a bad line.
+space and who has heard of a withdrawal, and the order of lines that makes half a merge safe. So it's only
+tested that a journal which has lost a withdrawal is refused, even after its label has been replaced or
+earlier damage was accepted. The same goes for keeping and checking an earlier journal's tally.
 
 **7. Interruptions** are only tested, beyond the order of steps given above. The tests try a kill, a
 power cut and a failing disk at each file operation of an add, a copy, a removal, a drop and the

@@ -10,7 +10,8 @@ import ./facts { DriveId, Entry, EntryId, Label }
 
 pub const seal = "-- saved --\n"
 
-// Someone has chosen to carry on without the bad lines above this one. They stay where they are.
+// Someone has chosen to carry on without the bad lines above this one. They stay where they are. It
+// holds only while the tally counts every entry above it, since nothing else would show new damage.
 pub const pardon = "-- damage above accepted --\n"
 
 // `text` is the whole line, so that a merge passes it on byte for byte.
@@ -25,6 +26,7 @@ pub data Contents {
   saved: Tally?,  // what the journal had when it was last saved, if that's known
   size: Size,     // without any unfinished write at the end
   is_sealed: Bool,
+  owed: Tally? = none,  // what an earlier journal in this folder had saved, if this one lacks it
   damaged_line: Int? = none,  // the first bad line with no pardon. `lines` has all the good ones
 }
 
@@ -53,9 +55,13 @@ fn first_line(bytes: [u8]) -> [u8] {
   if bytes.find('\n') is some(end) { bytes[..end + 1] } else { bytes }
 }
 
+fn mix_of(id: EntryId) -> u64 {
+  u64(Str(id).bytes[..15].parse_digits(16) else panic("an id is in hex"))
+}
+
 pub fn Tally.add(edit self, id: EntryId) {
   @entries += 1
-  @mix ^= u64(Str(id).bytes[..15].parse_digits(16) else panic("an id is in hex"))
+  @mix ^= mix_of(id)
 }
 
 pub fn tally_of(lines: [Line]) -> Tally {
@@ -69,17 +75,36 @@ pub fn covers(lines: [Line], tally: Tally) -> Bool {
   tally.entries <= lines.size and tally_of(lines[..tally.entries]) == tally
 }
 
+// Whether the entries that the tally stands for come together, anywhere in these lines.
+fn includes(lines: [Line], tally: Tally) -> Bool {
+  if tally.entries > lines.size { return false }
+
+  var mix = tally_of(lines[..tally.entries]).mix
+  for start, next in lines[tally.entries..] {
+    if mix == tally.mix { break }
+    mix ^= mix_of(lines[start].id) ^ mix_of(next.id)
+  }
+
+  mix == tally.mix
+}
+
 // It always has the same size, so that it can be written in place.
 pub fn tally_line(drive: DriveId, tally: Tally) -> List<u8> {
   with_checksum("{drive} {tally.entries.zero_pad(17)} {tally.mix.hex(15)}")
 }
 
-// A tally that was left by an earlier drive in the same folder is as good as none.
-fn read_tally(drive: DriveId, bytes: [u8]) -> Tally? {
+// Returns the id of the tally's drive too.
+fn read_tally(bytes: [u8]) -> ([u8], Tally)? {
   (_, body) = try checked(first_line(bytes))
-  [owner, entries, mix] = body.words().list() else return none
-  if owner != Str(drive).bytes { return none }
-  Tally { entries: try Size.of(try entries.parse_digits(10)), mix: u64(try mix.parse_digits(16)) }
+  [owner, count, mix] = body.words().list() else return none
+  entries = try Size.of(try count.parse_digits(10))
+  (owner, Tally { entries, mix: u64(try mix.parse_digits(16)) })
+}
+
+// No write repeats an entry that's been saved, so such lines were put back from another journal.
+fn repeats_saved(lines: [Line], saved: Tally) -> Bool {
+  ids = Set.of(lines[..saved.entries].map(line => line.id))
+  lines[saved.entries..].any(line => ids.has(line.id))
 }
 
 // Where the first bad line is, and how many entries came before it.
@@ -96,7 +121,10 @@ pub fn parse(bytes: [u8], tally_bytes: [u8]) -> Contents {
 
   (_, label_json) = checked(first_line(bytes)) else fail Unreadable.no_label
   label = json.decode_saved<Label>(label_json) catch _ { fail Unreadable.too_new(1) }
-  saved = read_tally(label.drive.id, tally_bytes)
+  var saved: Tally? = none, earlier: Tally? = none
+  if read_tally(tally_bytes) is some((owner, tally)) {
+    if owner == Str(label.drive.id).bytes { saved = tally } else { earlier = tally }
+  }
 
   var lines = List<Line>(), flaw: Flaw? = none
   var offset = first_line(bytes).size, line_number = 1
@@ -108,9 +136,17 @@ pub fn parse(bytes: [u8], tally_bytes: [u8]) -> Contents {
     has_end = text.ends_with("\n")
     ended = concat([text, if has_end { "" } else { "\n" }])
     found = checked(ended)
+
+    // Two seals in a row have lost what was between them. If there's a tally, it's left to say so.
+    is_bad = if text == seal.bytes {
+      saved is none and bytes[..offset].ends_with(seal)
+    } else {
+      found is none or not has_end
+    }
+
     if text == pardon.bytes {
-      flaw = none
-    } else if text != seal.bytes and (found is none or not has_end) and flaw is none {
+      if saved is some(tally) and lines.size <= tally.entries { flaw = none }
+    } else if is_bad and flaw is none {
       flaw = Flaw { line_number, offset, entries_before: lines.size }
     }
 
@@ -124,8 +160,10 @@ pub fn parse(bytes: [u8], tally_bytes: [u8]) -> Contents {
 
   var size = bytes.size
   if flaw is some(first) {
-    is_past_saved = saved is some(tally) and covers(lines[..first.entries_before], tally)
-    if not is_past_saved or bytes[first.offset..].contains(seal) {
+    is_unsaved = saved is some(tally)
+      and covers(lines[..first.entries_before], tally)
+      and not repeats_saved(lines, tally)
+    if not is_unsaved or bytes[first.offset..].contains(seal) {
       damaged_line = first.line_number
       return Contents { label, lines, saved, size, is_sealed: false, damaged_line }
     }
@@ -135,5 +173,8 @@ pub fn parse(bytes: [u8], tally_bytes: [u8]) -> Contents {
     size = first.offset
   }
 
-  Contents { label, lines, saved, size, is_sealed: bytes[..size].ends_with(seal) }
+  // A journal with no entries starts a new project, and owes nothing to the folder's past.
+  is_owed = earlier is some(tally) and not lines.is_empty() and not includes(lines, tally)
+  owed = if is_owed { earlier } else { none }
+  Contents { label, lines, saved, size, is_sealed: bytes[..size].ends_with(seal), owed }
 }

@@ -58,7 +58,11 @@ test "damage to any byte of a sealed entry is noticed, even if the tally is out 
     var bytes = concat([unsealed_journal(), seal])
     bytes[at] ^= 1
     expect parse(bytes, tally_after(0)).damaged_line is not none
-    expect parse(concat([bytes, pardon, seal]), tally_after(0)).damaged_line is none
+
+    pardoned = concat([bytes, pardon, seal])
+    counted = tally_line(sample_label().drive.id, tally_of(parse(bytes, []).lines))
+    expect parse(pardoned, counted).damaged_line is none
+    expect parse(pardoned, []).damaged_line is not none
   }
 }
 
@@ -102,6 +106,19 @@ test "a tally that's damaged, or another drive's, isn't believed" {
 
   expect parse(unsealed_journal(), tally_line("00000000000000cc", Tally {})).saved is none
   expect tally_after(0).size == tally_after(2).size
+}
+
+test "another drive's tally is owed, until its entries are found together" {
+  lines = sample_lines()
+  from = each(0..=2)
+  due = lines[from..each(from..=2)]
+  earlier = tally_line("00000000000000cc", tally_of(due))
+  expect parse(unsealed_journal(), earlier).owed is none
+  expect parse(start(sample_label()), earlier).owed is none
+
+  kept = lines[each(0, 1)]
+  owed = parse(start(sample_label()) + kept.text, earlier).owed
+  expect owed == if due.all(line => line == kept) { none } else { tally_of(due) }
 }
 
 test "an entry from a later version is refused, and not skipped" {

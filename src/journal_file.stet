@@ -20,10 +20,13 @@ pub unique type JournalFile {
   saved: Tally?,  // what the tally's file says
   is_sealed: Bool,
   needs_pardon: Bool,
+  keeps_earlier_tally: Bool = false,
   pub readonly ids: ProofOnly<List<EntryId>>,  // the entries that were read, and those added since
 }
 
-pub spec fn JournalFile.is_saved(self) -> Bool { @unsaved.is_empty() and @saved == @tally }
+pub spec fn JournalFile.is_saved(self) -> Bool {
+  @unsaved.is_empty() and (@saved == @tally or @keeps_earlier_tally)
+}
 
 // The journal appears with all these lines, or not at all.
 pub fn create(path: Path, label: Label, lines: [Line]) {
@@ -94,8 +97,9 @@ pub fn open(
   // An interrupted run may have left lines that aren't durable, and a seal would say that they are.
   if file.saved != file.tally { file.appender.sync() }
 
-  // Without a tally, a write that never finished would be taken for damage.
-  if file.saved is none and not file.needs_pardon { file.save_tally() }
+  // Without a tally, a write that never finished would be taken for damage. But an earlier
+  // journal's tally stays until its entries are accounted for.
+  if file.saved is none and not file.needs_pardon and contents.owed is none { file.save_tally() }
   (file, contents)
 }
 
@@ -131,6 +135,9 @@ fn parse(folder: io.Folder, file: io.File, accepts_damage: Bool) -> Contents {
   contents
 }
 
+// Has `save` leave the tally of the folder's earlier journal, for the next command to check.
+pub fn JournalFile.keep_earlier_tally(edit self) { @keeps_earlier_tally = true }
+
 pub fn JournalFile.add(edit self, line: Line) {
   claim @ids == old @ids + [line.id] and @unsaved == old @unsaved + line.text
 
@@ -151,7 +158,7 @@ pub fn JournalFile.save(edit self) {
 
   {
     if @needs_pardon or not @unsaved.is_empty() { @append_unsaved() }
-    if @saved != @tally { @save_tally() }
+    if @saved != @tally and not @keeps_earlier_tally { @save_tally() }
   } catch error {
     fail because(error.unquoted())
   }

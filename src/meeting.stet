@@ -101,8 +101,12 @@ pub fn open_to_join(path: Path, drive: DriveInfo, member: Path) -> Meeting {
 
   // Once it has set something up, it's too late to be refused as busy.
   wait = if is_begun { 0s } else { forever }
-  (guest, found) =
+  var (guest, found) =
     journal_file.open(io.Folder.open_to_edit(path), accepts_damage: false, wait: wait)
+
+  // An earlier journal's entries can only be put back after this, so the drive may still owe them.
+  if found.owed.take() is not none { guest.keep_earlier_tally() }
+
   var shelves = Map<DriveId, Shelf>()
   shelves[known.label.drive.id] = Shelf(known.label.drive, io.Folder.open_to_edit(member))
   shelves[found.label.drive.id] = Shelf(found.label.drive, io.Folder.open_to_edit(path))
@@ -237,20 +241,26 @@ fn refuse_repeats(paths: [Path]) {
   }
 }
 
-// A journal that was cut short, or put back to an older copy, may have lost a withdrawal. It can go
-// on only if another one here is seen to have all that it had saved.
+// A journal that was cut short, replaced or put back to an older copy may have lost a withdrawal.
+// It can go on only if another one here is seen to have all that it had saved.
 fn refuse_losses(journals: [Contents]) {
   claim succeeds == every own in journals {
-    if own.saved is some(saved) {
+    if (own.saved else own.owed) is some(saved) {
       any other in journals { journal.covers(other.lines, saved) }
     }
   }
 
   for own in journals {
-    saved = own.saved else continue
+    saved = own.saved else own.owed else continue
     if not journals.any(other => journal.covers(other.lines, saved)) {
       name = name_among(journals, own.label)
-      fail because("the journal on {name} has lost entries. {journal_file.damage_advice}")
+      loss = if own.owed is none {
+        "has lost entries"
+      } else {
+        "has lost entries of the one that it replaced, or they haven't been put back yet"
+      }
+
+      fail because("the journal on {name} {loss}. {journal_file.damage_advice}")
     }
   }
 }

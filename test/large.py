@@ -97,3 +97,13 @@ assert stories("meet", "archive", "new").count("from archive to hall") == RECORD
 assert stories("meet", "archive", "hall").count("at hall") == 2
 assert stories("list", "archive").count("hall (") == 2 * RECORDINGS
 assert counts() == [0, RECORDINGS, RECORDINGS]
+
+# The archive's label is damaged, and is replaced as README.md says.
+with open("archive/journal") as journal:
+    moved = journal.read().replace("project", "prXject", 1)
+os.remove("archive/journal")
+stories("join", "archive", "--from", "school", "--name", "vault", "--place", "archive", "--space", "1T")
+with open("archive/journal", "a") as journal:
+    journal.write(moved)
+stories("meet", "archive", "school", "--accept-damage")
+assert stories("list", "school").count("vault") == RECORDINGS

@@ -56,3 +56,21 @@ has_files school 0
 stories meet school hall
 said 'No drive needs fetching'
 has_files hall 0
+
+# README.md's steps for a damaged first line, when the seal above a withdrawal is damaged too.
+echo 'owl story' > owl.wav
+stories add school owl.wav --title Owl --storyteller Aana --allow school --allow hall
+stories withdraw school Owl
+seal=$(($(wc -l < school/journal) - 1))
+sed "1s/project/prXject/; ${seal}s/saved/sXved/" school/journal > old-journal
+rm school/journal
+stories join school --from hall --name school2 --place school --space 500G
+cat old-journal >> school/journal
+if stories meet school hall 2> refusal; then echo 'the repair needed no acceptance'; exit 1; fi
+grep -q 'is damaged' refusal
+stories meet school hall --accept-damage
+stories lost school school
+stories retire school school
+stories meet school hall
+said 'from school2, as wished'
+has_files hall 0
