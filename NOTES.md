@@ -1,11 +1,9 @@
 # Notes
 
 ## Open questions about the spec
-1. **Waiting for a retired drive.** It's "no longer one of the project's drives", but it has confirmed
-   nothing, and may yet turn up with its recordings. So rules 3 and 9 still wait for it, under the name
-   "hall (lost)", and it stays in those lines of the report for good. That goes for each later limit
-   too, even if the drive had nothing of hers on record. Should there be a way to end the wait, such as
-   someone's word that the drive was destroyed?
+1. **A folder left by an older build's failed `join`.** It has just a label, exactly as a new project's
+   first drive does, so it can't be refused, and rule 14 doesn't reach it. Running that `join` again
+   now finishes it, or says which `meet` to run. Are there any besides the shed?
 2. **Two more losses that can't be seen.** Rule 15 excepts just two, but each has a near relative. If
    a tally alone is put back to an older copy, damage to the journal's last write looks just like a
    write that never finished. If the tally is missing, lines that are neatly deleted from the middle,
@@ -94,7 +92,9 @@ A lost or retired drive is still a known drive, and a known holder of what it ha
 - A damaged copy stays until a whole one replaces it, or it's removed as any other copy would be.
 - If two numbers of copies were set apart, the larger stands.
 - A lost drive is never on the list to fetch, and a withdrawal waits for it indefinitely. It stops
-  being lost when it's next connected.
+  being lost when it's connected with a drive that knows of the mark.
+- Rules 3 and 9 wait for a retired drive for good, under the name "hall (lost)". So does each later
+  limit, even if the drive had nothing of hers on record.
 - Only a lost drive can be retired. It's then still lost, and marking it as lost again leaves it
   retired. It has no row under "Drives", `list` leaves it out of KEPT ON, and `join` may reuse its name.
 - A drive stops being retired, and lost, when it's connected with a drive that knows it was retired.

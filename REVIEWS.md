@@ -1,5 +1,8 @@
 # Reviews
 
+Since mended: the first review's bugs 1 and 3, its gap 7 and the silent success in its gap 2, and the
+second's bug 1 and gap 1. The owner has settled the other gaps as built. The other bugs are still open.
+
 ## 2027-01-07, of 26bd34f
 I read all of the program, and ran the built one on ordinary folders: odd names and sizes, links, clones,
 nested drives, files changed while in use, kills, commands at once, damaged journals and 10,000
