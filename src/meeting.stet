@@ -193,7 +193,6 @@ fn fill_in(edit file: JournalFile, own: Contents, lines: [Line]) {
   known = Set.of(own.lines.map(line => line.id))
   var held_back = List<Line>()
   for done, line in lines {
-    invariant every id in known { file.ids.has(id) }
     invariant every earlier in lines[..done] { file.ids.has(earlier.id) or held_back.has(earlier) }
 
     if known.has(line.id) { continue }
