@@ -1,15 +1,5 @@
 # Notes
 
-## Open questions about the spec
-1. **A folder left by an older build's failed `join`.** It has just a label, exactly as a new project's
-   first drive does, so it can't be refused, and rule 14 doesn't reach it. Running that `join` again
-   now finishes it, or says which `meet` to run. Are there any besides the shed?
-2. **Two more losses that can't be seen.** Rule 15 excepts just two, but each has a near relative. If
-   a tally alone is put back to an older copy, damage to the journal's last write looks just like a
-   write that never finished. If the tally is missing, lines that are neatly deleted from the middle,
-   along with their seal, leave a journal that an older build could have written. Refusing these would
-   refuse sound drives too, so they're counted with README.md's two. Is that acceptable?
-
 ## Rules that must always hold
 A storyteller's limit counts as a wish in each of these, and `--nowhere` as withdrawing altogether.
 A lost or retired drive is still a known drive, and a known holder of what it had.
@@ -35,7 +25,7 @@ A lost or retired drive is still a known drive, and a known holder of what it ha
 13. When `add` succeeds, the recording belongs to the storyteller who was named, so her limits reach it.
 14. A drive that joins from one that knows my limit never takes a recording of mine outside it, even
     if the `join` failed.
-15. Apart from the two losses that README.md says can't be seen, a journal that has lost my withdrawal
+15. Apart from the four losses that README.md says can't be seen, a journal that has lost my withdrawal
     is refused until it's mended or someone accepts the damage.
 
 ## Other rules

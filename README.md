@@ -58,7 +58,9 @@ meeting that ended with warnings. It's safe to run an interrupted meeting again.
 take a value, only `--allow` may be given twice.
 
 If a `join` fails or is cut short, run it again. That finishes it, or says which `meet` will. The new
-drive can't be used until the one that it joins from has recorded it.
+drive can't be used until the one that it joins from has recorded it. An older build's failed
+`join` may have left a folder that looks like a new project's first drive, so it isn't refused, though
+it has heard no limit. Run that `join` again too, before you use the folder.
 
 ## Replacing a dead drive
 Say that the hall's drive has died, and that its replacement is mounted at new-hall:
@@ -133,10 +135,15 @@ stories retire school school
 Once the old journal is back, the drive is refused until you accept the damage, and every whole line
 is kept. Before that, it's refused if its old tally counts entries that it lacks.
 
-Two losses can't be seen from the drive itself. One is when the journal and its tally are both put
-back to an older copy. The other is when the journal loses whole lines from its end while the tally
-is missing or damaged. A drive that was last written before there were tallies has none until the
-next command that writes to it. NOTES.md asks about two cases that are much like these.
+Four losses can't be seen from the drive itself, since each leaves what looks like a sound drive:
+- The journal and its tally are both put back to an older copy.
+- The tally alone is put back to an older copy, and the journal's last write is damaged.
+- The journal loses whole lines from its end, while the tally is missing or damaged.
+- Whole lines are deleted from the middle along with their seal, which is the `-- saved --` line that
+  follows each write, while the tally is missing or damaged.
+
+A drive that was last written before there were tallies has none until the next command that writes
+to it.
 
 Each command reads whole journals. With 10,000 recordings on three drives, that took about a
 second and 400 MB. Recordings are streamed, so their size doesn't affect memory.
@@ -291,4 +298,4 @@ A file that was just written may be read back from the system's cache and not fr
 | main, commands, lookup, report | The command line |
 | history, substrings | Definitions and lemmas that only proofs use |
 
-NOTES.md has the rules, and the questions that the specification leaves open.
+NOTES.md has the rules.
