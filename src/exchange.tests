@@ -217,6 +217,37 @@ test "two drives with opposite wishes don't each give way to the other" with sce
   })
 }
 
+test "a withdrawal removes nothing while a wish that was made apart stands beside it"
+    with scenarios {
+  on_machine(() => {
+    three_drives()
+    tell("school", "Raven", "school hall")
+    _ = meet("school hall archive")
+    _ = stories("withdraw school Raven")
+    _ = stories("allow hall Raven school hall")
+    expect stories("meet school hall") == """
+      1 recording. The project wants 2 copies of each.
+
+      Drives:
+        archive  at archive  0 B of 1.0 kB    away
+        hall     at hall     100 B of 1.0 kB  here
+        school   at school   100 B of 1.0 kB  here
+
+      Unfinished withdrawals:
+        "Raven" (8735cb147f25)  waiting for hall, school, once the wishes agree
+
+      Wishes that disagree:
+        "Raven" (8735cb147f25)  ask Aana: nowhere OR hall, school
+
+      Short of copies:
+        "Raven" (8735cb147f25)  0 of 2  allowed at nowhere OR hall, school
+
+      No drive needs fetching.
+
+      """
+  })
+}
+
 test "a forbidden copy mends the allowed one before it goes" with scenarios {
   on_machine(() => {
     three_drives()
@@ -283,6 +314,43 @@ test "a copy isn't dropped on the word of one that has gone bad" with scenarios 
       `dropped "Raven" from school, to save space`,
     ]
     expect kept_on("Raven") == "hall archive"
+  })
+}
+
+test "an emptied drive sends for a third, and mends a bad copy before it drops its own"
+    with scenarios {
+  on_machine(() => {
+    with_spare_raven()
+    write_file(file_of("hall", "Raven"), sound("Ravel"))
+    expect stories("space school 0") == "school may now hold 0 B.\n"
+    expect stories("meet school hall") == """
+      1 recording. The project wants 2 copies of each.
+
+      Drives:
+        archive  at archive  100 B of 1.0 kB  away
+        hall     at hall     100 B of 1.0 kB  here
+        school   at school   100 B of 0 B     here
+
+      Fetch next:
+        archive  from archive  to help make room on 1 drive
+
+      """
+    expect stories("meet school hall archive --verify", exit_code: 3) == """
+      verified 1 copy on school
+      warning: "Raven" (8735cb147f25) is damaged on hall
+      verified 1 copy on archive
+      copied "Raven" (8735cb147f25) from school to hall
+      dropped "Raven" (8735cb147f25) from school, to save space
+      1 recording. The project wants 2 copies of each.
+
+      Drives:
+        archive  at archive  100 B of 1.0 kB  here
+        hall     at hall     100 B of 1.0 kB  here
+        school   at school   0 B of 0 B       here
+
+      No drive needs fetching.
+
+      """
   })
 }
 

@@ -9,10 +9,10 @@ import ./scene { adding, limit_rows, meet, on_machine, refusal_of, stories, tell
 const joining = "join shed --from school --place shed --space 1M"
 
 // Aana's limit leaves out the shed, and is finished.
-fn with_limit() {
+fn with_limit(places: Str = "school hall") {
   three_drives()
   tell("school", "Raven", "school hall")
-  _ = stories("limit school Aana school hall")
+  _ = stories("limit school Aana {places}")
   _ = meet("school hall archive")
 }
 
@@ -107,6 +107,40 @@ test "whatever fails in a join, a drive that works is known and keeps the limit,
     expect refusal_of(adding("shed", "Owl", "shed")).ends_with("Aana's limit leaves out")
     expect stories("status school").count("at shed") == 1
     expect limit_rows("school") == ["Aana hall, school finished"]
+  })
+}
+
+test "a second try finishes a join that the other drive never recorded" with scenarios {
+  on_machine(() => {
+    with_limit("school")
+    (had, tally) = (lines_on("school").size, read_file("school/tally") else panic("it has one"))
+    _ = stories(joining)
+    keep_lines("school", had)
+    write_file("school/tally", tally)
+
+    // That leaves out the shed's own entry, its hearing of the limit, and the seal above each.
+    keep_lines("shed", lines_on("shed").size - 4)
+    expect refusal_of("status shed").starts_with("shed hasn't finished joining")
+
+    expect stories(joining) == "shed has joined the project, at shed.\n"
+    expect stories("limit shed Aana --lift") == "Aana's recordings (1 known) have no limit.\n"
+    expect stories("status shed") == """
+      1 recording. The project wants 2 copies of each.
+
+      Drives:
+        archive  at archive  0 B of 1.0 kB    away
+        hall     at hall     0 B of 1.0 kB    away
+        school   at school   100 B of 1.0 kB  away
+        shed     at shed     0 B of 1.0 MB    here
+
+      Short of copies:
+        "Raven" (8735cb147f25)  1 of 2  allowed at hall, school
+
+      Fetch next:
+        hall    from hall    to receive 1 recording
+        school  from school  to supply 1 recording
+
+      """
   })
 }
 

@@ -90,6 +90,34 @@ test "the end of a journal is filled in from a drive that had heard it" with sce
   })
 }
 
+test "a meeting that mends a withdrawal's line passes it on, and removes nothing" with scenarios {
+  on_machine(() => {
+    three_drives()
+    tell("school", "Raven", "school hall")
+    _ = meet("school hall archive")
+    _ = stories("withdraw school Raven")
+    _ = meet("school archive")
+    write_file("archive/journal", journal_on("archive").replace(`"places":[]`, `"plXces":[]`))
+    expect stories("meet archive hall school --accept-damage") == """
+      1 recording. The project wants 2 copies of each.
+
+      Drives:
+        archive  at archive  0 B of 1.0 kB    here
+        hall     at hall     100 B of 1.0 kB  here
+        school   at school   0 B of 1.0 kB    here
+
+      Unfinished withdrawals:
+        "Raven" (8735cb147f25)  waiting for hall
+
+      No drive needs fetching.
+
+      Nothing was copied or removed, since a wish that no other drive had heard may have been lost.
+      Check `list`, record any such wish again, and then run `meet` without --accept-damage.
+
+      """
+  })
+}
+
 test "whatever fails while a journal is filled in, it's refused until it's whole" with scenarios {
   set_time_limit(120s)
   on_machine(() => {

@@ -6,10 +6,10 @@ import ./main
 
 pub fn on_machine(scene: fn()) { scenarios.run(main.main, autostart: false, scene) }
 
-// Runs a command that has to succeed, and returns what it printed.
-pub fn stories(arguments: Str) -> Text {
+// Runs a command that has to run to its end, and returns what it printed.
+pub fn stories(arguments: Str, exit_code: Int = 0) -> Text {
   outcome = run_command(arguments)
-  expect outcome == CommandResult { stdout: outcome.stdout }
+  expect outcome == CommandResult { exit_code, stdout: outcome.stdout }
   outcome.stdout
 }
 
@@ -96,9 +96,8 @@ pub fn limit_rows(drives: Str) -> List<Text> {
 
 // Holds a meeting, and returns the lines that say what it did.
 pub fn meet(arguments: Str, exit_code: Int = 0) -> List<Text> {
-  outcome = run_command("meet {arguments}")
-  expect outcome == CommandResult { exit_code, stdout: outcome.stdout }
-  lines = outcome.stdout.lines()
+  printed = stories("meet {arguments}", exit_code)
+  lines = printed.lines()
   summary = lines.find_where(line => line.contains("The project wants")) else panic("no summary")
   lines[..summary].map(line => without_ids(line))
 }
