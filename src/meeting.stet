@@ -6,6 +6,7 @@ import ./journal { Contents, Line }
 import ./journal_file { JournalFile }
 import ./ledger { Ledger, same_subject }
 import ./lookup
+import ./membership
 import ./refusal { Refusal, because }
 import ./shelf { Shelf }
 
@@ -121,7 +122,7 @@ fn is_second_try(own: Contents, host: Label, drive: DriveInfo, path: Path, membe
   if own.label.project.id != host.project.id { return false }
 
   begun = own.label.drive
-  if not own.lines.any(line => introduces(line, begun.id)) {
+  if membership.stage(own) is not :joined {
     if begun != (DriveInfo { ..drive, id: begun.id }) { fail unjoined(begun) }
     return true
   }
@@ -184,19 +185,21 @@ fn convene(
   meeting
 }
 
-// Gives a journal, which was read as `own`, the lines that it lacks. A drive that's joining gets
-// its introduction last, since that lets it be used.
+// Gives a journal, which was read as `own`, the lines that it lacks. The drive's introduction comes
+// last, since that lets it be used. But a blank drive works already, and would seem to be still
+// joining if it were pulled out with only the other lines.
 fn fill_in(edit file: JournalFile, own: Contents, lines: [Line]) {
   proved require file.ids == own.lines.map(line => line.id)
   claim every line in lines { file.ids.has(line.id) }
 
   known = Set.of(own.lines.map(line => line.id))
+  stage = membership.stage(own)
   var held_back = List<Line>()
   for done, line in lines {
     invariant every earlier in lines[..done] { file.ids.has(earlier.id) or held_back.has(earlier) }
 
     if known.has(line.id) { continue }
-    if introduces(line, own.label.drive.id) and not own.lines.is_empty() {
+    if membership.introduces(line, own.label.drive.id) and stage is not :blank {
       held_back.push(line)
     } else {
       file.add(line)
@@ -210,20 +213,16 @@ fn fill_in(edit file: JournalFile, own: Contents, lines: [Line]) {
   }
 }
 
-fn introduces(line: Line, drive: DriveId) -> Bool {
-  line.entry.fact is :drive(info) and info.id == drive
-}
-
-// A drive that no journal here introduces is still joining. That's unless it's a project's first,
-// which starts with no entries, or damage may have destroyed its entry.
+// A drive that's still joining can go on if another journal here introduces it, or if damage may be
+// why its own doesn't.
 fn refuse_unjoined(journals: [Contents]) {
   for own in journals {
-    drive = own.label.drive
-    if journals.any(other => other.lines.any(line => introduces(line, drive.id))) { continue }
+    if membership.stage(own) is not :joining { continue }
 
+    is_known = journals.any(other => membership.knows_of(other, own.label.drive.id))
     is_damaged = own.damaged_line is not none
       or (own.saved is some(saved) and not journal.covers(own.lines, saved))
-    if not own.lines.is_empty() and not is_damaged { fail unjoined(drive) }
+    if not is_known and not is_damaged { fail unjoined(own.label.drive) }
   }
 }
 
