@@ -9,6 +9,7 @@ import ./lookup
 import ./membership
 import ./refusal { Refusal, because }
 import ./shelf { Shelf }
+import ./vetting { Purpose }
 
 // `present` has the drives in the order that they were named.
 pub data View { ledger: Ledger, present: List<DriveInfo> }
@@ -33,13 +34,11 @@ pub spec fn Meeting.is_saved(self) -> Bool {
 // Reads the drives, and changes nothing on them.
 pub fn look(paths: [Path]) -> View {
   claim if succeeds { last merge returned merged and identical(result, merged.0) }
-  claim before merge(found, _) { refuse_losses(found) returned _ }
+  claim before merge(_, purpose, _) { purpose is :ordinary }
 
   refuse_repeats(paths)
   contents = paths.map(path => journal_file.read(io.Folder.open_to_read(path)))
-  refuse_losses(contents)
-  refuse_unjoined(contents)
-  merge(contents, Clock.now()).0
+  merge(contents, :ordinary, Clock.now()).0
 }
 
 // Locks the drives, and gives each one's journal all that the others have.
@@ -56,7 +55,7 @@ pub fn open(paths: [Path], accepts_damage: Bool = false) -> Meeting {
   }
 
   claim before journal_file.open(_, accepts, _) { accepts == accepts_damage }
-  claim before merge(found, _) { accepts_damage or refuse_losses(found) returned _ }
+  claim before merge(_, purpose, _) { accepts_damage or purpose is :ordinary }
 
   refuse_repeats(paths)
   var journals = List<JournalFile>(), contents = List<Contents>()
@@ -71,9 +70,7 @@ pub fn open(paths: [Path], accepts_damage: Bool = false) -> Meeting {
     contents.push(found)
   }
 
-  if not accepts_damage { refuse_losses(contents) }
-  refuse_unjoined(contents)
-  convene(take journals, contents, take shelves)
+  convene(take journals, contents, take shelves, if accepts_damage { :mending } else { :ordinary })
 }
 
 // Opens a meeting of `member` and then `path`, which becomes a drive in three steps. It gets a
@@ -83,7 +80,7 @@ pub fn open(paths: [Path], accepts_damage: Bool = false) -> Meeting {
 pub fn open_to_join(path: Path, drive: DriveInfo, member: Path) -> Meeting {
   claim if succeeds { result.journals.size == 2 and result.is_saved() }
   claim before journal_file.open(_, accepts_damage, _) { not accepts_damage }
-  claim before merge(found, _) { refuse_losses(found) returned _ }
+  claim before merge(_, purpose, _) { purpose is not :mending }
 
   // Nothing is set up until the member is locked. The new journal starts with all the member's
   // entries, and with the number of copies that the project began with.
@@ -106,15 +103,12 @@ pub fn open_to_join(path: Path, drive: DriveInfo, member: Path) -> Meeting {
     journal_file.open(io.Folder.open_to_edit(path), accepts_damage: false, wait: wait)
 
   // An earlier journal's entries can only be put back after this, so the drive may still owe them.
-  if found.owed.take() is not none { guest.keep_earlier_tally() }
+  if found.owed is not none { guest.keep_earlier_tally() }
 
   var shelves = Map<DriveId, Shelf>()
   shelves[known.label.drive.id] = Shelf(known.label.drive, io.Folder.open_to_edit(member))
   shelves[found.label.drive.id] = Shelf(found.label.drive, io.Folder.open_to_edit(path))
-  contents = [known, found]
-  refuse_losses(contents)
-  refuse_unjoined(contents[..1])
-  convene([host, guest], contents, take shelves)
+  convene([host, guest], [known, found], take shelves, :joining)
 }
 
 // Whether this journal is one that the same `join` left unfinished.
@@ -123,7 +117,7 @@ fn is_second_try(own: Contents, host: Label, drive: DriveInfo, path: Path, membe
 
   begun = own.label.drive
   if membership.stage(own) is not :joined {
-    if begun != (DriveInfo { ..drive, id: begun.id }) { fail unjoined(begun) }
+    if begun != (DriveInfo { ..drive, id: begun.id }) { fail vetting.unjoined(begun) }
     return true
   }
 
@@ -138,10 +132,7 @@ fn is_second_try(own: Contents, host: Label, drive: DriveInfo, path: Path, membe
 }
 
 fn set_up(path: Path, drive: DriveInfo, member: Contents) {
-  contents = [member]
-  refuse_losses(contents)
-  refuse_unjoined(contents)
-  (view, lines) = merge(contents, Clock.now())
+  (view, lines) = merge([member], :ordinary, Clock.now())
   if view.ledger.unretired_drives().any(known => lookup.is_same_name(known.name, drive.name)) {
     fail because("there's already a drive named {drive.name}. Choose another with --name")
   }
@@ -154,6 +145,7 @@ fn convene(
   take journals: List<JournalFile>,
   contents: [Contents],
   take shelves: Map<DriveId, Shelf>,
+  purpose: Purpose,
 ) -> Meeting {
   proved require journals.size == contents.size
   proved require every i in 0..contents.size {
@@ -170,7 +162,7 @@ fn convene(
     }
   }
 
-  (view, lines) = merge(contents, Clock.now())
+  (view, lines) = merge(contents, purpose, Clock.now())
   for index, own in contents {
     // The journals that are still to come have just their own lines, as `fill_in` requires.
     invariant every i in index..contents.size {
@@ -213,52 +205,10 @@ fn fill_in(edit file: JournalFile, own: Contents, lines: [Line]) {
   }
 }
 
-// A drive that's still joining can go on if another journal here introduces it, or if damage may be
-// why its own doesn't.
-fn refuse_unjoined(journals: [Contents]) {
-  for own in journals {
-    if membership.stage(own) is not :joining { continue }
-
-    is_known = journals.any(other => membership.knows_of(other, own.label.drive.id))
-    is_damaged = own.damaged_line is not none
-      or (own.saved is some(saved) and not journal.covers(own.lines, saved))
-    if not is_known and not is_damaged { fail unjoined(own.label.drive) }
-  }
-}
-
-fn unjoined(drive: DriveInfo) -> Refusal {
-  options = "--name \"{drive.name}\" --place \"{drive.place}\" --space {drive.space}"
-  because("{drive.name} hasn't finished joining. Run `join` again, with {options}")
-}
-
 fn refuse_repeats(paths: [Path]) {
   for index, path in paths {
     if paths[..index].any(earlier => io.is_same_file(earlier, path)) {
       fail because("{path.display()} is named twice")
-    }
-  }
-}
-
-// A journal that was cut short, replaced or put back to an older copy may have lost a withdrawal.
-// It can go on only if another one here is seen to have all that it had saved.
-fn refuse_losses(journals: [Contents]) {
-  claim succeeds == every own in journals {
-    if (own.saved else own.owed) is some(saved) {
-      any other in journals { journal.covers(other.lines, saved) }
-    }
-  }
-
-  for own in journals {
-    saved = own.saved else own.owed else continue
-    if not journals.any(other => journal.covers(other.lines, saved)) {
-      name = name_among(journals, own.label)
-      loss = if own.owed is none {
-        "has lost entries"
-      } else {
-        "has lost entries of the one that it replaced, or they haven't been put back yet"
-      }
-
-      fail because("the journal on {name} {loss}. {journal_file.damage_advice}")
     }
   }
 }
@@ -280,9 +230,10 @@ spec fn has_good_source(line: Line, journals: [Contents]) -> Bool {
 // Returns what the journals say, and each of their lines once. Every line comes after all those
 // that its writer knew of, as it does in each journal. So a drive that's pulled out halfway through
 // a merge can't have heard that a holder dropped a copy, without hearing who it gave copies to.
-fn merge(journals: [Contents], now: Moment) -> (View, List<Line>) {
+fn merge(journals: [Contents], purpose: Purpose, now: Moment) -> (View, List<Line>) {
   require not journals.is_empty()
   claim if succeeds { result.0.ledger.project == journals[0].label.project }
+  claim if succeeds { vetting.refuse_unfit(journals, purpose) returned _ }
 
   // No journal's entry is left out, and the view is what the lines add up to.
   claim if succeeds {
@@ -299,9 +250,9 @@ fn merge(journals: [Contents], now: Moment) -> (View, List<Line>) {
 
   claim if succeeds and ids_are_unique(result.1) { sums_up(result.0.ledger, result.1) }
 
-  labels = journals.map(contents => contents.label)
-  refuse_strangers(journals)
+  vetting.refuse_unfit(journals, purpose)
 
+  labels = journals.map(contents => contents.label)
   var ledger = Ledger(labels[0].project), lines = List<Line>(), heard = Set<EntryId>()
   for done, contents in journals {
     invariant if ids_are_unique(lines) { sums_up(ledger, lines) }
@@ -351,32 +302,6 @@ fn merge(journals: [Contents], now: Moment) -> (View, List<Line>) {
 
   present = labels.map(label => ledger.drive(label.drive.id) else panic("it was just introduced"))
   (View { ledger, present }, lines)
-}
-
-fn refuse_strangers(journals: [Contents]) {
-  first = journals[0].label
-  for index, own in journals {
-    if own.label.project.id != first.project.id {
-      names = "{name_among(journals, own.label)} and {name_among(journals, first)}"
-      fail because("{names} belong to different projects")
-    }
-
-    if journals[..index].any(earlier => earlier.label.drive.id == own.label.drive.id) {
-      name = name_among(journals, own.label)
-      fail because("two of these folders are copies of the drive {name}")
-    }
-  }
-}
-
-// What to call a drive in a refusal, when the journals won't be merged.
-fn name_among(journals: [Contents], label: Label) -> Text {
-  var ledger = Ledger(label.project)
-  for contents in journals {
-    if contents.label.project.id != label.project.id { continue }
-    for line in contents.lines { ledger.hear(line.id, line.entry) }
-  }
-
-  ledger.shown_name(label.drive)
 }
 
 fn write(edit ledger: Ledger, fact: Fact, now: Moment) -> Line {
