@@ -7,6 +7,7 @@ import ./shelf { Mismatch, Shelf }
 import ./facts {
   CopyCount, DriveId, DriveInfo, Label, Limit, Name, Project, ProjectId, Recording, Wish,
 }
+import ./joining
 import ./journal_file
 import ./ledger { Ledger }
 import ./meeting
@@ -29,9 +30,7 @@ pub fn init(path: Path, drive: DriveInfo, copies: CopyCount) -> Text {
 }
 
 pub fn join(path: Path, drive: DriveInfo, member: Path) -> Text {
-  var here = meeting.open_to_join(path, drive, member)
-  here.confirm_limits(here.view.present[1].id)
-  here.save()
+  joining.join(path, drive, member)
   "{drive.name} has joined the project, at {drive.place}.\n"
 }
 

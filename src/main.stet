@@ -29,7 +29,7 @@ claim never uses meeting.Meeting.record_state except [
 claim never uses meeting.Meeting.confirm_limits except [exchange.run, commands.join]
 
 // Only `join` saves entries without counting them.
-claim never uses journal_file.JournalFile.keep_earlier_tally except [meeting.open_to_join]
+claim never uses journal_file.JournalFile.keep_earlier_tally except [meeting.convene]
 
 // Nothing else shortens a journal.
 claim never uses io.Appender.cut_to except [journal_file.open, io.Appender.add, io.Appender.sync]
@@ -175,6 +175,15 @@ fn run(command: Command) -> u8 {
 
   claim before meeting.open(_, accepts_damage) {
     not accepts_damage or (command is :meet(_, options) and options.accept_damage)
+  }
+
+  // Only `join` has a newcomer, and only `--accept-damage` excuses a loss.
+  claim before meeting.convene(_, purpose) {
+    match purpose {
+      :ordinary => true
+      :mending => command is :meet(_, options) and options.accept_damage
+      :joining => command is :join(_, _)
+    }
   }
 
   // Only `allow` and `withdraw` replace a wish.

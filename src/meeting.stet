@@ -14,6 +14,11 @@ import ./vetting { Purpose }
 // `present` has the drives in the order that they were named.
 pub data View { ledger: Ledger, present: List<DriveInfo> }
 
+// A drive that's locked and has been read, but hasn't met the others yet.
+pub unique type Attendee { file: JournalFile, shelf: Shelf, pub readonly contents: Contents }
+  claim @file.ids == @contents.lines.map(line => line.id)
+  claim @shelf.drive == @contents.label.drive.id
+
 pub unique type Meeting {
   pub readonly view: View,
   pub readonly shelves: Map<DriveId, Shelf>,
@@ -26,6 +31,8 @@ pub unique type Meeting {
   claim every file in @journals {
     every line in @lines { file.ids.has(line.id) }
   }
+
+pub spec fn Meeting.size(self) -> Int { @journals.size }
 
 pub spec fn Meeting.is_saved(self) -> Bool {
   every file in @journals { file.is_saved() }
@@ -58,107 +65,46 @@ pub fn open(paths: [Path], accepts_damage: Bool = false) -> Meeting {
   claim before merge(_, purpose, _) { accepts_damage or purpose is :ordinary }
 
   refuse_repeats(paths)
-  var journals = List<JournalFile>(), contents = List<Contents>()
-  var shelves = Map<DriveId, Shelf>()
+  var attendees = List<Attendee>()
   for done, path in paths {
-    invariant journals.size == done and contents.size == done
-    invariant every journal_file.open(_, _, _) returned opened { contents.has(opened.1) }
+    invariant attendees.size == done
+    invariant every journal_file.open(_, _, _) returned opened {
+      any attendee in attendees { attendee.contents == opened.1 }
+    }
 
-    (file, found) = journal_file.open(io.Folder.open_to_edit(path), accepts_damage)
-    shelves[found.label.drive.id] = Shelf(found.label.drive, io.Folder.open_to_edit(path))
-    journals.push(take file)
-    contents.push(found)
+    attendees.push(connect(path, accepts_damage))
   }
 
-  convene(take journals, contents, take shelves, if accepts_damage { :mending } else { :ordinary })
+  convene(take attendees, if accepts_damage { :mending } else { :ordinary })
 }
 
-// Opens a meeting of `member` and then `path`, which becomes a drive in three steps. It gets a
-// journal with all that the member knows, the member saves the entry that introduces it, and then
-// it saves that entry too. It can't be used before that, so it's never unknown or unaware of a
-// limit.
-pub fn open_to_join(path: Path, drive: DriveInfo, member: Path) -> Meeting {
-  claim if succeeds { result.journals.size == 2 and result.is_saved() }
-  claim before journal_file.open(_, accepts_damage, _) { not accepts_damage }
-  claim before merge(_, purpose, _) { purpose is not :mending }
+pub fn connect(path: Path, accepts_damage: Bool = false, wait: Duration = 0s) -> Attendee {
+  (file, contents) = journal_file.open(io.Folder.open_to_edit(path), accepts_damage, wait)
+  Attendee { file, shelf: Shelf(contents.label.drive, io.Folder.open_to_edit(path)), contents }
+}
 
-  // Nothing is set up until the member is locked. The new journal starts with all the member's
-  // entries, and with the number of copies that the project began with.
-  claim before journal_file.create(_, label, lines) {
-    any journal_file.open returned opened {
-      label.project == opened.1.label.project and every own in opened.1.lines {
-        any line in lines { line.id == own.id }
+// Gives each journal all that the others have, and saves them in order.
+pub fn convene(take attendees: List<Attendee>, purpose: Purpose) -> Meeting {
+  claim if succeeds {
+    result.journals.size == (old attendees).size and result.is_saved()
+  }
+
+  claim if succeeds {
+    every attendee in old attendees {
+      every line in attendee.contents.lines {
+        every file in result.journals { file.ids.has(line.id) }
       }
     }
   }
 
-  earlier = journal_file.existing(path)
-  (host, known) = journal_file.open(io.Folder.open_to_edit(member), accepts_damage: false)
-  is_begun = earlier is some(begun) and is_second_try(begun, known.label, drive, path, member)
-  if not is_begun { set_up(path, drive, known) }
-
-  // Once it has set something up, it's too late to be refused as busy.
-  wait = if is_begun { 0s } else { forever }
-  var (guest, found) =
-    journal_file.open(io.Folder.open_to_edit(path), accepts_damage: false, wait: wait)
-
-  // An earlier journal's entries can only be put back after this, so the drive may still owe them.
-  if found.owed is not none { guest.keep_earlier_tally() }
-
+  var journals = List<JournalFile>(), contents = List<Contents>()
   var shelves = Map<DriveId, Shelf>()
-  shelves[known.label.drive.id] = Shelf(known.label.drive, io.Folder.open_to_edit(member))
-  shelves[found.label.drive.id] = Shelf(found.label.drive, io.Folder.open_to_edit(path))
-  convene([host, guest], [known, found], take shelves, :joining)
-}
-
-// Whether this journal is one that the same `join` left unfinished.
-fn is_second_try(own: Contents, host: Label, drive: DriveInfo, path: Path, member: Path) -> Bool {
-  if own.label.project.id != host.project.id { return false }
-
-  begun = own.label.drive
-  if membership.stage(own) is not :joined {
-    if begun != (DriveInfo { ..drive, id: begun.id }) { fail vetting.unjoined(begun) }
-    return true
-  }
-
-  // It may have been in use, and only a meeting puts its files on record before it confirms a
-  // limit.
-  if lookup.is_same_name(begun.name, drive.name) {
-    advice = "If its `join` didn't finish, run `meet {member.display()} {path.display()}`"
-    fail because("there's already a drive named {begun.name} in {path.display()}. {advice}")
-  }
-
-  false
-}
-
-fn set_up(path: Path, drive: DriveInfo, member: Contents) {
-  (view, lines) = merge([member], :ordinary, Clock.now())
-  if view.ledger.unretired_drives().any(known => lookup.is_same_name(known.name, drive.name)) {
-    fail because("there's already a drive named {drive.name}. Choose another with --name")
-  }
-
-  journal_file.create(path, Label { project: view.ledger.project, drive }, lines)
-}
-
-// Gives each journal all that the others have, and saves them in order.
-fn convene(
-  take journals: List<JournalFile>,
-  contents: [Contents],
-  take shelves: Map<DriveId, Shelf>,
-  purpose: Purpose,
-) -> Meeting {
-  proved require journals.size == contents.size
-  proved require every i in 0..contents.size {
-    journals[i].ids == contents[i].lines.map(line => line.id)
-  }
-
-  proved require every id, shelf in shelves { shelf.drive == id }
-  claim if succeeds { result.journals.size == contents.size and result.is_saved() }
-  claim if succeeds {
-    every own in contents {
-      every line in own.lines {
-        every file in result.journals { file.ids.has(line.id) }
-      }
+  for position, attendee in take attendees {
+    shelves[attendee.contents.label.drive.id] = take attendee.shelf
+    journals.push(take attendee.file)
+    contents.push(take attendee.contents)
+    if purpose.is_newcomer(position) and contents[position].owed is not none {
+      journals[position].keep_earlier_tally()
     }
   }
 
@@ -230,7 +176,7 @@ spec fn has_good_source(line: Line, journals: [Contents]) -> Bool {
 // Returns what the journals say, and each of their lines once. Every line comes after all those
 // that its writer knew of, as it does in each journal. So a drive that's pulled out halfway through
 // a merge can't have heard that a holder dropped a copy, without hearing who it gave copies to.
-fn merge(journals: [Contents], purpose: Purpose, now: Moment) -> (View, List<Line>) {
+pub fn merge(journals: [Contents], purpose: Purpose, now: Moment) -> (View, List<Line>) {
   require not journals.is_empty()
   claim if succeeds { result.0.ledger.project == journals[0].label.project }
   claim if succeeds { vetting.refuse_unfit(journals, purpose) returned _ }
