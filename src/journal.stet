@@ -20,13 +20,18 @@ pub data Line { id: EntryId, entry: Entry, text: List<u8> }
 // Stands for a set of entries. `mix` is made from their ids, and doesn't depend on their order.
 pub data Tally { entries: Size = 0, mix: u64 = 0 }
 
+// Whose tally is in a journal's folder.
+pub type FolderTally =
+  | absent          // there's none that can be read, or it no longer matters
+  | own(Tally)      // what this journal had when it was last saved
+  | earlier(Tally)  // what an earlier journal in this folder had saved, which this one lacks
+
 pub data Contents {
   label: Label,
   lines: List<Line>,
-  saved: Tally?,  // what the journal had when it was last saved, if that's known
-  size: Size,     // without any unfinished write at the end
+  tally: FolderTally,
+  size: Size,  // without any unfinished write at the end
   is_sealed: Bool,
-  owed: Tally? = none,  // what an earlier journal in this folder had saved, if this one lacks it
   damaged_line: Int? = none,  // the first bad line with no pardon. `lines` has all the good ones
 }
 
@@ -71,12 +76,12 @@ pub fn tally_of(lines: [Line]) -> Tally {
 }
 
 // Whether these lines begin with the entries that the tally stands for.
-pub fn covers(lines: [Line], tally: Tally) -> Bool {
+pub fn begins_with(lines: [Line], tally: Tally) -> Bool {
   tally.entries <= lines.size and tally_of(lines[..tally.entries]) == tally
 }
 
 // Whether the entries that the tally stands for come together, anywhere in these lines.
-fn includes(lines: [Line], tally: Tally) -> Bool {
+fn has_anywhere(lines: [Line], tally: Tally) -> Bool {
   if tally.entries > lines.size { return false }
 
   var mix = tally_of(lines[..tally.entries]).mix
@@ -101,53 +106,41 @@ fn read_tally(bytes: [u8]) -> ([u8], Tally)? {
   (owner, Tally { entries, mix: u64(try mix.parse_digits(16)) })
 }
 
-// No write repeats an entry that's been saved, so such lines were put back from another journal.
-fn repeats_saved(lines: [Line], saved: Tally) -> Bool {
-  ids = Set.of(lines[..saved.entries].map(line => line.id))
-  lines[saved.entries..].any(line => ids.has(line.id))
+fn whose_tally(bytes: [u8], drive: DriveId, lines: [Line]) -> FolderTally {
+  (owner, tally) = read_tally(bytes) else return :absent
+  if owner == Str(drive).bytes { return :own(tally) }
+
+  // A journal with no entries starts a new project, and owes nothing to the folder's past.
+  if lines.is_empty() or has_anywhere(lines, tally) { :absent } else { :earlier(tally) }
 }
 
-// Where the first bad line is, and how many entries came before it.
-data Flaw { line_number: Int, offset: Size, entries_before: Size }
+fn read_label(bytes: [u8]) -> Label {
+  (_, body) = checked(first_line(bytes)) else fail Unreadable.no_label
+  json.decode_saved<Label>(body) catch _ { fail Unreadable.too_new(1) }
+}
 
-pub fn parse(bytes: [u8], tally_bytes: [u8]) -> Contents {
-  // The end is left out only if all that the tally counts comes before it, and it has no seal.
-  claim if succeeds and result.size != bytes.size {
-    result.size < bytes.size
-      and result.saved is some(tally)
-      and covers(result.lines, tally)
-      and not bytes[result.size..].contains(seal)
+// A line that bears on whether the journal is damaged, and how many entries came before it.
+data Mark { kind: MarkKind, line_number: Int, offset: Size, entries_before: Size }
+type MarkKind = bad_line | second_seal | pardon
+
+// Reads all that follows the label. Returns every entry that's whole, even after a bad line.
+fn read_lines(bytes: [u8]) -> (List<Line>, List<Mark>) {
+  claim if succeeds {
+    every mark in result.1 { mark.offset < bytes.size }
   }
 
-  (_, label_json) = checked(first_line(bytes)) else fail Unreadable.no_label
-  label = json.decode_saved<Label>(label_json) catch _ { fail Unreadable.too_new(1) }
-  var saved: Tally? = none, earlier: Tally? = none
-  if read_tally(tally_bytes) is some((owner, tally)) {
-    if owner == Str(label.drive.id).bytes { saved = tally } else { earlier = tally }
-  }
-
-  var lines = List<Line>(), flaw: Flaw? = none
+  var lines = List<Line>(), marks = List<Mark>()
   var offset = first_line(bytes).size, line_number = 1
   while offset < bytes.size {
     text = first_line(bytes[offset..])
     line_number += 1
 
-    // A line with no newline is a flaw, but its entry is read, since mending gives it one.
+    // A line with no newline is bad, but its entry is read, since mending gives it one.
     has_end = text.ends_with("\n")
     ended = concat([text, if has_end { "" } else { "\n" }])
     found = checked(ended)
-
-    // Two seals in a row have lost what was between them. If there's a tally, it's left to say so.
-    is_bad = if text == seal.bytes {
-      saved is none and bytes[..offset].ends_with(seal)
-    } else {
-      found is none or not has_end
-    }
-
-    if text == pardon.bytes {
-      if saved is some(tally) and lines.size <= tally.entries { flaw = none }
-    } else if is_bad and flaw is none {
-      flaw = Flaw { line_number, offset, entries_before: lines.size }
+    if (found is none or not has_end) and mark_kind(text, bytes[..offset]) is some(kind) {
+      marks.push(Mark { kind, line_number, offset, entries_before: lines.size })
     }
 
     if found is some((id, body)) {
@@ -158,23 +151,77 @@ pub fn parse(bytes: [u8], tally_bytes: [u8]) -> Contents {
     offset += text.size
   }
 
+  (lines, marks)
+}
+
+// What to make of a line that isn't a whole entry. It's none for an ordinary seal.
+fn mark_kind(text: [u8], above: [u8]) -> MarkKind? {
+  if text == pardon.bytes { return :pardon }
+  if text != seal.bytes { return :bad_line }
+
+  if above.ends_with(seal) { :second_seal } else { none }
+}
+
+// The first bad line that no pardon excuses.
+fn first_flaw(marks: [Mark], tally: FolderTally) -> Mark? {
+  claim if result is some(flaw) { marks.has(flaw) }
+
+  var flaw: Mark? = none
+  for mark in marks {
+    match mark.kind {
+      :bad_line => flaw = flaw else mark
+      // Two seals in a row have lost what was between them. If there's a tally, it's left to say
+      // so.
+      :second_seal => if tally is not :own(_) { flaw = flaw else mark }
+      :pardon => if tally is :own(saved) and mark.entries_before <= saved.entries { flaw = none }
+    }
+  }
+
+  flaw
+}
+
+// Whether all from the flaw on is a write that never finished. Otherwise it's damage.
+fn is_unfinished_write(flaw: Mark, bytes: [u8], lines: [Line], tally: FolderTally) -> Bool {
+  tally is :own(saved)
+    and begins_with(lines[..flaw.entries_before], saved)
+    and not repeats_saved(lines, saved)
+    and not bytes[flaw.offset..].contains(seal)
+}
+
+// No write repeats an entry that's been saved, so such lines were put back from another journal.
+fn repeats_saved(lines: [Line], saved: Tally) -> Bool {
+  ids = Set.of(lines[..saved.entries].map(line => line.id))
+  lines[saved.entries..].any(line => ids.has(line.id))
+}
+
+pub fn parse(bytes: [u8], tally_bytes: [u8]) -> Contents {
+  // The end is left out only if all that the tally counts comes before it, and it has no seal.
+  claim if succeeds and result.size != bytes.size {
+    result.size < bytes.size
+      and result.tally is :own(saved)
+      and begins_with(result.lines, saved)
+      and not bytes[result.size..].contains(seal)
+  }
+
+  // A journal's own tally is never taken for an earlier one's, which a save would leave as it is.
+  claim if succeeds and result.tally is :earlier(_) {
+    read_tally(tally_bytes) is some((owner, _)) and owner != Str(result.label.drive.id).bytes
+  }
+
+  label = read_label(bytes)
+  var (lines, marks) = read_lines(bytes)
+  tally = whose_tally(tally_bytes, label.drive.id, lines)
   var size = bytes.size
-  if flaw is some(first) {
-    is_unsaved = saved is some(tally)
-      and covers(lines[..first.entries_before], tally)
-      and not repeats_saved(lines, tally)
-    if not is_unsaved or bytes[first.offset..].contains(seal) {
-      damaged_line = first.line_number
-      return Contents { label, lines, saved, size, is_sealed: false, damaged_line }
+  if first_flaw(marks, tally) is some(flaw) {
+    if not is_unfinished_write(flaw, bytes, lines, tally) {
+      damaged_line = flaw.line_number
+      return Contents { label, lines, tally, size, is_sealed: false, damaged_line }
     }
 
     // Whole lines after a hole go too, since they may depend on what was in it.
-    lines.truncate(first.entries_before)
-    size = first.offset
+    lines.truncate(flaw.entries_before)
+    size = flaw.offset
   }
 
-  // A journal with no entries starts a new project, and owes nothing to the folder's past.
-  is_owed = earlier is some(tally) and not lines.is_empty() and not includes(lines, tally)
-  owed = if is_owed { earlier } else { none }
-  Contents { label, lines, saved, size, is_sealed: bytes[..size].ends_with(seal), owed }
+  Contents { label, lines, tally, size, is_sealed: bytes[..size].ends_with(seal) }
 }

@@ -28,7 +28,7 @@ test "a journal reads back as it was written" {
   expect parse(bytes, tally_after(2)) == Contents {
     label: sample_label(),
     lines: sample_lines(),
-    saved: tally_of(sample_lines()),
+    tally: :own(tally_of(sample_lines())),
     size: bytes.size,
     is_sealed: true,
   }
@@ -86,25 +86,25 @@ test "a journal that's cut anywhere is damaged, or falls short of its tally" {
     if size == bytes.size - 1 {
       expect contents.damaged_line == 4 and contents.lines == sample_lines()
     } else {
-      expect contents.saved is some(saved) and not covers(contents.lines, saved)
+      expect contents.tally is :own(saved) and not begins_with(contents.lines, saved)
     }
   }
 }
 
 test "a tally stands for the entries themselves, in any order" {
   lines = sample_lines()
-  expect covers(lines.reversed(), tally_of(lines)) and covers(lines, tally_of(lines[..1]))
-  expect not covers(lines.reversed(), tally_of(lines[..1]))
+  expect begins_with(lines.reversed(), tally_of(lines)) and begins_with(lines, tally_of(lines[..1]))
+  expect not begins_with(lines.reversed(), tally_of(lines[..1]))
 }
 
 test "a tally that's damaged, or another drive's, isn't believed" {
   for at in 0..tally_after(2).size {
     var tally = tally_after(2)
     tally[at] ^= 1
-    expect parse(unsealed_journal(), tally).saved is none
+    expect parse(unsealed_journal(), tally).tally is :absent
   }
 
-  expect parse(unsealed_journal(), tally_line("00000000000000cc", Tally {})).saved is none
+  expect parse(unsealed_journal(), tally_line("00000000000000cc", Tally {})).tally is :absent
   expect tally_after(0).size == tally_after(2).size
 }
 
@@ -113,12 +113,12 @@ test "another drive's tally is owed, until its entries are found together" {
   from = each(0..=2)
   due = lines[from..each(from..=2)]
   earlier = tally_line("00000000000000cc", tally_of(due))
-  expect parse(unsealed_journal(), earlier).owed is none
-  expect parse(start(sample_label()), earlier).owed is none
+  expect parse(unsealed_journal(), earlier).tally is :absent
+  expect parse(start(sample_label()), earlier).tally is :absent
 
   kept = lines[each(0, 1)]
-  owed = parse(start(sample_label()) + kept.text, earlier).owed
-  expect owed == if due.all(line => line == kept) { none } else { tally_of(due) }
+  tally = parse(start(sample_label()) + kept.text, earlier).tally
+  expect tally == if due.all(line => line == kept) { :absent } else { :earlier(tally_of(due)) }
 }
 
 test "an entry from a later version is refused, and not skipped" {

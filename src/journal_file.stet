@@ -88,7 +88,7 @@ pub fn open(
     appender,
     folder,
     tally: journal.tally_of(contents.lines),
-    saved: contents.saved,
+    saved: if contents.tally is :own(saved) { saved } else { none },
     is_sealed: contents.is_sealed,
     needs_pardon: contents.damaged_line is not none,
     ids: proof_only(contents.lines.map(line => line.id)),
@@ -99,7 +99,7 @@ pub fn open(
 
   // Without a tally, a write that never finished would be taken for damage. But an earlier
   // journal's tally stays until its entries are accounted for.
-  if file.saved is none and not file.needs_pardon and contents.owed is none { file.save_tally() }
+  if contents.tally is :absent and not file.needs_pardon { file.save_tally() }
   (file, contents)
 }
 

@@ -103,7 +103,7 @@ pub fn convene(take attendees: List<Attendee>, purpose: Purpose) -> Meeting {
     shelves[attendee.contents.label.drive.id] = take attendee.shelf
     journals.push(take attendee.file)
     contents.push(take attendee.contents)
-    if purpose.is_newcomer(position) and contents[position].owed is not none {
+    if purpose.is_newcomer(position) and contents[position].tally is :earlier(_) {
       journals[position].keep_earlier_tally()
     }
   }

@@ -1,6 +1,6 @@
 // Whether some journals may be merged.
 import ./facts { DriveInfo, Label }
-import ./journal { Contents, Tally }
+import ./journal { Contents }
 import ./journal_file
 import ./ledger { Ledger }
 import ./membership
@@ -18,11 +18,11 @@ pub fn Purpose.is_newcomer(self, position: Int) -> Bool { self is :joining and p
 // entries of its folder's earlier journal.
 pub spec fn nothing_is_lost(journals: [Contents], purpose: Purpose) -> Bool {
   every position, own in journals {
-    (if own.saved is some(saved) {
-      any other in journals { journal.covers(other.lines, saved) }
+    (if own.tally is :own(saved) {
+      any other in journals { journal.begins_with(other.lines, saved) }
     })
-      and if own.saved is none and own.owed is some(owed) and (purpose, position) != (:joining, 1) {
-        any other in journals { journal.covers(other.lines, owed) }
+      and if own.tally is :earlier(owed) and (purpose, position) != (:joining, 1) {
+        any other in journals { journal.begins_with(other.lines, owed) }
       }
   }
 }
@@ -41,18 +41,17 @@ fn refuse_losses(journals: [Contents], purpose: Purpose) {
   claim succeeds == nothing_is_lost(journals, purpose)
 
   for position, own in journals {
-    // An earlier journal's entries can only be put back once the folder has joined again.
-    if own.saved is none and purpose.is_newcomer(position) { continue }
+    (due, loss) = match own.tally {
+      :absent => continue
+      :own(saved) => (saved, "has lost entries")
+      // An earlier journal's entries can only be put back once the folder has joined again.
+      :earlier(_) if purpose.is_newcomer(position) => continue
+      :earlier(owed) =>
+        (owed, "has lost entries of the one that it replaced, or they haven't been put back yet")
+    }
 
-    saved = own.saved else own.owed else continue
-    if not journals.any(other => journal.covers(other.lines, saved)) {
+    if not journals.any(other => journal.begins_with(other.lines, due)) {
       name = name_among(journals, own.label)
-      loss = if own.owed is none {
-        "has lost entries"
-      } else {
-        "has lost entries of the one that it replaced, or they haven't been put back yet"
-      }
-
       fail because("the journal on {name} {loss}. {journal_file.damage_advice}")
     }
   }
@@ -66,7 +65,7 @@ fn refuse_unjoined(journals: [Contents]) {
 
     is_known = journals.any(other => membership.knows_of(other, own.label.drive.id))
     is_damaged = own.damaged_line is not none
-      or (own.saved is some(saved) and not journal.covers(own.lines, saved))
+      or (own.tally is :own(saved) and not journal.begins_with(own.lines, saved))
     if not is_known and not is_damaged { fail unjoined(own.label.drive) }
   }
 }
