@@ -1,7 +1,7 @@
 // The journal on a drive, and its tally. The journal's file is also the drive's lock.
 import io
 import ./facts { DriveId, EntryId, Label }
-import ./journal { Contents, Line, Tally }
+import ./journal { Contents, FolderTally, Line, Tally }
 import ./refusal { because }
 
 const file_name = "journal"
@@ -16,17 +16,19 @@ pub unique type JournalFile {
   appender: io.Appender,
   unsaved: List<u8> = [],
   folder: io.Folder,
-  tally: Tally,   // of all the entries, including the unsaved ones
-  saved: Tally?,  // what the tally's file says
+  tally: Tally,          // of all the entries, including the unsaved ones
+  on_disk: FolderTally,  // what the tally's file says
   is_sealed: Bool,
   needs_pardon: Bool,
-  keeps_earlier_tally: Bool = false,
   pub readonly ids: ProofOnly<List<EntryId>>,  // the entries that were read, and those added since
 }
 
-pub spec fn JournalFile.is_saved(self) -> Bool {
-  @unsaved.is_empty() and (@saved == @tally or @keeps_earlier_tally)
-}
+pub spec fn JournalFile.is_written(self) -> Bool { @unsaved.is_empty() }
+
+// Every entry has been written, and the tally's file counts them all.
+pub spec fn JournalFile.is_saved(self) -> Bool { @is_written() and @on_disk == :own(@tally) }
+
+pub spec fn JournalFile.has_earlier_tally(self) -> Bool { @on_disk is :earlier(_) }
 
 // The journal appears with all these lines, or not at all.
 pub fn create(path: Path, label: Label, lines: [Line]) {
@@ -69,11 +71,14 @@ pub fn open(
 
   claim if succeeds { accepts_damage or result.1.damaged_line is none }
   claim if succeeds { result.0.ids == result.1.lines.map(line => line.id) }
+  claim if succeeds {
+    result.0.has_earlier_tally() == (result.1.tally is :earlier(_))
+  }
 
   // What it has found is durable before a tally or a seal can say so.
   claim before JournalFile.save_tally(_) { io.Appender.sync returned _ }
   claim if succeeds {
-    result.0.saved == result.0.tally or io.Appender.sync returned _
+    result.0.on_disk == :own(result.0.tally) or io.Appender.sync returned _
   }
 
   require_journal(folder)
@@ -88,18 +93,18 @@ pub fn open(
     appender,
     folder,
     tally: journal.tally_of(contents.lines),
-    saved: if contents.tally is :own(saved) { saved } else { none },
+    on_disk: contents.tally,
     is_sealed: contents.is_sealed,
     needs_pardon: contents.damaged_line is not none,
     ids: proof_only(contents.lines.map(line => line.id)),
   }
 
   // An interrupted run may have left lines that aren't durable, and a seal would say that they are.
-  if file.saved != file.tally { file.appender.sync() }
+  if file.on_disk != :own(file.tally) { file.appender.sync() }
 
   // Without a tally, a write that never finished would be taken for damage. But an earlier
   // journal's tally stays until its entries are accounted for.
-  if contents.tally is :absent and not file.needs_pardon { file.save_tally() }
+  if file.on_disk is :absent and not file.needs_pardon { file.save_tally() }
   (file, contents)
 }
 
@@ -135,8 +140,12 @@ fn parse(folder: io.Folder, file: io.File, accepts_damage: Bool) -> Contents {
   contents
 }
 
-// Has `save` leave the tally of the folder's earlier journal, for the next command to check.
-pub fn JournalFile.keep_earlier_tally(edit self) { @keeps_earlier_tally = true }
+// Lets `save` replace an earlier journal's tally, once its entries have been accounted for.
+pub fn JournalFile.release_earlier_tally(edit self) {
+  claim not @has_earlier_tally()
+
+  if @on_disk is :earlier(_) { @on_disk = :absent }
+}
 
 pub fn JournalFile.add(edit self, line: Line) {
   claim @ids == old @ids + [line.id] and @unsaved == old @unsaved + line.text
@@ -146,11 +155,13 @@ pub fn JournalFile.add(edit self, line: Line) {
   @tally.add(line.id)
 }
 
-// Makes every line durable, and then counts it in the tally. Its failure isn't an io.Error, because
+// Makes every line durable, and then counts it in the tally. But an earlier journal's tally is left
+// for the next command to check, unless it's been released. Its failure isn't an io.Error, because
 // a meeting carries on after those, and mustn't without its journals.
 pub fn JournalFile.save(edit self) {
-  claim @ids == old @ids
-  claim if succeeds { @is_saved() }
+  claim @ids == old @ids and @has_earlier_tally() == (old self).has_earlier_tally()
+  claim if succeeds { @is_written() }
+  claim if succeeds and not @has_earlier_tally() { @is_saved() }
   claim if succeeds and not (old @unsaved).is_empty() { JournalFile.append_unsaved returned _ }
   claim before JournalFile.save_tally(_) {
     (old @unsaved).is_empty() or JournalFile.append_unsaved returned _
@@ -158,7 +169,7 @@ pub fn JournalFile.save(edit self) {
 
   {
     if @needs_pardon or not @unsaved.is_empty() { @append_unsaved() }
-    if @saved != @tally and not @keeps_earlier_tally { @save_tally() }
+    if @on_disk != :own(@tally) and @on_disk is not :earlier(_) { @save_tally() }
   } catch error {
     fail because(error.unquoted())
   }
@@ -197,7 +208,7 @@ fn JournalFile.save_tally(edit self) {
   }
 
   line = journal.tally_line(@drive, @tally)
-  if @saved is none {
+  if @on_disk is :absent {
     @folder.save(tally_name, line)
   } else {
     file = @folder.open_to_write(tally_name, create: false)
@@ -205,5 +216,5 @@ fn JournalFile.save_tally(edit self) {
     file.sync()
   }
 
-  @saved = @tally
+  @on_disk = :own(@tally)
 }

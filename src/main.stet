@@ -28,8 +28,8 @@ claim never uses meeting.Meeting.record_state except [
 // A drive hears a limit only at a meeting, or by joining.
 claim never uses meeting.Meeting.confirm_limits except [exchange.run, commands.join]
 
-// Only `join` saves entries without counting them.
-claim never uses journal_file.JournalFile.keep_earlier_tally except [meeting.convene]
+// An earlier journal's tally is given up only once the journals have been vetted.
+claim never uses journal_file.JournalFile.release_earlier_tally except [meeting.convene]
 
 // Nothing else shortens a journal.
 claim never uses io.Appender.cut_to except [journal_file.open, io.Appender.add, io.Appender.sync]

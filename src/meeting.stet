@@ -1,13 +1,12 @@
 // The drives that are connected, and all that they know between them.
 import io
-import ./facts { CopyNews, CopyState, DriveId, DriveInfo, EntryId, Fact, Label, RecordingId }
+import ./facts { CopyNews, CopyState, DriveId, DriveInfo, EntryId, Fact, RecordingId }
 import ./history { ids_are_unique, sums_up }
 import ./journal { Contents, Line }
 import ./journal_file { JournalFile }
 import ./ledger { Ledger, same_subject }
-import ./lookup
 import ./membership
-import ./refusal { Refusal, because }
+import ./refusal { because }
 import ./shelf { Shelf }
 import ./vetting { Purpose }
 
@@ -24,6 +23,7 @@ pub unique type Meeting {
   pub readonly shelves: Map<DriveId, Shelf>,
   journals: List<JournalFile>,
   lines: ProofOnly<List<Line>>,
+  purpose: ProofOnly<Purpose>,
 }
   claim every id, shelf in @shelves { shelf.drive == id }
   // Decisions rest on just the lines that every journal here has been given.
@@ -31,11 +31,19 @@ pub unique type Meeting {
   claim every file in @journals {
     every line in @lines { file.ids.has(line.id) }
   }
+  // Only a newcomer can have an earlier journal's tally, so every other save counts its entries.
+  claim every position, file in @journals {
+    if file.has_earlier_tally() { @purpose == :joining and position == 1 }
+  }
+  claim every method { @purpose == old @purpose }
 
 pub spec fn Meeting.size(self) -> Int { @journals.size }
 
+// Every journal has written all its entries, and counted them unless it keeps an earlier tally.
 pub spec fn Meeting.is_saved(self) -> Bool {
-  every file in @journals { file.is_saved() }
+  every file in @journals {
+    file.is_saved() or (file.has_earlier_tally() and file.is_written())
+  }
 }
 
 // Reads the drives, and changes nothing on them.
@@ -50,7 +58,13 @@ pub fn look(paths: [Path]) -> View {
 
 // Locks the drives, and gives each one's journal all that the others have.
 pub fn open(paths: [Path], accepts_damage: Bool = false) -> Meeting {
-  claim if succeeds { result.journals.size == paths.size and result.is_saved() }
+  claim if succeeds {
+    result.journals.size == paths.size and result.purpose != :joining
+  }
+
+  claim if succeeds {
+    every file in result.journals { file.is_saved() }
+  }
 
   // Each journal ends up with every entry that any of them had.
   claim if succeeds {
@@ -86,8 +100,10 @@ pub fn connect(path: Path, accepts_damage: Bool = false, wait: Duration = 0s) ->
 // Gives each journal all that the others have, and saves them in order.
 pub fn convene(take attendees: List<Attendee>, purpose: Purpose) -> Meeting {
   claim if succeeds {
-    result.journals.size == (old attendees).size and result.is_saved()
+    result.journals.size == (old attendees).size and result.purpose == purpose and result.is_saved()
   }
+
+  claim before JournalFile.release_earlier_tally(_) { merge(_, purpose, _) returned _ }
 
   claim if succeeds {
     every attendee in old attendees {
@@ -99,13 +115,10 @@ pub fn convene(take attendees: List<Attendee>, purpose: Purpose) -> Meeting {
 
   var journals = List<JournalFile>(), contents = List<Contents>()
   var shelves = Map<DriveId, Shelf>()
-  for position, attendee in take attendees {
+  for attendee in take attendees {
     shelves[attendee.contents.label.drive.id] = take attendee.shelf
     journals.push(take attendee.file)
     contents.push(take attendee.contents)
-    if purpose.is_newcomer(position) and contents[position].tally is :earlier(_) {
-      journals[position].keep_earlier_tally()
-    }
   }
 
   (view, lines) = merge(contents, purpose, Clock.now())
@@ -116,9 +129,19 @@ pub fn convene(take attendees: List<Attendee>, purpose: Purpose) -> Meeting {
     }
 
     fill_in(edit journals[index], own, lines)
+
+    // `merge` has checked each tally but a newcomer's earlier one, or the damage was accepted.
+    if not purpose.is_newcomer(index) { journals[index].release_earlier_tally() }
   }
 
-  var meeting = Meeting { view, shelves, journals, lines: proof_only(lines) }
+  var meeting = Meeting {
+    view,
+    shelves,
+    journals,
+    lines: proof_only(lines),
+    purpose: proof_only(purpose),
+  }
+
   meeting.save()
   meeting
 }
@@ -221,7 +244,9 @@ pub fn merge(journals: [Contents], purpose: Purpose, now: Moment) -> (View, List
       invariant every own in contents.lines[..at] { heard.has(own.id) }
 
       if heard.add(line.id) {
+        spec before = ledger
         ledger.hear(line.id, line.entry)
+        proof history.one_more_line(before, ledger, lines, line)
         lines.push(line)
       }
     }
@@ -325,6 +350,10 @@ pub fn Meeting.shelf(self, drive: DriveId) -> read Shelf { @shelves[drive] }
 
 pub fn Meeting.save(edit self) {
   claim if succeeds { @is_saved() }
+  claim if succeeds and @purpose != :joining {
+    every file in @journals { file.is_saved() }
+  }
+
   claim @journals.size == old @journals.size and @lines == old @lines
 
   for edit file in @journals { file.save() }
