@@ -205,7 +205,7 @@ test "the same bytes belong to two storytellers only if they were added apart" w
 test "bytes can be added again under any name that they belong to" with scenarios {
   on_machine(() => {
     three_drives()
-    scene.add_bytes("school", "Raven", "Aana", "raven story\n", "school hall")
+    tell("school", "Raven", "school hall", bytes: "raven story\n")
     _ = stories("meet school hall")
     again = "add school Raven.wav --title Crow --allow hall --allow school --storyteller"
     expect refusal_of("{again} Taata").contains("Aana")

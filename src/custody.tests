@@ -3,8 +3,8 @@ import io
 import sim
 import server/scenarios { main_host, power_loss, read_file, run_command, write_file }
 import ./scene {
-  adding, file_of, kept_on, limit_rows, meet, on_machine, sound, stories, tell, three_drives,
-  unfinished,
+  adding, file_of, journal_text, kept_on, limit_rows, meet, on_machine, sound, stories, tell,
+  three_drives, unfinished,
 }
 
 fn has_bytes(drive: Str, title: Str) -> Bool {
@@ -107,8 +107,8 @@ test "wherever a merge stops, a withdrawal waits for the drive that the recordin
   on_machine(() => {
     three_drives()
     tell("school", "Raven")
-    heard = read_file("hall/journal") else panic("it has a journal")
-    all = read_file("school/journal") else panic("it has a journal")
+    heard = journal_text("hall")
+    all = journal_text("school")
     news = all.lines()[1..].filter(line => not heard.contains(line))
     write_file("hall/journal", heard + news[..each(0..=news.size)].map(line => "{line}\n").join(""))
 
@@ -152,9 +152,9 @@ test "wherever a merge stops, a limit waits for a drive whose recording isn't kn
     _ = stories("limit school Aana school hall")
     _ = meet("school hall")
     tell("archive", "Loon", "archive")
-    heard = read_file("hall/journal") else panic("it has a journal")
+    heard = journal_text("hall")
     _ = meet("school archive")
-    all = read_file("school/journal") else panic("it has a journal")
+    all = journal_text("school")
     news = all.lines()[1..].filter(line => not heard.contains(line))
     write_file("hall/journal", heard + news[..each(0..=news.size)].map(line => "{line}\n").join(""))
     expect limit_rows("hall") == ["Aana hall, school waiting for archive"]

@@ -1,10 +1,8 @@
 // Which drive the report says to fetch.
 import server/scenarios
 import ./scene {
-  limit_rows, meet, on_machine, refusal_of, rows, stories, tell, three_drives, unfinished,
+  limit_rows, meet, on_machine, refusal_of, stories, tell, three_drives, to_fetch, unfinished,
 }
-
-fn to_fetch(drives: Str) -> List<Text> { rows(stories("status {drives}"), "Fetch next") }
 
 test "only a drive that may take a recording, and has room, is worth fetching" with scenarios {
   on_machine(() => {

@@ -4,7 +4,10 @@ import sim
 import server/scenarios {
   check_concurrent, main_host, power_loss, read_file, remove_file, run_command, write_file,
 }
-import ./scene { adding, limit_rows, meet, on_machine, refusal_of, stories, tell, three_drives }
+import ./scene {
+  adding, journal_lines, journal_text, limit_rows, meet, on_machine, refusal_of, stories, tell,
+  three_drives,
+}
 
 const joining = "join shed --from school --place shed --space 1M"
 
@@ -40,7 +43,7 @@ test "a join that the other drive has no room to record is finished by running i
     with scenarios {
   on_machine(() => {
     with_limit()
-    size = (read_file("school/journal") else panic("it has a journal")).size
+    size = journal_text("school").size
     usual = main_host().edit_disk(disk => replace(edit disk.max_file_size, size))
     expect run_command(joining).exit_code == 1
     main_host().edit_disk(disk => { disk.max_file_size = usual })
@@ -63,20 +66,16 @@ test "a join that the other drive has no room to record is finished by running i
   })
 }
 
-fn lines_on(drive: Str) -> List<Text> {
-  (read_file("{drive}/journal") else panic("it has a journal")).lines().map(line => "{line}\n")
-}
-
 // Leaves a drive as if only this much of its journal had been written.
 fn keep_lines(drive: Str, count: Int) {
-  write_file("{drive}/journal", lines_on(drive)[..count].join(""))
+  write_file("{drive}/journal", journal_lines(drive)[..count].join(""))
   remove_file("{drive}/tally")
 }
 
 // Stops a join just after the school has heard of the shed.
 fn half_join() {
   _ = stories(joining)
-  keep_lines("shed", lines_on("shed").size - 1)
+  keep_lines("shed", journal_lines("shed").size - 1)
 }
 
 test "whatever fails in a join, a drive that works is known and keeps the limit, and it can be finished"
@@ -113,13 +112,14 @@ test "whatever fails in a join, a drive that works is known and keeps the limit,
 test "a second try finishes a join that the other drive never recorded" with scenarios {
   on_machine(() => {
     with_limit("school")
-    (had, tally) = (lines_on("school").size, read_file("school/tally") else panic("it has one"))
+    (had, tally) =
+      (journal_lines("school").size, read_file("school/tally") else panic("it has one"))
     _ = stories(joining)
     keep_lines("school", had)
     write_file("school/tally", tally)
 
     // That leaves out the shed's own entry, its hearing of the limit, and the seal above each.
-    keep_lines("shed", lines_on("shed").size - 4)
+    keep_lines("shed", journal_lines("shed").size - 4)
     expect refusal_of("status shed").starts_with("shed hasn't finished joining")
 
     expect stories(joining) == "shed has joined the project, at shed.\n"
@@ -148,7 +148,7 @@ test "wherever a project's first join stops, its first drive still works" with s
   on_machine(() => {
     _ = stories("init school --place school --space 1M")
     half_join()
-    keep_lines("school", each(2..=lines_on("school").size))
+    keep_lines("school", each(2..=journal_lines("school").size))
     _ = stories("status school")
     _ = stories(joining)
     expect stories("status school").count("at shed") == 1
@@ -161,10 +161,10 @@ test "wherever a second try stops, the drive doesn't work before it has heard a 
     three_drives()
     tell("school", "Raven", "school hall")
     half_join()
-    had = lines_on("shed").size
+    had = journal_lines("shed").size
     _ = stories("limit school Aana school hall")
     _ = stories(joining)
-    keep_lines("shed", each(had..=lines_on("shed").size))
+    keep_lines("shed", each(had..=journal_lines("shed").size))
     _ = refusal_of(adding("shed", "Owl", "shed"))
   })
 }

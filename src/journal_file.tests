@@ -2,17 +2,14 @@
 import sim
 import server/scenarios { power_loss, read_file_bytes, remove_file, run_command, write_file }
 import ./scene {
-  adding, kept_on, meet, on_machine, refusal_of, rows, stories, tell, three_drives, unfinished,
+  adding, journal_bytes, kept_on, meet, on_machine, refusal_of, rows, stories, tell, three_drives,
+  unfinished,
 }
 
 type Harm = zero_end | zero_block | cut_end | cut_last_line | flip_last_byte
 
-fn journal_on(drive: Str) -> List<u8> {
-  read_file_bytes("{drive}/journal") else panic("it has a journal")
-}
-
 fn harm_journal(drive: Str, harm: Harm) {
-  var bytes = journal_on(drive)
+  var bytes = journal_bytes(drive)
   match harm {
     :zero_end => for at in bytes.size - 40..bytes.size { bytes[at] = 0 }
     :zero_block => for at in bytes.size - 512..bytes.size { bytes[at] = 0 }
@@ -35,20 +32,20 @@ test "a withdrawal at the end of a journal isn't lost without a word" with scena
     with_withdrawn_raven()
     power_loss()
     harm_journal("school", each(Harm.all))
-    harmed = journal_on("school")
+    harmed = journal_bytes("school")
     for command in ["meet school hall", "meet hall school", "status school", "copies school 3"] {
       expect refusal_of(command).ends_with(damage_advice)
     }
 
     expect refusal_of("get school Raven out.wav").ends_with(damage_advice)
-    expect kept_on("Raven") == "school" and journal_on("school") == harmed
+    expect kept_on("Raven") == "school" and journal_bytes("school") == harmed
   })
 }
 
 test "a drive with no tally refuses a bad last line, and otherwise gets one" with scenarios {
   on_machine(() => {
     with_withdrawn_raven()
-    whole = journal_on("school")
+    whole = journal_bytes("school")
     remove_file("school/tally")
     harm_journal("school", :zero_end)
     expect refusal_of("meet school hall").starts_with("school/journal is damaged at line ")
@@ -82,10 +79,10 @@ test "the end of a journal is filled in from a drive that had heard it" with sce
     _ = stories("withdraw school Raven")
     _ = stories("join spare --from school --name spare --place hall --space 1k")
     harm_journal("spare", each(Harm.all))
-    harmed = journal_on("spare")
+    harmed = journal_bytes("spare")
 
     _ = meet("spare school --accept-damage")
-    expect journal_on("spare").starts_with(harmed)
+    expect journal_bytes("spare").starts_with(harmed)
     expect meet("spare hall") == [`removed "Raven" from hall, as wished`]
   })
 }
@@ -97,7 +94,7 @@ test "a meeting that mends a withdrawal's line passes it on, and removes nothing
     _ = meet("school hall archive")
     _ = stories("withdraw school Raven")
     _ = meet("school archive")
-    write_file("archive/journal", journal_on("archive").replace(`"places":[]`, `"plXces":[]`))
+    write_file("archive/journal", journal_bytes("archive").replace(`"places":[]`, `"plXces":[]`))
     expect stories("meet archive hall school --accept-damage") == """
       1 recording. The project wants 2 copies of each.
 
@@ -125,7 +122,7 @@ test "whatever fails while a journal is filled in, it's refused until it's whole
     tell("school", "Raven")
     _ = meet("school hall")
     _ = stories("withdraw school Raven")
-    backup = journal_on("archive")
+    backup = journal_bytes("archive")
     _ = meet("school archive")
     write_file("archive/journal", backup)
     if each(true, false) { harm_journal("archive", :zero_end) }
@@ -176,7 +173,7 @@ test "a journal that has lost just its last byte can be used once it's mended" w
   on_machine(() => {
     with_withdrawn_raven()
     _ = stories("copies hall 3")
-    bytes = journal_on("school")
+    bytes = journal_bytes("school")
     write_file("school/journal", bytes[..bytes.size - 1])
     _ = meet("school hall --accept-damage")
     expect stories("list school") == stories("list hall")
@@ -193,7 +190,7 @@ test "wherever a journal is damaged, once it's mended it says what the others do
     // The second time, the journal has been mended before.
     for round in 0..2 {
       _ = stories("copies hall {3 + round}")
-      var bytes = journal_on("school")
+      var bytes = journal_bytes("school")
       ends = List.filled_by(bytes.size, at => at).filter(at => bytes[at] == '\n')
       at = if round == 0 { ends[each(2..ends.size)] - each(0, 1, 40) } else { ends[ends.size - 1] }
       if each(true, false) { bytes.truncate(at) } else { bytes[at] ^= 1 }
@@ -208,7 +205,7 @@ test "wherever a journal is damaged, once it's mended it says what the others do
 
 // Damages each of the school's entries that has this text.
 fn lose_entries_with(text: Str) {
-  write_file("school/journal", journal_on("school").replace(text, "lost"))
+  write_file("school/journal", journal_bytes("school").replace(text, "lost"))
   _ = meet("school --accept-damage")
 }
 
@@ -267,10 +264,10 @@ test "adding a recording whose title is lost doesn't undo its withdrawal" with s
 test "a withdrawal outlasts a damaged label, by the steps in README.md" with scenarios {
   on_machine(() => {
     with_withdrawn_raven()
-    entries = journal_on("school").cut('\n').1 else panic("it has a label")
+    entries = journal_bytes("school").cut('\n').1 else panic("it has a label")
     remove_file("school/journal")
     _ = stories("join school --from hall --name second --place school --space 1k")
-    write_file("school/journal", journal_on("school") + entries)
+    write_file("school/journal", journal_bytes("school") + entries)
     _ = stories("lost school school")
     _ = meet("school hall")
     expect kept_on("Raven") == "" and unfinished("hall") == [`"Raven" waiting for school (lost)`]
@@ -279,16 +276,16 @@ test "a withdrawal outlasts a damaged label, by the steps in README.md" with sce
 
 // README.md's steps for a damaged first line. They used to leave that line out.
 fn rejoin_school(drops_first_line: Bool = false) {
-  moved = journal_on("school")
+  moved = journal_bytes("school")
   remove_file("school/journal")
   _ = stories("join school --from hall --name second --place school --space 1k")
   put_back = if drops_first_line { moved.cut('\n').1 else [] } else { moved[..] }
-  write_file("school/journal", journal_on("school") + put_back)
+  write_file("school/journal", journal_bytes("school") + put_back)
 }
 
 // Changes the last place where the school's journal has this text.
 fn spoil_last(text: Str) {
-  var bytes = journal_on("school")
+  var bytes = journal_bytes("school")
   at = List.filled_by(bytes.size, at => at).last_where(at => bytes[at..].starts_with(text))
     else panic("the journal has that text")
   bytes[at + 2] = 'X'
@@ -305,13 +302,13 @@ test "a journal that's damaged at both ends is still refused once its label is r
     expect refusal_of("meet school hall") == "school/journal doesn't begin with a drive's label"
 
     rejoin_school(drops_first_line: each(true, false))
-    repaired = journal_on("school")
+    repaired = journal_bytes("school")
     for command in ["lost school school", "meet school hall", "list school"] {
       expect refusal_of(command).ends_with(damage_advice)
     }
 
     _ = meet("school hall --accept-damage")
-    expect journal_on("school").starts_with(repaired) and kept_on("Raven") == "school"
+    expect journal_bytes("school").starts_with(repaired) and kept_on("Raven") == "school"
     expect stories("list hall").contains("nowhere") == (spoiled == "saved")
   })
 }
@@ -335,7 +332,7 @@ type LineHarm = flip | flip_newline | zero_onward | cut_within | cut_before | de
 
 // Harms the school's journal at the withdrawal's line, or the seal above it.
 fn harm_line(harm: LineHarm, is_seal: Bool) {
-  var bytes = journal_on("school")
+  var bytes = journal_bytes("school")
   wish = bytes.find_bytes(`"places":[]`) else panic("it has a withdrawal")
   start = bytes[..wish].cut_last('\n').0.size + 1 - if is_seal { journal.seal.size } else { 0 }
   end = start + bytes[start..].cut('\n').0.size
@@ -366,15 +363,15 @@ test "whatever mishaps come together, a withdrawal is heeded or its journal is r
 
   on_machine(() => {
     with_withdrawn_raven()
-    withdrawal = concat(["\n", journal_on("school").trim_end().cut_last('\n').1 else [], "\n"])
+    withdrawal = concat(["\n", journal_bytes("school").trim_end().cut_last('\n').1 else [], "\n"])
     if each(false, true) {
-      write_file("school/journal", journal_on("school").replace("received", "lost"))
+      write_file("school/journal", journal_bytes("school").replace("received", "lost"))
       _ = meet("school --accept-damage")
     }
 
     _ = stories("copies school 3")
     harm_line(harm, is_seal: each(false, true))
-    is_whole = journal_on("school").contains(withdrawal) and repair is not :not_put_back
+    is_whole = journal_bytes("school").contains(withdrawal) and repair is not :not_put_back
     if tally is :missing { remove_file("school/tally") }
     if tally is :damaged { write_file("school/tally", "noise") }
     if repair is not :not_needed {
@@ -383,7 +380,7 @@ test "whatever mishaps come together, a withdrawal is heeded or its journal is r
       rejoin_school(drops_first_line: repair is :without_first_line)
     }
 
-    harmed = journal_on("school")
+    harmed = journal_bytes("school")
     outcome = run_command("meet school hall")
     if outcome.exit_code == 0 {
       expect kept_on("Raven") == ""
@@ -393,7 +390,7 @@ test "whatever mishaps come together, a withdrawal is heeded or its journal is r
       _ = meet("school hall --accept-damage")
     }
 
-    expect journal_on("school").starts_with(harmed)
+    expect journal_bytes("school").starts_with(harmed)
     expect stories("list school") == stories("list hall")
     if is_whole { expect stories("list hall").contains("nowhere") }
   })

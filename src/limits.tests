@@ -1,17 +1,8 @@
 // One wish for all of a storyteller's recordings.
 import server/scenarios { read_file, write_file }
 import ./scene {
-  add_bytes, adding, file_of, kept_on, limit_rows, meet, on_machine, refusal_of, rows, sound,
-  stories, tell, three_drives, unfinished,
-}
-
-// Raven is Aana's. It's allowed everywhere, and is kept at the school and the archive. Every drive
-// knows that.
-fn with_raven() {
-  three_drives()
-  tell("school", "Raven")
-  _ = meet("school archive")
-  _ = meet("school hall")
+  adding, file_of, kept_on, limit_rows, meet, on_machine, refusal_of, rows, sound, stories, tell,
+  three_drives, unfinished, with_raven_copied_to,
 }
 
 fn short_of_copies(drives: Str) -> List<Text> {
@@ -20,7 +11,7 @@ fn short_of_copies(drives: Str) -> List<Text> {
 
 test "a limit says what it has recorded, and changes no file" with scenarios {
   on_machine(() => {
-    with_raven()
+    with_raven_copied_to("archive")
     tell("school", "Whale")
     tell("school", "Seal", teller: "Taata")
     expect stories("limit school AANA school HALL school") == """
@@ -40,7 +31,7 @@ test "a limit says what it has recorded, and changes no file" with scenarios {
 
 test "a limit needs a known storyteller and known places" with scenarios {
   on_machine(() => {
-    with_raven()
+    with_raven_copied_to("archive")
     before = read_file("school/journal")
     expect refusal_of("limit school Ana {each("hall", "--nowhere", "--lift")}")
       == "no known recording is told by Ana"
@@ -52,7 +43,7 @@ test "a limit needs a known storyteller and known places" with scenarios {
 test "a limit binds a recording that was added where it wasn't known, and nobody else's"
     with scenarios {
   on_machine(() => {
-    with_raven()
+    with_raven_copied_to("archive")
     tell("hall", "Whale")
     tell("hall", "Seal", teller: "Taata")
     _ = stories("limit school Aana school hall")
@@ -65,7 +56,7 @@ test "a limit binds a recording that was added where it wasn't known, and nobody
 test "every list of places shows what a limit leaves, and a lift gives the rest back"
     with scenarios {
   on_machine(() => {
-    with_raven()
+    with_raven_copied_to("archive")
     _ = stories("limit school Aana school hall")
     expect stories("list school").contains("100 B  hall, school  archive, school")
     expect short_of_copies("school") == [`"Raven" 1 of 2 allowed at hall, school`]
@@ -83,7 +74,7 @@ test "every list of places shows what a limit leaves, and a lift gives the rest 
 
 test "`get` doesn't read from a drive outside the limit" with scenarios {
   on_machine(() => {
-    with_raven()
+    with_raven_copied_to("archive")
     _ = stories("limit archive Aana school")
     expect refusal_of("get archive Raven out.wav").ends_with("isn't allowed at archive")
   })
@@ -91,7 +82,7 @@ test "`get` doesn't read from a drive outside the limit" with scenarios {
 
 test "`add` is refused outside the limit, whoever's name the same bytes are given" with scenarios {
   on_machine(() => {
-    with_raven()
+    with_raven_copied_to("archive")
     _ = stories("limit archive aana hall school")
     if each(false, true) {
       _ = stories("limit hall Aana --lift")
@@ -113,7 +104,7 @@ test "`add` is refused outside the limit, whoever's name the same bytes are give
 
 test "`add` and `allow` record the places as typed, and say which are left out" with scenarios {
   on_machine(() => {
-    with_raven()
+    with_raven_copied_to("archive")
     _ = stories("limit school AANA school")
     for _ in 0..2 {
       expect stories(adding("school", "Whale"))
@@ -135,7 +126,7 @@ test "`add` and `allow` record the places as typed, and say which are left out" 
 test "a recording that's left with no place keeps its copies, and moves once it has one"
     with scenarios {
   on_machine(() => {
-    with_raven()
+    with_raven_copied_to("archive")
     _ = stories("allow school Raven archive school")
     _ = stories("limit school Aana hall")
     _ = stories("space school 0")
@@ -150,7 +141,7 @@ test "a recording that's left with no place keeps its copies, and moves once it 
 
 test "--nowhere removes the last copy, and `allow` doesn't undo it" with scenarios {
   on_machine(() => {
-    with_raven()
+    with_raven_copied_to("archive")
     _ = stories("limit school Aana --nowhere")
     expect stories("allow school Raven school") == """
       "Raven" (8735cb147f25) is withdrawn.
@@ -165,7 +156,7 @@ test "--nowhere removes the last copy, and `allow` doesn't undo it" with scenari
 
 test "no copy goes for a limit on the strength of one that was read before it" with scenarios {
   on_machine(() => {
-    with_raven()
+    with_raven_copied_to("archive")
     _ = meet("school archive --verify")
     _ = stories("limit school Aana archive")
     _ = stories(each("limit archive Aana school", "allow archive Raven school"))
@@ -177,7 +168,7 @@ test "no copy goes for a limit on the strength of one that was read before it" w
 test "while limits disagree, a copy goes only where all allow, and is removed where all forbid"
     with scenarios {
   on_machine(() => {
-    with_raven()
+    with_raven_copied_to("archive")
     _ = stories("limit school Aana school hall")
     _ = stories("limit hall Aana --nowhere")
     expect meet("school hall archive") == [`removed "Raven" from archive, as wished`]
@@ -209,7 +200,7 @@ test "bytes that two storytellers added apart are bound by both limits" with sce
 
 test "each limit waits for every drive to be at a meeting, even one that's wider" with scenarios {
   on_machine(() => {
-    with_raven()
+    with_raven_copied_to("archive")
     for places in ["archive, school", "archive, school", "archive, hall, school"] {
       _ = stories("limit school Aana {places.replace(",", "")}")
       expect limit_rows("school hall archive")
@@ -235,7 +226,7 @@ test "each limit waits for every drive to be at a meeting, even one that's wider
 
 test "a drive hears a limit by joining, but the one that it joins from doesn't" with scenarios {
   on_machine(() => {
-    with_raven()
+    with_raven_copied_to("archive")
     _ = stories("limit school Aana archive school")
     _ = stories("join spare --from school --name spare --place hall --space 1k")
     _ = stories("join early --from hall --name early --place hall --space 1k")
@@ -249,7 +240,7 @@ test "a drive hears a limit by joining, but the one that it joins from doesn't" 
 test "a limit waits for a drive that has heard, while it holds a recording outside it"
     with scenarios {
   on_machine(() => {
-    with_raven()
+    with_raven_copied_to("archive")
     _ = stories("limit school Aana archive school")
     write_file(file_of("hall", "Raven"), sound("Raven"))
     _ = meet("school hall archive --accept-damage")
@@ -267,7 +258,7 @@ test "a limit waits for a drive that has heard, while it holds a recording outsi
 
 test "limits are listed by name, and those that disagree with a lift last" with scenarios {
   on_machine(() => {
-    with_raven()
+    with_raven_copied_to("archive")
     tell("school", "Seal", "school", teller: "Taata")
     _ = stories("limit school Taata school")
     _ = stories("limit school aana school")
@@ -289,11 +280,17 @@ test "Aana keeps none of hers at the archive, and Taata withdraws them all" with
   on_machine(() => {
     three_drives(space: 1_000_000)
     _ = meet("school hall")
-    add_bytes("school", "Raven", "Aana", "raven song\n", "archive hall school")
-    add_bytes("school", "Seal", "Taata", "seal hunt at the ice edge\n", "archive hall school")
-    add_bytes("archive", "Loon", "Aana", "loon call\n", "archive")
+    tell("school", "Raven", "archive hall school", bytes: "raven song\n")
+    tell(
+      "school",
+      "Seal",
+      "archive hall school",
+      teller: "Taata",
+      bytes: "seal hunt at the ice edge\n",
+    )
+    tell("archive", "Loon", "archive", bytes: "loon call\n")
     _ = meet("school archive")
-    add_bytes("hall", "Whale", "Aana", "whale feast\n", "archive hall school")
+    tell("hall", "Whale", "archive hall school", bytes: "whale feast\n")
     write_file("fox.wav", "fox story\n")
 
     expect stories("limit school Aana school hall") == """

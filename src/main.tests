@@ -2,7 +2,7 @@
 import server/scenarios {
   check_all_or_nothing, check_concurrent, read_file, run_command, write_file,
 }
-import ./scene { kept_on, on_machine, refusal_of, stories, tell, three_drives }
+import ./scene { journal_text, kept_on, on_machine, refusal_of, stories, tell, three_drives }
 
 test "news travels from drive to drive" with scenarios {
   on_machine(() => {
@@ -56,7 +56,7 @@ test "only different drives of one project can meet" with scenarios {
   on_machine(() => {
     three_drives()
     _ = stories("init other --place city --space 1k")
-    write_file("clone/journal", read_file("hall/journal") else "")
+    write_file("clone/journal", journal_text("hall"))
     write_file("empty/note", "")
     expect refusal_of("meet hall other") == "city and hall belong to different projects"
     expect refusal_of("meet hall ./hall") == "./hall is named twice"
@@ -76,7 +76,7 @@ test "a damaged journal stops the drive, until the others have filled it in" wit
     _ = stories("withdraw school Raven")
     _ = stories("meet school archive")
     _ = stories("join spare --from archive --name spare --place hall --space 1k")
-    damaged = (read_file("spare/journal") else "").replace(`"places":[]`, `"places":{}`)
+    damaged = journal_text("spare").replace(`"places":[]`, `"places":{}`)
     write_file("spare/journal", damaged)
     expect refusal_of("meet hall spare").starts_with("spare/journal is damaged at line ")
     expect refusal_of("status spare").starts_with("spare/journal is damaged at line ")
@@ -91,7 +91,7 @@ test "a damaged journal stops the drive, until the others have filled it in" wit
 test "a drive that's restored from a backup catches up" with scenarios {
   on_machine(() => {
     three_drives()
-    backup = read_file("hall/journal") else ""
+    backup = journal_text("hall")
     tell("school", "Raven")
     _ = stories("meet school hall")
     _ = stories("withdraw school Raven")

@@ -2,7 +2,9 @@
 // The model is written from the rules in NOTES.md, and calls none of the program's code.
 import random
 import server/scenarios { main_host, read_file, remove_file, run_command, write_file }
-import ./scene { adding, file_of, on_machine, rows, sound, stories, three_drives }
+import ./scene {
+  adding, file_of, journal_text, on_machine, rows, sound, stories, three_drives, to_fetch,
+}
 
 const drives: List<Text> = ["school", "hall", "archive", "spare"]
 const titles: List<Text> = ["Raven", "Whale", "Loon", "Caribou"]
@@ -59,13 +61,13 @@ data World {
 }
 
 // A journal without the write that a power cut may have torn.
-fn journal_on(drive: Str) -> Text {
-  text = read_file("{drive}/journal") else panic("it has a journal")
+fn untorn_journal(drive: Str) -> Text {
+  text = journal_text(drive)
   "{text.cut('\0').0.cut_last('\n').0}\n"
 }
 
 fn last_line(drive: Str, kind: Str) -> Text {
-  journal_on(drive).lines().last_where(line => line.contains("\"fact\":\{\"{kind}\""))
+  untorn_journal(drive).lines().last_where(line => line.contains("\"fact\":\{\"{kind}\""))
     else panic("no {kind} was written")
 }
 
@@ -239,7 +241,7 @@ fn World.meet(edit self, present: [Text], options: Str = "") {
 
   for drive in present { @heard[drive] = copy @heard[present[0]] }
   before = files_on(present)
-  journals = present.map(drive => journal_on(drive))
+  journals = present.map(drive => untorn_journal(drive))
   forecast = stories("status {present.join(" ")}")
   outcome = run_command("meet {present.join(" ")} {options}")
   expect outcome.exit_code == 0 or (outcome.exit_code == 3 and not @harmed.is_empty())
@@ -254,7 +256,7 @@ fn World.meet(edit self, present: [Text], options: Str = "") {
   @compare_meetings(present)
   @check_changes(present, before)
   for index, drive in present {
-    expect journal_on(drive).starts_with(journals[index])
+    expect untorn_journal(drive).starts_with(journals[index])
     expect stories("list {drive}") == stories("list {present[0]}")
     if @has_retirements {
       expect with_rows(stories("status {drive}")) == with_rows(outcome.stdout)
@@ -268,7 +270,7 @@ fn World.meet(edit self, present: [Text], options: Str = "") {
 fn World.interrupt(edit self, present: [Text]) {
   all_heard = @heard_by_any(present)
   before = files_on(present)
-  journals = present.map(drive => journal_on(drive))
+  journals = present.map(drive => untorn_journal(drive))
   (changes, seed) = (@rng.below(12 * present.size), @rng.below(100))
   main_host().edit_disk(disk => { disk.power_loss_after = changes })
   _ = run_command("meet {present.join(" ")}")
@@ -276,7 +278,7 @@ fn World.interrupt(edit self, present: [Text]) {
 
   @is_sure = false
   for index, drive in present {
-    journal = journal_on(drive)
+    journal = untorn_journal(drive)
     expect journal.starts_with(journals[index])
 
     // Nothing is heard without all that led up to it, and no file changes until all is heard.
@@ -328,14 +330,14 @@ fn World.add(edit self, drive: Str, title: Str, places: [Text]) {
   allowed_here = allowed + [place_of(drive)]
   teller = if @has_limits { @pick(tellers) } else { "Aana" }
   owners = if is_known { @tellers_of(drive, title) } else { [teller] }
-  journal = journal_on(drive)
+  journal = untorn_journal(drive)
   outcome = run_command(adding(drive, title, allowed_here.join(" "), teller))
   if owners.any(owner => @is_outside(drive, drive, owner)) {
     expect outcome.exit_code == 1 and outcome.stderr.contains("limit")
-    expect journal_on(drive) == journal
+    expect untorn_journal(drive) == journal
   } else if not owners.has(teller) {
     expect outcome.exit_code == 1 and owners.any(owner => outcome.stderr.contains(owner))
-    expect journal_on(drive) == journal
+    expect untorn_journal(drive) == journal
   } else if wishes.any(wish => wish != Set.of(allowed_here)) {
     expect outcome.stderr.contains("has other wishes")
   } else if outcome.exit_code == 0 {
@@ -577,16 +579,16 @@ fn World.check(self, drive: Text) {
 // The rules would all hold of a program that did nothing, so this checks that the work gets done.
 fn World.check_ending(edit self) {
   @meet(drives, "--verify")
-  expect rows(stories("status school"), "Fetch next").is_empty()
+  expect to_fetch("school").is_empty()
 
   // The list has a drive on it just if bringing them all together would then change some file.
   @set_space("school", @any_space())
   @set_copies("school")
   @meet(["school"])
-  to_fetch = rows(stories("status school"), "Fetch next")
+  errands = to_fetch("school")
   before = files_on(drives)
   @meet(drives)
-  expect to_fetch.is_empty() == (files_on(drives) == before)
+  expect errands.is_empty() == (files_on(drives) == before)
 
   for drive in drives { @set_space(drive, all_sizes) }
   @meet(drives)

@@ -1,8 +1,8 @@
 // Telling apart drives that share a name.
 import random
-import server/scenarios { main_host, read_file, remove_file, run_command, write_file }
+import server/scenarios { main_host, remove_file, run_command, write_file }
 import ./scene {
-  add_bytes, adding, file_of, id_of, meet, on_machine, refusal_of, rows, sound, stories,
+  adding, file_of, id_of, journal_text, meet, on_machine, refusal_of, rows, sound, stories, tell,
   three_drives, unfinished,
 }
 
@@ -10,7 +10,7 @@ test "a replaced drive that turns up is shown with its id, and so is its replace
     with scenarios {
   on_machine(() => {
     three_drives(space: 1_000_000)
-    add_bytes("school", "Raven", "Aana", "raven story\n", "school hall")
+    tell("school", "Raven", "school hall", bytes: "raven story\n")
     _ = meet("school hall archive")
     for command in ["lost", "retire"] { _ = stories("{command} school hall") }
     _ = stories("join new --from school --place hall --space 2M")
@@ -154,7 +154,7 @@ test "a refusal says which of the drives with that name it's about" with scenari
   on_machine(() => {
     with_twins()
     command = each("meet", "status", "list")
-    backup = read_file("a/journal") else panic("it has a journal")
+    backup = journal_text("a")
     write_file("clone/journal", backup)
     _ = stories("init other --place city --name twin --space 1k")
     expect refusal_of("{command} a other") == "twin and {shown("a")} belong to different projects"

@@ -1,16 +1,8 @@
 // Being done with a drive that's gone for good.
 import server/scenarios { check_all_or_nothing, check_concurrent, read_file }
 import ./scene {
-  add_bytes, id_of, kept_on, limit_rows, meet, on_machine, refusal_of, rows, stories, tell,
-  three_drives, unfinished,
-}
-
-// Raven is allowed everywhere, and is kept at the school and the hall. Every drive knows that.
-fn with_raven() {
-  three_drives()
-  tell("school", "Raven")
-  _ = meet("school hall")
-  _ = meet("school archive")
+  id_of, kept_on, limit_rows, meet, on_machine, refusal_of, rows, stories, tell, three_drives,
+  unfinished, with_raven_copied_to,
 }
 
 fn retire(drive: Str, name: Str) {
@@ -32,7 +24,7 @@ fn listed_on(drives: Str) -> Text {
 
 test "only a drive that's marked as lost can be retired" with scenarios {
   on_machine(() => {
-    with_raven()
+    with_raven_copied_to("hall")
     _ = stories("lost hall archive")
     before = read_file("school/journal")
     name = each("archive", "school")
@@ -44,7 +36,7 @@ test "only a drive that's marked as lost can be retired" with scenarios {
 
 test "a retired drive leaves the report and the list, whatever is repeated" with scenarios {
   on_machine(() => {
-    with_raven()
+    with_raven_copied_to("hall")
     _ = stories("lost school hall")
     expect listed_on("school") == "hall (lost), school"
     for _ in 0..2 {
@@ -65,7 +57,7 @@ test "a retired drive leaves the report and the list, whatever is repeated" with
 
 test "a retired drive's place can still be named" with scenarios {
   on_machine(() => {
-    with_raven()
+    with_raven_copied_to("hall")
     retire("school", "hall")
     tell("school", "Seal", "school hall")
     expect stories("allow school Raven school hall").contains("may be kept at hall, school.\n")
@@ -75,7 +67,7 @@ test "a retired drive's place can still be named" with scenarios {
 
 test "no copy goes on the strength of one on a retired drive" with scenarios {
   on_machine(() => {
-    with_raven()
+    with_raven_copied_to("hall")
     _ = stories("allow hall Raven hall")
     _ = meet("hall archive")
     retire("archive", "hall")
@@ -87,7 +79,7 @@ test "no copy goes on the strength of one on a retired drive" with scenarios {
 
 test "withdrawals and limits still wait for a retired drive, which may yet turn up" with scenarios {
   on_machine(() => {
-    with_raven()
+    with_raven_copied_to("hall")
     retire("school", "hall")
     retire("school", "archive")
     _ = stories(each("withdraw school Raven", "allow school Raven school hall"))
@@ -106,7 +98,7 @@ test "withdrawals and limits still wait for a retired drive, which may yet turn 
 test "a retired drive that turns up is neither lost nor retired, and its copies count"
     with scenarios {
   on_machine(() => {
-    with_raven()
+    with_raven_copied_to("hall")
     retire("school", "hall")
     expect roll_call("school hall") == "archive away, hall here, school here"
     expect roll_call("school") == "archive away, school here"
@@ -124,7 +116,7 @@ test "a retired drive that turns up is neither lost nor retired, and its copies 
 test "a drive that was retired in one place and seen in another stays retired, until it's connected"
     with scenarios {
   on_machine(() => {
-    with_raven()
+    with_raven_copied_to("hall")
     _ = stories("lost archive hall")
     _ = meet("school archive")
     _ = stories("retire school hall")
@@ -141,7 +133,7 @@ test "a drive that was retired in one place and seen in another stays retired, u
 
 test "whatever fails, a drive is retired or is still just lost" with scenarios {
   on_machine(() => {
-    with_raven()
+    with_raven_copied_to("hall")
     _ = stories("lost school hall")
     check_all_or_nothing(
       "retire school hall",
@@ -155,7 +147,7 @@ test "retiring a drive while another command runs acts as if one ran after the o
     with scenarios {
   set_time_limit(120s)
   on_machine(() => {
-    with_raven()
+    with_raven_copied_to("hall")
     _ = stories("lost school hall")
     check_concurrent(
       "retire school hall",
@@ -168,7 +160,7 @@ test "retiring a drive while another command runs acts as if one ran after the o
 
 test "a name is free once its drive is retired, and then means the new drive" with scenarios {
   on_machine(() => {
-    with_raven()
+    with_raven_copied_to("hall")
     joining = "join new --from school --place hall --space 1k"
     taken = "there's already a drive named hall. Choose another with --name"
     _ = stories("lost school hall")
@@ -194,7 +186,7 @@ test "a name is free once its drive is retired, and then means the new drive" wi
 
 test "retiring can be repeated, however many drives have had the name" with scenarios {
   on_machine(() => {
-    with_raven()
+    with_raven_copied_to("hall")
     retire("school", "hall")
     for number, name in ["HALL", "Hall", "hALL"] {
       _ = stories("join new{number} --from school --name {name} --place hall --space 1k")
@@ -208,7 +200,7 @@ test "retiring can be repeated, however many drives have had the name" with scen
 
 test "a drive that turns up after its name was reused is told apart by its id" with scenarios {
   on_machine(() => {
-    with_raven()
+    with_raven_copied_to("hall")
     retire("school", "hall")
     _ = stories("join new --from school --place hall --space 1k")
     _ = meet("school hall")
@@ -226,10 +218,10 @@ test "the hall's drive is replaced, and the school's spare turns up again" with 
     three_drives(space: 1_000_000)
     _ = stories("join spare --from school --name spare --place school --space 1M")
     _ = meet("school hall archive")
-    add_bytes("school", "Raven", "Aana", "raven story\n", "archive hall school")
-    add_bytes("hall", "Whale", "Taata", "whale story\n", "hall")
+    tell("school", "Raven", "archive hall school", bytes: "raven story\n")
+    tell("hall", "Whale", "hall", teller: "Taata", bytes: "whale story\n")
     _ = meet("school hall")
-    add_bytes("spare", "Seal", "Taata", "seal story\n", "hall school")
+    tell("spare", "Seal", "hall school", teller: "Taata", bytes: "seal story\n")
     _ = meet("school spare")
     for name in ["hall", "spare"] { _ = stories("lost school {name}") }
 

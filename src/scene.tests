@@ -1,7 +1,7 @@
 // Helpers for the tests that run the whole program on a simulated machine.
 import codec
 import sha256
-import server/scenarios { CommandResult, read_file, run_command, write_file }
+import server/scenarios { CommandResult, read_file, read_file_bytes, run_command, write_file }
 import ./main
 
 pub fn on_machine(scene: fn()) { scenarios.run(main.main, autostart: false, scene) }
@@ -27,13 +27,24 @@ pub fn three_drives(copies: Int = 2, space: Int = 1000) {
   _ = stories("join archive --from school --place archive --space {space}")
 }
 
+pub fn journal_bytes(drive: Str) -> List<u8> {
+  read_file_bytes("{drive}/journal") else panic("it has a journal")
+}
+
+pub fn journal_text(drive: Str) -> Text { journal_bytes(drive).into_text() else panic("it's text") }
+
+// Each line keeps its newline.
+pub fn journal_lines(drive: Str) -> List<Text> {
+  journal_text(drive).lines().map(line => "{line}\n")
+}
+
 // From the label on the journal's first line.
 pub fn id_of(drive: Str) -> Text {
-  journal = read_file("{drive}/journal") else panic("it has a journal")
+  journal = journal_text(drive)
   (journal.cut_text(`"drive":{"id":"`).1 else panic("it has a label")).first_bytes(16)
 }
 
-// In these tests, a recording's bytes are its title, padded with dots. Most have 100 bytes.
+// Unless a test gives its own, a recording's bytes are its title, padded with dots, usually to 100.
 pub fn sound(title: Str) -> Text {
   size = match title {
     "Loon" => 30
@@ -54,20 +65,30 @@ pub fn adding(
   title: Str,
   places: Str = "school hall archive",
   teller: Str = "Aana",
+  bytes: Text? = none,
 ) -> Text {
-  write_file("{title}.wav", sound(title))
+  write_file("{title}.wav", bytes else sound(title))
   allowed = places.words().map(place => "--allow {place}").join(" ")
   "add {drive} {title}.wav --title {title} --storyteller {teller} {allowed}"
 }
 
-pub fn add_bytes(drive: Str, title: Str, teller: Str, bytes: Str, places: Str) {
-  write_file("{title}.wav", bytes)
-  allowed = places.words().map(place => "--allow {place}").join(" ")
-  _ = stories("add {drive} {title}.wav --title {title} --storyteller {teller} {allowed}")
+pub fn tell(
+  drive: Str,
+  title: Str,
+  places: Str = "school hall archive",
+  teller: Str = "Aana",
+  bytes: Text? = none,
+) {
+  _ = stories(adding(drive, title, places, teller, bytes))
 }
 
-pub fn tell(drive: Str, title: Str, places: Str = "school hall archive", teller: Str = "Aana") {
-  _ = stories(adding(drive, title, places, teller))
+// Raven is Aana's. It's allowed everywhere, and is kept at the school and on this one of the other
+// two drives. All three know that.
+pub fn with_raven_copied_to(drive: Str) {
+  three_drives()
+  tell("school", "Raven")
+  _ = meet("school {drive}")
+  _ = meet(if drive == "hall" { "school archive" } else { "school hall" })
 }
 
 // The drives whose files have the whole recording, whatever their journals say.
@@ -93,6 +114,8 @@ pub fn unfinished(drives: Str) -> List<Text> {
 pub fn limit_rows(drives: Str) -> List<Text> {
   rows(stories("status {drives}"), "Storytellers' limits")
 }
+
+pub fn to_fetch(drives: Str) -> List<Text> { rows(stories("status {drives}"), "Fetch next") }
 
 // Holds a meeting, and returns the lines that say what it did.
 pub fn meet(arguments: Str, exit_code: Int = 0) -> List<Text> {

@@ -1,23 +1,14 @@
 // A withdrawal from only some places, which holders at the other places have to confirm too.
 import server/scenarios { write_file }
 import ./scene {
-  file_of, kept_on, meet, on_machine, rows, sound, stories, tell, three_drives, unfinished,
-}
-
-fn to_fetch(drives: Str) -> List<Text> { rows(stories("status {drives}"), "Fetch next") }
-
-// Raven is allowed everywhere, and is kept at the school and the hall. Every drive knows that.
-fn with_raven() {
-  three_drives()
-  tell("school", "Raven")
-  _ = meet("school hall")
-  _ = meet("school archive")
+  file_of, kept_on, meet, on_machine, sound, stories, tell, to_fetch, unfinished,
+  with_raven_copied_to,
 }
 
 test "a narrower wish waits for a holder that could still copy to the place left out"
     with scenarios {
   on_machine(() => {
-    with_raven()
+    with_raven_copied_to("hall")
     _ = stories("copies school 3")
     _ = meet("school hall")
     _ = stories("allow school Raven school hall")
@@ -36,7 +27,7 @@ test "a narrower wish waits for a holder that could still copy to the place left
 
 test "each holder confirms at its next meeting, without a word" with scenarios {
   on_machine(() => {
-    with_raven()
+    with_raven_copied_to("hall")
     expect stories("allow school Raven school hall") == """
       "Raven" (8735cb147f25) may be kept at hall, school.
       The withdrawal waits for a `meet` with hall, school.
@@ -75,7 +66,7 @@ test "each holder confirms at its next meeting, without a word" with scenarios {
 
 test "both kinds of holder are awaited, and a keeper is only sent for once" with scenarios {
   on_machine(() => {
-    with_raven()
+    with_raven_copied_to("hall")
     expect stories("allow school Raven hall") == """
       "Raven" (8735cb147f25) may be kept at hall.
       It stays on school until `meet` removes it there.
@@ -106,7 +97,7 @@ test "both kinds of holder are awaited, and a keeper is only sent for once" with
 test "only allowing the place again ends the wait, and a holder needn't hear the wishes since"
     with scenarios {
   on_machine(() => {
-    with_raven()
+    with_raven_copied_to("hall")
     _ = stories("join spare --from school --name spare --place city --space 1k")
     _ = stories("allow school Raven school hall")
     if each(false, true) { _ = meet("school hall") }
@@ -127,7 +118,7 @@ test "only allowing the place again ends the wait, and a holder needn't hear the
 
 test "a wish that was made apart doesn't allow the place again" with scenarios {
   on_machine(() => {
-    with_raven()
+    with_raven_copied_to("hall")
     _ = stories("allow school Raven school hall")
     _ = stories("allow archive Raven school hall archive")
     _ = meet("school archive")
@@ -137,7 +128,7 @@ test "a wish that was made apart doesn't allow the place again" with scenarios {
 
 test "a holder confirms by itself, even in a meeting that only mends journals" with scenarios {
   on_machine(() => {
-    with_raven()
+    with_raven_copied_to("hall")
     _ = stories("allow school Raven school hall")
     expect meet(each("school", "school --accept-damage")).is_empty()
     expect unfinished("school") == [`"Raven" waiting for hall`]
@@ -146,7 +137,7 @@ test "a holder confirms by itself, even in a meeting that only mends journals" w
 
 test "a damaged copy confirms, but no other copy goes on the strength of it" with scenarios {
   on_machine(() => {
-    with_raven()
+    with_raven_copied_to("hall")
     _ = stories("allow archive Raven hall")
     write_file(file_of("hall", "Raven"), each("Rav", sound("Ravel")))
     expect meet("hall archive", exit_code: 3) == [`warning: "Raven" is damaged on hall`]
@@ -158,7 +149,7 @@ test "a damaged copy confirms, but no other copy goes on the strength of it" wit
 
 test "a lost holder is waited for, and never fetched" with scenarios {
   on_machine(() => {
-    with_raven()
+    with_raven_copied_to("hall")
     _ = stories("lost school hall")
     expect stories("allow school Raven school hall").ends_with("with hall (lost), school.\n")
     _ = meet("school")
@@ -169,7 +160,7 @@ test "a lost holder is waited for, and never fetched" with scenarios {
 
 test "a copy that was written, and has never been read, lets no other go" with scenarios {
   on_machine(() => {
-    with_raven()
+    with_raven_copied_to("hall")
     _ = stories("allow archive Raven archive")
     tell("archive", "Raven", "archive")
     _ = stories("join spare --from archive --name spare --place hall --space 1k")
@@ -182,7 +173,7 @@ test "a copy that was written, and has never been read, lets no other go" with s
 
 test "a new copy is read at the meeting that makes it, if a withdrawal may need it" with scenarios {
   on_machine(() => {
-    with_raven()
+    with_raven_copied_to("hall")
     _ = stories("allow school Raven school archive")
     expect meet("school archive") == [`copied "Raven" from school to archive`]
     _ = stories("lost archive school")
