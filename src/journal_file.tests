@@ -6,20 +6,39 @@ import ./scene {
   unfinished,
 }
 
-type Harm = zero_end | zero_block | cut_end | cut_last_line | flip_last_byte
+// What can happen to a journal at one of its lines.
+type Harm =
+  | flip  // a bit near the line's start
+  | flip_newline
+  | zero_end     // the 40 bytes that end with the line
+  | zero_block   // the 512 that do
+  | zero_onward  // the line and all after it
+  | cut_end      // the journal stops 40 bytes short of the line's end
+  | cut_within   // it stops just after the line's start
+  | cut_before
+  | delete
 
-fn harm_journal(drive: Str, harm: Harm) {
+// Harms the line that has the byte at this offset.
+fn harm_line(drive: Str, offset: Int, harm: Harm) {
   var bytes = journal_bytes(drive)
+  start = bytes[..offset].cut_last('\n').0.size + 1
+  end = start + bytes[start..].cut('\n').0.size + 1
   match harm {
-    :zero_end => for at in bytes.size - 40..bytes.size { bytes[at] = 0 }
-    :zero_block => for at in bytes.size - 512..bytes.size { bytes[at] = 0 }
-    :cut_end => bytes.truncate(bytes.size - 40)
-    :cut_last_line => bytes.truncate(bytes[..bytes.size - 1].cut_last('\n').0.size + 1)
-    :flip_last_byte => bytes[bytes.size - 1] ^= 1
+    :flip => bytes[start + 5] ^= 1
+    :flip_newline => bytes[end - 1] ^= 1
+    :zero_end => for at in end - 40..end { bytes[at] = 0 }
+    :zero_block => for at in end - 512..end { bytes[at] = 0 }
+    :zero_onward => for at in start..bytes.size { bytes[at] = 0 }
+    :cut_end => bytes.truncate(end - 40)
+    :cut_within => bytes.truncate(start + 5)
+    :cut_before => bytes.truncate(start)
+    :delete => bytes.remove_range(start, end)
   }
 
   write_file("{drive}/journal", bytes)
 }
+
+fn harm_last_line(drive: Str, harm: Harm) { harm_line(drive, journal_bytes(drive).size - 1, harm) }
 
 fn with_withdrawn_raven() {
   three_drives()
@@ -31,7 +50,7 @@ test "a withdrawal at the end of a journal isn't lost without a word" with scena
   on_machine(() => {
     with_withdrawn_raven()
     power_loss()
-    harm_journal("school", each(Harm.all))
+    harm_last_line("school", each(Harm.all))
     harmed = journal_bytes("school")
     for command in ["meet school hall", "meet hall school", "status school", "copies school 3"] {
       expect refusal_of(command).ends_with(damage_advice)
@@ -47,12 +66,12 @@ test "a drive with no tally refuses a bad last line, and otherwise gets one" wit
     with_withdrawn_raven()
     whole = journal_bytes("school")
     remove_file("school/tally")
-    harm_journal("school", :zero_end)
+    harm_last_line("school", :zero_end)
     expect refusal_of("meet school hall").starts_with("school/journal is damaged at line ")
 
     write_file("school/journal", whole)
     _ = stories("copies school 3")
-    harm_journal("school", :cut_last_line)
+    harm_last_line("school", :cut_before)
     expect refusal_of("meet school hall").starts_with("the journal on school has lost entries")
   })
 }
@@ -78,7 +97,7 @@ test "the end of a journal is filled in from a drive that had heard it" with sce
     _ = meet("school hall")
     _ = stories("withdraw school Raven")
     _ = stories("join spare --from school --name spare --place hall --space 1k")
-    harm_journal("spare", each(Harm.all))
+    harm_last_line("spare", each(Harm.all))
     harmed = journal_bytes("spare")
 
     _ = meet("spare school --accept-damage")
@@ -125,7 +144,7 @@ test "whatever fails while a journal is filled in, it's refused until it's whole
     backup = journal_bytes("archive")
     _ = meet("school archive")
     write_file("archive/journal", backup)
-    if each(true, false) { harm_journal("archive", :zero_end) }
+    if each(true, false) { harm_last_line("archive", :zero_end) }
     simulate(() => _ = run_command("meet archive school --accept-damage"))
     power_loss()
 
@@ -159,7 +178,7 @@ test "when a wish is lost to damage, there's a chance to record it again before 
     with_withdrawn_raven()
     is_taken_back = each(false, true)
     if is_taken_back { _ = stories("allow school Raven school") }
-    harm_journal("school", each(:zero_end, :cut_last_line))
+    harm_last_line("school", each(:zero_end, :cut_before))
     expect stories("meet school hall --accept-damage").contains("record any such wish again")
     expect kept_on("Raven") == "school"
 
@@ -261,20 +280,7 @@ test "adding a recording whose title is lost doesn't undo its withdrawal" with s
   })
 }
 
-test "a withdrawal outlasts a damaged label, by the steps in README.md" with scenarios {
-  on_machine(() => {
-    with_withdrawn_raven()
-    entries = journal_bytes("school").cut('\n').1 else panic("it has a label")
-    remove_file("school/journal")
-    _ = stories("join school --from hall --name second --place school --space 1k")
-    write_file("school/journal", journal_bytes("school") + entries)
-    _ = stories("lost school school")
-    _ = meet("school hall")
-    expect kept_on("Raven") == "" and unfinished("hall") == [`"Raven" waiting for school (lost)`]
-  })
-}
-
-// README.md's steps for a damaged first line. They used to leave that line out.
+// README.md's first three steps for a damaged first line. Someone may leave that line out.
 fn rejoin_school(drops_first_line: Bool = false) {
   moved = journal_bytes("school")
   remove_file("school/journal")
@@ -290,6 +296,30 @@ fn spoil_last(text: Str) {
     else panic("the journal has that text")
   bytes[at + 2] = 'X'
   write_file("school/journal", bytes)
+}
+
+test "a withdrawal outlasts a damaged label, by the steps in README.md" with scenarios {
+  on_machine(() => {
+    with_withdrawn_raven()
+    spoil_last("project")
+    rejoin_school()
+    _ = meet("school hall --accept-damage")
+    expect stories("list school").contains("nowhere")
+    for command in ["lost", "retire"] { _ = stories("{command} school school") }
+
+    _ = meet("school hall")
+    expect kept_on("Raven") == "" and unfinished("hall") == [`"Raven" waiting for school (lost)`]
+  })
+}
+
+test "a journal that's put back whole, but for its label, has no damage to accept" with scenarios {
+  on_machine(() => {
+    with_withdrawn_raven()
+    rejoin_school(drops_first_line: true)
+    _ = stories("lost school school")
+    _ = meet("school hall")
+    expect kept_on("Raven") == "" and unfinished("hall") == [`"Raven" waiting for school (lost)`]
+  })
 }
 
 test "a journal that's damaged at both ends is still refused once its label is replaced"
@@ -328,24 +358,11 @@ test "damage that was accepted doesn't excuse later damage, on a drive with no t
   })
 }
 
-type LineHarm = flip | flip_newline | zero_onward | cut_within | cut_before | delete
-
 // Harms the school's journal at the withdrawal's line, or the seal above it.
-fn harm_line(harm: LineHarm, is_seal: Bool) {
-  var bytes = journal_bytes("school")
+fn harm_withdrawal(harm: Harm, is_seal: Bool) {
+  bytes = journal_bytes("school")
   wish = bytes.find_bytes(`"places":[]`) else panic("it has a withdrawal")
-  start = bytes[..wish].cut_last('\n').0.size + 1 - if is_seal { journal.seal.size } else { 0 }
-  end = start + bytes[start..].cut('\n').0.size
-  match harm {
-    :flip => bytes[start + 5] ^= 1
-    :flip_newline => bytes[end] ^= 1
-    :zero_onward => for at in start..bytes.size { bytes[at] = 0 }
-    :cut_within => bytes.truncate(start + 5)
-    :cut_before => bytes.truncate(start)
-    :delete => bytes.remove_range(start, end + 1)
-  }
-
-  write_file("school/journal", bytes)
+  harm_line("school", if is_seal { bytes[..wish].cut_last('\n').0.size } else { wish }, harm)
 }
 
 type TallyState = whole | missing | damaged
@@ -355,7 +372,7 @@ test "whatever mishaps come together, a withdrawal is heeded or its journal is r
     with scenarios {
   set_time_limit(120s)
   run_as_written()  // It does its own damage.
-  (harm, tally, repair) = (each(LineHarm.all), each(TallyState.all), each(Repair.all))
+  (harm, tally, repair) = (each(Harm.all), each(TallyState.all), each(Repair.all))
 
   // With no tally, only a bad line can show a loss, so the old journal has to be put back whole.
   is_unseen = if repair is :not_needed { harm is :cut_before } else { repair is not :by_readme }
@@ -370,7 +387,7 @@ test "whatever mishaps come together, a withdrawal is heeded or its journal is r
     }
 
     _ = stories("copies school 3")
-    harm_line(harm, is_seal: each(false, true))
+    harm_withdrawal(harm, is_seal: each(false, true))
     is_whole = journal_bytes("school").contains(withdrawal) and repair is not :not_put_back
     if tally is :missing { remove_file("school/tally") }
     if tally is :damaged { write_file("school/tally", "noise") }
