@@ -93,19 +93,6 @@ test "a lost drive's copies are made again, but a withdrawal still waits for it"
   })
 }
 
-test "drives that joined apart under one name are told apart by their ids" with scenarios {
-  on_machine(() => {
-    three_drives()
-    _ = stories("join spare --from hall --name spare --place hall --space 1k")
-    _ = stories("join other --from archive --name spare --place archive --space 1k")
-    _ = meet("hall archive")
-    choices =
-      refusal_of("lost hall spare").trim_prefix("2 drives are called spare. Name one by its id: ")
-    _ = stories("lost hall {choices.first_bytes(16)}")
-    expect stories("status hall").count("lost") == 1
-  })
-}
-
 test "a drive that a withdrawal waits for is fetched, when all else that it needs is here"
     with scenarios {
   on_machine(() => {

@@ -1,9 +1,12 @@
-// Damage to the end of a journal, where its latest entries are.
+// Journals and tallies that are damaged, cut short, missing or put back to an older copy: how
+// they're refused and mended, what's left when an entry is lost, and how a label is replaced.
 import sim
-import server/scenarios { power_loss, read_file_bytes, remove_file, run_command, write_file }
+import server/scenarios {
+  power_loss, read_file, read_file_bytes, remove_file, run_command, write_file,
+}
 import ./scene {
-  adding, journal_bytes, kept_on, meet, on_machine, refusal_of, rows, stories, tell, three_drives,
-  unfinished,
+  adding, journal_bytes, journal_text, kept_on, meet, on_machine, refusal_of, rows, stories, tell,
+  three_drives, unfinished,
 }
 
 // What can happen to a journal at one of its lines.
@@ -44,6 +47,42 @@ fn with_withdrawn_raven() {
   three_drives()
   tell("school", "Raven")
   _ = stories("withdraw school Raven")
+}
+
+test "a damaged journal stops the drive, until the others have filled it in" with scenarios {
+  on_machine(() => {
+    three_drives()
+    tell("school", "Raven")
+    _ = stories("meet school hall")
+    _ = stories("withdraw school Raven")
+    _ = stories("meet school archive")
+    _ = stories("join spare --from archive --name spare --place hall --space 1k")
+    damaged = journal_text("spare").replace(`"places":[]`, `"places":{}`)
+    write_file("spare/journal", damaged)
+    expect refusal_of("meet hall spare").starts_with("spare/journal is damaged at line ")
+    expect refusal_of("status spare").starts_with("spare/journal is damaged at line ")
+
+    _ = stories("meet spare archive --accept-damage")
+    expect read_file("spare/journal") is some(mended) and mended.starts_with(damaged)
+    _ = stories("meet hall spare")
+    expect kept_on("Raven") == ""
+  })
+}
+
+test "a drive that's restored from a backup catches up" with scenarios {
+  on_machine(() => {
+    three_drives()
+    backup = journal_text("hall")
+    tell("school", "Raven")
+    _ = stories("meet school hall")
+    _ = stories("withdraw school Raven")
+    _ = stories("meet school hall")
+
+    write_file("hall/journal", backup)
+    write_file(scene.file_of("hall", "Raven"), scene.sound("Raven"))
+    _ = stories("meet school hall")
+    expect kept_on("Raven") == ""
+  })
 }
 
 test "a withdrawal at the end of a journal isn't lost without a word" with scenarios {

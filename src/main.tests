@@ -1,8 +1,9 @@
-// Setting up drives, and merging their journals.
+// What the commands have in common: which drives can meet, how news and settings travel, wrong
+// command lines, and commands that fail or run at once.
 import server/scenarios {
   check_all_or_nothing, check_concurrent, read_file, run_command, write_file,
 }
-import ./scene { journal_text, kept_on, on_machine, refusal_of, stories, tell, three_drives }
+import ./scene { journal_text, on_machine, refusal_of, stories, tell, three_drives }
 
 test "news travels from drive to drive" with scenarios {
   on_machine(() => {
@@ -65,42 +66,6 @@ test "only different drives of one project can meet" with scenarios {
     expect refusal_of("init hall --place hall --space 1k") == "hall already has a journal"
     expect refusal_of("join new --from hall --place SCHOOL --space 1k")
       == "there's already a drive named SCHOOL. Choose another with --name"
-  })
-}
-
-test "a damaged journal stops the drive, until the others have filled it in" with scenarios {
-  on_machine(() => {
-    three_drives()
-    tell("school", "Raven")
-    _ = stories("meet school hall")
-    _ = stories("withdraw school Raven")
-    _ = stories("meet school archive")
-    _ = stories("join spare --from archive --name spare --place hall --space 1k")
-    damaged = journal_text("spare").replace(`"places":[]`, `"places":{}`)
-    write_file("spare/journal", damaged)
-    expect refusal_of("meet hall spare").starts_with("spare/journal is damaged at line ")
-    expect refusal_of("status spare").starts_with("spare/journal is damaged at line ")
-
-    _ = stories("meet spare archive --accept-damage")
-    expect read_file("spare/journal") is some(mended) and mended.starts_with(damaged)
-    _ = stories("meet hall spare")
-    expect kept_on("Raven") == ""
-  })
-}
-
-test "a drive that's restored from a backup catches up" with scenarios {
-  on_machine(() => {
-    three_drives()
-    backup = journal_text("hall")
-    tell("school", "Raven")
-    _ = stories("meet school hall")
-    _ = stories("withdraw school Raven")
-    _ = stories("meet school hall")
-
-    write_file("hall/journal", backup)
-    write_file(scene.file_of("hall", "Raven"), scene.sound("Raven"))
-    _ = stories("meet school hall")
-    expect kept_on("Raven") == ""
   })
 }
 

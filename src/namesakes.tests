@@ -2,8 +2,36 @@
 import random
 import server/scenarios { main_host, remove_file, run_command, write_file }
 import ./scene {
-  adding, file_of, id_of, journal_text, meet, on_machine, refusal_of, rows, sound, stories, tell,
-  three_drives, unfinished,
+  adding, file_of, id_of, journal_text, meet, on_machine, refusal_of, retire, roll_call, rows,
+  sound, stories, tell, three_drives, unfinished, with_raven_copied_to,
+}
+
+test "drives that joined apart under one name are told apart by their ids" with scenarios {
+  on_machine(() => {
+    three_drives()
+    _ = stories("join spare --from hall --name spare --place hall --space 1k")
+    _ = stories("join other --from archive --name spare --place archive --space 1k")
+    _ = meet("hall archive")
+    choices =
+      refusal_of("lost hall spare").trim_prefix("2 drives are called spare. Name one by its id: ")
+    _ = stories("lost hall {choices.first_bytes(16)}")
+    expect stories("status hall").count("lost") == 1
+  })
+}
+
+test "a drive that turns up after its name was reused is told apart by its id" with scenarios {
+  on_machine(() => {
+    with_raven_copied_to("hall")
+    retire("school", "hall")
+    _ = stories("join new --from school --place hall --space 1k")
+    _ = meet("school hall")
+    expect roll_call("school") == "archive away, hall away, hall away, school here"
+    expect refusal_of("lost school hall")
+      .starts_with("2 drives are called hall. Name one by its id")
+
+    for command in ["lost", "retire"] { _ = stories("{command} school {id_of("hall")}") }
+    expect roll_call("new school") == "archive away, hall here, school here"
+  })
 }
 
 test "a replaced drive that turns up is shown with its id, and so is its replacement"

@@ -1,19 +1,8 @@
 // Being done with a drive that's gone for good.
 import server/scenarios { check_all_or_nothing, check_concurrent, read_file }
 import ./scene {
-  id_of, kept_on, limit_rows, meet, on_machine, refusal_of, rows, stories, tell, three_drives,
-  unfinished, with_raven_copied_to,
-}
-
-fn retire(drive: Str, name: Str) {
-  _ = stories("lost {drive} {name}")
-  expect stories("retire {drive} {name}") == "{name} is retired.\n"
-}
-
-// The name and the last word of each row under "Drives".
-fn roll_call(drives: Str) -> Text {
-  listed = rows(stories("status {drives}"), "Drives")
-  listed.map(row => "{row.cut(' ').0} {row.cut_last(' ').1 else ""}").join(", ")
+  id_of, kept_on, limit_rows, meet, on_machine, refusal_of, retire, roll_call, stories, tell,
+  three_drives, unfinished, with_raven_copied_to,
 }
 
 // KEPT ON, for the first recording.
@@ -195,21 +184,6 @@ test "retiring can be repeated, however many drives have had the name" with scen
     }
 
     expect roll_call("school") == "archive away, school here"
-  })
-}
-
-test "a drive that turns up after its name was reused is told apart by its id" with scenarios {
-  on_machine(() => {
-    with_raven_copied_to("hall")
-    retire("school", "hall")
-    _ = stories("join new --from school --place hall --space 1k")
-    _ = meet("school hall")
-    expect roll_call("school") == "archive away, hall away, hall away, school here"
-    expect refusal_of("lost school hall")
-      .starts_with("2 drives are called hall. Name one by its id")
-
-    for command in ["lost", "retire"] { _ = stories("{command} school {id_of("hall")}") }
-    expect roll_call("new school") == "archive away, hall here, school here"
   })
 }
 

@@ -124,3 +124,14 @@ pub fn meet(arguments: Str, exit_code: Int = 0) -> List<Text> {
   summary = lines.find_where(line => line.contains("The project wants")) else panic("no summary")
   lines[..summary].map(line => without_ids(line))
 }
+
+pub fn retire(drive: Str, name: Str) {
+  _ = stories("lost {drive} {name}")
+  expect stories("retire {drive} {name}") == "{name} is retired.\n"
+}
+
+// The name and the last word of each row under "Drives".
+pub fn roll_call(drives: Str) -> Text {
+  listed = rows(stories("status {drives}"), "Drives")
+  listed.map(row => "{row.cut(' ').0} {row.cut_last(' ').1 else ""}").join(", ")
+}
