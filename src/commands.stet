@@ -5,7 +5,8 @@ import ./custody
 import ./lookup
 import ./shelf { Mismatch, Shelf }
 import ./facts {
-  CopyCount, DriveId, DriveInfo, Label, Limit, Name, Project, ProjectId, Recording, Wish,
+  CopyCount, DriveId, DriveInfo, Label, Limit, Name, Place, Project, ProjectId, Recording,
+  RecordingId, Teller, Wish,
 }
 import ./joining
 import ./journal_file
@@ -122,26 +123,9 @@ pub fn add(path: Path, source: Path, title: Name, storyteller: Name, place_names
   var here = meeting.open([path])
   drive = here.view.present[0]
   places = lookup.places(here.view.ledger, place_names)
-  known = here.view.ledger.recordings.get(id)
-  is_untitled = known is none
-  recording = known else Recording { id, title, storyteller, size }
-  tellers = if is_untitled {
-    [facts.teller_named(storyteller)]
-  } else {
-    copy here.view.ledger.tellers_of(id)
-  }
-
-  refuse_outside_limits(here.view.ledger, tellers, drive)
-  if not tellers.has(facts.teller_named(storyteller)) {
-    fail because("that's {report.name(recording)}, which is told by {recording.storyteller}")
-  }
-
-  is_new = is_untitled and here.view.ledger.wish_ids(id).is_empty()
-  if not is_new and here.view.ledger.wished_places(id) != [places] {
-    name = report.name(here.view.ledger.recording(id))
-    fail because("that's {name}, which has other wishes. Only `allow` changes them")
-  }
-
+  arrival = arrival_of(here.view.ledger, id)
+  recording = here.view.ledger.recordings.get(id) else Recording { id, title, storyteller, size }
+  refuse_conflicts(here.view.ledger, arrival, id, facts.teller_named(storyteller), places, drive)
   if not places.has(drive.place) {
     fail because("{drive.name} is at {drive.place}, where this recording isn't allowed")
   }
@@ -151,16 +135,23 @@ pub fn add(path: Path, source: Path, title: Name, storyteller: Name, place_names
   }
 
   was_held = here.view.ledger.may_hold(drive.id, id)
-  if is_untitled {
-    // In this order, so that an interruption leaves no wish without a holder, nor title without a
-    // wish.
-    custody.announce(edit here, drive.id, id)
-    if is_new { here.record(:wish(Wish { recording: id, places })) }
-    here.record(:recording(recording))
+
+  // In this order, so that an interruption leaves no wish without a holder, nor title without a
+  // wish.
+  match arrival {
+    :new => {
+      custody.announce(edit here, drive.id, id)
+      here.record(:wish(Wish { recording: id, places }))
+      here.record(:recording(recording))
+    }
+    :untitled => {
+      custody.announce(edit here, drive.id, id)
+      here.record(:recording(recording))
+    }
+    :known => {}
   }
 
-  is_kept = was_held and custody.verify(edit here, drive.id, id) is :whole
-  if not is_kept {
+  if not was_held or custody.verify(edit here, drive.id, id) is not :whole {
     is_admitted = custody.admit(edit here, drive.id, id, file) catch Mismatch {} {
       fail because("{source.display()} changed while it was being read")
     }
@@ -174,12 +165,62 @@ pub fn add(path: Path, source: Path, title: Name, storyteller: Name, place_names
   "{report.name(recording)} is on {drive.name}.\n" + report.left_out(here.view.ledger, id, places)
 }
 
-fn refuse_outside_limits(ledger: Ledger, tellers: [facts.Teller], drive: DriveInfo) {
+// What a drive already knows of the bytes that are being added to it.
+type Arrival =
+  | new       // neither a title nor a wish
+  | untitled  // a wish, but damage or an interruption has left them without a title
+  | known     // their title and storyteller
+
+fn arrival_of(ledger: Ledger, id: RecordingId) -> Arrival {
+  if ledger.recordings.has(id) { return :known }
+
+  if ledger.wish_ids(id).is_empty() { :new } else { :untitled }
+}
+
+// Refuses an `add` that goes against what's on record. Where several refusals apply, the first is
+// the one that's given.
+fn refuse_conflicts(
+  ledger: Ledger,
+  arrival: Arrival,
+  id: RecordingId,
+  teller: Teller,
+  places: [Place],
+  drive: DriveInfo,
+) {
+  match arrival {
+    :new => refuse_outside_limits(ledger, [teller], drive)
+    :untitled => {
+      refuse_outside_limits(ledger, [teller], drive)
+      refuse_other_wishes(ledger, id, places)
+    }
+    :known => {
+      refuse_outside_limits(ledger, ledger.tellers_of(id), drive)
+      refuse_other_teller(ledger, id, teller)
+      refuse_other_wishes(ledger, id, places)
+    }
+  }
+}
+
+fn refuse_outside_limits(ledger: Ledger, tellers: [Teller], drive: DriveInfo) {
   for teller in tellers {
     if ledger.limit_verdict(teller, drive.place) is not :permitted {
       limit = report.limit_name(ledger, teller)
       fail because("{drive.name} is at {drive.place}, which {limit} leaves out")
     }
+  }
+}
+
+fn refuse_other_teller(ledger: Ledger, id: RecordingId, teller: Teller) {
+  if not ledger.tellers_of(id).has(teller) {
+    known = ledger.recording(id)
+    fail because("that's {report.name(known)}, which is told by {known.storyteller}")
+  }
+}
+
+fn refuse_other_wishes(ledger: Ledger, id: RecordingId, places: [Place]) {
+  if ledger.wished_places(id) != [places] {
+    name = report.name(ledger.recording(id))
+    fail because("that's {name}, which has other wishes. Only `allow` changes them")
   }
 }
 
