@@ -21,9 +21,9 @@ pub type Ledger {
   pub readonly hearings: Set<Hearing> = Set(),
   pub readonly holdings: Map<RecordingId, Map<DriveId, Register<CopyNews>>> = Map(),
   pub readonly lineages: Map<RecordingId, Lineage> = Map(),
-  lost: Map<DriveId, Register<Bool>> = Map(),
-  retired: Map<DriveId, Register<Bool>> = Map(),
-  wanted: Register<CopyCount> = Register.new(),
+  pub readonly lost: Map<DriveId, Register<Bool>> = Map(),
+  pub readonly retired: Map<DriveId, Register<Bool>> = Map(),
+  pub readonly wanted: Register<CopyCount> = Register.new(),
   // The total size of the recordings that each drive may hold.
   used: Map<DriveId, Int> = Map(),
 }
@@ -575,156 +575,4 @@ pub fn Ledger.holders(self, recording: RecordingId) -> List<DriveId> {
 
   holdings = @holdings.get(recording) else return []
   holdings.keys().filter(drive => @may_hold(drive, recording))
-}
-
-pub proof fn same_entries_same_answers(
-  a: Ledger,
-  b: Ledger,
-  drive: DriveId,
-  recording: RecordingId,
-  place: Place,
-) {
-  require have_same_entries(a, b)
-  require every teller: Teller {
-    a.is_told_by(recording, teller) == b.is_told_by(recording, teller)
-  }
-
-  require a.project == b.project
-
-  claim a.verdict(recording, place) == b.verdict(recording, place)
-  claim a.is_withdrawn(recording) == b.is_withdrawn(recording)
-  claim a.may_hold(drive, recording) == b.may_hold(drive, recording)
-  claim a.has_whole(drive, recording) == b.has_whole(drive, recording)
-  claim if a.may_hold(drive, recording) {
-    a.is_verified_since_wishes(drive, recording) == b.is_verified_since_wishes(drive, recording)
-  }
-
-  claim a.is_lost(drive) == b.is_lost(drive)
-  claim a.is_retired(drive) == b.is_retired(drive)
-  claim a.copies_wanted() == b.copies_wanted()
-
-  same_limits(a, b, recording, place)
-  same_wishes(a, b, drive, recording, place)
-  same_holdings(a, b, drive, recording)
-  has_entries_of(a, b, drive, recording)
-  has_entries_of(b, a, drive, recording)
-}
-
-pub spec fn have_same_entries(a: Ledger, b: Ledger) -> Bool {
-  every id: EntryId {
-    every fact: Fact { a.stands(id, fact) == b.stands(id, fact) }
-  }
-}
-
-proof fn same_wishes(a: Ledger, b: Ledger, drive: DriveId, recording: RecordingId, place: Place) {
-  require have_same_entries(a, b)
-  require a.limits_allow(recording, place) == b.limits_allow(recording, place)
-  require a.limits_forbid(recording, place) == b.limits_forbid(recording, place)
-  require a.limits_withdraw(recording) == b.limits_withdraw(recording)
-
-  claim a.verdict(recording, place) == b.verdict(recording, place)
-  claim a.is_withdrawn(recording) == b.is_withdrawn(recording)
-
-  has_wishes_of(a, b, drive, recording, place)
-  has_wishes_of(b, a, drive, recording, place)
-}
-
-proof fn has_wishes_of(a: Ledger, b: Ledger, drive: DriveId, recording: RecordingId, place: Place) {
-  require have_same_entries(a, b)
-  claim if b.wishes.get(recording) is some(known) and known.standing.size > 0 {
-    a.wishes.get(recording) is some(own)
-      and own.standing.size > 0
-      and wishes.verdict(own, place) == wishes.verdict(known, place)
-      and wishes.is_withdrawn(own) == wishes.is_withdrawn(known)
-  }
-
-  has_entries_of(a, b, drive, recording)
-  has_entries_of(b, a, drive, recording)
-}
-
-proof fn same_holdings(a: Ledger, b: Ledger, drive: DriveId, recording: RecordingId) {
-  require have_same_entries(a, b)
-  require every id: EntryId { a.is_limit_on(id, recording) == b.is_limit_on(id, recording) }
-
-  claim a.may_hold(drive, recording) == b.may_hold(drive, recording)
-  claim a.has_whole(drive, recording) == b.has_whole(drive, recording)
-  claim if a.may_hold(drive, recording) {
-    a.is_verified_since_wishes(drive, recording) == b.is_verified_since_wishes(drive, recording)
-  }
-
-  has_entries_of(a, b, drive, recording)
-  has_entries_of(b, a, drive, recording)
-}
-
-proof fn same_limits(a: Ledger, b: Ledger, recording: RecordingId, place: Place) {
-  require have_same_entries(a, b)
-  require every teller: Teller {
-    a.is_told_by(recording, teller) == b.is_told_by(recording, teller)
-  }
-
-  claim a.limits_allow(recording, place) == b.limits_allow(recording, place)
-  claim a.limits_forbid(recording, place) == b.limits_forbid(recording, place)
-  claim a.limits_withdraw(recording) == b.limits_withdraw(recording)
-  claim every id: EntryId { a.is_limit_on(id, recording) == b.is_limit_on(id, recording) }
-
-  prove every teller: Teller {
-    a.has_limits_of(b, teller, place) and b.has_limits_of(a, teller, place)
-  } by {
-    has_limits_of(a, b, teller, place)
-    has_limits_of(b, a, teller, place)
-  }
-}
-
-// If the other has a standing limit of the storyteller's, this ledger's limits say the same.
-spec fn Ledger.has_limits_of(self, other: Ledger, teller: Teller, place: Place) -> Bool {
-  if other.limits.get(teller) is some(known) and known.standing.size > 0 {
-    @limits.get(teller) is some(own)
-      and (every id, _ in known.standing { own.standing.has(id) })
-      and limits.all_allow(own, place) == limits.all_allow(known, place)
-      and limits.all_forbid(own, place) == limits.all_forbid(known, place)
-      and limits.all_withdraw(own) == limits.all_withdraw(known)
-  }
-}
-
-proof fn has_limits_of(a: Ledger, b: Ledger, teller: Teller, place: Place) {
-  require have_same_entries(a, b)
-  claim a.has_limits_of(b, teller, place)
-
-  prove if b.limits.get(teller) is some(known) {
-    every id, limit in known.standing { a.stands(id, :limit(limit)) }
-  }
-
-  prove if a.limits.get(teller) is some(own) {
-    every id, limit in own.standing { b.stands(id, :limit(limit)) }
-  }
-}
-
-proof fn has_entries_of(a: Ledger, b: Ledger, drive: DriveId, recording: RecordingId) {
-  require every id: EntryId {
-    every fact: Fact {
-      if b.stands(id, fact) { a.stands(id, fact) }
-    }
-  }
-
-  claim if b.wishes.get(recording) is some(known) {
-    every id, places in known.standing { a.stands(id, :wish(facts.Wish { recording, places })) }
-  }
-
-  claim if b.holdings.get(recording) is some(holders) and holders.get(drive) is some(known) {
-    every id, news in known.standing { a.stands(id, :holding(news)) }
-  }
-
-  claim if b.lost.get(drive) is some(known) {
-    every id, is_lost in known.standing {
-      a.stands(id, :whereabouts(facts.Whereabouts { drive, is_lost }))
-    }
-  }
-
-  claim if b.retired.get(drive) is some(known) {
-    every id, is_retired in known.standing {
-      a.stands(id, :retirement(facts.Retirement { drive, is_retired }))
-    }
-  }
-
-  claim every id, count in b.wanted.standing { a.stands(id, :copies(count)) }
 }
