@@ -3,6 +3,7 @@
 // follows.
 import io
 import ./custody
+import ./drive_names { shown_name }
 import ./facts { DriveId, DriveInfo, Recording, RecordingId }
 import ./meeting { Meeting }
 import ./plan { Spare }
@@ -56,8 +57,6 @@ fn Exchange.move_files(edit self) {
     or @honor_wishes(spares_sources: false) {}
 }
 
-fn Exchange.name_of(self, drive: DriveInfo) -> Text { @here.view.ledger.shown_name(drive) }
-
 fn Exchange.warn(edit self, message: Str) {
   @has_trouble = true
   Console.print("warning: {message}")
@@ -68,7 +67,8 @@ fn Exchange.check(edit self, drive: DriveInfo, recording: Recording) -> Conditio
   was_whole = @here.view.ledger.has_whole(drive.id, recording.id)
   condition = custody.verify(edit @here, drive.id, recording.id)
   if condition is :damaged or (condition is :missing and was_whole) {
-    @warn("{report.name(recording)} is {condition.name} on {@name_of(drive)}")
+    name = shown_name(@here.view.ledger, drive)
+    @warn("{report.name(recording)} is {condition.name} on {name}")
   }
 
   condition
@@ -92,15 +92,15 @@ fn Exchange.survey(edit self, drive: DriveInfo, verifies_all: Bool) {
   }
 
   if whole > 0 {
-    Console.print("verified {whole.with_noun("copy", "copies")} on {@name_of(drive)}")
+    name = shown_name(@here.view.ledger, drive)
+    Console.print("verified {whole.with_noun("copy", "copies")} on {name}")
   }
 
   // Hidden files are left out, since desktops scatter them on any drive.
   strangers = sizes.count((name, _) => not name.starts_with("."))
   if strangers > 0 {
-    Console.print(
-      "left alone {strangers.with_noun("unknown file", "unknown files")} on {@name_of(drive)}"
-    )
+    name = shown_name(@here.view.ledger, drive)
+    Console.print("left alone {strangers.with_noun("unknown file", "unknown files")} on {name}")
   }
 }
 
@@ -133,7 +133,8 @@ fn Exchange.send(edit self, recording: Recording, target: DriveInfo) -> Bool {
       if @check(source, recording) is :whole {
         @sent.add((target.id, recording.id))
         if error.reason is :full { @full.add(target.id) }
-        @warn("couldn't copy {report.name(recording)} to {@name_of(target)}: {error.unquoted()}")
+        name = shown_name(@here.view.ledger, target)
+        @warn("couldn't copy {report.name(recording)} to {name}: {error.unquoted()}")
       }
 
       if @here.view.ledger.may_hold(target.id, recording.id) { _ = @check(target, recording) }
@@ -151,7 +152,8 @@ fn Exchange.copy_from(edit self, source: DriveInfo, recording: Recording, target
 
   if not is_admitted { panic("the plan chose a place that the wishes don't permit") }
   @sent.add((target.id, recording.id))
-  Console.print("copied {report.name(recording)} from {@name_of(source)} to {@name_of(target)}")
+  (from, to) = (shown_name(@here.view.ledger, source), shown_name(@here.view.ledger, target))
+  Console.print("copied {report.name(recording)} from {from} to {to}")
 }
 
 // Removes the copies here that the wishes forbid. Returns whether it changed anything.
@@ -204,7 +206,8 @@ fn Exchange.remove(edit self, drive: DriveInfo, recording: Recording) -> Bool {
   }
 
   if is_removed {
-    Console.print("removed {report.name(recording)} from {@name_of(drive)}, as wished")
+    name = shown_name(@here.view.ledger, drive)
+    Console.print("removed {report.name(recording)} from {name}, as wished")
   }
 
   is_removed
@@ -268,16 +271,19 @@ fn Exchange.drop(edit self, drive: DriveInfo, spare: Spare) {
 
   for witness in witnesses {
     if not @here.view.ledger.has_whole(witness.id, recording.id) {
-      @warn("{report.name(recording)} has gone bad on {@name_of(witness)}")
+      name = shown_name(@here.view.ledger, witness)
+      @warn("{report.name(recording)} has gone bad on {name}")
     }
   }
 
   if is_dropped {
-    Console.print("dropped {report.name(recording)} from {@name_of(drive)}, to save space")
+    name = shown_name(@here.view.ledger, drive)
+    Console.print("dropped {report.name(recording)} from {name}, to save space")
   }
 }
 
 fn Exchange.give_up_removing(edit self, drive: DriveInfo, recording: Recording, error: io.Error) {
   @stuck.add((drive.id, recording.id))
-  @warn("couldn't remove {report.name(recording)} from {@name_of(drive)}: {error.unquoted()}")
+  name = shown_name(@here.view.ledger, drive)
+  @warn("couldn't remove {report.name(recording)} from {name}: {error.unquoted()}")
 }

@@ -1,6 +1,5 @@
 // All that a set of journal entries says. Where two entries on one subject both stand, each
 // question here gets the more cautious answer.
-import unicode
 import ./facts {
   CopyCount, CopyNews, DriveId, DriveInfo, Entry, EntryId, Fact, Hearing, Place, Project, Recording,
   RecordingId, Teller,
@@ -301,18 +300,6 @@ pub fn Ledger.all_drives(self) -> List<DriveInfo> {
 // The project's drives, in order of their names.
 pub fn Ledger.unretired_drives(self) -> List<DriveInfo> {
   @all_drives().filter(drive => not @is_retired(drive.id))
-}
-
-// The drive's name, with its id for as long as it shares that name with another of the project's.
-pub fn Ledger.shown_name(self, drive: DriveInfo) -> Text {
-  key = unicode.name_key(drive.name)
-  is_shared = not @is_retired(drive.id) and @drives.any((other, known) => {
-    other != drive.id
-      and known.standing.any((_, info) => unicode.name_key(info.name) == key)
-      and not @is_retired(other)
-  })
-
-  if is_shared { "{drive.name} ({drive.id})" } else { drive.name }
 }
 
 // A retired drive is lost too, even if it has been seen where nobody knew that it was retired.

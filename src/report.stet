@@ -1,6 +1,7 @@
 // The words in which the program tells people how things stand.
 import printf
 import unicode
+import ./drive_names { listed_name, shown_name }
 import ./errands { Errand, Task }
 import ./facts { DriveId, DriveInfo, Limit, Place, Recording, RecordingId, Teller }
 import ./ledger { Ledger }
@@ -23,12 +24,6 @@ fn short_id(recording: Recording) -> Text { Str(recording.id).first_bytes(12) }
 
 pub fn name(recording: Recording) -> Text { "\"{recording.title}\" ({short_id(recording)})" }
 
-// A drive is unknown only if a damaged journal has lost its entry.
-fn drive_name(ledger: Ledger, drive: DriveId) -> Text {
-  known_as = ledger.drive(drive).map(info => ledger.shown_name(info)) else Text(drive)
-  if ledger.is_lost(drive) { "{known_as} (lost)" } else { known_as }
-}
-
 fn place_list(places: [Place]) -> Text {
   if places.is_empty() { "nowhere" } else { places.map(place => Text(place)).join(", ") }
 }
@@ -40,7 +35,7 @@ fn wishes_text(ledger: Ledger, recording: Recording) -> Text {
 fn holders_text(ledger: Ledger, recording: Recording) -> Text {
   holders = ledger.holders(recording.id).filter(drive => not ledger.is_retired(drive))
   names = holders.map(drive => {
-    drive_name(ledger, drive)
+    listed_name(ledger, drive)
       + if ledger.has_whole(drive, recording.id) { "" } else { " (not whole)" }
   })
 
@@ -72,7 +67,7 @@ fn section(title: Str, rows: [List<Text>]) -> Text {
 
 fn drive_row(view: View, drive: DriveInfo) -> List<Text> {
   [
-    view.ledger.shown_name(drive),
+    shown_name(view.ledger, drive),
     "at {drive.place}",
     "{size(view.ledger.bytes_used(drive.id))} of {size(drive.space)}",
     if view.is_present(drive.id) {
@@ -86,9 +81,9 @@ fn drive_row(view: View, drive: DriveInfo) -> List<Text> {
 }
 
 fn drive_list(ledger: Ledger, drives: [DriveId]) -> Text {
-  claim every drive in drives { result.contains(drive_name(ledger, drive)) }
+  claim every drive in drives { result.contains(listed_name(ledger, drive)) }
 
-  names = drives.map(drive => drive_name(ledger, drive)).sorted()
+  names = drives.map(drive => listed_name(ledger, drive)).sorted()
   prove every each in names { names.join(", ").contains(each) } by {
     substrings.within_join(names, ", ", each)
   }
@@ -177,7 +172,7 @@ fn withdrawal_line(ledger: Ledger, recording: Recording, name_width: Int) -> Tex
   // It names the recording, and each drive that has yet to confirm.
   claim result.contains(name(recording))
   claim every drive in rules.awaited(ledger, recording.id) {
-    result.contains(drive_name(ledger, drive))
+    result.contains(listed_name(ledger, drive))
   }
 
   padding = " ".repeat(max(name_width - unicode.display_width(name(recording)), 0))
@@ -208,7 +203,7 @@ fn withdrawal_section(ledger: Ledger) -> Text {
 fn limit_progress(ledger: Ledger, teller: Teller) -> Text {
   claim (result == "finished") == rules.awaited_by_limit(ledger, teller).is_empty()
   claim every drive in rules.awaited_by_limit(ledger, teller) {
-    result.contains(drive_name(ledger, drive))
+    result.contains(listed_name(ledger, drive))
   }
 
   awaited = rules.awaited_by_limit(ledger, teller)
@@ -249,7 +244,7 @@ fn errand_row(ledger: Ledger, errand: Errand) -> List<Text> {
     "{task.verb} {errand.count(task).with_noun(task.one, task.many)}"
   })
 
-  [ledger.shown_name(errand.drive), "from {errand.drive.place}", "to {tasks.join(", ")}"]
+  [shown_name(ledger, errand.drive), "from {errand.drive.place}", "to {tasks.join(", ")}"]
 }
 
 fn fetch_list(view: View) -> Text {

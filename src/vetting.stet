@@ -1,8 +1,8 @@
 // Whether some journals may be merged.
-import ./facts { DriveInfo, Label }
+import ./drive_names { unmerged_name }
+import ./facts { DriveInfo }
 import ./journal { Contents }
 import ./journal_file
-import ./ledger { Ledger }
 import ./membership
 import ./refusal { Refusal, because }
 
@@ -51,7 +51,7 @@ fn refuse_losses(journals: [Contents], purpose: Purpose) {
     }
 
     if not journals.any(other => journal.begins_with(other.lines, due)) {
-      name = name_among(journals, own.label)
+      name = unmerged_name(journals, own.label)
       fail because("the journal on {name} {loss}. {journal_file.damage_advice}")
     }
   }
@@ -79,24 +79,13 @@ fn refuse_strangers(journals: [Contents]) {
   first = journals[0].label
   for index, own in journals {
     if own.label.project.id != first.project.id {
-      names = "{name_among(journals, own.label)} and {name_among(journals, first)}"
+      names = "{unmerged_name(journals, own.label)} and {unmerged_name(journals, first)}"
       fail because("{names} belong to different projects")
     }
 
     if journals[..index].any(earlier => earlier.label.drive.id == own.label.drive.id) {
-      name = name_among(journals, own.label)
+      name = unmerged_name(journals, own.label)
       fail because("two of these folders are copies of the drive {name}")
     }
   }
-}
-
-// What to call a drive in a refusal, when the journals won't be merged.
-fn name_among(journals: [Contents], label: Label) -> Text {
-  var ledger = Ledger(label.project)
-  for contents in journals {
-    if contents.label.project.id != label.project.id { continue }
-    for line in contents.lines { ledger.hear(line.id, line.entry) }
-  }
-
-  ledger.shown_name(label.drive)
 }
