@@ -1,5 +1,8 @@
 // All that a set of journal entries says. Where two entries on one subject both stand, each
-// question here gets the more cautious answer.
+// question gets the more cautious answer. This file takes entries in, and says which drives and
+// recordings there are. Its parts answer the other questions.
+part ledger_copies, ledger_places
+
 import ./facts {
   CopyCount, CopyNews, DriveId, DriveInfo, Entry, EntryId, Fact, Hearing, Place, Project, Recording,
   RecordingId, Teller,
@@ -107,36 +110,6 @@ pub spec fn Ledger.is_told_by(self, recording: RecordingId, teller: Teller) -> B
   @tellers.get(recording) is some(named) and named.has(teller)
 }
 
-// No standing limit of any of the recording's storytellers leaves the place out.
-pub spec fn Ledger.limits_allow(self, recording: RecordingId, place: Place) -> Bool {
-  opaque
-  every teller, known in @limits {
-    if @is_told_by(recording, teller) { limits.all_allow(known, place) }
-  }
-}
-
-// The limits of one of the recording's storytellers all leave the place out.
-pub spec fn Ledger.limits_forbid(self, recording: RecordingId, place: Place) -> Bool {
-  opaque
-  any teller, known in @limits {
-    @is_told_by(recording, teller) and limits.all_forbid(known, place)
-  }
-}
-
-// The limits of one of the recording's storytellers are all for nowhere.
-pub spec fn Ledger.limits_withdraw(self, recording: RecordingId) -> Bool {
-  opaque
-  any teller, known in @limits {
-    @is_told_by(recording, teller) and limits.all_withdraw(known)
-  }
-}
-
-// Whether this is a standing limit of one of the recording's storytellers.
-pub spec fn Ledger.is_limit_on(self, id: EntryId, recording: RecordingId) -> Bool {
-  opaque
-  any teller, known in @limits { @is_told_by(recording, teller) and known.standing.has(id) }
-}
-
 // This ledger is `before` with one more entry, which has reached its own subject and no other.
 pub spec fn Ledger.has_heard(self, before: Ledger, id: EntryId, entry: Entry) -> Bool {
   (every other: EntryId {
@@ -171,6 +144,21 @@ pub spec fn Ledger.has_heard(self, before: Ledger, id: EntryId, entry: Entry) ->
     and every hearing: Hearing {
       @hearings.has(hearing) == (before.hearings.has(hearing) or entry.fact == :hearing(hearing))
     }
+}
+
+pub spec fn Ledger.allows_the_same_as(self, other: Ledger) -> Bool {
+  identical(@wishes, other.wishes)
+    and identical(@limits, other.limits)
+    and identical(@tellers, other.tellers)
+    and identical(@drives, other.drives)
+}
+
+pub spec fn Ledger.differs_only_in_retirements(self, other: Ledger) -> Bool {
+  @allows_the_same_as(other)
+    and identical(@holdings, other.holdings)
+    and identical(@lineages, other.lineages)
+    and identical(@hearings, other.hearings)
+    and identical(@lost, other.lost)
 }
 
 pub fn Ledger.new(take project: Project) -> Ledger {
@@ -270,19 +258,6 @@ pub fn Ledger.replaced_by(self, fact: Fact) -> List<EntryId> {
   }
 }
 
-pub fn Ledger.copies_wanted(self) -> CopyCount {
-  // It's the number given to `init` until another is set, and then the largest that stands.
-  claim if @wanted.standing.is_empty() {
-    result == @project.copies
-  } else {
-    any _, count in @wanted.standing { result == count }
-  }
-
-  claim every _, count in @wanted.standing { result >= count }
-
-  @wanted.standing.values().max() else @project.copies
-}
-
 pub fn Ledger.drive(self, id: DriveId) -> DriveInfo? {
   claim (result is not none) == (@drives.get(id) is some(known) and known.standing.size > 0)
   claim if result is some(info) {
@@ -319,16 +294,6 @@ pub fn Ledger.is_retired(self, drive: DriveId) -> Bool {
   @retired.get(drive) is some(news) and news.standing.any((_, is_retired) => is_retired)
 }
 
-pub fn Ledger.bytes_used(self, drive: DriveId) -> Int { @used.get(drive) else 0 }
-
-// The bytes that the drive has free. It's negative if the drive holds more than it may.
-pub fn Ledger.room(self, drive: DriveInfo) -> Int { drive.space - @bytes_used(drive.id) }
-
-// A copy that's already on record, such as a damaged one, has been counted.
-pub fn Ledger.fits(self, drive: DriveInfo, recording: Recording) -> Bool {
-  @may_hold(drive.id, recording.id) or recording.size <= @room(drive)
-}
-
 // If the recording's own entry has been lost, or hasn't arrived, its title and size are unknown.
 pub fn Ledger.recording(self, id: RecordingId) -> Recording {
   claim result.id == id
@@ -358,208 +323,4 @@ pub fn Ledger.recordings_of(self, teller: Teller) -> List<RecordingId> {
   claim every id: RecordingId { result.has(id) == @is_told_by(id, teller) }
 
   @tellers.filter_map((recording, tellers) => if tellers.has(teller) { recording } else { none })
-}
-
-// Each list of places that a standing wish has. There's one, unless the wishes disagree.
-pub fn Ledger.wished_places(self, recording: RecordingId) -> List<List<Place>> {
-  if @wishes.get(recording) is some(standing) { wishes.versions(standing) } else { [] }
-}
-
-// Each list of places that the wishes and the limits leave. There's one, unless they disagree.
-pub fn Ledger.allowed_places(self, recording: RecordingId) -> List<List<Place>> {
-  var lists = @wished_places(recording)
-  for teller in @tellers_of(recording) {
-    if @limits.get(teller) is some(standing) { lists = limits.narrow(standing, lists) }
-  }
-
-  lists
-}
-
-// The recording's own wishes and each of its storytellers' limits all have to permit a place, and
-// any one of them can forbid it.
-pub fn Ledger.verdict(self, recording: RecordingId, place: Place) -> Verdict {
-  claim (result is :permitted)
-    == (@wishes.get(recording) is some(known)
-      and known.standing.size > 0
-      and (every _, places in known.standing { places.has(place) })
-      and @limits_allow(recording, place))
-  claim (result is :forbidden)
-    == (@limits_forbid(recording, place)
-      or (@wishes.get(recording) is some(known)
-        and known.standing.size > 0
-        and every _, places in known.standing { not places.has(place) }))
-
-  own: Verdict = if @wishes.get(recording) is some(standing) {
-    wishes.verdict(standing, place)
-  } else {
-    :disputed
-  }
-
-  tellers = @tellers_of(recording)
-  if tellers.any(teller => @limit_verdict(teller, place) is :forbidden) { return :forbidden }
-
-  is_within_limits = tellers.all(teller => @limit_verdict(teller, place) is :permitted)
-  if own is :permitted and not is_within_limits { :disputed } else { own }
-}
-
-pub fn Ledger.limit_verdict(self, teller: Teller, place: Place) -> Verdict {
-  if @limits.get(teller) is some(standing) { limits.verdict(standing, place) } else { :permitted }
-}
-
-pub spec fn Ledger.allows_the_same_as(self, other: Ledger) -> Bool {
-  identical(@wishes, other.wishes)
-    and identical(@limits, other.limits)
-    and identical(@tellers, other.tellers)
-    and identical(@drives, other.drives)
-}
-
-pub spec fn Ledger.differs_only_in_retirements(self, other: Ledger) -> Bool {
-  @allows_the_same_as(other)
-    and identical(@holdings, other.holdings)
-    and identical(@lineages, other.lineages)
-    and identical(@hearings, other.hearings)
-    and identical(@lost, other.lost)
-}
-
-pub fn Ledger.wish_ids(self, recording: RecordingId) -> List<EntryId> {
-  claim every id: EntryId {
-    result.has(id) == (@wishes.get(recording) is some(known) and known.standing.has(id))
-  }
-
-  @wishes.get(recording)?.ids() else []
-}
-
-pub fn Ledger.limit_ids(self, teller: Teller) -> List<EntryId> {
-  claim every id: EntryId {
-    result.has(id) == (@limits.get(teller) is some(known) and known.standing.has(id))
-  }
-
-  @limits.get(teller)?.ids() else []
-}
-
-// The storytellers who have a standing limit that isn't a lift, in order.
-pub fn Ledger.limited(self) -> List<Teller> {
-  claim every teller: Teller {
-    result.has(teller)
-      == (@limits.get(teller) is some(known)
-        and any _, limit in known.standing { limit.places is not none })
-  }
-
-  @limits.keys().filter(teller => limits.is_in_force(@limits[teller])).sorted()
-}
-
-// The storyteller's standing limits that the drive isn't known to have heard.
-pub fn Ledger.unheard_limits(self, drive: DriveId, teller: Teller) -> List<EntryId> {
-  claim every limit: EntryId {
-    result.has(limit)
-      == (@limit_ids(teller).has(limit) and not @hearings.has(Hearing { drive, limit }))
-  }
-
-  @limit_ids(teller).filter(limit => not @hearings.has(Hearing { drive, limit }))
-}
-
-// The standing wishes and limits that say where the recording may be kept.
-pub fn Ledger.binding_ids(self, recording: RecordingId) -> List<EntryId> {
-  claim every id: EntryId {
-    result.has(id) == (@wish_ids(recording).has(id) or @is_limit_on(id, recording))
-  }
-
-  @wish_ids(recording) + @tellers_of(recording).flat_map(teller => @limit_ids(teller))
-}
-
-pub fn Ledger.is_withdrawn(self, recording: RecordingId) -> Bool {
-  claim result
-    == ((@wishes.get(recording) is some(known)
-        and known.standing.size > 0
-        and every _, places in known.standing { places.is_empty() })
-      or @limits_withdraw(recording))
-
-  (@wishes.get(recording) is some(standing) and wishes.is_withdrawn(standing))
-    or @tellers_of(recording).any(teller => {
-      @limits.get(teller) is some(known) and limits.is_withdrawn(known)
-    })
-}
-
-pub fn Ledger.states(self, drive: DriveId, recording: RecordingId) -> read Register<CopyNews>? {
-  (try @holdings.get(recording)).get(drive)
-}
-
-// Whether any of the recording's bytes may be on the drive.
-pub fn Ledger.may_hold(self, drive: DriveId, recording: RecordingId) -> Bool {
-  // Once a drive has spoken of a copy, only its word that the file is gone lets it off.
-  claim result
-    == (@holdings.get(recording) is some(holders)
-      and holders.get(drive) is some(known)
-      and any _, news in known.standing { news.state != :dropped and news.state != :missing })
-
-  @states(drive, recording) is some(states)
-    and states.standing.any((_, news) => news.state.may_hold)
-}
-
-// Whether the drive had a whole copy when it was last heard from.
-pub fn Ledger.has_whole(self, drive: DriveId, recording: RecordingId) -> Bool {
-  claim result
-    == (@holdings.get(recording) is some(holders)
-      and holders.get(drive) is some(known)
-      and known.standing.size > 0
-      and every _, news in known.standing { news.state is :received | :verified })
-
-  @may_hold(drive, recording)
-    and @states(drive, recording) is some(states)
-    and states.standing.all((_, news) => news.state.is_whole)
-}
-
-// Whether the drive last said that it had read its copy and found it whole, and knew of every
-// standing wish and limit by then.
-pub fn Ledger.is_verified_since_wishes(self, drive: DriveId, recording: RecordingId) -> Bool {
-  claim result
-    == (@holdings.get(recording) is some(holders)
-      and holders.get(drive) is some(known)
-      and (every _, news in known.standing { news.state is :verified })
-      and (every limit: EntryId {
-        if @is_limit_on(limit, recording) {
-          every _, news in known.standing { news.wishes.has(limit) }
-        }
-      })
-      and if @wishes.get(recording) is some(wished) {
-        every wish, _ in wished.standing {
-          every _, news in known.standing { news.wishes.has(wish) }
-        }
-      })
-
-  states = @states(drive, recording) else return false
-  states.standing.all((_, news) => news.state is :verified)
-    and @binding_ids(recording).all(wish => states.standing.all((_, news) => news.wishes.has(wish)))
-}
-
-// Whether the drive knew of every withdrawal that's in force when it last spoke of its copy.
-pub fn Ledger.has_heard_withdrawals(self, drive: DriveId, recording: RecordingId) -> Bool {
-  claim if result and @wishes.get(recording) is some(wished) {
-    @lineages.get(recording) is some(past)
-      and @holdings.get(recording) is some(holders)
-      and holders.get(drive) is some(known)
-      and every latest, places in wished.standing {
-        every wish in lineage.withdrawals(past, latest, places) {
-          every _, news in known.standing { lineage.with_earlier(past, news.wishes).has(wish) }
-        }
-      }
-  }
-
-  states = @states(drive, recording) else return false
-  wished = @wishes.get(recording) else return true
-  past = @lineages[recording]
-  states.standing.all((_, news) => {
-    heard = lineage.with_earlier(past, news.wishes)
-    wished.standing.all((latest, places) => {
-      lineage.withdrawals(past, latest, places).all(wish => heard.has(wish))
-    })
-  })
-}
-
-// The drives that may hold the recording, including lost ones.
-pub fn Ledger.holders(self, recording: RecordingId) -> List<DriveId> {
-  claim every drive: DriveId { result.has(drive) == @may_hold(drive, recording) }
-
-  holdings = @holdings.get(recording) else return []
-  holdings.keys().filter(drive => @may_hold(drive, recording))
 }
