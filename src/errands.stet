@@ -35,7 +35,7 @@ pub fn ranked(view: View) -> List<Errand> {
   unfinished = rules.unfinished_withdrawals(view.ledger)
   room = room_here(view, unfinished)
   for recording in unfinished {
-    board.note_withdrawal(view.ledger, drives, recording, can_keep_here(view, room, recording))
+    board.note_withdrawal(view.ledger, drives, recording, copy_can_stay_here(view, room, recording))
   }
 
   for teller in view.ledger.limited() {
@@ -66,7 +66,8 @@ fn room_here(view: View, unfinished: [Recording]) -> Map<DriveId, Int> {
 
   is_removal_due = unfinished.any(recording => view.present.any(drive => {
     plan.is_unwanted(ledger, drive.id, recording.id)
-      and (rules.may_remove(ledger, drive.id, recording.id) or can_keep_here(view, room, recording))
+      and (rules.may_remove(ledger, drive.id, recording.id)
+        or copy_can_stay_here(view, room, recording))
   }))
 
   // One removal can make way for the next, so only the meeting will show how much they free.
@@ -74,11 +75,11 @@ fn room_here(view: View, unfinished: [Recording]) -> Map<DriveId, Int> {
 }
 
 // Whether a meeting of the drives that are here would end with a verified copy that can stay.
-fn can_keep_here(view: View, room: Map<DriveId, Int>, recording: Recording) -> Bool {
+fn copy_can_stay_here(view: View, room: Map<DriveId, Int>, recording: Recording) -> Bool {
   has_source = plan.source(view.ledger, view.present, recording.id) is not none
   has_source and view.present.any(drive => {
     has_room = view.ledger.fits(drive, recording) or recording.size <= room[drive.id]
-    rules.can_keep(view.ledger, drive.id, recording.id)
+    rules.copy_can_stay(view.ledger, drive.id, recording.id)
       or (plan.could_take(view.ledger, drive, recording.id) and has_room)
   })
 }
@@ -88,14 +89,15 @@ fn Board.note_withdrawal(
   ledger: Ledger,
   drives: [DriveInfo],
   recording: Recording,
-  is_kept_here: Bool,
+  can_stay_here: Bool,
 ) {
   unwanted = drives.filter(drive => plan.is_unwanted(ledger, drive.id, recording.id))
-  ready = unwanted.filter(drive => is_kept_here or rules.may_remove(ledger, drive.id, recording.id))
+  ready =
+    unwanted.filter(drive => can_stay_here or rules.may_remove(ledger, drive.id, recording.id))
   for drive in ready { @note(drive.id, :confirm) }
 
   for drive in drives {
-    if ready.size < unwanted.size and rules.can_keep(ledger, drive.id, recording.id) {
+    if ready.size < unwanted.size and rules.copy_can_stay(ledger, drive.id, recording.id) {
       @note(drive.id, :vouch)
     } else if rules.has_to_hear(ledger, drive.id, recording.id) {
       @note(drive.id, :confirm)
@@ -126,8 +128,8 @@ fn room_makers(view: View, drives: [DriveInfo], crowded: DriveInfo) -> Set<Drive
   if waiting.is_empty() and room >= 0 { return helpers }
 
   spares = plan.spares(view.ledger, drives, crowded.id)
-  limit = room + spares.sum(spare => spare.recording.size)
-  next = waiting.first_where(recording => recording.size <= limit)
+  most_room = room + spares.sum(spare => spare.recording.size)
+  next = waiting.first_where(recording => recording.size <= most_room)
   if next is some(recording) {
     nearest_first = view.present + drives
     if plan.source(view.ledger, nearest_first, recording.id) is some(source) {

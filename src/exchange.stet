@@ -51,10 +51,10 @@ pub fn run(take here: Meeting, verifies_all: Bool, moves_files: Bool) -> Outcome
 // A step is taken only when those before it have nothing left to do. Removals come first, apart
 // from those of copies that may yet be needed as a source.
 fn Exchange.move_files(edit self) {
-  while @honor_wishes(spares_sources: true)
+  while @remove_forbidden(spares_sources: true)
     or @spread()
     or @make_room()
-    or @honor_wishes(spares_sources: false) {}
+    or @remove_forbidden(spares_sources: false) {}
 }
 
 fn Exchange.warn(edit self, message: Str) {
@@ -157,7 +157,7 @@ fn Exchange.copy_from(edit self, source: DriveInfo, recording: Recording, target
 }
 
 // Removes the copies here that the wishes forbid. Returns whether it changed anything.
-fn Exchange.honor_wishes(edit self, spares_sources: Bool) -> Bool {
+fn Exchange.remove_forbidden(edit self, spares_sources: Bool) -> Bool {
   var has_changed = false
   for recording in rules.unfinished_withdrawals(@here.view.ledger) {
     if rules.misplaced(@here.view.ledger, recording.id).is_empty() { continue }
@@ -186,8 +186,9 @@ fn Exchange.vouch_for(edit self, recording: Recording) -> Bool {
   is_removal_here =
     @here.view.present.any(drive => plan.is_unwanted(ledger, drive.id, recording.id))
   due = @here.view.present.filter(drive => {
-    rules.can_keep(ledger, drive.id, recording.id)
-      and (is_removal_here or not ledger.is_verified_since_wishes(drive.id, recording.id))
+    rules.copy_can_stay(ledger, drive.id, recording.id)
+      and (is_removal_here
+        or not ledger.is_verified_since_wishes_and_limits(drive.id, recording.id))
   })
 
   for drive in due {

@@ -92,7 +92,8 @@ pub proof fn same_lines_same_answers(
   claim a.may_hold(drive, recording) == b.may_hold(drive, recording)
   claim a.has_whole(drive, recording) == b.has_whole(drive, recording)
   claim if a.may_hold(drive, recording) {
-    a.is_verified_since_wishes(drive, recording) == b.is_verified_since_wishes(drive, recording)
+    a.is_verified_since_wishes_and_limits(drive, recording)
+      == b.is_verified_since_wishes_and_limits(drive, recording)
   }
 
   claim every hearing: Hearing { a.hearings.has(hearing) == b.hearings.has(hearing) }
@@ -122,7 +123,8 @@ proof fn same_entries_same_answers(
   claim a.may_hold(drive, recording) == b.may_hold(drive, recording)
   claim a.has_whole(drive, recording) == b.has_whole(drive, recording)
   claim if a.may_hold(drive, recording) {
-    a.is_verified_since_wishes(drive, recording) == b.is_verified_since_wishes(drive, recording)
+    a.is_verified_since_wishes_and_limits(drive, recording)
+      == b.is_verified_since_wishes_and_limits(drive, recording)
   }
 
   claim a.is_lost(drive) == b.is_lost(drive)
@@ -175,7 +177,8 @@ proof fn same_holdings(a: Ledger, b: Ledger, drive: DriveId, recording: Recordin
   claim a.may_hold(drive, recording) == b.may_hold(drive, recording)
   claim a.has_whole(drive, recording) == b.has_whole(drive, recording)
   claim if a.may_hold(drive, recording) {
-    a.is_verified_since_wishes(drive, recording) == b.is_verified_since_wishes(drive, recording)
+    a.is_verified_since_wishes_and_limits(drive, recording)
+      == b.is_verified_since_wishes_and_limits(drive, recording)
   }
 
   has_entries_of(a, b, drive, recording)

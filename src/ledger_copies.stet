@@ -45,7 +45,11 @@ pub fn Ledger.has_whole(self, drive: DriveId, recording: RecordingId) -> Bool {
 
 // Whether the drive last said that it had read its copy and found it whole, and knew of every
 // standing wish and limit by then.
-pub fn Ledger.is_verified_since_wishes(self, drive: DriveId, recording: RecordingId) -> Bool {
+pub fn Ledger.is_verified_since_wishes_and_limits(
+  self,
+  drive: DriveId,
+  recording: RecordingId,
+) -> Bool {
   claim result
     == (@holdings.get(recording) is some(holders)
       and holders.get(drive) is some(known)

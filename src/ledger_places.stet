@@ -1,4 +1,6 @@
-// Where a recording may be kept, given its own wishes and its storytellers' limits.
+// Where a recording may be kept, given its own wishes and its storytellers' limits. A name that
+// says only "wish", such as `wished_places` or `wish_ids`, leaves limits out. The one exception is
+// `CopyNews.wishes`, whose name is on disk.
 part of ledger
 
 // No standing limit of any of the recording's storytellers leaves the place out.

@@ -4,17 +4,19 @@ import ./ledger { Ledger }
 import ./rules
 
 // The drives whose copies count toward the number that the project wants.
-pub fn keepers(ledger: Ledger, recording: RecordingId) -> List<DriveId> {
+pub fn counted_holders(ledger: Ledger, recording: RecordingId) -> List<DriveId> {
   ledger.holders(recording).filter(drive => rules.counts(ledger, drive, recording))
 }
 
 pub fn is_short(ledger: Ledger, recording: RecordingId) -> Bool {
-  not ledger.is_withdrawn(recording) and keepers(ledger, recording).size < ledger.copies_wanted()
+  not ledger.is_withdrawn(recording)
+    and counted_holders(ledger, recording).size < ledger.copies_wanted()
 }
 
 // The recordings with the fewest copies come first, since they're the nearest to being lost.
 pub fn by_urgency(ledger: Ledger) -> List<Recording> {
-  ranked = ledger.all_recordings().map(recording => (keepers(ledger, recording.id).size, recording))
+  ranked = ledger.all_recordings()
+    .map(recording => (counted_holders(ledger, recording.id).size, recording))
   ranked.sorted_by(((copies, _)) => copies).map(((_, recording)) => recording)
 }
 
@@ -39,7 +41,7 @@ pub fn needs(ledger: Ledger, drive: DriveInfo, recording: RecordingId) -> Bool {
 // The best of these drives for another copy: one with a damaged copy, then one at a place that has
 // no copy yet, since a fire takes a whole building, and then the emptiest.
 pub fn target(ledger: Ledger, drives: [DriveInfo], recording: Recording) -> DriveInfo? {
-  covered = keepers(ledger, recording.id).filter_map(drive => ledger.drive(drive)?.place)
+  covered = counted_holders(ledger, recording.id).filter_map(drive => ledger.drive(drive)?.place)
   able =
     drives.filter(drive => needs(ledger, drive, recording.id) and ledger.fits(drive, recording))
   able.min_by(drive => {

@@ -28,7 +28,7 @@ fn place_list(places: [Place]) -> Text {
   if places.is_empty() { "nowhere" } else { places.map(place => Text(place)).join(", ") }
 }
 
-fn wishes_text(ledger: Ledger, recording: Recording) -> Text {
+fn allowed_places_text(ledger: Ledger, recording: Recording) -> Text {
   ledger.allowed_places(recording.id).map(places => place_list(places)).join(" OR ")
 }
 
@@ -51,7 +51,7 @@ pub fn catalog(ledger: Ledger, only: Teller?) -> Text {
       recording.title,
       recording.storyteller,
       size(recording.size),
-      wishes_text(ledger, recording),
+      allowed_places_text(ledger, recording),
       holders_text(ledger, recording),
     ])
   }
@@ -99,7 +99,7 @@ pub fn new_wish(ledger: Ledger, recording: Recording) -> Text {
   var text = if ledger.is_withdrawn(recording.id) {
     "{name(recording)} is withdrawn.\n"
   } else {
-    "{name(recording)} may be kept at {wishes_text(ledger, recording)}.\n"
+    "{name(recording)} may be kept at {allowed_places_text(ledger, recording)}.\n"
   }
 
   misplaced = rules.misplaced(ledger, recording.id)
@@ -107,8 +107,8 @@ pub fn new_wish(ledger: Ledger, recording: Recording) -> Text {
     text.add("It stays on {drive_list(ledger, misplaced)} until `meet` removes it there.\n")
   }
 
-  keepers = rules.awaited(ledger, recording.id).filter(drive => not misplaced.has(drive))
-  if not keepers.is_empty() { text.add(wait_line(ledger, keepers)) }
+  yet_to_hear = rules.awaited(ledger, recording.id).filter(drive => not misplaced.has(drive))
+  if not yet_to_hear.is_empty() { text.add(wait_line(ledger, yet_to_hear)) }
 
   text
 }
@@ -223,18 +223,18 @@ fn dispute_rows(ledger: Ledger) -> List<List<Text>> {
     ledger.all_recordings().filter(recording => ledger.wished_places(recording.id).size > 1)
   disputed.map(recording => [
     name(recording),
-    "ask {recording.storyteller}: {wishes_text(ledger, recording)}",
+    "ask {recording.storyteller}: {allowed_places_text(ledger, recording)}",
   ])
 }
 
 fn shortage_rows(ledger: Ledger) -> List<List<Text>> {
   short = plan.by_urgency(ledger).filter(recording => plan.is_short(ledger, recording.id))
   short.map(recording => {
-    copies = plan.keepers(ledger, recording.id).size
+    copies = plan.counted_holders(ledger, recording.id).size
     [
       name(recording),
       "{copies} of {ledger.copies_wanted()}",
-      "allowed at {wishes_text(ledger, recording)}",
+      "allowed at {allowed_places_text(ledger, recording)}",
     ]
   })
 }

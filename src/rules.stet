@@ -42,7 +42,7 @@ pub fn counts(ledger: Ledger, drive: DriveId, recording: RecordingId) -> Bool {
 }
 
 // Whether a drive's copy is one that can stay, so that forbidden ones needn't.
-pub fn can_keep(ledger: Ledger, drive: DriveId, recording: RecordingId) -> Bool {
+pub fn copy_can_stay(ledger: Ledger, drive: DriveId, recording: RecordingId) -> Bool {
   ledger.has_whole(drive, recording)
     and not ledger.is_lost(drive)
     and verdict_on(ledger, drive, recording) is not :forbidden
@@ -59,7 +59,7 @@ pub fn may_remove(ledger: Ledger, drive: DriveId, recording: RecordingId) -> Boo
           and ledger.has_whole(other, recording)
           and verdict_on(ledger, other, recording) is not :forbidden
           and not ledger.is_lost(other)
-          and ledger.is_verified_since_wishes(other, recording)
+          and ledger.is_verified_since_wishes_and_limits(other, recording)
       }))
 
   // Nothing that's still wanted goes on the strength of a copy that hasn't been read since.
@@ -76,7 +76,8 @@ pub fn may_remove(ledger: Ledger, drive: DriveId, recording: RecordingId) -> Boo
 
   if verdict_on(ledger, drive, recording) is not :forbidden { return false }
   ledger.is_withdrawn(recording) or ledger.holders(recording).any(other => {
-    can_keep(ledger, other, recording) and ledger.is_verified_since_wishes(other, recording)
+    copy_can_stay(ledger, other, recording)
+      and ledger.is_verified_since_wishes_and_limits(other, recording)
   })
 }
 
