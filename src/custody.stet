@@ -42,7 +42,7 @@ pub fn announce(edit here: Meeting, drive: DriveId, recording: RecordingId) {
   here.record_state(drive, recording, :receiving)
 }
 
-// Copies `source` to the drive. Returns false if the wishes don't permit that.
+// Copies `source` to the drive. Returns false if the wishes and limits don't permit that.
 pub fn admit(edit here: Meeting, drive: DriveId, recording: RecordingId, source: io.File) -> Bool {
   // There's a wish for the recording, and every wish that stands names the place that it goes to.
   claim before Shelf.receive(target, id, _) {
@@ -85,7 +85,7 @@ pub fn admit(edit here: Meeting, drive: DriveId, recording: RecordingId, source:
   true
 }
 
-// Removes a copy that the wishes forbid. Returns false if it has to stay for now.
+// Removes a copy that a wish or a limit forbids. Returns false if it has to stay for now.
 pub fn remove_forbidden(edit here: Meeting, drive: DriveId, recording: RecordingId) -> Bool {
   claim before discard(_, from, id) { rules.may_remove(old here.view.ledger, from, id) }
 

@@ -51,10 +51,10 @@ pub fn run(take here: Meeting, verifies_all: Bool, moves_files: Bool) -> Outcome
 // A step is taken only when those before it have nothing left to do. Removals come first, apart
 // from those of copies that may yet be needed as a source.
 fn Exchange.move_files(edit self) {
-  while @remove_forbidden(spares_sources: true)
+  while @honor_wishes_and_limits(spares_sources: true)
     or @spread()
     or @make_room()
-    or @remove_forbidden(spares_sources: false) {}
+    or @honor_wishes_and_limits(spares_sources: false) {}
 }
 
 fn Exchange.warn(edit self, message: Str) {
@@ -156,8 +156,8 @@ fn Exchange.copy_from(edit self, source: DriveInfo, recording: Recording, target
   Console.print("copied {report.name(recording)} from {from} to {to}")
 }
 
-// Removes the copies here that the wishes forbid. Returns whether it changed anything.
-fn Exchange.remove_forbidden(edit self, spares_sources: Bool) -> Bool {
+// Removes the copies here that a wish or a limit forbids. Returns whether it changed anything.
+fn Exchange.honor_wishes_and_limits(edit self, spares_sources: Bool) -> Bool {
   var has_changed = false
   for recording in rules.unfinished_withdrawals(@here.view.ledger) {
     if rules.misplaced(@here.view.ledger, recording.id).is_empty() { continue }

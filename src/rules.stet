@@ -50,7 +50,8 @@ pub fn copy_can_stay(ledger: Ledger, drive: DriveId, recording: RecordingId) -> 
 
 // A forbidden copy goes at once if the recording is withdrawn altogether. Otherwise the storyteller
 // still wants it kept, so another drive has to have found its own copy whole since it heard the
-// wishes. An older report won't do: two drives with opposite wishes would each rely on the other.
+// wishes and limits. An older report won't do: two drives with opposite wishes would each rely on
+// the other.
 pub fn may_remove(ledger: Ledger, drive: DriveId, recording: RecordingId) -> Bool {
   claim result
     == (verdict_on(ledger, drive, recording) is :forbidden
