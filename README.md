@@ -1,16 +1,22 @@
 # Stories in Trusted Places
 
-`stories` keeps recordings on drives that are seldom connected together, and only in the places that
-each storyteller allows. Every drive carries a journal. When drives meet, their journals are merged,
-files are copied and removed to suit the latest wishes, and you're told which drive to fetch next.
+`stories` is a command for a storytelling project that keeps its recordings on several drives, which
+are seldom connected together. Each storyteller decides at which places her recordings may be kept, and
+the project decides how many copies it wants. The program makes those copies, and removes the ones that
+she takes back.
+
+Every drive carries a *journal* of all that it has heard. When you connect some drives and hold a
+*meeting*, their journals are merged, files are copied and removed to suit the latest wishes, and
+you're told which drive to fetch next.
 
 Build it with `stet build`, and put tmp/main on your PATH as `stories`.
 
 ## A first project
 A drive is any folder, usually where a disk is mounted. Give it less `--space` than the disk has,
-since its journal needs room too. With a recording in raven.wav:
+since its journal needs room too. You can run this in an empty folder:
 
 ```sh
+echo 'raven story' > raven.wav    # stands in for a real recording
 stories init school --place school --space 500G --copies 2
 stories join hall --from school --place hall --space 500G
 stories join archive --from school --place archive --space 2T
@@ -21,10 +27,38 @@ stories meet school archive       # doesn't copy it to the archive
 stories get hall Raven listen.wav
 
 stories withdraw school Raven
-stories meet school               # removes it here, and says to fetch the hall's drive
-stories meet school hall          # the hall confirms, and the withdrawal is finished
+stories meet school
 ```
 
+The last command prints this report:
+
+```text
+removed "Raven" (ea9c480effb6) from school, as wished
+1 recording. The project wants 2 copies of each.
+
+Drives:
+  archive  at archive  0 B of 2.0 TB     away
+  hall     at hall     12 B of 500.0 GB  away
+  school   at school   0 B of 500.0 GB   here
+
+Unfinished withdrawals:
+  "Raven" (ea9c480effb6)  waiting for hall
+
+Fetch next:
+  hall  from hall  to confirm 1 withdrawal
+```
+
+It begins with what the meeting did, and names each recording by its title and the start of its id.
+"Drives" gives each drive's name, its place, how much of its space is used, and whether it's connected.
+For a drive that's away, that's the last news of it. "Unfinished withdrawals" says that the hall may
+still have Raven, and "Fetch next" says which drive to bring, from where and why. So run
+`stories meet school hall`, which removes the hall's copy and finishes the withdrawal.
+
+A report can have three more parts. "Short of copies" lists the recordings that have fewer than the
+project wants. "Wishes that disagree" lists those that were given different wishes on drives that were
+apart, so that you can ask the storyteller. "Storytellers' limits" is explained below.
+
+## The commands
 | Command | What it does |
 |-|-|
 | `init`, `join` | Set up the first drive, and each later one. `--name` tells apart drives at one place |
@@ -38,9 +72,10 @@ stories meet school hall          # the hall confirms, and the withdrawal is fin
 | `meet DRIVE...` | Merge, copy, remove and report. One drive is enough |
 | `status DRIVE...`, `list DRIVE...` | Report, or list the recordings, without writing anything. `list --storyteller NAME` lists only hers |
 
-An `allow` that leaves out a place is a withdrawal from that place. It's unfinished until every known
-holder has been at a meeting that knows of it, since one that hasn't heard could still send a copy
-there.
+A *wish* is the list of places where one recording may be kept, and a *holder* is a drive that the
+journals say may have some of it. An `allow` that leaves out a place is a withdrawal from that place.
+It's unfinished until every known holder has been at a meeting that knows of it, since one that hasn't
+heard could still send a copy there.
 
 A storyteller's `limit` covers all her recordings, even those that are added later or on a drive that's
 away. Each may be kept only where both its own wishes and the limit allow. One that's left with no

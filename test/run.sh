@@ -1,5 +1,6 @@
 #!/bin/sh
-# Follows README.md's first project with the built program, $PROGRAM, on real folders.
+# Takes a longer recording through README.md's first project and its repair of a label, with the
+# built program, $PROGRAM, on real folders.
 set -eu
 
 stories() { "$PROGRAM" "$@" > out; }
