@@ -86,7 +86,7 @@ hers outside it.
 
 A meeting checks each file's size, and reads those that it copies, relies on for a removal, or keeps
 while confirming a withdrawal. Now and then, add `--verify` to read them all. A damaged copy is
-replaced from a good one.
+replaced from a good one, apart from bug 4 under "Known bugs and gaps".
 
 The exit code is 0 for success, 1 for a refusal or a failure, 2 for a wrong command line, and 3 for a
 meeting that ended with warnings. It's safe to run an interrupted meeting again. Of the options that
@@ -109,34 +109,14 @@ stories meet school new-hall      # copies what's short, and says which drive to
 
 The new drive is called "hall", and that name now means it. Join from a drive that has heard of the
 retirement: the others hear at their meetings. If the old drive turns up after all, and is connected
-with one that has heard, it's neither lost nor retired, and its copies count again. The two then share
-the name, so each is shown with its id, as `hall (8c33bdab1f83d9c8)`, and `lost` and `retire` ask for
-one. To see which disk has which, run `status school hall`, and look for the one that's "here".
+with one that has heard, it's neither lost nor retired, and its copies count again, apart from bug 1
+under "Known bugs and gaps". The two then share the name, so each is shown with its id, as
+`hall (8c33bdab1f83d9c8)`, and `lost` and `retire` ask for one. To see which disk has which, run
+`status school hall`, and look for the one that's "here".
 
 Retiring a drive doesn't confirm anything for it. A withdrawal of a recording that it had, and any limit
 that it hasn't heard, still waits for "hall (lost)", since whoever finds the drive may find the
 recordings.
-
-## Limits
-- No withdrawal reaches a file that `get` has saved. It refuses to save inside the DRIVE that it was
-  given, after following links and `..`. It doesn't recognize any other drive, the rest of the disk
-  that DRIVE is on, or the same folder mounted in a second place.
-- Every journal has every title, storyteller's name and wish, for good, even at places that may not
-  keep the recording. If a title is itself sensitive, use a neutral one.
-- A storyteller is known only by her name. A limit doesn't reach a recording that was added under
-  another spelling, or one that's "untitled" because damage has destroyed the entry with her name.
-  A wrong name can't be put right: adding the same bytes under another is refused.
-- Once a drive's journal has a limit, builds from before there were limits refuse that drive. The same
-  goes for a retirement.
-- Wishes aren't signed. Whoever can write to a drive is trusted to speak for the storytellers.
-- If a wish's only record is destroyed, the earlier wish stands until a person records it again.
-- Nobody can confirm for a drive that's absent. A withdrawal waits for good for one that never comes
-  back, even if it's retired, and for the old name of one whose label was damaged.
-- A drive isn't tied to its disk. A clone or a backup keeps its files, and restoring a whole backup
-  forgets any wish that no other drive has heard.
-- No room is kept in reserve. If a disk fills before its `--space`, a meeting stops copying to it at the
-  first recording that won't fit. If its journal can't grow, it can't meet, even for a withdrawal,
-  until someone frees some room.
 
 ## On a drive
 `recordings/` has each recording as a plain file, named by its SHA-256. `journal` is text: a line for
@@ -180,8 +160,71 @@ Four losses can't be seen from the drive itself, since each leaves what looks li
 A drive that was last written before there were tallies has none until the next command that writes
 to it.
 
-Each command reads whole journals. With 10,000 recordings on three drives, that took about a
-second and 400 MB. Recordings are streamed, so their size doesn't affect memory.
+## Known bugs and gaps
+### Bugs that are still open
+1. Repeating `retire` or `lost` can undo a drive's return. If the drive turns up where the repeat
+   wasn't known, it's retired or lost again once that news arrives, and nobody is sent for it.
+2. `get` replaces a file that appears under the same name while it's running.
+3. A meeting can hand out room before it removes a forbidden copy that would have freed more. The room
+   may then go to a recording that has more copies than another, or a spare may be dropped for no need.
+4. A meeting can remove a good but forbidden copy without first mending a damaged one beside it, if a
+   drive that's away has verified its own. The only good copy is then on the absent drive.
+5. A copy that's moved to make room goes to the emptiest drive, even if that puts both copies at one
+   place while another place is connected and has room.
+6. If the disk that's chosen for such a move is full, no other is tried. Leave it out of the meeting.
+7. When a withdrawal waits for a drive to receive the recording, that drive isn't put first under
+   "Fetch next", and its row doesn't mention the withdrawal.
+8. A meeting is very slow when two nearly full drives trade recordings. With 10,000, it took 12 minutes.
+
+The rest are gaps that have been settled as built.
+
+### Where a wish doesn't reach
+- No withdrawal reaches the file that was given to `add`, one that `get` has saved, or one that someone
+  has renamed or moved. It can be shown as finished while such a file is still on a drive.
+- `get` refuses to save inside the DRIVE that it was given, after following links and `..`. It doesn't
+  recognize any other drive, the rest of DRIVE's disk, or the same folder mounted in a second place.
+- A `get` that's interrupted, as by Ctrl-C, can leave part of the recording in a hidden file beside the
+  one that you asked for, without a word. Another `get` to the same name clears it away.
+- A drive that added the same bytes apart goes on copying them after a withdrawal is shown as finished.
+  That `add`, or an `allow` made apart, then keeps the copies until someone records a new wish.
+- If a wish's only record is destroyed, the earlier wish stands until a person records it again.
+  Restoring a whole backup likewise forgets any wish that no other drive has heard.
+- A clone or a backup of a drive keeps its files. Use `join` to make another drive: two clones can't
+  meet, and if they're used apart, one's confirmation is taken for the other's.
+- Every journal has every title, storyteller's name and wish, for good, even at places that may not
+  keep the recording. If a title is itself sensitive, use a neutral one.
+- Wishes aren't signed. Whoever can write to a drive is trusted to speak for the storytellers.
+
+### Storytellers and their limits
+- A storyteller is known only by her name, so a limit doesn't reach a recording that was added under
+  another spelling. A wrong name can't be put right: adding the same bytes under another is refused.
+- If two storytellers add the same bytes apart, either one's `--nowhere` removes the other's last copy.
+- A limit can be "finished" with her recording outside it. That happens if damage has left the recording
+  "untitled", or if a folder that was filled by hand has joined and hasn't yet been at a `meet`.
+- `list` shows only the places that a limit leaves. So it doesn't show where a `--lift` would send a
+  recording, and adding the bytes again with the places shown is refused.
+
+### Keeping enough copies
+- The last real copy can go. A forbidden copy is removed on the word of a drive that may be away, and
+  may have read its own long ago. That copy may have gone bad since, or the drive may have died.
+- Copies are counted by drive. Once two drives in one building have enough, no other place gets one.
+- Damage that `get` finds isn't recorded, so that copy still counts. Run `meet --verify` to mend it.
+- An `add` of a file that's still growing fails, but leaves a recording listed that never existed.
+  After a second try, the title names two recordings.
+
+### Drives
+- Nobody can confirm for a drive that's absent. A withdrawal or a limit waits for good for one that
+  never comes back, even if it's retired, and for the old name of one whose label was damaged.
+- "Fetch next" doesn't say when drives are needed together, so it can ask for two in turn for ever.
+- A drive can't meet if its journal is read-only or unreadable, or if the system can't look up one of
+  its recordings. The whole meeting stops, so hold it again without that drive.
+- No room is kept in reserve. If a disk fills before its `--space`, a meeting stops copying to it at the
+  first recording that won't fit. If its journal can't grow, it can't meet, even for a withdrawal,
+  until someone frees some room.
+- Once a journal has a limit or a retirement, builds from before those existed refuse that drive.
+- Each command reads whole journals. With 10,000 recordings on three drives, that took about a second
+  and 400 MB, and each `--verify` added about 100 MB for good. Recordings are streamed, so their size
+  doesn't affect memory.
 
 ## What's proved, and what's tested
 The numbers are those of the rules in NOTES.md. A wish or a limit *stands* until a later one replaces
@@ -190,7 +233,7 @@ it. A *holder* is a drive that the journals say may have some of a recording.
 Each proof starts from the entries that were read from the journals, and ends at a call to the system,
 which is trusted to do what it reports. So the proofs say nothing of what has happened to a drive
 since it was last heard from, or of files that no meeting has put on record. It's only tested that each
-folder is taken for the drive that its label names. REVIEWS.md has cases that the tests miss.
+folder is taken for the drive that its label names.
 
 **1, 8 and 13. Where a recording goes.** Proved:
 - A recording is put on a drive only if it has a wish, every standing wish names that drive's place,
