@@ -86,7 +86,8 @@ hers outside it.
 
 A meeting checks each file's size, and reads those that it copies, relies on for a removal, or keeps
 while confirming a withdrawal. Now and then, add `--verify` to read them all. A damaged copy is
-replaced from a good one, apart from bug 4 under "Known bugs and gaps".
+replaced from a good one, apart from bug 4 under "Known bugs and gaps". A file that was just written may
+be read back from the system's cache, so a `--verify` after reconnecting says more.
 
 The exit code is 0 for success, 1 for a refusal or a failure, 2 for a wrong command line, and 3 for a
 meeting that ended with warnings. It's safe to run an interrupted meeting again. Of the options that
@@ -227,153 +228,70 @@ The rest are gaps that have been settled as built.
   doesn't affect memory.
 
 ## What's proved, and what's tested
-The numbers are those of the rules in NOTES.md. A wish or a limit *stands* until a later one replaces
-it. A *holder* is a drive that the journals say may have some of a recording.
+The compiler proves some rules for every input. Each proof starts from the entries that were read from
+the journals, and trusts the system to do what it reports. So the proofs say nothing of what has
+happened to a drive since it was last heard from, or of files that no meeting has put on record. Below,
+"wishes" and "limits" are those that no later one has replaced.
 
-Each proof starts from the entries that were read from the journals, and ends at a call to the system,
-which is trusted to do what it reports. So the proofs say nothing of what has happened to a drive
-since it was last heard from, or of files that no meeting has put on record. It's only tested that each
-folder is taken for the drive that its label names.
+These are proved:
+- **Where a recording goes.** It's put on a drive only if it has a wish, and all its wishes and its
+  storytellers' limits allow that place. `get` reads it only from such a drive, and saves it outside.
+- **What you record.** `allow`, `withdraw`, `limit` and `retire` succeed only after saving their entry,
+  and `add` only after saving the recording under the storyteller that you named.
+- **Saving space.** A copy is dropped only when as many others as the project wants have just been read
+  and found whole, on connected drives where the recording is allowed.
+- **The last copy.** Any other removal needs all the wishes, or all of one storyteller's limits, to
+  forbid the copy. Unless the recording is withdrawn altogether, another drive must be on record as
+  having found its own copy whole since it heard them. That drive isn't lost, retired or forbidden.
+- **Withdrawals.** A drive is saved as a holder before it gets a byte, and stays one until the system
+  says that its file is gone. `status` and `meet` name each holder that's at a place that isn't allowed,
+  or isn't on record as having heard of a withdrawal that's still in force.
+- **Limits.** A limit is called "finished" just when every known drive is on record as having heard it,
+  and no holder of her recordings is outside it.
+- **Damaged recordings.** Each copy is checked against its hash as it's read. It gets its name, is
+  recorded as whole or is reported as saved by `get` only after a match.
+- **Meetings.** Every journal at a meeting is given all the entries. Drives with the same entries, in
+  any order, agree on where a recording is allowed, who holds it, who's lost or retired, and how many
+  copies are wanted. This supposes that no two different entries have the same 128-bit id.
+- **Journals.** A save syncs its entries and then counts them in the tally, except on a drive that's
+  keeping an earlier journal's tally during its `join`. No entry that a journal's tally counts is cut
+  off. Damage that has been found stops a command unless you give `--accept-damage`, and so does a loss
+  that no other journal there makes good, apart from that `join`. With that option, no recording is
+  copied or removed.
+- **Joining and retiring.** A new drive's journal starts with every entry of the one that it joins from.
+  Only a lost drive can be retired. That removes no copy and ends no wait.
 
-**1, 8 and 13. Where a recording goes.** Proved:
-- A recording is put on a drive only if it has a wish, every standing wish names that drive's place,
-  and no standing limit of any of its storytellers leaves the place out.
-- `get` reads it only from such a drive, and saves it only where the system says is outside that drive.
-- `allow` and `withdraw` succeed only after saving a wish. No other command records a wish where one
-  already stands.
-- `limit` succeeds only after saving a limit for the name that was typed. It's a lift just with
-  `--lift`, and for nowhere just with `--nowhere`. No other command records a limit.
-- `add` succeeds only after saving the recording as one of the storyteller's whose name was typed.
-- A meeting with `--accept-damage` makes no copy and removes none.
+All else is only tested, including:
+- That enough copies do get made, that a drive stays within its space, which copies are chosen, the
+  list to fetch, and the rest of what's printed. The open bugs above are cases that the tests miss.
+- That the names you type reach the right recording, storyteller, places and drive, and that each folder
+  is taken for the drive that its label names.
+- That a merge keeps track of which wish replaced which, that drives confirm at the right time, that a
+  withdrawal's line goes once they have, and that each limit's progress is shown on its own line.
+- Reading and writing journals and tallies, and finding damage in them. So it's only tested that a
+  journal which has lost a withdrawal is refused.
+- That a hash covers the whole file, and that the bytes written are those that were read.
+- That a drive which is still joining is refused, and that a second `join` finishes it.
+- That interruptions are safe. The tests try a kill, a power cut and a failing disk at each file
+  operation of the main commands, and they run commands at once.
 
-Only tested: that a wish is for the recording that was typed, that a wish or a limit has the places
-that were typed, and which spellings of a name match. It's also only tested that known bytes can be
-added again under any storyteller that they belong to, and that a refused `add` records nothing. One
-that stops because its file changed does leave the recording listed.
-
-**2. Dropping a copy.** Proved:
-- Apart from the removals under 5, a copy goes only when enough other connected drives have just had
-  theirs read, found whole and synced to the disk. Each is at a place that every standing wish and
-  limit allows.
-- Enough means the number of copies that the project wants. That's the number given to `init`, which
-  `join` passes on, until another is set. If several were set apart, it's the largest.
-
-Only tested: that a copy is dropped only when room is needed. A meeting can drop one for room that it
-was about to free anyway.
-
-**3. Withdrawals.** Proved:
-- Before a drive gets any of a recording, it's recorded as a holder and every journal at the meeting
-  is saved. `add` records the holder before the wish and the title.
-- A drive stops being a holder only after its file has been removed and the folder synced, or the
-  system has said that there's no such file. A file that someone has renamed or moved counts as gone.
-- While a holder is at a place that a standing wish or limit leaves out, `status` and `meet` print a
-  line that names the recording and that drive, even if the title has been lost.
-- After a wish takes a place away, the line also names every other holder that isn't on record as
-  having heard of that wish or a later one, unless the place has been allowed again.
-
-Only tested: that a merge keeps track of which wish replaced which, that a meeting has each holder
-confirm, that the line goes once the last one has, the report's wording, what `allow`, `withdraw` and
-`list` print, and noticing files that aren't on record.
-
-Also only tested: that once a withdrawal is shown as finished, every drive with the file has heard of
-it, and a full one has left no copy. If the same bytes were added more than once, that holds only on a
-drive that has heard of every `add`.
-
-**4. Damaged recordings.** Hashes are checked on every copy. It's proved that a new copy gets its name,
-a copy is recorded as whole, and `get` reports success, only after the bytes that were read have
-matched.
-
-Only tested: that the hash is of the whole file, that what's written is what was read, and that a
-failed `get` leaves no file. One that's interrupted, as by Ctrl-C, can leave part of the recording in a
-hidden file beside the one that you asked for.
-
-**5 and 10. The last copy.** Proved:
-- A copy is removed for a wish or a limit only if every standing wish forbids it, or every standing
-  limit of one of its storytellers does.
-- A recording is withdrawn altogether only if every standing wish is for nowhere, or every standing
-  limit of one of its storytellers is.
-- Unless it's withdrawn altogether, another drive has to be on record as having read its own copy and
-  found it whole, after hearing every standing wish and limit. That drive isn't lost, and its copy
-  isn't forbidden.
-- So a copy is always left on record, and a recording that's left with no place loses none.
-
-That other drive may be away, and may have read its copy long ago. If the copy has gone bad since, or
-the drive has died and isn't marked as lost, the last good copy can be removed.
-
-Only tested: that a real file survives when drives act apart on conflicting wishes or limits.
-
-**6 and 15. Journals.** Proved:
-- A merge leaves out no journal's entry, and makes up none except to say that a drive is here. Every
-  journal at the meeting is given them all, and each new one.
-- An entry stands until another on the same subject replaces it, and a new one replaces all that stood
-  on its subject.
-- Drives with the same entries, in any order, agree on which recordings exist, the places allowed, who
-  holds a copy and whether it's whole, who has heard each limit, who's lost or retired, and the number
-  of copies. This supposes that no two different entries have the same 128-bit id.
-- A save writes and syncs its entries before it counts them in the tally. A journal's end is cut off
-  only if every entry that the tally counts comes before the cut.
-- Without `--accept-damage`, no command goes on with a journal in which damage was found, or with a
-  tally of its own that no connected journal matches.
-
-Only tested: writing and reading lines and tallies, finding the damage, that drives agree on titles,
-space and who has heard of a withdrawal, and the order of lines that makes half a merge safe. So it's only
-tested that a journal which has lost a withdrawal is refused, even after its label has been replaced or
-earlier damage was accepted. The same goes for keeping and checking an earlier journal's tally.
-
-**7. Interruptions** are only tested, beyond the order of steps given above. The tests try a kill, a
-power cut and a failing disk at each file operation of an add, a copy, a removal, a drop and the
-mending of a journal, of recording and carrying out a limit, and of retiring a drive. They also run
-commands at once.
-
-**9. A finished limit.** Proved:
-- A storyteller's limits are called "finished" just if every known drive is on record as having heard
-  each one that stands, and no holder of a recording of hers is outside any of them. Otherwise each
-  drive that they wait for is named.
-- Only `meet` and `join` put a drive on record as having heard. That it's connected then is checked
-  on every call.
-
-Only tested: that the report has a line for each limit and puts this word on the right one, that a
-drive confirms just the limits that it has saved, and that the drive that another joins from doesn't.
-It's also only tested that a meeting puts a drive's files on record before the drive confirms. `join`
-confirms without looking at them, so if the folder already has recordings, run `meet` on it before you
-trust "finished".
-
-**11 and 12. Retired drives.** Proved:
-- `retire` succeeds only after saving that a drive which was lost is retired. It removes no recording,
-  and no other command retires a drive.
-- The rule for which copies count never counts a retired drive's, and no copy is removed for a wish or
-  a limit on the strength of one.
-- Retiring a lost drive changes nothing about which copies count, which may be removed for a wish or a
-  limit, or which drives a withdrawal or a limit waits for.
-- Drives with the same entries agree on which drives are retired, as in 6.
-
-Only tested: that "Short of copies" and the choice of what to copy follow that rule for counting, which
-drive a name means, that a refused `retire` records nothing, that a drive that's connected is neither
-lost nor retired, reusing a name, and leaving the drive out of "Drives" and KEPT ON.
-
-**14. Joining.** It's proved that `join` makes a journal only after opening that of the drive that it
-joins from, and starts it with every entry that was found there.
-
-Only tested: that a busy `join` sets up nothing, that a drive which is still joining is refused, and
-that a second try finishes it. The tests try each failure under 7, at each file operation.
-
-**The rest** is only tested: that enough copies do get made, that a drive stays within its space, the
-list to fetch, and all else that's printed. Random histories are checked against a model. They have
-conflicting wishes and limits, lost and retired drives, the same bytes added twice, damaged and deleted
-files, recordings of three sizes, and meetings cut short by a power failure. The tests use simulated
-disks, and ordinary folders for the scripts in test/. No removable drive has been tried.
-
-A file that was just written may be read back from the system's cache and not from the disk, so a
-`--verify` after reconnecting says more.
+Random histories are also checked against a separate model. The tests use simulated disks, and the
+scripts in test/ use ordinary folders. No removable drive or real power cut has been tried. To check it
+all, run `stet prove --thorough` and then `stet test --thorough --scripts`.
 
 ## The code
 | In src/ | |
 |-|-|
 | facts, journal, journal_file | What a journal says, its format, and its file and tally |
-| register, ledger, wishes, limits, lineage, rules | What the entries add up to, and what that allows |
+| ledger, ledger_places, ledger_copies | What the entries add up to |
+| register, wishes, limits, lineage, rules | Which entries stand, and what those allow |
 | shelf, custody | The recordings' files, and the only code that may add or remove one |
-| meeting, plan, exchange, errands | Merging, choosing steps, taking them, and what to fetch |
-| main, commands, lookup, report | The command line |
+| vetting, meeting | Whether journals may be merged, and merging them |
+| membership, joining | How far a drive has got with joining, and taking it the rest of the way |
+| plan, exchange, errands | Choosing a meeting's steps, taking them, and what to fetch |
+| main, commands, lookup | The command line |
+| report, drive_names, refusal | The words that are printed |
 | history, substrings | Definitions and lemmas that only proofs use |
 
-NOTES.md has the rules.
+The tests' shared helpers are in scene.tests, and the model is in model.tests. NOTES.md has the rules
+that must always hold, and the finer ones that this page leaves out.
