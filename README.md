@@ -235,14 +235,16 @@ happened to a drive since it was last heard from, or of files that no meeting ha
 
 These are proved:
 - **Where a recording goes.** It's put on a drive only if it has a wish, and all its wishes and its
-  storytellers' limits allow that place. `get` reads it only from such a drive, and saves it outside.
+  storytellers' limits allow that place. `get` reads it only from such a drive, and saves it only where
+  the system says is outside that drive.
 - **What you record.** `allow`, `withdraw`, `limit` and `retire` succeed only after saving their entry,
   and `add` only after saving the recording under the storyteller that you named.
 - **Saving space.** A copy is dropped only when as many others as the project wants have just been read
   and found whole, on connected drives where the recording is allowed.
 - **The last copy.** Any other removal needs all the wishes, or all of one storyteller's limits, to
   forbid the copy. Unless the recording is withdrawn altogether, another drive must be on record as
-  having found its own copy whole since it heard them. That drive isn't lost, retired or forbidden.
+  having found its own copy whole since it heard them. That drive isn't lost or retired, and its copy
+  isn't forbidden.
 - **Withdrawals.** A drive is saved as a holder before it gets a byte, and stays one until the system
   says that its file is gone. `status` and `meet` name each holder that's at a place that isn't allowed,
   or isn't on record as having heard of a withdrawal that's still in force.
@@ -253,11 +255,10 @@ These are proved:
 - **Meetings.** Every journal at a meeting is given all the entries. Drives with the same entries, in
   any order, agree on where a recording is allowed, who holds it, who's lost or retired, and how many
   copies are wanted. This supposes that no two different entries have the same 128-bit id.
-- **Journals.** A save syncs its entries and then counts them in the tally, except on a drive that's
-  keeping an earlier journal's tally during its `join`. No entry that a journal's tally counts is cut
-  off. Damage that has been found stops a command unless you give `--accept-damage`, and so does a loss
-  that no other journal there makes good, apart from that `join`. With that option, no recording is
-  copied or removed.
+- **Journals.** A save syncs its entries and then counts them in the tally, except where a `join` keeps
+  an earlier journal's tally. No entry that a journal's own tally counts is cut off.
+- **Damaged journals.** A command stops if damage was found, or if no connected journal matches a
+  drive's own tally, unless you give `--accept-damage`. With that, no recording is copied or removed.
 - **Joining and retiring.** A new drive's journal starts with every entry of the one that it joins from.
   Only a lost drive can be retired. That removes no copy and ends no wait.
 
