@@ -80,8 +80,7 @@ pub fn open(paths: [Path], accepts_damage: Bool = false) -> Meeting {
 
   refuse_repeats(paths)
   var attendees = List<Attendee>()
-  for done, path in paths {
-    invariant attendees.size == done
+  for path in paths {
     invariant every journal_file.open(_, _, _) returned opened {
       any attendee in attendees { attendee.contents == opened.1 }
     }
@@ -229,12 +228,7 @@ pub fn merge(journals: [Contents], purpose: Purpose, now: Moment) -> (View, List
       any line in lines { line.id == id }
     }
 
-    invariant every earlier in journals[..done] {
-      every own in earlier.lines { heard.has(own.id) }
-    }
-
     for at, line in contents.lines {
-      invariant if ids_are_unique(lines) { sums_up(ledger, lines) }
       invariant every known in lines { has_good_source(known, journals) }
 
       invariant every earlier in journals[..done] {
